@@ -1,0 +1,13 @@
+# Notes
+
+## Open questions
+- Should "$1.234" be refused because dollars have two decimal places? The spec gives no limit, so it's read as 1.234 dollars, and the caller decides.
+- Should "0,123" be read as 123 where the comma separates groups? It's refused, since whoever typed it probably meant 0.123.
+
+## Rules that must always hold
+1. My amount is never off by a thousand. Only my region's decimal mark divides the whole part from the fraction.
+2. A group separator in the wrong place is an error, and is never just dropped.
+3. Every digit that I typed is kept, in order, including zeros at the end.
+4. While I'm typing a valid amount, I'm never told that it's wrong.
+5. If I'm told that a character is wrong, it's the first one that is: what came before it can still be finished.
+6. A text has one meaning. My sign and my currency are never guessed, and conventions that would need a guess are refused.
