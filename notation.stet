@@ -1,0 +1,80 @@
+// Reads the digits of a number, with its group separators and its decimal mark.
+
+pub type GroupSize = Int where it >= 1
+
+// One way to write a number. A number keeps to one set of digits and one separator, so conventions
+// that offer a choice of those have a Notation for each combination.
+pub data Notation {
+  digits: [Char; 10],  // from zero to nine
+  mark: Char,
+  separators: List<Char>,  // the characters that count as the one separator, if there is one
+  group_size: GroupSize,
+  last_group_size: GroupSize,  // of the group just before the decimal mark
+}
+
+// Where a reader is within a number. Each Int counts the digits so far in that part.
+type Place = start | ungrouped(Int) | after_leading_zero | group(Int) | fraction(Int)
+
+// Returns where one more character leads, or none if no number goes on that way.
+fn Notation.step(self, place: Place, c: Char) -> Place? {
+  if @digits.has(c) {
+    match place {
+      :start => if c == @digits[0] { :after_leading_zero } else { :ungrouped(1) }
+      :ungrouped(count) => :ungrouped(count + 1)
+      :after_leading_zero => :after_leading_zero
+      :group(count) if count < max(@group_size, @last_group_size) => :group(count + 1)
+      :group(_) => none
+      :fraction(count) => :fraction(count + 1)
+    }
+  } else if c == @mark and @can_take_mark(place) {
+    :fraction(0)
+  } else if @separators.has(c) and @can_take_separator(place) {
+    :group(0)
+  } else {
+    none
+  }
+}
+
+fn Notation.can_take_mark(self, place: Place) -> Bool {
+  match place {
+    :start | :ungrouped(_) | :after_leading_zero => true
+    :group(count) => count == @last_group_size
+    :fraction(_) => false
+  }
+}
+
+fn Notation.can_take_separator(self, place: Place) -> Bool {
+  match place {
+    :ungrouped(count) => count <= @group_size
+    :group(count) => count == @group_size
+    // Whoever types 0,123 is using the comma as a decimal mark, and doesn't mean 123.
+    :after_leading_zero => false
+    :start | :fraction(_) => false
+  }
+}
+
+fn Notation.can_end(self, place: Place) -> Bool {
+  match place {
+    :start => false
+    :ungrouped(_) | :after_leading_zero => true
+    :group(count) => count == @last_group_size
+    :fraction(count) => count > 0
+  }
+}
+
+pub data Scan {
+  reach: Size,  // how many characters are the beginning of some number
+  end: Size?,   // how many make the longest complete number
+}
+
+// Reads as much of a number as it can from the start of `chars`.
+pub fn Notation.scan(self, chars: [Char]) -> Scan {
+  var place = Place.start
+  var end: Size? = none
+  for at, c in chars {
+    place = @step(place, c) else return Scan { reach: at, end }
+    if @can_end(place) { end = at + 1 }
+  }
+
+  Scan { reach: chars.size, end }
+}
