@@ -1,5 +1,7 @@
 // Reads the digits of a number, with its group separators and its decimal mark.
 
+import ./number { Number }
+
 pub type GroupSize = Int where it >= 1
 
 // One way to write a number. A number keeps to one set of digits and one separator, so conventions
@@ -77,4 +79,23 @@ pub fn Notation.scan(self, chars: [Char]) -> Scan {
   }
 
   Scan { reach: chars.size, end }
+}
+
+// Returns the value of a number that `scan` found to be complete.
+pub fn Notation.value(self, chars: [Char], is_negative: Bool) -> Number {
+  mark_at = chars.find(@mark) else chars.size
+  Number {
+    is_negative,
+    whole: @ascii_digits(chars[..mark_at]),
+    fraction: @ascii_digits(chars[mark_at..]),
+  }
+}
+
+fn Notation.ascii_digits(self, chars: [Char]) -> Text {
+  var text = ""
+  for c in chars {
+    if @digits.find(c) is some(value) { text.push('0' + u8(value)) }
+  }
+
+  text
 }

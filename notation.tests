@@ -49,3 +49,8 @@ test "the last group can be longer or shorter than the others" {
   expect scanned(with_groups(3, 2), "1,234,56") == ("1,234,56", "1,234,56")
   expect scanned(with_groups(3, 2), "1,234.5") == ("1,23", "1,234")
 }
+
+test "a number's value has every digit, on its own side of the mark" {
+  expect with_groups(3, 3).value("1,234.500".char_list(), true).text() == "-1234.500"
+  expect with_groups(3, 3).value("1,234".char_list(), false).text() == "1234"
+}

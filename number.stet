@@ -1,0 +1,29 @@
+// An exact decimal of any length.
+
+import decimal
+
+pub type Digits = Text where it.bytes.all(byte => byte.is_digit())
+
+// A number with just the digits that were typed, as ASCII. So 1.5 and 1.50 are different Numbers,
+// as are 7 and 007, and 0 and -0.
+pub data Number {
+  is_negative: Bool,
+  whole: Digits,     // empty for .5
+  fraction: Digits,  // empty if there was no decimal mark
+}
+
+// Writes the number for other programs to read, as in -1234.50.
+pub Number is Shown {
+  fn text(self) -> Text {
+    sign = if @is_negative { "-" } else { "" }
+    whole = if @whole.is_empty() { "0" } else { @whole[..] }
+    if @fraction.is_empty() { "{sign}{whole}" } else { "{sign}{whole}.{@fraction}" }
+  }
+}
+
+// Converts to a Decimal type, or returns none if the number would need rounding or doesn't fit.
+pub fn Number.to<D: Decimal>(self) -> D? { D.read(@text()) }
+
+// Counts the number in its smallest units, such as cents if `places` is 2. Returns none if it would
+// need rounding or doesn't fit in an Int.
+pub fn Number.to_units(self, places: Size) -> Int? { decimal.read(@text(), places) }

@@ -1,0 +1,37 @@
+type Cents = Decimal(2)
+
+fn positive(whole: Digits, fraction: Digits) -> Number {
+  Number { is_negative: false, whole, fraction }
+}
+
+fn negative(whole: Digits, fraction: Digits) -> Number {
+  Number { is_negative: true, whole, fraction }
+}
+
+test "a number prints with all of its digits" {
+  expect "{negative("1234", "50")}" == "-1234.50"
+  expect "{positive("007", "")}" == "007"
+  expect "{positive("", "500")}" == "0.500"
+  expect "{negative("0", "00")}" == "-0.00"
+}
+
+test "a conversion is exact" {
+  expect negative("1234", "5").to<Cents>() == Cents.units(-123_450)
+  expect positive("007", "5000").to<Cents>() == Cents.units(750)
+  expect positive("", "5").to_units(3) == 500
+  expect negative("0", "00").to_units(0) == 0
+  expect positive("0".repeat(100) + "1", "0".repeat(100)).to_units(2) == 100
+}
+
+test "a conversion never rounds" {
+  expect positive("1", "234").to<Cents>() is none
+  expect positive("1", "0".repeat(100) + "1").to_units(2) is none
+}
+
+test "a conversion never overflows" {
+  expect positive("92233720368547758", "07").to_units(2) == Int.max_value()
+  expect positive("92233720368547758", "08").to_units(2) is none
+  expect negative("92233720368547758", "08").to_units(2) == Int.min_value()
+  expect negative("92233720368547758", "09").to<Cents>() is none
+  expect positive("1", "").to_units(1000) is none
+}
