@@ -11,6 +11,7 @@ pub type Digits = number.Digits
 
 pub type Conventions = conventions.Conventions
 pub type Grouping = conventions.Grouping
+pub type Negative = conventions.Negative
 pub type ConventionsError = conventions.ConventionsError
 pub type Number = number.Number
 
@@ -43,7 +44,7 @@ pub type Parser { grammar: Grammar }
 
 // Fails if the conventions are malformed, or would give some text two meanings.
 pub fn Parser.new(conventions: Conventions) -> Parser fails ConventionsError {
-  Parser { grammar: Grammar { notations: conventions.notations() } }
+  Parser { grammar: conventions.grammar() }
 }
 
 // Judges the text so far, for a field that someone is typing in.

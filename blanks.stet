@@ -9,3 +9,5 @@ pub const spaces: List<Char> = [' ', '\u{a0}', '\u{2007}', '\u{2009}', '\u{202f}
 pub fn is_blank(c: Char) -> Bool {
   spaces.has(c) or c is '\t' | '\n' | '\r' | '\u{61c}' | '\u{200e}' | '\u{200f}'
 }
+
+pub fn visible(chars: [Char]) -> List<Char> { chars.filter(c => not is_blank(c)) }

@@ -1,7 +1,8 @@
 // How a caller describes a region's amounts, and the checks that the description has one meaning.
 
 import unicode
-import ./blanks { is_blank, spaces }
+import ./blanks { is_blank, spaces, visible }
+import ./grammar { Frame, Grammar }
 import ./notation { GroupSize, Notation }
 
 pub data Conventions {
@@ -10,7 +11,11 @@ pub data Conventions {
   grouping: Grouping? = none,
   // Each is ten digits, from zero to nine. A number can use any one of them.
   digits: List<Text> = ["0123456789"],
+  negatives: List<Negative> = [:before("-"), :before("−")],
+  plus_signs: List<Text> = ["+"],  // These go before the number.
 }
+
+pub type Negative = before(Text) | after(Text) | parentheses
 
 // Groups are optional in a number, but one that has any separators must have them all.
 pub data Grouping {
@@ -26,6 +31,8 @@ pub type ConventionsError =
   | bad_group_size(Int)
   | blank(Char)
   | used_twice(Char)
+  | bad_symbol(Text)
+  | ambiguous(Text)  // It holds a text that would have two meanings.
 
 pub ConventionsError is Shown {
   fn text(self) -> Text {
@@ -36,12 +43,19 @@ pub ConventionsError is Shown {
       :bad_group_size(size) => "a group can't have {size} digits"
       :blank(c) => "the blank character U+{Int(c).hex(4).upper_ascii()} can't be used in a number"
       :used_twice(c) => "\"{c}\" has two meanings in a number"
+      :bad_symbol(symbol) => "\"{symbol}\" is blank, or could be taken for part of a number"
+      :ambiguous(example) => "\"{example}\" would have two meanings"
     }
   }
 }
 
+internal fn Conventions.grammar(self) -> Grammar {
+  notations = @notations()
+  Grammar { notations, frames: distinct_frames(@sign_frames(notations), notations[0].digits[1]) }
+}
+
 // Returns each combination of a set of digits and a separator.
-internal fn Conventions.notations(self) -> List<Notation> {
+fn Conventions.notations(self) -> List<Notation> {
   if @digits.is_empty() { fail ConventionsError.no_digits }
   digit_sets = @digits.map(digits => digit_set(digits))
   separators = if @grouping is some(grouping) { grouping.distinct_separators() } else { [[]] }
@@ -102,4 +116,49 @@ fn check_roles(digit_sets: [[Char; 10]], mark: Char, separators: [List<Char>]) {
   for at, c in used {
     if used[..at].has(c) { fail ConventionsError.used_twice(c) }
   }
+}
+
+// Returns a frame for each way to write a sign, including not writing one.
+fn Conventions.sign_frames(self, notations: [Notation]) -> List<Frame> {
+  var frames: List<Frame> = [Frame { before: [], after: [], is_negative: false }]
+  for sign in @plus_signs {
+    frames.push(Frame { before: affix(sign, notations), after: [], is_negative: false })
+  }
+
+  for negative in @negatives {
+    (before, after) = match negative {
+      :before(sign) => (affix(sign, notations), List<Char>())
+      :after(sign) => (List<Char>(), affix(sign, notations))
+      :parentheses => (affix("(", notations), affix(")", notations))
+    }
+
+    frames.push(Frame { before, after, is_negative: true })
+  }
+
+  frames
+}
+
+// Returns the visible characters of a symbol. It fails if they could hide a digit, or pass off a
+// misplaced mark or separator as something else.
+fn affix(symbol: Str, notations: [Notation]) -> List<Char> {
+  chars = visible(symbol.char_list())
+  has_digit = chars.any(c => notations.any(notation => notation.digits.has(c)))
+  is_punctuation = chars.all(c => notations.any(n => c == n.mark or n.separators.has(c)))
+  if has_digit or is_punctuation { fail ConventionsError.bad_symbol(symbol) }
+  chars
+}
+
+// Drops repeats, and fails if two frames look alike but differ in meaning. `digit` is for its
+// example.
+fn distinct_frames(frames: [Frame], digit: Char) -> List<Frame> {
+  var by_look = Map<(List<Char>, List<Char>), Frame>()
+  for frame in frames {
+    if by_look.get_or_insert((frame.before, frame.after), frame) != frame {
+      var example = ""
+      for c in frame.before + [digit] + frame.after { example.push_char(c) }
+      fail ConventionsError.ambiguous(example)
+    }
+  }
+
+  by_look.values()
 }

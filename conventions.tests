@@ -48,3 +48,18 @@ test "the only blank in a number is a space between groups" {
   expect with_digits([" 123456789"]).notations() fails :blank(' ')
   expect with_grouping(Grouping { separators: ['\t'] }).notations() fails :blank('\t')
 }
+
+fn with_minus(sign: Str) -> Conventions {
+  Conventions { ..with_grouping(Grouping { separators: [','] }), negatives: [:before(sign)] }
+}
+
+test "a sign can't be blank, or look like part of a number" {
+  expect with_minus(each("", " ", "\u{200e}", ",", ".", ". ,", "0", "-1"))
+    .grammar() fails :bad_symbol(_)
+}
+
+test "a sign can be repeated, but can't have two meanings" {
+  repeated = Conventions { decimal_mark: '.', negatives: [:before("-"), :before("\u{200e}-")] }
+  expect repeated.grammar().frames.count(frame => frame.is_negative) == 1
+  expect with_minus("+").grammar() fails :ambiguous("+1")
+}

@@ -3,11 +3,19 @@
 import amounts { Conventions, Grouping, Parser }
 
 pub fn american() -> Parser {
-  Parser(Conventions { decimal_mark: '.', grouping: Grouping { separators: [','] } })
+  Parser(Conventions {
+    decimal_mark: '.',
+    grouping: Grouping { separators: [','] },
+    negatives: [:before("-"), :parentheses],
+  })
 }
 
 pub fn german() -> Parser {
-  Parser(Conventions { decimal_mark: ',', grouping: Grouping { separators: ['.', ' '] } })
+  Parser(Conventions {
+    decimal_mark: ',',
+    grouping: Grouping { separators: ['.', ' '] },
+    negatives: [:before("-"), :after("-")],
+  })
 }
 
 pub fn indian() -> Parser {
