@@ -12,10 +12,14 @@ pub type Digits = number.Digits
 pub type Conventions = conventions.Conventions
 pub type Grouping = conventions.Grouping
 pub type Negative = conventions.Negative
+pub type Currency = conventions.Currency
+pub type PercentSign = conventions.PercentSign
+pub type Side = conventions.Side
 pub type ConventionsError = conventions.ConventionsError
-pub type Number = number.Number
 
-pub data Amount { number: Number }
+pub type Amount = grammar.Amount
+pub type Unit = grammar.Unit
+pub type Number = number.Number
 
 pub type Verdict =
   | complete(Amount)
@@ -51,7 +55,7 @@ pub fn Parser.new(conventions: Conventions) -> Parser fails ConventionsError {
 pub fn Parser.classify(self, text: Str) -> Verdict {
   chars = text.char_list()
   match @grammar.read(chars) {
-    :complete(number) => :complete(Amount { number })
+    :complete(amount) => :complete(amount)
     :stopped(reach) if reach == chars.size => :possible
     :stopped(index) =>
       :wrong(Mistake { character: chars[index], index, offset: text.first_chars(index).size })

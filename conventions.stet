@@ -2,7 +2,7 @@
 
 import unicode
 import ./blanks { is_blank, spaces, visible }
-import ./grammar { Frame, Grammar }
+import ./grammar { Frame, Grammar, Unit }
 import ./notation { GroupSize, Notation }
 
 pub data Conventions {
@@ -13,9 +13,19 @@ pub data Conventions {
   digits: List<Text> = ["0123456789"],
   negatives: List<Negative> = [:before("-"), :before("−")],
   plus_signs: List<Text> = ["+"],  // These go before the number.
+  currencies: List<Currency> = [],
+  percent_signs: List<PercentSign> = [],
 }
 
 pub type Negative = before(Text) | after(Text) | parentheses
+
+// A currency can be listed more than once, as for "$", "US$" and "USD".
+pub data Currency { symbol: Text, code: Text, side: Side = :either }
+
+pub data PercentSign { symbol: Text = "%", side: Side = :after }
+
+// Where a symbol goes, compared with the number.
+pub type Side = before | after | either
 
 // Groups are optional in a number, but one that has any separators must have them all.
 pub data Grouping {
@@ -51,7 +61,14 @@ pub ConventionsError is Shown {
 
 internal fn Conventions.grammar(self) -> Grammar {
   notations = @notations()
-  Grammar { notations, frames: distinct_frames(@sign_frames(notations), notations[0].digits[1]) }
+  signs = @sign_frames(notations)
+  var frames = copy signs
+  for symbol in @symbol_frames(notations) {
+    // Regions differ on whether it's -$5 or $-5, but both can only mean one thing.
+    for sign in signs { frames.extend([nested(sign, symbol), nested(symbol, sign)]) }
+  }
+
+  Grammar { notations, frames: distinct_frames(frames, notations[0].digits[1]) }
 }
 
 // Returns each combination of a set of digits and a separator.
@@ -136,6 +153,36 @@ fn Conventions.sign_frames(self, notations: [Notation]) -> List<Frame> {
   }
 
   frames
+}
+
+// Returns a frame for each place that a currency symbol or a percent sign can go.
+fn Conventions.symbol_frames(self, notations: [Notation]) -> List<Frame> {
+  money = @currencies.flat_map(currency => {
+    placed(affix(currency.symbol, notations), currency.side, :currency(currency.code))
+  })
+
+  money
+    + @percent_signs.flat_map(sign => placed(affix(sign.symbol, notations), sign.side, :percent))
+}
+
+fn placed(symbol: [Char], side: Side, unit: Unit) -> List<Frame> {
+  leading = Frame { before: symbol, after: [], is_negative: false, unit }
+  trailing = Frame { before: [], after: symbol, is_negative: false, unit }
+  match side {
+    :before => [leading]
+    :after => [trailing]
+    :either => [leading, trailing]
+  }
+}
+
+// Puts one frame inside another. One of them is a sign's, and the other is a symbol's.
+fn nested(outer: Frame, inner: Frame) -> Frame {
+  Frame {
+    before: outer.before + inner.before,
+    after: inner.after + outer.after,
+    is_negative: outer.is_negative or inner.is_negative,
+    unit: if outer.unit is :plain { inner.unit } else { outer.unit },
+  }
 }
 
 // Returns the visible characters of a symbol. It fails if they could hide a digit, or pass off a

@@ -63,3 +63,27 @@ test "a sign can be repeated, but can't have two meanings" {
   expect repeated.grammar().frames.count(frame => frame.is_negative) == 1
   expect with_minus("+").grammar() fails :ambiguous("+1")
 }
+
+fn with_currencies(take currencies: List<Currency>) -> Conventions {
+  Conventions { decimal_mark: '.', currencies, percent_signs: [PercentSign {}] }
+}
+
+test "a symbol can't be blank, or look like part of a number" {
+  expect with_currencies([Currency { symbol: each("", ".", "K1"), code: "XXX" }])
+    .grammar() fails :bad_symbol(_)
+}
+
+test "a symbol can't have two meanings" {
+  dollar = Currency { symbol: "$", code: "USD" }
+  expect with_currencies([dollar, Currency { symbol: "$", code: "CAD" }])
+    .grammar() fails :ambiguous("$1")
+  expect with_currencies([Currency { symbol: "%", code: "XXX" }]).grammar() fails :ambiguous("1%")
+}
+
+test "a symbol can't look like a sign and another symbol" {
+  currencies = ["R", "CR"].map(symbol => Currency { symbol, code: symbol })
+  expect Conventions {
+    ..with_currencies(currencies),
+    negatives: [:after("C")],
+  }.grammar() fails :ambiguous("1CR")
+}

@@ -4,15 +4,22 @@ import ./blanks { is_blank, visible }
 import ./notation { Notation }
 import ./number { Number }
 
-// What can surround a number, such as "(" and ")", and what that means. These two affixes have no
+pub type Unit =
+  | plain
+  | percent         // The number is as it was typed, so 12.5% is 12.5.
+  | currency(Text)  // It holds the currency's code.
+
+pub data Amount { number: Number, unit: Unit }
+
+// What can surround a number, such as "($" and ")", and what that means. These two affixes have no
 // blanks, and any blanks in the text around the number are skipped.
-pub data Frame { before: List<Char>, after: List<Char>, is_negative: Bool }
+pub data Frame { before: List<Char>, after: List<Char>, is_negative: Bool, unit: Unit = :plain }
 
 // An amount is a number in any of the notations, inside any of the frames.
 pub data Grammar { notations: List<Notation>, frames: List<Frame> }
 
 pub type Reading =
-  | complete(Number)
+  | complete(Amount)
   | stopped(Size)  // after this many characters, which are the beginning of some amount
 
 pub fn Grammar.read(self, chars: [Char]) -> Reading {
@@ -21,7 +28,7 @@ pub fn Grammar.read(self, chars: [Char]) -> Reading {
   var reach = start
   for notation in @notations {
     match @read_from(notation, chars, start) {
-      :complete(number) => return :complete(number)
+      :complete(amount) => return :complete(amount)
       :stopped(at) => reach = max(reach, at)
     }
   }
@@ -39,10 +46,11 @@ fn Grammar.read_from(self, notation: Notation, chars: [Char], start: Size) -> Re
   end = start + (scan.end else return :stopped(start + scan.reach))
   reach = end + affix_reach(closings, chars[end..])
   if reach == chars.size and @frame(before, visible(chars[end..])) is some(frame) {
-    return :complete(notation.value(chars[start..end], frame.is_negative))
+    number = notation.value(chars[start..end], frame.is_negative)
+    return :complete(Amount { number, unit: frame.unit })
   }
 
-  // Either may get further. After "1 ", the space could be a separator or come before a sign.
+  // Either may get further. After "1 ", the space could be a separator or come before a symbol.
   :stopped(max(start + scan.reach, reach))
 }
 

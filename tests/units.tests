@@ -1,0 +1,65 @@
+import amounts { Amount, Conventions, Currency, Number, Parser, PercentSign }
+import ./regions { american, egyptian, german, indian, verdict }
+
+test "money comes with its currency" {
+  number = Number { is_negative: true, whole: "1234", fraction: "50" }
+  expect american().parse("($1,234.50)") == Amount { number, unit: :currency("USD") }
+  expect verdict(american(), each("$5", "US$5", "USD 5", "5 USD")) == "5 USD"
+  expect verdict(american(), "CA$5") == "5 CAD"
+  expect verdict(german(), "1 234,50\u{a0}€") == "1234.50 EUR"
+  expect verdict(egyptian(), "\u{200f}١٬٢٣٤٫٥٠\u{a0}ج.م.\u{200f}") == "1234.50 EGP"
+}
+
+test "a percentage isn't divided by a hundred" {
+  expect verdict(american(), "12.50%") == "12.50%"
+  expect verdict(german(), "-12,5 %") == "-12.5%"
+  expect verdict(egyptian(), "١٢٪\u{61c}") == "12%"
+  turkish = Conventions { decimal_mark: ',', percent_signs: [PercentSign { side: :before }] }
+  expect verdict(Parser(turkish), "-%12,5") == "-12.5%"
+}
+
+test "a sign goes inside or outside the symbol" {
+  expect verdict(american(), each("-$5", "$-5", "($5)", "$(5)", "(5 USD)", "(5) USD")) == "-5 USD"
+  expect verdict(german(), each("-5 €", "€ -5", "€ 5-", "5- €", "5 €-")) == "-5 EUR"
+  expect verdict(american(), "-$-5") == "-$[-]"
+  expect verdict(american(), "$(5") == "possible"
+}
+
+test "an amount has one symbol at most, on a side where it belongs" {
+  expect verdict(american(), "5$") == "5[$]"
+  expect verdict(american(), "%5") == "[%]"
+  expect verdict(american(), "$5%") == "$5[%]"
+  expect verdict(american(), "$5 USD") == "$5 [U]"
+  expect verdict(american(), "€5") == "[€]"
+  expect verdict(indian(), "5%") == "5[%]"
+}
+
+test "a half-typed symbol is possible" {
+  expect verdict(american(), each("U", "US", "USD", "-US$", "5 U", "(5 USD")) == "possible"
+  expect verdict(american(), "US5") == "US[5]"
+  expect verdict(american(), "5 US$") == "5 US[$]"
+  expect verdict(american(), "usd 5") == "[u]"
+}
+
+test "a symbol doesn't excuse an unfinished group" {
+  expect verdict(german(), "1.23€") == "1.23[€]"
+  expect verdict(german(), "1 23 €") == "1 23[ ]"
+  expect verdict(american(), "$,123") == "$[,]"
+  expect verdict(american(), "1,%") == "1,[%]"
+}
+
+test "a symbol can contain the mark, a separator or a space" {
+  expect verdict(indian(), each("Rs.500", "Rs. 500", "Rs 500")) == "500 INR"
+  expect verdict(german(), "Fr.1.500") == "1500 CHF"
+  parser = Parser(Conventions {
+    decimal_mark: ',',
+    currencies: [
+      Currency { symbol: ",-", code: "NOK", side: :after },
+      Currency { symbol: "F CFA", code: "XOF" },
+    ],
+  })
+
+  expect verdict(parser, "100,-") == "100 NOK"
+  expect verdict(parser, "100,5") == "100.5"
+  expect verdict(parser, each("100 F CFA", "100FCFA")) == "100 XOF"
+}
