@@ -41,6 +41,7 @@ fn Grammar.read_from(self, notation: Notation, chars: [Char], start: Size) -> Re
   before = visible(chars[..start])
   closings = @closings(before)
   if closings.is_empty() { return :stopped(start) }
+  if chars.get(start) == notation.mark and not can_precede_mark(before) { return :stopped(start) }
 
   scan = notation.scan(chars[start..])
   end = start + (scan.end else return :stopped(start + scan.reach))
@@ -52,6 +53,13 @@ fn Grammar.read_from(self, notation: Notation, chars: [Char], start: Size) -> Re
 
   // Either may get further. After "1 ", the space could be a separator or come before a symbol.
   :stopped(max(start + scan.reach, reach))
+}
+
+// Whether a number that follows `before` can start with its decimal mark, as in $.50. After other
+// symbols a point may end an abbreviation, and Rs.500 is five hundred rupees, not half of one.
+fn can_precede_mark(before: [Char]) -> Bool {
+  last = before.last() else return true
+  last is '(' | '+' | '-' | '−' | '$' | '£' | '€'
 }
 
 // Returns what can come after a number that has `before` in front of it.

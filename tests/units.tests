@@ -63,3 +63,16 @@ test "a symbol can contain the mark, a separator or a space" {
   expect verdict(parser, "100,5") == "100.5"
   expect verdict(parser, each("100 F CFA", "100FCFA")) == "100 XOF"
 }
+
+test "the point of an abbreviation is never read as a decimal mark" {
+  parser = Parser(Conventions {
+    decimal_mark: '.',
+    currencies: [Currency { symbol: "Rs", code: "INR" }, Currency { symbol: "S/", code: "PEN" }],
+  })
+
+  expect verdict(parser, "Rs.500") == "Rs[.]"
+  expect verdict(parser, "S/ .500") == "S/ [.]"
+  expect verdict(parser, "Rs0.500") == "0.500 INR"
+  expect verdict(parser, ".500 Rs") == "0.500 INR"
+  expect verdict(american(), each("-$.50", "$-.50", "$(.50)")) == "-0.50 USD"
+}
