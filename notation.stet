@@ -14,22 +14,23 @@ pub data Notation {
   last_group_size: GroupSize,  // of the group just before the decimal mark
 }
 
-// Where a reader is within a number. Each Int counts the digits so far in that part.
-type Place = start | ungrouped(Int) | after_leading_zero | group(Int) | fraction(Int)
+// Where a reader is within a number. Each Int counts the digits so far in that group.
+type Place = start | first_group(Int) | ungrouped | group(Int) | after_mark | fraction
 
 // Returns where one more character leads, or none if no number goes on that way.
 fn Notation.step(self, place: Place, c: Char) -> Place? {
   if @digits.has(c) {
     match place {
-      :start => if c == @digits[0] { :after_leading_zero } else { :ungrouped(1) }
-      :ungrouped(count) => :ungrouped(count + 1)
-      :after_leading_zero => :after_leading_zero
+      // Whoever types 0,123 is using the comma as a decimal mark, and doesn't mean 123.
+      :start => if c == @digits[0] { :ungrouped } else { :first_group(1) }
+      :first_group(count) if count < @group_size => :first_group(count + 1)
+      :first_group(_) | :ungrouped => :ungrouped
       :group(count) if count < max(@group_size, @last_group_size) => :group(count + 1)
       :group(_) => none
-      :fraction(count) => :fraction(count + 1)
+      :after_mark | :fraction => :fraction
     }
   } else if c == @mark and @can_take_mark(place) {
-    :fraction(0)
+    :after_mark
   } else if @separators.has(c) and @can_take_separator(place) {
     :group(0)
   } else {
@@ -39,28 +40,25 @@ fn Notation.step(self, place: Place, c: Char) -> Place? {
 
 fn Notation.can_take_mark(self, place: Place) -> Bool {
   match place {
-    :start | :ungrouped(_) | :after_leading_zero => true
+    :start | :first_group(_) | :ungrouped => true
     :group(count) => count == @last_group_size
-    :fraction(_) => false
+    :after_mark | :fraction => false
   }
 }
 
 fn Notation.can_take_separator(self, place: Place) -> Bool {
   match place {
-    :ungrouped(count) => count <= @group_size
+    :first_group(_) => true
     :group(count) => count == @group_size
-    // Whoever types 0,123 is using the comma as a decimal mark, and doesn't mean 123.
-    :after_leading_zero => false
-    :start | :fraction(_) => false
+    :start | :ungrouped | :after_mark | :fraction => false
   }
 }
 
 fn Notation.can_end(self, place: Place) -> Bool {
   match place {
-    :start => false
-    :ungrouped(_) | :after_leading_zero => true
+    :first_group(_) | :ungrouped | :fraction => true
     :group(count) => count == @last_group_size
-    :fraction(count) => count > 0
+    :start | :after_mark => false
   }
 }
 
