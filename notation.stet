@@ -1,6 +1,9 @@
 // Reads the digits of a number, with its group separators and its decimal mark.
 
+import ./blanks { is_blank }
 import ./number { Number }
+
+part proofs/notation
 
 pub type GroupSize = Int where it >= 1
 
@@ -12,6 +15,51 @@ pub data Notation {
   separators: List<Char>,  // the characters that count as the one separator, if there is one
   group_size: GroupSize,
   last_group_size: GroupSize,  // of the group just before the decimal mark
+}
+  where not digits.has(mark) and not is_blank(mark),
+    every c in separators { c != mark and not digits.has(c) },
+    every c in digits { not is_blank(c) }
+
+// This is the definition of a number that the claims use: a whole part, a fraction or both.
+pub spec fn Notation.is_number(self, chars: [Char]) -> Bool {
+  (chars.size > 0 and @is_whole(chars)) or any at in 0..chars.size - 1 { @has_mark_at(chars, at) }
+}
+
+spec fn Notation.has_mark_at(self, chars: [Char], at: Int) -> Bool {
+  0 <= at < chars.size
+    and chars[at] == @mark
+    and @is_whole(chars[..at])
+    and @all_digits(chars[at + 1..])
+}
+
+// A whole part has either no separators, or all of them.
+spec fn Notation.is_whole(self, chars: [Char]) -> Bool {
+  @all_digits(chars) or @is_grouped(chars, @last_group_size)
+}
+
+// Whether `chars` is some leading groups, then a separator, and then `size` digits.
+spec fn Notation.is_grouped(self, chars: [Char], size: Int) -> Bool {
+  @ends_with_group(chars, size) and @is_leading_groups(chars[..chars.size - size - 1])
+}
+
+// Only the first group can be short, and it can't start with a zero.
+spec fn Notation.is_leading_groups(self, chars: [Char]) -> Bool {
+  if chars.size <= @group_size {
+    chars.size > 0 and @all_digits(chars) and chars[0] != @digits[0]
+  } else {
+    @ends_with_group(chars, @group_size)
+      and @is_leading_groups(chars[..chars.size - @group_size - 1])
+  }
+}
+
+spec fn Notation.ends_with_group(self, chars: [Char], size: Int) -> Bool {
+  0 <= size < chars.size
+    and @separators.has(chars[chars.size - size - 1])
+    and @all_digits(chars[chars.size - size..])
+}
+
+spec fn Notation.all_digits(self, chars: [Char]) -> Bool {
+  every c in chars { @digits.has(c) }
 }
 
 // Where a reader is within a number. Each Int counts the digits so far in that group.
@@ -69,10 +117,32 @@ pub data Scan {
 
 // Reads as much of a number as it can from the start of `chars`.
 pub fn Notation.scan(self, chars: [Char]) -> Scan {
+  claim result.reach <= chars.size and @begins_number(chars[..result.reach])
+  claim every k in 0..=chars.size {
+    if @begins_number(chars[..k]) { k <= result.reach }
+  }
+
+  claim if result.end is some(end) { end <= result.reach and @is_number(chars[..end]) }
+  claim every k in 0..=chars.size {
+    if @is_number(chars[..k]) { result.end is some(end) and k <= end }
+  }
+
   var place = Place.start
   var end: Size? = none
   for at, c in chars {
-    place = @step(place, c) else return Scan { reach: at, end }
+    invariant @place_after(chars[..at]) == place
+    invariant if end is some(size) { size <= at and @is_number(chars[..size]) }
+    invariant every k in 0..=at {
+      if @is_number(chars[..k]) { end is some(size) and k <= size }
+    }
+
+    prove chars[..at + 1][..at] == chars[..at]
+    proof steps_accept_numbers(self, chars[..at + 1])
+    place = @step(place, c) else {
+      proof scan_is_stuck(self, chars, at + 1)
+      return Scan { reach: at, end }
+    }
+
     if @can_end(place) { end = at + 1 }
   }
 

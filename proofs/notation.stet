@@ -1,0 +1,155 @@
+// Shows that the steps of a scan accept exactly what `is_number` defines.
+
+part of notation
+
+// Returns where the steps lead after all of `chars`.
+spec fn Notation.place_after(self, chars: [Char]) -> Place? {
+  last = chars.last() else return :start
+  @step(try @place_after(chars[..chars.size - 1]), last)
+}
+
+// The two lemmas at the end of this file show that this means what its name says.
+pub spec fn Notation.begins_number(self, chars: [Char]) -> Bool { @place_after(chars) is not none }
+
+// What's known about the characters that led to a place.
+spec fn Notation.describes(self, place: Place, chars: [Char]) -> Bool {
+  match place {
+    :start => chars.size == 0
+    :first_group(count) => count == chars.size <= @group_size and @is_leading_groups(chars)
+    :ungrouped => chars.size > 0 and @all_digits(chars)
+    :group(count) => count <= max(@group_size, @last_group_size) and @is_grouped(chars, count)
+    :after_mark => @has_mark_at(chars, chars.size - 1)
+    :fraction => any at in 0..chars.size - 1 { @has_mark_at(chars, at) }
+  }
+}
+
+proof fn place_describes(notation: Notation, chars: [Char]) {
+  claim if notation.place_after(chars) is some(place) { notation.describes(place, chars) }
+
+  if chars.size > 0 { place_describes(notation, chars[..chars.size - 1]) }
+}
+
+proof fn digits_are_read(notation: Notation, chars: [Char]) {
+  require chars.size > 0, notation.all_digits(chars)
+  claim if chars.size <= notation.group_size and chars[0] != notation.digits[0] {
+    notation.place_after(chars) is some(:first_group(count)) and count == chars.size
+  } else {
+    notation.place_after(chars) is some(:ungrouped)
+  }
+
+  if chars.size > 1 { digits_are_read(notation, chars[..chars.size - 1]) }
+}
+
+proof fn group_is_read(notation: Notation, chars: [Char], size: Int) {
+  require notation.is_grouped(chars, size),
+    size <= max(notation.group_size, notation.last_group_size)
+  claim notation.place_after(chars) is some(:group(count)) and count == size
+  decreases chars.size
+
+  rest = chars[..chars.size - 1]
+  if size > 0 {
+    prove rest[..rest.size - size] == chars[..chars.size - size - 1]
+    group_is_read(notation, rest, size - 1)
+  } else if rest.size <= notation.group_size {
+    digits_are_read(notation, rest)
+  } else {
+    group_is_read(notation, rest, notation.group_size)
+  }
+}
+
+proof fn whole_is_read(notation: Notation, chars: [Char]) {
+  require notation.is_whole(chars)
+  claim notation.place_after(chars) is some(place)
+    and notation.can_take_mark(place)
+    and (chars.size == 0 or notation.can_end(place))
+
+  if not notation.all_digits(chars) {
+    group_is_read(notation, chars, notation.last_group_size)
+  } else if chars.size > 0 {
+    digits_are_read(notation, chars)
+  }
+}
+
+proof fn fraction_is_read(notation: Notation, chars: [Char], at: Int) {
+  require notation.has_mark_at(chars, at)
+  claim notation.place_after(chars)
+    == if at == chars.size - 1 { some(Place.after_mark) } else { some(Place.fraction) }
+
+  rest = chars[..chars.size - 1]
+  if at == rest.size {
+    whole_is_read(notation, rest)
+  } else {
+    prove rest[..at] == chars[..at]
+    fraction_is_read(notation, rest, at)
+  }
+}
+
+proof fn steps_accept_numbers(notation: Notation, chars: [Char]) {
+  claim notation.is_number(chars)
+    == (notation.place_after(chars) is some(place) and notation.can_end(place))
+
+  place_describes(notation, chars)
+  if notation.is_whole(chars) { whole_is_read(notation, chars) }
+  prove every at in 0..chars.size - 1 {
+    if notation.has_mark_at(chars, at) { notation.place_after(chars) is some(:fraction) }
+  } by {
+    fraction_is_read(notation, chars, at)
+  }
+}
+
+proof fn prefix_begins(notation: Notation, chars: [Char], size: Int) {
+  require 0 <= size <= chars.size, notation.begins_number(chars)
+  claim notation.begins_number(chars[..size])
+
+  if size < chars.size {
+    prefix_begins(notation, chars[..chars.size - 1], size)
+    prove chars[..chars.size - 1][..size] == chars[..size]
+  }
+}
+
+proof fn scan_is_stuck(notation: Notation, chars: [Char], size: Int) {
+  require 0 <= size <= chars.size, not notation.begins_number(chars[..size])
+  claim every k in size..=chars.size {
+    not notation.begins_number(chars[..k]) and not notation.is_number(chars[..k])
+  } by {
+    steps_accept_numbers(notation, chars[..k])
+    if notation.begins_number(chars[..k]) { prefix_begins(notation, chars[..k], size) }
+    prove chars[..k][..size] == chars[..size]
+  }
+}
+
+pub proof fn number_prefix_begins(notation: Notation, number: [Char], size: Int) {
+  require 0 <= size <= number.size, notation.is_number(number)
+  claim notation.begins_number(number[..size])
+
+  steps_accept_numbers(notation, number)
+  prefix_begins(notation, number, size)
+}
+
+// Returns `chars` with enough digits added to make it a number. A group can be one too long to be
+// the last, and then it takes a separator as well.
+pub spec fn Notation.finished(self, chars: [Char]) -> [Char] {
+  match @place_after(chars) {
+    some(:group(count)) if count <= @last_group_size => chars + @zeros(@last_group_size - count)
+    some(:group(count)) => chars
+      + @zeros(@group_size - count)
+      + [@separators.first() else @mark]
+      + @zeros(@last_group_size)
+    some(:start) | some(:after_mark) => chars + @zeros(1)
+    else => chars
+  }
+}
+
+spec fn Notation.zeros(self, count: Int) -> [Char] {
+  claim result.size == max(count, 0) and @all_digits(result)
+
+  if count <= 0 { [] } else { @zeros(count - 1) + [@digits[0]] }
+}
+
+pub proof fn beginning_can_finish(notation: Notation, chars: [Char]) {
+  require notation.begins_number(chars)
+  claim chars.is_prefix_of(notation.finished(chars))
+    and notation.is_number(notation.finished(chars))
+
+  place_describes(notation, chars)
+}
