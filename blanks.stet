@@ -10,4 +10,10 @@ pub fn is_blank(c: Char) -> Bool {
   spaces.has(c) or c is '\t' | '\n' | '\r' | '\u{61c}' | '\u{200e}' | '\u{200f}'
 }
 
-pub fn visible(chars: [Char]) -> List<Char> { chars.filter(c => not is_blank(c)) }
+pub fn visible(chars: [Char]) -> List<Char> {
+  claim result == without_blanks(chars)
+
+  chars.filter(c => not is_blank(c))
+}
+
+pub spec fn without_blanks(chars: [Char]) -> [Char] { chars.filter(c => not is_blank(c)) }

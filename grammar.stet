@@ -1,8 +1,13 @@
 // Reads a whole amount, by trying each way that the conventions have to write one.
 
-import ./blanks { is_blank, visible }
-import ./notation { Notation }
+import ./blanks { is_blank, visible, without_blanks }
+import ./notation {
+  Notation, beginning_can_finish, number_begins_visibly, number_ends_with_digit,
+  number_prefix_begins,
+}
 import ./number { Number }
+
+part proofs/grammar
 
 pub type Unit =
   | plain
@@ -14,56 +19,142 @@ pub data Amount { number: Number, unit: Unit }
 // What can surround a number, such as "($" and ")", and what that means. These two affixes have no
 // blanks, and any blanks in the text around the number are skipped.
 pub data Frame { before: List<Char>, after: List<Char>, is_negative: Bool, unit: Unit = :plain }
+  where before.all(c => not is_blank(c)) and after.all(c => not is_blank(c))
 
 // An amount is a number in any of the notations, inside any of the frames.
 pub data Grammar { notations: List<Notation>, frames: List<Frame> }
+  where notations.size > 0 and frames.size > 0,
+    every notation in notations {
+      every frame in frames {
+        every digit in notation.digits {
+          not frame.before.has(digit) and not frame.after.has(digit)
+        }
+      }
+    }
+
+// One way to take a text apart, in which its number is from `start` to `end`.
+pub spec data Layout { notation: Notation, frame: Frame, start: Int, end: Int }
+
+// This is the definition of an amount that the claims use.
+pub spec fn Grammar.is_amount(self, chars: [Char]) -> Bool {
+  any layout: Layout { @fits(chars, layout) }
+}
+
+pub spec fn Grammar.fits(self, chars: [Char], layout: Layout) -> Bool {
+  @opens(chars, layout.notation, layout.frame, layout.start)
+    and layout.start < layout.end <= chars.size
+    and layout.notation.is_number(chars[layout.start..layout.end])
+    and without_blanks(chars[layout.end..]) == layout.frame.after
+}
+
+// Whether the text opens with the frame, so that a number can be at `start`.
+spec fn Grammar.opens(self, chars: [Char], notation: Notation, frame: Frame, start: Int) -> Bool {
+  @notations.has(notation)
+    and @frames.has(frame)
+    and 0 <= start < chars.size
+    and without_blanks(chars[..start]) == frame.before
+    and (chars[start] != notation.mark or @is_clear_mark(frame.before, notation.mark))
+}
+
+// A number can only start with its decimal mark if that couldn't be part of a symbol.
+spec fn Grammar.is_clear_mark(self, before: [Char], mark: Char) -> Bool {
+  (before.size == 0 or can_precede_mark(before[before.size - 1]))
+    and every frame in @frames { not (before + [mark]).is_prefix_of(frame.before) }
+}
+
+pub spec data Ending { chars: List<Char> }
+
+// Whether the text is an amount, or more typing could make it one.
+pub spec fn Grammar.begins_amount(self, chars: [Char]) -> Bool {
+  any ending: Ending { @is_amount(chars + ending.chars) }
+}
 
 pub type Reading =
   | complete(Amount)
   | stopped(Size)  // after this many characters, which are the beginning of some amount
 
 pub fn Grammar.read(self, chars: [Char]) -> Reading {
+  claim (result is :complete(_)) == @is_amount(chars)
+  claim if result is :stopped(reach) {
+    reach <= chars.size
+      and @begins_amount(chars[..reach])
+      and every k in reach + 1..=chars.size { not @begins_amount(chars[..k]) }
+  }
+
   // No affix has a digit, so a number can only start where the opening affixes stop matching.
-  start = affix_reach(@frames.map(frame => frame.before[..]), chars)
+  start = @opening_reach(chars)
   var reach = start
-  for notation in @notations {
+  proof opening_can_finish(self, chars[..start])
+  for done, notation in @notations {
+    invariant start <= reach <= chars.size and @begins_amount(chars[..reach])
+    invariant every i in 0..done { @is_stopped(chars, @notations[i], start, reach) }
+
     match @read_from(notation, chars, start) {
       :complete(amount) => return :complete(amount)
       :stopped(at) => reach = max(reach, at)
     }
   }
 
+  proof nothing_goes_further(self, chars, start, reach)
   :stopped(reach)
+}
+
+fn Grammar.opening_reach(self, chars: [Char]) -> Size {
+  claim @opening_ends_at(chars, result)
+
+  affix_reach(@frames.map(frame => frame.before[..]), chars)
 }
 
 // Reads a number at `start`, and then the rest of a frame that opens with what's before it.
 fn Grammar.read_from(self, notation: Notation, chars: [Char], start: Size) -> Reading {
+  proved require @notations.has(notation), @opening_ends_at(chars, start)
+  claim if result is :complete(_) { @is_amount(chars) }
+  claim if result is :stopped(at) {
+    start <= at <= chars.size
+      and (at == start or @begins_amount(chars[..at]))
+      and @is_stopped(chars, notation, start, at)
+  }
+
   before = visible(chars[..start])
   closings = @closings(before)
   if closings.is_empty() { return :stopped(start) }
-  if chars.get(start) == notation.mark and not can_precede_mark(before) { return :stopped(start) }
+  if chars.get(start) == notation.mark
+      and before.last() is some(last)
+      and not can_precede_mark(last) {
+    return :stopped(start)
+  }
 
   scan = notation.scan(chars[start..])
+  proof scan_can_finish(self, chars, notation, start, start + scan.reach)
   end = start + (scan.end else return :stopped(start + scan.reach))
   reach = end + affix_reach(closings, chars[end..])
+  proof closing_can_finish(self, chars, notation, start, end, reach)
   if reach == chars.size and @frame(before, visible(chars[end..])) is some(frame) {
+    prove @fits(chars, Layout { notation, frame, start, end })
     number = notation.value(chars[start..end], frame.is_negative)
     return :complete(Amount { number, unit: frame.unit })
   }
+
+  proof closing_is_stopped(self, chars, notation, start, end, max(start + scan.reach, reach))
 
   // Either may get further. After "1 ", the space could be a separator or come before a symbol.
   :stopped(max(start + scan.reach, reach))
 }
 
-// Whether a number that follows `before` can start with its decimal mark, as in $.50. After other
+// Whether a number that follows `c` can start with its decimal mark, as in $.50. After other
 // symbols a point may end an abbreviation, and Rs.500 is five hundred rupees, not half of one.
-fn can_precede_mark(before: [Char]) -> Bool {
-  last = before.last() else return true
-  last is '(' | '+' | '-' | '−' | '$' | '£' | '€'
-}
+fn can_precede_mark(c: Char) -> Bool { c is '(' | '+' | '-' | '−' | '$' | '£' | '€' }
 
 // Returns what can come after a number that has `before` in front of it.
 fn Grammar.closings(self, before: [Char]) -> List<[Char]> {
+  claim every frame in @frames {
+    if frame.before == before { result.has(frame.after) }
+  }
+
+  claim every after in result {
+    any frame in @frames { frame.before == before and frame.after == after }
+  }
+
   @frames.filter_map(frame => if frame.before == before { frame.after[..] } else { none })
 }
 
@@ -73,11 +164,28 @@ fn Grammar.frame(self, before: [Char], after: [Char]) -> read Frame? {
 
 // Returns how many characters are the beginning of some affix, once their blanks are left out.
 fn affix_reach(affixes: [[Char]], chars: [Char]) -> Size {
+  proved require affixes.size > 0
+  claim result <= chars.size
+  claim any affix in affixes { without_blanks(chars[..result]).is_prefix_of(affix) }
+  claim every affix in affixes {
+    every k in result + 1..=chars.size { not without_blanks(chars[..k]).is_prefix_of(affix) }
+  }
+
   var seen = List<Char>()
   for at, c in chars {
+    invariant seen == without_blanks(chars[..at])
+    invariant any affix in affixes { seen.is_prefix_of(affix) }
+
+    proof one_more_char(chars, at)
     if is_blank(c) { continue }
     seen.push(c)
-    if not affixes.any(affix => affix.starts_with(seen)) { return at }
+    if not affixes.any(affix => affix.starts_with(seen)) {
+      prove every k in at + 1..=chars.size { seen.is_prefix_of(without_blanks(chars[..k])) } by {
+        visible_prefix(chars, at + 1, k)
+      }
+
+      return at
+    }
   }
 
   chars.size

@@ -8,7 +8,7 @@ spec fn Notation.place_after(self, chars: [Char]) -> Place? {
   @step(try @place_after(chars[..chars.size - 1]), last)
 }
 
-// The two lemmas at the end of this file show that this means what its name says.
+// `number_prefix_begins` and `beginning_can_finish` show that this means what its name says.
 pub spec fn Notation.begins_number(self, chars: [Char]) -> Bool { @place_after(chars) is not none }
 
 // What's known about the characters that led to a place.
@@ -124,6 +124,22 @@ pub proof fn number_prefix_begins(notation: Notation, number: [Char], size: Int)
 
   steps_accept_numbers(notation, number)
   prefix_begins(notation, number, size)
+}
+
+pub proof fn number_begins_visibly(notation: Notation, chars: [Char]) {
+  require chars.size > 0, notation.begins_number(chars)
+  claim notation.digits.has(chars[0]) or chars[0] == notation.mark
+
+  prefix_begins(notation, chars, 1)
+}
+
+pub proof fn number_ends_with_digit(notation: Notation, chars: [Char]) {
+  require notation.is_number(chars)
+  claim chars.size > 0
+    and notation.digits.has(chars[chars.size - 1])
+    and notation.begins_number(chars)
+
+  steps_accept_numbers(notation, chars)
 }
 
 // Returns `chars` with enough digits added to make it a number. A group can be one too long to be

@@ -1,0 +1,333 @@
+// Shows that a reading stops exactly where the text stops being the beginning of an amount.
+
+part of grammar
+
+// Whether `start` is as far as the text matches the beginning of any frame.
+spec fn Grammar.opening_ends_at(self, chars: [Char], start: Int) -> Bool {
+  0 <= start <= chars.size
+    and (any frame in @frames { without_blanks(chars[..start]).is_prefix_of(frame.before) })
+    and every frame in @frames {
+      every k in start + 1..=chars.size {
+        not without_blanks(chars[..k]).is_prefix_of(frame.before)
+      }
+    }
+}
+
+// Whether the first `size` characters end in a number at `start`, or in the frame's closing after
+// it.
+spec fn goes_on(chars: [Char], notation: Notation, frame: Frame, start: Int, size: Int) -> Bool {
+  0 <= start < size <= chars.size
+    and (notation.begins_number(chars[start..size]) or any end in start + 1..=size {
+      notation.is_number(chars[start..end])
+        and without_blanks(chars[end..size]).is_prefix_of(frame.after)
+    })
+}
+
+// Whether a number at `start` in this notation makes no amount of the text, and leads no further
+// than `reach`.
+spec fn Grammar.is_stopped(
+  self,
+  chars: [Char],
+  notation: Notation,
+  start: Int,
+  reach: Int,
+) -> Bool {
+  every frame in @frames {
+    if @opens(chars, notation, frame, start) {
+      (every k in reach + 1..=chars.size { not goes_on(chars, notation, frame, start, k) })
+        and every end in start + 1..=chars.size {
+          not (notation.is_number(chars[start..end])
+            and without_blanks(chars[end..]) == frame.after)
+        }
+    }
+  }
+}
+
+proof fn blanks_join(a: [Char], b: [Char]) {
+  claim without_blanks(a + b) == without_blanks(a) + without_blanks(b)
+
+  filter_join(a, b, c => not is_blank(c))
+}
+
+proof fn one_more_char(chars: [Char], at: Int) {
+  require 0 <= at < chars.size
+  claim without_blanks(chars[..at + 1])
+    == without_blanks(chars[..at]) + if is_blank(chars[at]) { [] } else { [chars[at]] }
+
+  prove chars[..at + 1] == chars[..at] + [chars[at]]
+
+  blanks_join(chars[..at], [chars[at]])
+}
+
+proof fn visible_prefix(chars: [Char], short: Int, long: Int) {
+  require 0 <= short <= long <= chars.size
+  claim without_blanks(chars[..short]).is_prefix_of(without_blanks(chars[..long]))
+
+  prove chars[..long] == chars[..short] + chars[short..long]
+
+  blanks_join(chars[..short], chars[short..long])
+}
+
+// Returns what has to be typed after `chars` to finish the affix.
+spec fn rest_of(affix: [Char], chars: [Char]) -> [Char] {
+  affix[min(without_blanks(chars).size, affix.size)..]
+}
+
+proof fn affix_can_finish(affix: [Char], chars: [Char]) {
+  require without_blanks(chars).is_prefix_of(affix), every c in affix { not is_blank(c) }
+  claim without_blanks(chars + rest_of(affix, chars)) == affix
+
+  blanks_join(chars, rest_of(affix, chars))
+  filter_all(rest_of(affix, chars), c => not is_blank(c))
+}
+
+proof fn parts_make_amount(
+  grammar: Grammar,
+  notation: Notation,
+  frame: Frame,
+  head: [Char],
+  number: [Char],
+  tail: [Char],
+) {
+  require grammar.notations.has(notation), grammar.frames.has(frame), notation.is_number(number)
+  require without_blanks(head) == frame.before, without_blanks(tail) == frame.after
+  require number.size > 0
+    and (number[0] != notation.mark or grammar.is_clear_mark(frame.before, notation.mark))
+  claim grammar.is_amount(head + number + tail)
+
+  chars = head + number + tail
+  end = head.size + number.size
+  prove chars[..head.size] == head and chars[head.size..end] == number and chars[end..] == tail
+  prove grammar.fits(chars, Layout { notation, frame, start: head.size, end })
+}
+
+proof fn prefix_begins_amount(grammar: Grammar, chars: [Char], amount: [Char]) {
+  require chars.is_prefix_of(amount), grammar.is_amount(amount)
+  claim grammar.begins_amount(chars)
+
+  ending = Ending { chars: amount[chars.size..] }
+  prove chars + ending.chars == amount
+}
+
+proof fn opening_can_finish(grammar: Grammar, chars: [Char]) {
+  require any frame in grammar.frames { without_blanks(chars).is_prefix_of(frame.before) }
+  claim grammar.begins_amount(chars)
+
+  if grammar.frames.first_where(frame => without_blanks(chars).is_prefix_of(frame.before))
+      is some(frame) {
+    notation = grammar.notations[0]
+    head = chars + rest_of(frame.before, chars)
+    number = [notation.digits[0]]
+    affix_can_finish(frame.before, chars)
+    filter_all(frame.after, c => not is_blank(c))
+    parts_make_amount(grammar, notation, frame, head, number, frame.after)
+    prefix_begins_amount(grammar, chars, head + number + frame.after)
+  }
+}
+
+// Whether the tests that `read_from` makes before it scans have passed.
+spec fn Grammar.can_scan(self, chars: [Char], notation: Notation, start: Int) -> Bool {
+  @notations.has(notation) and @opening_ends_at(chars, start) and {
+    before = without_blanks(chars[..start])
+    (any frame in @frames { frame.before == before })
+      and (chars.get(start) != notation.mark
+        or before.size == 0
+        or can_precede_mark(before[before.size - 1]))
+  }
+}
+
+proof fn scan_opens(grammar: Grammar, chars: [Char], notation: Notation, frame: Frame, start: Int) {
+  require grammar.can_scan(chars, notation, start), start < chars.size
+  require grammar.frames.has(frame), frame.before == without_blanks(chars[..start])
+  claim grammar.opens(chars, notation, frame, start)
+
+  one_more_char(chars, start)
+}
+
+proof fn scan_can_finish(
+  grammar: Grammar,
+  chars: [Char],
+  notation: Notation,
+  start: Int,
+  reach: Int,
+) {
+  require grammar.can_scan(chars, notation, start)
+  require start <= reach <= chars.size, notation.begins_number(chars[start..reach])
+  claim reach == start or grammar.begins_amount(chars[..reach])
+
+  if reach > start
+      and grammar.frames.first_where(frame => frame.before == without_blanks(chars[..start]))
+        is some(frame) {
+    number = notation.finished(chars[start..reach])
+    scan_opens(grammar, chars, notation, frame, start)
+    beginning_can_finish(notation, chars[start..reach])
+    filter_all(frame.after, c => not is_blank(c))
+    prove number[0] == chars[start]
+    parts_make_amount(grammar, notation, frame, chars[..start], number, frame.after)
+    prefix_begins_amount(grammar, chars[..reach], chars[..start] + number + frame.after)
+  }
+}
+
+proof fn closing_can_finish(
+  grammar: Grammar,
+  chars: [Char],
+  notation: Notation,
+  start: Int,
+  end: Int,
+  reach: Int,
+) {
+  require grammar.can_scan(chars, notation, start)
+  require start <= end <= reach <= chars.size, notation.is_number(chars[start..end])
+  require any frame in grammar.frames {
+    frame.before == without_blanks(chars[..start])
+      and without_blanks(chars[end..reach]).is_prefix_of(frame.after)
+  }
+
+  claim start < end and grammar.begins_amount(chars[..reach])
+
+  if grammar.frames.first_where(
+    frame => frame.before == without_blanks(chars[..start])
+      and without_blanks(chars[end..reach]).is_prefix_of(frame.after)
+  ) is some(frame) {
+    tail = chars[end..reach] + rest_of(frame.after, chars[end..reach])
+    scan_opens(grammar, chars, notation, frame, start)
+    affix_can_finish(frame.after, chars[end..reach])
+    parts_make_amount(grammar, notation, frame, chars[..start], chars[start..end], tail)
+    prefix_begins_amount(grammar, chars[..reach], chars[..start] + chars[start..end] + tail)
+  }
+}
+
+proof fn affix_has_no_digit(notation: Notation, affix: [Char], chars: [Char], at: Int) {
+  require 0 <= at < chars.size, notation.digits.has(chars[at])
+  require every digit in notation.digits { not affix.has(digit) }
+  claim not without_blanks(chars).is_prefix_of(affix)
+
+  prove without_blanks(chars).has(chars[at])
+}
+
+// Only the longest number needs trying, since a shorter one would leave a digit in the closing.
+proof fn closing_is_stopped(
+  grammar: Grammar,
+  chars: [Char],
+  notation: Notation,
+  start: Int,
+  end: Int,
+  reach: Int,
+) {
+  require grammar.notations.has(notation),
+    0 <= start < end <= reach <= chars.size,
+    notation.is_number(chars[start..end])
+  require every k in end + 1..=chars.size { not notation.is_number(chars[start..k]) }
+  require every k in reach + 1..=chars.size { not notation.begins_number(chars[start..k]) }
+  require every frame in grammar.frames {
+    if frame.before == without_blanks(chars[..start]) {
+      without_blanks(chars[end..]) != frame.after and every k in reach + 1..=chars.size {
+        not without_blanks(chars[end..k]).is_prefix_of(frame.after)
+      }
+    }
+  }
+
+  claim grammar.is_stopped(chars, notation, start, reach)
+
+  number_ends_with_digit(notation, chars[start..end])
+  prove every frame in grammar.frames {
+    every shorter in start..end {
+      every k in end..=chars.size {
+        not without_blanks(chars[shorter..k]).is_prefix_of(frame.after)
+      }
+    }
+  } by {
+    affix_has_no_digit(notation, frame.after, chars[shorter..k], end - 1 - shorter)
+  }
+}
+
+proof fn start_is_forced(
+  grammar: Grammar,
+  chars: [Char],
+  notation: Notation,
+  frame: Frame,
+  at: Int,
+  start: Int,
+) {
+  require grammar.opening_ends_at(chars, start), grammar.opens(chars, notation, frame, at)
+  require notation.digits.has(chars[at]) or chars[at] == notation.mark
+  claim at == start
+
+  prove without_blanks(chars[..at]).is_prefix_of(frame.before)
+
+  if at < start
+      and grammar.frames.first_where(
+        other => without_blanks(chars[..start]).is_prefix_of(other.before)
+      ) is some(other) {
+    one_more_char(chars, at)
+    visible_prefix(chars, at + 1, start)
+    prove (frame.before + [chars[at]]).is_prefix_of(other.before)
+    prove other.before[frame.before.size] == chars[at]
+  }
+}
+
+proof fn layout_starts_at(grammar: Grammar, chars: [Char], layout: Layout, start: Int) {
+  require grammar.opening_ends_at(chars, start), grammar.fits(chars, layout)
+  claim layout.start == start
+
+  number_ends_with_digit(layout.notation, chars[layout.start..layout.end])
+  number_begins_visibly(layout.notation, chars[layout.start..layout.end])
+  start_is_forced(grammar, chars, layout.notation, layout.frame, layout.start, start)
+}
+
+// If the text agrees with some amount for `size` characters, then a reading gets that far.
+proof fn amount_is_followed(
+  grammar: Grammar,
+  chars: [Char],
+  start: Int,
+  amount: [Char],
+  layout: Layout,
+  size: Int,
+) {
+  require grammar.opening_ends_at(chars, start), grammar.fits(amount, layout)
+  require start < size <= chars.size, size <= amount.size, chars[..size] == amount[..size]
+  claim grammar.opens(chars, layout.notation, layout.frame, start)
+    and goes_on(chars, layout.notation, layout.frame, start, size)
+
+  notation = layout.notation
+  number = amount[layout.start..layout.end]
+  if size <= layout.start {
+    visible_prefix(amount, size, layout.start)
+    prove without_blanks(chars[..size]).is_prefix_of(layout.frame.before)
+  } else {
+    prove chars[..layout.start] == amount[..layout.start] and chars[layout.start] == number[0]
+    number_ends_with_digit(notation, number)
+    number_begins_visibly(notation, number)
+    start_is_forced(grammar, chars, notation, layout.frame, layout.start, start)
+    if size <= layout.end {
+      number_prefix_begins(notation, number, size - start)
+      prove chars[start..size] == number[..size - start]
+    } else {
+      tail = amount[layout.end..]
+      visible_prefix(tail, size - layout.end, tail.size)
+      prove chars[start..layout.end] == number
+        and chars[layout.end..size] == tail[..size - layout.end]
+      prove without_blanks(chars[layout.end..size]).is_prefix_of(layout.frame.after)
+    }
+  }
+}
+
+proof fn nothing_goes_further(grammar: Grammar, chars: [Char], start: Int, reach: Int) {
+  require grammar.opening_ends_at(chars, start), start <= reach <= chars.size
+  require every notation in grammar.notations { grammar.is_stopped(chars, notation, start, reach) }
+  claim not grammar.is_amount(chars)
+  claim every k in reach + 1..=chars.size { not grammar.begins_amount(chars[..k]) }
+
+  prove every layout: Layout { not grammar.fits(chars, layout) } by {
+    if grammar.fits(chars, layout) { layout_starts_at(grammar, chars, layout, start) }
+  }
+
+  prove every k in reach + 1..=chars.size {
+    every ending: Ending {
+      every layout: Layout { not grammar.fits(chars[..k] + ending.chars, layout) }
+    }
+  } by {
+    amount = chars[..k] + ending.chars
+    if grammar.fits(amount, layout) { amount_is_followed(grammar, chars, start, amount, layout, k) }
+  }
+}
