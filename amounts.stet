@@ -53,7 +53,23 @@ pub fn Parser.new(conventions: Conventions) -> Parser fails ConventionsError {
 
 // Judges the text so far, for a field that someone is typing in.
 pub fn Parser.classify(self, text: Str) -> Verdict {
+  spec typed = text.char_list()
+
+  claim (result is :complete(_)) == @grammar.is_amount(typed)
+  claim (result is :wrong(_)) == not @grammar.begins_amount(typed)
+  claim if result is :wrong(mistake) {
+    mistake.index < typed.size
+      and mistake.character == typed[mistake.index]
+      and @grammar.begins_amount(typed[..mistake.index])
+      and not @grammar.begins_amount(typed[..mistake.index + 1])
+  }
+
+  claim if result is :wrong(mistake) {
+    text.is_boundary(mistake.offset) and text[..mistake.offset].char_count() == mistake.index
+  }
+
   chars = text.char_list()
+  proof grammar.amount_begins_itself(@grammar, chars)
   match @grammar.read(chars) {
     :complete(amount) => :complete(amount)
     :stopped(reach) if reach == chars.size => :possible
@@ -64,9 +80,25 @@ pub fn Parser.classify(self, text: Str) -> Verdict {
 
 // Reads a text that's finished.
 pub fn Parser.parse(self, text: Str) -> Amount fails ParseError {
+  claim match @classify(text) {
+    :complete(amount) => succeeds and result == amount
+    :possible => fails :incomplete
+    :wrong(mistake) => fails :wrong(reported) and reported == mistake
+  }
+
   match @classify(text) {
     :complete(amount) => amount
     :possible => fail :incomplete
     :wrong(mistake) => fail :wrong(mistake)
   }
+}
+
+// Nobody who is partway through a valid amount is told that it's wrong.
+pub proof fn no_prefix_is_wrong(parser: Parser, typed: Str, finished: Str) {
+  require finished.starts_with(typed), parser.classify(finished) is :complete(_)
+  claim parser.classify(typed) is not :wrong(_)
+
+  prove typed.char_list().is_prefix_of(finished.char_list())
+
+  grammar.prefix_begins_amount(parser.grammar, typed.char_list(), finished.char_list())
 }

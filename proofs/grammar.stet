@@ -101,12 +101,18 @@ proof fn parts_make_amount(
   prove grammar.fits(chars, Layout { notation, frame, start: head.size, end })
 }
 
-proof fn prefix_begins_amount(grammar: Grammar, chars: [Char], amount: [Char]) {
+pub proof fn prefix_begins_amount(grammar: Grammar, chars: [Char], amount: [Char]) {
   require chars.is_prefix_of(amount), grammar.is_amount(amount)
   claim grammar.begins_amount(chars)
 
   ending = Ending { chars: amount[chars.size..] }
   prove chars + ending.chars == amount
+}
+
+pub proof fn amount_begins_itself(grammar: Grammar, chars: [Char]) {
+  claim if grammar.is_amount(chars) { grammar.begins_amount(chars) }
+
+  if grammar.is_amount(chars) { prefix_begins_amount(grammar, chars, chars) }
 }
 
 proof fn opening_can_finish(grammar: Grammar, chars: [Char]) {
