@@ -56,6 +56,7 @@ pub fn Parser.classify(self, text: Str) -> Verdict {
   spec typed = text.char_list()
 
   claim (result is :complete(_)) == @grammar.is_amount(typed)
+  claim if result is :complete(amount) { @grammar.can_mean(typed, amount) }
   claim (result is :wrong(_)) == not @grammar.begins_amount(typed)
   claim if result is :wrong(mistake) {
     mistake.index < typed.size
@@ -101,4 +102,14 @@ pub proof fn no_prefix_is_wrong(parser: Parser, typed: Str, finished: Str) {
   prove typed.char_list().is_prefix_of(finished.char_list())
 
   grammar.prefix_begins_amount(parser.grammar, typed.char_list(), finished.char_list())
+}
+
+// The digits of an amount are all the digits in the text, in order, wherever they were typed.
+pub proof fn no_digit_is_lost(parser: Parser, text: Str, amount: Amount) {
+  require parser.classify(text) == :complete(amount)
+  claim any notation in parser.grammar.notations {
+    amount.number.whole.bytes + amount.number.fraction.bytes == notation.digits_in(text.char_list())
+  }
+
+  grammar.meaning_has_all_digits(parser.grammar, text.char_list(), amount)
 }

@@ -62,6 +62,18 @@ spec fn Grammar.is_clear_mark(self, before: [Char], mark: Char) -> Bool {
     and every frame in @frames { not (before + [mark]).is_prefix_of(frame.before) }
 }
 
+// Whether the amount has the digits, the sign and the unit that this layout finds in the text.
+pub spec fn Layout.gives(self, chars: [Char], amount: Amount) -> Bool {
+  0 <= @start <= @end <= chars.size
+    and @notation.has_digits_of(amount.number, chars[@start..@end])
+    and amount.number.is_negative == @frame.is_negative
+    and amount.unit == @frame.unit
+}
+
+pub spec fn Grammar.can_mean(self, chars: [Char], amount: Amount) -> Bool {
+  any layout: Layout { @fits(chars, layout) and layout.gives(chars, amount) }
+}
+
 pub spec data Ending { chars: List<Char> }
 
 // Whether the text is an amount, or more typing could make it one.
@@ -75,6 +87,7 @@ pub type Reading =
 
 pub fn Grammar.read(self, chars: [Char]) -> Reading {
   claim (result is :complete(_)) == @is_amount(chars)
+  claim if result is :complete(amount) { @can_mean(chars, amount) }
   claim if result is :stopped(reach) {
     reach <= chars.size
       and @begins_amount(chars[..reach])
@@ -108,7 +121,7 @@ fn Grammar.opening_reach(self, chars: [Char]) -> Size {
 // Reads a number at `start`, and then the rest of a frame that opens with what's before it.
 fn Grammar.read_from(self, notation: Notation, chars: [Char], start: Size) -> Reading {
   proved require @notations.has(notation), @opening_ends_at(chars, start)
-  claim if result is :complete(_) { @is_amount(chars) }
+  claim if result is :complete(amount) { @can_mean(chars, amount) }
   claim if result is :stopped(at) {
     start <= at <= chars.size
       and (at == start or @begins_amount(chars[..at]))

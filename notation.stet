@@ -1,7 +1,7 @@
 // Reads the digits of a number, with its group separators and its decimal mark.
 
 import ./blanks { is_blank }
-import ./number { Number }
+import ./number { Digits, Number }
 
 part proofs/notation
 
@@ -151,6 +151,8 @@ pub fn Notation.scan(self, chars: [Char]) -> Scan {
 
 // Returns the value of a number that `scan` found to be complete.
 pub fn Notation.value(self, chars: [Char], is_negative: Bool) -> Number {
+  claim result.is_negative == is_negative and @has_digits_of(result, chars)
+
   mark_at = chars.find(@mark) else chars.size
   Number {
     is_negative,
@@ -159,11 +161,29 @@ pub fn Notation.value(self, chars: [Char], is_negative: Bool) -> Number {
   }
 }
 
-fn Notation.ascii_digits(self, chars: [Char]) -> Text {
+fn Notation.ascii_digits(self, chars: [Char]) -> Digits {
+  claim result == @digits_in(chars)
+
   var text = ""
-  for c in chars {
+  for at, c in chars {
+    invariant text == @digits_in(chars[..at]) and text.bytes.all(byte => byte.is_digit())
+
     if @digits.find(c) is some(value) { text.push('0' + u8(value)) }
   }
 
   text
+}
+
+// Whether `number` has the digits before the mark as its whole part, and the rest as its fraction.
+pub spec fn Notation.has_digits_of(self, number: Number, chars: [Char]) -> Bool {
+  match chars.find(@mark) {
+    some(at) =>
+      number.whole == @digits_in(chars[..at]) and number.fraction == @digits_in(chars[at..])
+    none => number.whole == @digits_in(chars) and number.fraction == ""
+  }
+}
+
+// Returns each digit in `chars`, in order, as ASCII.
+pub spec fn Notation.digits_in(self, chars: [Char]) -> [u8] {
+  chars.flat_map(c => if @digits.find(c) is some(value) { ["0123456789"[value]] } else { [] })
 }

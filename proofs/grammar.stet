@@ -337,3 +337,42 @@ proof fn nothing_goes_further(grammar: Grammar, chars: [Char], start: Int, reach
     if grammar.fits(amount, layout) { amount_is_followed(grammar, chars, start, amount, layout, k) }
   }
 }
+
+proof fn affix_adds_no_digits(notation: Notation, affix: [Char], chars: [Char]) {
+  require without_blanks(chars) == affix, every digit in notation.digits { not affix.has(digit) }
+  claim notation.digits_in(chars).size == 0
+
+  prove every at in 0..chars.size { not notation.digits.has(chars[at]) } by {
+    if notation.digits.has(chars[at]) { affix_has_no_digit(notation, affix, chars, at) }
+  }
+}
+
+proof fn layout_has_all_digits(grammar: Grammar, chars: [Char], layout: Layout, amount: Amount) {
+  require grammar.fits(chars, layout), layout.gives(chars, amount)
+  claim amount.number.whole.bytes + amount.number.fraction.bytes == layout.notation.digits_in(chars)
+
+  notation = layout.notation
+  head = chars[..layout.start]
+  number = chars[layout.start..layout.end]
+  tail = chars[layout.end..]
+  affix_adds_no_digits(notation, layout.frame.before, head)
+  affix_adds_no_digits(notation, layout.frame.after, tail)
+  prove chars == head + number + tail
+  prove notation.digits_in(chars) == notation.digits_in(number)
+  if number.find(notation.mark) is some(at) { prove number == number[..at] + number[at..] }
+}
+
+pub proof fn meaning_has_all_digits(grammar: Grammar, chars: [Char], amount: Amount) {
+  require grammar.can_mean(chars, amount)
+  claim any notation in grammar.notations {
+    amount.number.whole.bytes + amount.number.fraction.bytes == notation.digits_in(chars)
+  }
+
+  prove every layout: Layout {
+    if grammar.fits(chars, layout) and layout.gives(chars, amount) {
+      amount.number.whole.bytes + amount.number.fraction.bytes == layout.notation.digits_in(chars)
+    }
+  } by {
+    layout_has_all_digits(grammar, chars, layout, amount)
+  }
+}
