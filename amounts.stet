@@ -113,3 +113,12 @@ pub proof fn no_digit_is_lost(parser: Parser, text: Str, amount: Amount) {
 
   grammar.meaning_has_all_digits(parser.grammar, text.char_list(), amount)
 }
+
+// Nothing is guessed: every way of taking the text apart gives the amount that was returned.
+pub proof fn no_other_meaning(parser: Parser, text: Str, amount: Amount, other: Amount) {
+  require parser.classify(text) == :complete(amount),
+    parser.grammar.can_mean(text.char_list(), other)
+  claim other == amount
+
+  grammar.meaning_is_unique(parser.grammar, text.char_list(), amount, other)
+}

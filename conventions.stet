@@ -2,7 +2,7 @@
 
 import unicode
 import ./blanks { is_blank, spaces, visible }
-import ./grammar { Frame, Grammar, Unit }
+import ./grammar { Frame, Grammar, Unit, has_no_lookalikes }
 import ./notation { GroupSize, Notation }
 
 pub data Conventions {
@@ -68,7 +68,7 @@ internal fn Conventions.grammar(self) -> Grammar {
     for sign in signs { frames.extend([nested(sign, symbol), nested(symbol, sign)]) }
   }
 
-  Grammar { notations, frames: distinct_frames(frames, notations[0].digits[1]) }
+  Grammar(notations, distinct_frames(frames, notations[0].digits[1]))
 }
 
 // Returns each combination of a set of digits and a separator.
@@ -198,8 +198,12 @@ fn affix(symbol: Str, notations: [Notation]) -> List<Char> {
 // Drops repeats, and fails if two frames look alike but differ in meaning. `digit` is for its
 // example.
 fn distinct_frames(frames: [Frame], digit: Char) -> List<Frame> {
+  claim if succeeds { has_no_lookalikes(result) }
+
   var by_look = Map<(List<Char>, List<Char>), Frame>()
   for frame in frames {
+    invariant every look, kept in by_look { look == (kept.before, kept.after) }
+
     if by_look.get_or_insert((frame.before, frame.after), frame) != frame {
       var example = ""
       for c in frame.before + [digit] + frame.after { example.push_char(c) }

@@ -22,15 +22,38 @@ pub data Frame { before: List<Char>, after: List<Char>, is_negative: Bool, unit:
   where before.all(c => not is_blank(c)) and after.all(c => not is_blank(c))
 
 // An amount is a number in any of the notations, inside any of the frames.
-pub data Grammar { notations: List<Notation>, frames: List<Frame> }
+pub type Grammar { pub readonly notations: List<Notation>, pub readonly frames: List<Frame> }
   where notations.size > 0 and frames.size > 0,
+    every a in notations {
+      every b in notations { are_compatible(a, b) }
+    },
     every notation in notations {
-      every frame in frames {
-        every digit in notation.digits {
-          not frame.before.has(digit) and not frame.after.has(digit)
-        }
-      }
+      every frame in frames { has_no_digits(frame, notation) }
     }
+  claim has_no_lookalikes(@frames)
+
+// Whether a character has the same meaning in both, if it's a digit or the decimal mark of either.
+fn are_compatible(a: Notation, b: Notation) -> Bool {
+  a.mark == b.mark and (a.digits == b.digits or a.digits.all(digit => not b.digits.has(digit)))
+}
+
+fn has_no_digits(frame: Frame, notation: Notation) -> Bool {
+  notation.digits.all(digit => not frame.before.has(digit) and not frame.after.has(digit))
+}
+
+pub spec fn has_no_lookalikes(frames: [Frame]) -> Bool {
+  every a in frames {
+    every b in frames {
+      if a.before == b.before and a.after == b.after { a == b }
+    }
+  }
+}
+
+pub fn Grammar.new(take notations: List<Notation>, take frames: List<Frame>) -> Grammar {
+  proved require has_no_lookalikes(frames)
+
+  Grammar { notations, frames }
+}
 
 // One way to take a text apart, in which its number is from `start` to `end`.
 pub spec data Layout { notation: Notation, frame: Frame, start: Int, end: Int }

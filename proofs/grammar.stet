@@ -376,3 +376,72 @@ pub proof fn meaning_has_all_digits(grammar: Grammar, chars: [Char], amount: Amo
     layout_has_all_digits(grammar, chars, layout, amount)
   }
 }
+
+// The first layout's number can't start inside the second's opening.
+proof fn starts_no_earlier(grammar: Grammar, chars: [Char], a: Layout, b: Layout) {
+  require grammar.fits(chars, a), grammar.fits(chars, b)
+  claim a.start >= b.start
+
+  number_ends_with_digit(a.notation, chars[a.start..a.end])
+  number_begins_visibly(a.notation, chars[a.start..a.end])
+  if a.start < b.start {
+    one_more_char(chars, a.start)
+    visible_prefix(chars, a.start + 1, b.start)
+    prove (a.frame.before + [chars[a.start]]).is_prefix_of(b.frame.before)
+    prove b.frame.before[a.frame.before.size] == chars[a.start]
+    prove has_no_digits(b.frame, a.notation)
+  }
+}
+
+// Nor can it end inside the second's closing.
+proof fn ends_no_later(grammar: Grammar, chars: [Char], a: Layout, b: Layout) {
+  require grammar.fits(chars, a), grammar.fits(chars, b)
+  claim a.end <= b.end and a.notation.digits.has(chars[a.end - 1])
+
+  number_ends_with_digit(a.notation, chars[a.start..a.end])
+  prove has_no_digits(b.frame, a.notation)
+  if a.end > b.end {
+    affix_has_no_digit(a.notation, b.frame.after, chars[b.end..], a.end - 1 - b.end)
+  }
+}
+
+proof fn layouts_agree(
+  grammar: Grammar,
+  chars: [Char],
+  a: Layout,
+  b: Layout,
+  amount: Amount,
+  other: Amount,
+) {
+  require grammar.fits(chars, a),
+    a.gives(chars, amount),
+    grammar.fits(chars, b),
+    b.gives(chars, other)
+  claim amount == other
+
+  starts_no_earlier(grammar, chars, a, b)
+  starts_no_earlier(grammar, chars, b, a)
+  ends_no_later(grammar, chars, a, b)
+  ends_no_later(grammar, chars, b, a)
+  prove a.frame == b.frame
+  prove are_compatible(a.notation, b.notation)
+  prove a.notation.digits == b.notation.digits
+}
+
+pub proof fn meaning_is_unique(grammar: Grammar, chars: [Char], amount: Amount, other: Amount) {
+  require grammar.can_mean(chars, amount), grammar.can_mean(chars, other)
+  claim amount == other
+
+  prove every a: Layout {
+    every b: Layout {
+      if grammar.fits(chars, a)
+          and a.gives(chars, amount)
+          and grammar.fits(chars, b)
+          and b.gives(chars, other) {
+        amount == other
+      }
+    }
+  } by {
+    layouts_agree(grammar, chars, a, b, amount, other)
+  }
+}
