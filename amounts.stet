@@ -55,6 +55,8 @@ pub fn Parser.new(conventions: Conventions) -> Parser fails ConventionsError {
 pub fn Parser.classify(self, text: Str) -> Verdict {
   spec typed = text.char_list()
 
+  claim never panics
+  claim terminates
   claim (result is :complete(_)) == @grammar.is_amount(typed)
   claim if result is :complete(amount) { @grammar.can_mean(typed, amount) }
   claim (result is :wrong(_)) == not @grammar.begins_amount(typed)
@@ -81,6 +83,7 @@ pub fn Parser.classify(self, text: Str) -> Verdict {
 
 // Reads a text that's finished.
 pub fn Parser.parse(self, text: Str) -> Amount fails ParseError {
+  claim never panics
   claim match @classify(text) {
     :complete(amount) => succeeds and result == amount
     :possible => fails :incomplete
