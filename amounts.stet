@@ -102,8 +102,6 @@ pub proof fn no_prefix_is_wrong(parser: Parser, typed: Str, finished: Str) {
   require finished.starts_with(typed), parser.classify(finished) is :complete(_)
   claim parser.classify(typed) is not :wrong(_)
 
-  prove typed.char_list().is_prefix_of(finished.char_list())
-
   grammar.prefix_begins_amount(parser.grammar, typed.char_list(), finished.char_list())
 }
 

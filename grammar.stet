@@ -122,6 +122,7 @@ pub fn Grammar.read(self, chars: [Char]) -> Reading {
   var reach = start
   proof opening_can_finish(self, chars[..start])
   for done, notation in @notations {
+    // The text can still be finished at `reach`, and no notation so far gets further.
     invariant start <= reach <= chars.size and @begins_amount(chars[..reach])
     invariant every i in 0..done { @is_stopped(chars, @notations[i], start, reach) }
 
@@ -210,18 +211,10 @@ fn affix_reach(affixes: [[Char]], chars: [Char]) -> Size {
   var seen = List<Char>()
   for at, c in chars {
     invariant seen == without_blanks(chars[..at])
-    invariant any affix in affixes { seen.is_prefix_of(affix) }
 
-    proof one_more_char(chars, at)
     if is_blank(c) { continue }
     seen.push(c)
-    if not affixes.any(affix => affix.starts_with(seen)) {
-      prove every k in at + 1..=chars.size { seen.is_prefix_of(without_blanks(chars[..k])) } by {
-        visible_prefix(chars, at + 1, k)
-      }
-
-      return at
-    }
+    if not affixes.any(affix => affix.starts_with(seen)) { return at }
   }
 
   chars.size

@@ -136,7 +136,6 @@ pub fn Notation.scan(self, chars: [Char]) -> Scan {
       if @is_number(chars[..k]) { end is some(size) and k <= size }
     }
 
-    prove chars[..at + 1][..at] == chars[..at]
     proof steps_accept_numbers(self, chars[..at + 1])
     place = @step(place, c) else {
       proof scan_is_stuck(self, chars, at + 1)
@@ -165,9 +164,7 @@ fn Notation.ascii_digits(self, chars: [Char]) -> Digits {
   claim result == @digits_in(chars)
 
   var text = ""
-  for at, c in chars {
-    invariant text == @digits_in(chars[..at]) and text.bytes.all(byte => byte.is_digit())
-
+  for c in chars {
     if @digits.find(c) is some(value) { text.push('0' + u8(value)) }
   }
 

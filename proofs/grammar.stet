@@ -43,29 +43,15 @@ spec fn Grammar.is_stopped(
   }
 }
 
-proof fn blanks_join(a: [Char], b: [Char]) {
-  claim without_blanks(a + b) == without_blanks(a) + without_blanks(b)
-
-  filter_join(a, b, c => not is_blank(c))
-}
-
 proof fn one_more_char(chars: [Char], at: Int) {
   require 0 <= at < chars.size
   claim without_blanks(chars[..at + 1])
     == without_blanks(chars[..at]) + if is_blank(chars[at]) { [] } else { [chars[at]] }
-
-  prove chars[..at + 1] == chars[..at] + [chars[at]]
-
-  blanks_join(chars[..at], [chars[at]])
 }
 
 proof fn visible_prefix(chars: [Char], short: Int, long: Int) {
   require 0 <= short <= long <= chars.size
   claim without_blanks(chars[..short]).is_prefix_of(without_blanks(chars[..long]))
-
-  prove chars[..long] == chars[..short] + chars[short..long]
-
-  blanks_join(chars[..short], chars[short..long])
 }
 
 // Returns what has to be typed after `chars` to finish the affix.
@@ -76,9 +62,6 @@ spec fn rest_of(affix: [Char], chars: [Char]) -> [Char] {
 proof fn affix_can_finish(affix: [Char], chars: [Char]) {
   require without_blanks(chars).is_prefix_of(affix), every c in affix { not is_blank(c) }
   claim without_blanks(chars + rest_of(affix, chars)) == affix
-
-  blanks_join(chars, rest_of(affix, chars))
-  filter_all(rest_of(affix, chars), c => not is_blank(c))
 }
 
 proof fn parts_make_amount(
@@ -97,7 +80,6 @@ proof fn parts_make_amount(
 
   chars = head + number + tail
   end = head.size + number.size
-  prove chars[..head.size] == head and chars[head.size..end] == number and chars[end..] == tail
   prove grammar.fits(chars, Layout { notation, frame, start: head.size, end })
 }
 
@@ -124,8 +106,6 @@ proof fn opening_can_finish(grammar: Grammar, chars: [Char]) {
     notation = grammar.notations[0]
     head = chars + rest_of(frame.before, chars)
     number = [notation.digits[0]]
-    affix_can_finish(frame.before, chars)
-    filter_all(frame.after, c => not is_blank(c))
     parts_make_amount(grammar, notation, frame, head, number, frame.after)
     prefix_begins_amount(grammar, chars, head + number + frame.after)
   }
@@ -168,7 +148,6 @@ proof fn scan_can_finish(
     scan_opens(grammar, chars, notation, frame, start)
     beginning_can_finish(notation, chars[start..reach])
     filter_all(frame.after, c => not is_blank(c))
-    prove number[0] == chars[start]
     parts_make_amount(grammar, notation, frame, chars[..start], number, frame.after)
     prefix_begins_amount(grammar, chars[..reach], chars[..start] + number + frame.after)
   }
@@ -207,8 +186,6 @@ proof fn affix_has_no_digit(notation: Notation, affix: [Char], chars: [Char], at
   require 0 <= at < chars.size, notation.digits.has(chars[at])
   require every digit in notation.digits { not affix.has(digit) }
   claim not without_blanks(chars).is_prefix_of(affix)
-
-  prove without_blanks(chars).has(chars[at])
 }
 
 // Only the longest number needs trying, since a shorter one would leave a digit in the closing.
@@ -259,8 +236,6 @@ proof fn start_is_forced(
   require notation.digits.has(chars[at]) or chars[at] == notation.mark
   claim at == start
 
-  prove without_blanks(chars[..at]).is_prefix_of(frame.before)
-
   if at < start
       and grammar.frames.first_where(
         other => without_blanks(chars[..start]).is_prefix_of(other.before)
@@ -299,21 +274,16 @@ proof fn amount_is_followed(
   number = amount[layout.start..layout.end]
   if size <= layout.start {
     visible_prefix(amount, size, layout.start)
-    prove without_blanks(chars[..size]).is_prefix_of(layout.frame.before)
   } else {
-    prove chars[..layout.start] == amount[..layout.start] and chars[layout.start] == number[0]
-    number_ends_with_digit(notation, number)
     number_begins_visibly(notation, number)
     start_is_forced(grammar, chars, notation, layout.frame, layout.start, start)
     if size <= layout.end {
       number_prefix_begins(notation, number, size - start)
-      prove chars[start..size] == number[..size - start]
     } else {
       tail = amount[layout.end..]
       visible_prefix(tail, size - layout.end, tail.size)
       prove chars[start..layout.end] == number
         and chars[layout.end..size] == tail[..size - layout.end]
-      prove without_blanks(chars[layout.end..size]).is_prefix_of(layout.frame.after)
     }
   }
 }
@@ -342,9 +312,7 @@ proof fn affix_adds_no_digits(notation: Notation, affix: [Char], chars: [Char]) 
   require without_blanks(chars) == affix, every digit in notation.digits { not affix.has(digit) }
   claim notation.digits_in(chars).size == 0
 
-  prove every at in 0..chars.size { not notation.digits.has(chars[at]) } by {
-    if notation.digits.has(chars[at]) { affix_has_no_digit(notation, affix, chars, at) }
-  }
+  prove every at in 0..chars.size { not notation.digits.has(chars[at]) }
 }
 
 proof fn layout_has_all_digits(grammar: Grammar, chars: [Char], layout: Layout, amount: Amount) {
@@ -353,13 +321,9 @@ proof fn layout_has_all_digits(grammar: Grammar, chars: [Char], layout: Layout, 
 
   notation = layout.notation
   head = chars[..layout.start]
-  number = chars[layout.start..layout.end]
   tail = chars[layout.end..]
   affix_adds_no_digits(notation, layout.frame.before, head)
   affix_adds_no_digits(notation, layout.frame.after, tail)
-  prove chars == head + number + tail
-  prove notation.digits_in(chars) == notation.digits_in(number)
-  if number.find(notation.mark) is some(at) { prove number == number[..at] + number[at..] }
 }
 
 pub proof fn meaning_has_all_digits(grammar: Grammar, chars: [Char], amount: Amount) {
@@ -386,7 +350,6 @@ proof fn starts_no_earlier(grammar: Grammar, chars: [Char], a: Layout, b: Layout
   number_begins_visibly(a.notation, chars[a.start..a.end])
   if a.start < b.start {
     one_more_char(chars, a.start)
-    visible_prefix(chars, a.start + 1, b.start)
     prove (a.frame.before + [chars[a.start]]).is_prefix_of(b.frame.before)
     prove b.frame.before[a.frame.before.size] == chars[a.start]
     prove has_no_digits(b.frame, a.notation)
@@ -400,9 +363,6 @@ proof fn ends_no_later(grammar: Grammar, chars: [Char], a: Layout, b: Layout) {
 
   number_ends_with_digit(a.notation, chars[a.start..a.end])
   prove has_no_digits(b.frame, a.notation)
-  if a.end > b.end {
-    affix_has_no_digit(a.notation, b.frame.after, chars[b.end..], a.end - 1 - b.end)
-  }
 }
 
 proof fn layouts_agree(
@@ -423,9 +383,7 @@ proof fn layouts_agree(
   starts_no_earlier(grammar, chars, b, a)
   ends_no_later(grammar, chars, a, b)
   ends_no_later(grammar, chars, b, a)
-  prove a.frame == b.frame
   prove are_compatible(a.notation, b.notation)
-  prove a.notation.digits == b.notation.digits
 }
 
 pub proof fn meaning_is_unique(grammar: Grammar, chars: [Char], amount: Amount, other: Amount) {

@@ -48,7 +48,6 @@ proof fn group_is_read(notation: Notation, chars: [Char], size: Int) {
 
   rest = chars[..chars.size - 1]
   if size > 0 {
-    prove rest[..rest.size - size] == chars[..chars.size - size - 1]
     group_is_read(notation, rest, size - 1)
   } else if rest.size <= notation.group_size {
     digits_are_read(notation, rest)
@@ -76,12 +75,7 @@ proof fn fraction_is_read(notation: Notation, chars: [Char], at: Int) {
     == if at == chars.size - 1 { some(Place.after_mark) } else { some(Place.fraction) }
 
   rest = chars[..chars.size - 1]
-  if at == rest.size {
-    whole_is_read(notation, rest)
-  } else {
-    prove rest[..at] == chars[..at]
-    fraction_is_read(notation, rest, at)
-  }
+  if at == rest.size { whole_is_read(notation, rest) } else { fraction_is_read(notation, rest, at) }
 }
 
 proof fn steps_accept_numbers(notation: Notation, chars: [Char]) {
@@ -101,10 +95,7 @@ proof fn prefix_begins(notation: Notation, chars: [Char], size: Int) {
   require 0 <= size <= chars.size, notation.begins_number(chars)
   claim notation.begins_number(chars[..size])
 
-  if size < chars.size {
-    prefix_begins(notation, chars[..chars.size - 1], size)
-    prove chars[..chars.size - 1][..size] == chars[..size]
-  }
+  if size < chars.size { prefix_begins(notation, chars[..chars.size - 1], size) }
 }
 
 proof fn scan_is_stuck(notation: Notation, chars: [Char], size: Int) {
@@ -113,8 +104,6 @@ proof fn scan_is_stuck(notation: Notation, chars: [Char], size: Int) {
     not notation.begins_number(chars[..k]) and not notation.is_number(chars[..k])
   } by {
     steps_accept_numbers(notation, chars[..k])
-    if notation.begins_number(chars[..k]) { prefix_begins(notation, chars[..k], size) }
-    prove chars[..k][..size] == chars[..size]
   }
 }
 
@@ -129,8 +118,6 @@ pub proof fn number_prefix_begins(notation: Notation, number: [Char], size: Int)
 pub proof fn number_begins_visibly(notation: Notation, chars: [Char]) {
   require chars.size > 0, notation.begins_number(chars)
   claim notation.digits.has(chars[0]) or chars[0] == notation.mark
-
-  prefix_begins(notation, chars, 1)
 }
 
 pub proof fn number_ends_with_digit(notation: Notation, chars: [Char]) {
