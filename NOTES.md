@@ -11,3 +11,14 @@
 4. While I'm typing a valid amount, I'm never told that it's wrong.
 5. If I'm told that a character is wrong, it's the first one that is: what came before it can still be finished.
 6. A text has one meaning. My sign and my currency are never guessed, and conventions that would need a guess are refused.
+
+## Other rules
+- Symbols and signs are matched exactly, so "usd" isn't "USD" unless both are listed.
+- Blanks inside a symbol are skipped too, so "F CFA" and "FCFA" are the same symbol.
+- A space before or after a number is a blank and not a misplaced separator, even where spaces separate groups. So "12 " is complete.
+- A tab or a line break never separates groups, so two pasted cells aren't joined into one number.
+- A number can start with its decimal mark only at the start of the text or after one of `( + - − $ £ €`, and only if no listed symbol or sign could begin with that mark there.
+- An ungrouped number keeps its leading zeros, and -0 keeps its sign.
+- An empty or blank text is possible, and `parse` fails on it as incomplete.
+- A sign or a symbol is refused if it's blank, contains one of the conventions' digits, or is made only of decimal marks and separators.
+- Sets of digits can't share a character, and a digit that Unicode knows has to be listed at its own value.
