@@ -4,9 +4,13 @@
 // same.
 pub const spaces: List<Char> = [' ', '\u{a0}', '\u{2007}', '\u{2009}', '\u{202f}', '\u{3000}']
 
+claim every c: Char { spaces.has(c) == is_space(c) }
+
 // Pasted text often ends with a tab or a line break, and Arabic and Hebrew amounts come with marks
 // that set the direction of the text.
 pub fn is_blank(c: Char) -> Bool {
+  claim result == (is_space(c) or is_tab_or_break(c) or is_direction_mark(c))
+
   spaces.has(c) or c is '\t' | '\n' | '\r' | '\u{61c}' | '\u{200e}' | '\u{200f}'
 }
 
@@ -17,3 +21,11 @@ pub fn visible(chars: [Char]) -> List<Char> {
 }
 
 pub spec fn without_blanks(chars: [Char]) -> [Char] { chars.filter(c => not is_blank(c)) }
+
+// These list the blanks again for the claims, so that a slip in the code can't change those too.
+// The spaces are the ordinary, no-break, figure, thin, narrow no-break and ideographic ones.
+pub spec fn is_space(c: Char) -> Bool { Int(c) is 0x20 | 0xa0 | 0x2007 | 0x2009 | 0x202f | 0x3000 }
+
+spec fn is_tab_or_break(c: Char) -> Bool { Int(c) is 0x09 | 0x0a | 0x0d }
+
+spec fn is_direction_mark(c: Char) -> Bool { Int(c) is 0x61c | 0x200e | 0x200f }

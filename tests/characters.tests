@@ -1,0 +1,45 @@
+// Pins down which characters have a role that no conventions give them.
+
+import amounts { Conventions, Grouping, Parser }
+import ./regions { american, german, verdict }
+
+const spaces = " \u{a0}\u{2007}\u{2009}\u{202f}\u{3000}"
+const other_blanks = "\t\n\r\u{61c}\u{200e}\u{200f}"
+
+test "each blank is skipped around a number" {
+  c = each("{spaces}{other_blanks}".char_list())
+  expect verdict(american(), "{c}({c}${c}5{c}){c}") == "-5 USD"
+  expect verdict(american(), "1{c}234") == "1{c}[2]"
+}
+
+test "any kind of space separates groups, whichever kind was listed" {
+  grouping = Grouping { separators: [each(spaces.char_list())] }
+  parser = Parser(Conventions { decimal_mark: ',', grouping })
+  expect verdict(parser, "1{each(spaces.char_list())}234") == "1234"
+}
+
+test "no other blank separates groups" {
+  c = each(other_blanks.char_list())
+  expect verdict(german(), "1{c}234") == "1{c}[2]"
+  grouping = Grouping { separators: [c] }
+  expect Parser(Conventions { decimal_mark: ',', grouping }) fails :blank(_)
+}
+
+test "a dash that isn't a listed sign is wrong, and is never skipped" {
+  dash = each("\u{ad}\u{2010}\u{2011}\u{2012}\u{2013}\u{2014}\u{2212}\u{fe63}\u{ff0d}".char_list())
+  expect verdict(american(), "{dash}5") == "[{dash}]"
+  expect verdict(american(), "5{dash}") == "5[{dash}]"
+}
+
+test "of all the characters there are, only the blanks are skipped" {
+  parser = Parser(Conventions { decimal_mark: '.', negatives: [], plus_signs: [] })
+  var skipped = List<Char>()
+  for code in 0..=0x10ffff {
+    c = Char.of(u32(code)) else continue
+    if parser.classify("{c}5") is :complete(amount) and amount.number.whole == "5" {
+      skipped.push(c)
+    }
+  }
+
+  expect skipped == "{spaces}{other_blanks}".char_list().sorted()
+}
