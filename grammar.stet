@@ -81,8 +81,14 @@ spec fn Grammar.opens(self, chars: [Char], notation: Notation, frame: Frame, sta
 
 // A number can only start with its decimal mark if that couldn't be part of a symbol.
 spec fn Grammar.is_clear_mark(self, before: [Char], mark: Char) -> Bool {
-  (before.size == 0 or can_precede_mark(before[before.size - 1]))
+  (before.size == 0 or is_never_abbreviated(before[before.size - 1]))
     and every frame in @frames { not (before + [mark]).is_prefix_of(frame.before) }
+}
+
+// These are ( + - − $ £ €. The claims have their own list, so that a slip in the code's can't
+// change them too.
+spec fn is_never_abbreviated(c: Char) -> Bool {
+  Int(c) is 0x28 | 0x2b | 0x2d | 0x2212 | 0x24 | 0xa3 | 0x20ac
 }
 
 // Whether the amount has the digits, the sign and the unit that this layout finds in the text.
@@ -180,7 +186,11 @@ fn Grammar.read_from(self, notation: Notation, chars: [Char], start: Size) -> Re
 
 // Whether a number that follows `c` can start with its decimal mark, as in $.50. After other
 // symbols a point may end an abbreviation, and Rs.500 is five hundred rupees, not half of one.
-fn can_precede_mark(c: Char) -> Bool { c is '(' | '+' | '-' | '−' | '$' | '£' | '€' }
+fn can_precede_mark(c: Char) -> Bool {
+  claim result == is_never_abbreviated(c)
+
+  c is '(' | '+' | '-' | '−' | '$' | '£' | '€'
+}
 
 // Returns what can come after a number that has `before` in front of it.
 fn Grammar.closings(self, before: [Char]) -> List<[Char]> {

@@ -1,6 +1,6 @@
 // Pins down which characters have a role that no conventions give them.
 
-import amounts { Conventions, Grouping, Parser }
+import amounts { Conventions, Currency, Grouping, Parser }
 import ./regions { american, german, verdict }
 
 const spaces = " \u{a0}\u{2007}\u{2009}\u{202f}\u{3000}"
@@ -42,4 +42,31 @@ test "of all the characters there are, only the blanks are skipped" {
   }
 
   expect skipped == "{spaces}{other_blanks}".char_list().sorted()
+}
+
+fn with_symbol(symbol: Str) -> Parser {
+  currencies = [Currency { symbol, code: "XXX", side: :before }]
+  Parser(Conventions { decimal_mark: '.', negatives: [:parentheses], plus_signs: [], currencies })
+}
+
+test "a number can start with its mark after a sign, a parenthesis, $, £ or €" {
+  parser = Parser(Conventions { decimal_mark: '.' })
+  expect verdict(parser, "+.50") == "0.50"
+  expect verdict(parser, each("-.50", "−.50")) == "-0.50"
+  expect verdict(american(), "(.50)") == "-0.50"
+
+  symbol = each("$", "£", "€", "US$", "E£")
+  expect verdict(with_symbol(symbol), "{symbol}{each("", " ")}.50") == "0.50 XXX"
+}
+
+test "after any other symbol, a point may be an abbreviation's" {
+  symbol = each("R", "kr", "S/", "Bs", "zł", "руб", "₹", "₨", "¥", "$U")
+  expect verdict(with_symbol(symbol), "{symbol}.500") == "{symbol}[.]"
+}
+
+test "a number can't start with its mark where a listed symbol has one" {
+  currencies = ["$", "$."].map(symbol => Currency { symbol, code: "USD", side: :before })
+  parser = Parser(Conventions { decimal_mark: '.', currencies })
+  expect verdict(parser, "$.500") == "500 USD"
+  expect verdict(parser, "$-.500") == "-0.500 USD"
 }
