@@ -15,10 +15,25 @@ pub data Number {
 // Writes the number for other programs to read, as in -1234.50.
 pub Number is Shown {
   fn text(self) -> Text {
+    claim result == @printed()
+
     sign = if @is_negative { "-" } else { "" }
     whole = if @whole.is_empty() { "0" } else { @whole[..] }
     if @fraction.is_empty() { "{sign}{whole}" } else { "{sign}{whole}.{@fraction}" }
   }
+}
+
+spec fn Number.printed(self) -> [u8] {
+  (if @is_negative { "-".bytes } else { [] })
+    + (if @whole.size > 0 { @whole.bytes } else { "0".bytes })
+    + (if @fraction.size > 0 { ".".bytes + @fraction.bytes } else { [] })
+}
+
+// No digit, sign or point is lost in print, so different numbers look different. The exception is
+// that .5 prints as 0.5.
+pub proof fn print_is_faithful(a: Number, b: Number) {
+  require a.whole != "", b.whole != "", a.text() == b.text()
+  claim a == b
 }
 
 // Converts to a Decimal type, or returns none if the number would need rounding or doesn't fit.

@@ -35,3 +35,23 @@ test "a conversion never overflows" {
   expect negative("92233720368547758", "09").to<Cents>() is none
   expect positive("1", "").to_units(1000) is none
 }
+
+type Digit = Int where 0 <= it <= 9
+type Sample { is_negative: Bool, whole: List<Digit>, fraction: List<Digit> }
+
+fn Sample.number(self) -> Number {
+  Number {
+    is_negative: @is_negative,
+    whole: @whole.map(digit => "{digit}").join(""),
+    fraction: @fraction.map(digit => "{digit}").join(""),
+  }
+}
+
+test "another program reads the same sign and digits from the print" (sample: Sample) {
+  number = sample.number()
+  printed = "{number}"
+  written = decimal.split(printed) else panic("{printed} isn't a decimal")
+  expect written.is_negative == number.is_negative and written.exponent == 0
+  expect written.whole == if number.whole == "" { "0" } else { number.whole[..] }
+  expect written.fraction == number.fraction
+}
