@@ -1,6 +1,6 @@
 // An exact decimal of any length.
 
-import decimal
+part proofs/number
 
 pub type Digits = Text where it.bytes.all(byte => byte.is_digit())
 
@@ -37,8 +37,42 @@ pub proof fn print_is_faithful(a: Number, b: Number) {
 }
 
 // Converts to a Decimal type, or returns none if the number would need rounding or doesn't fit.
-pub fn Number.to<D: Decimal>(self) -> D? { D.read(@text()) }
+pub fn Number.to<D: Decimal>(self) -> D? {
+  claim never panics
+  claim if result is some(value) { @is_worth(value.units, D.places) }
+  claim every units: Int {
+    if @is_worth(units, D.places) { result is not none }
+  }
+
+  D.units(try @to_units(D.places))
+}
 
 // Counts the number in its smallest units, such as cents if `places` is 2. Returns none if it would
 // need rounding or doesn't fit in an Int.
-pub fn Number.to_units(self, places: Size) -> Int? { decimal.read(@text(), places) }
+pub fn Number.to_units(self, places: Size) -> Int? {
+  claim never panics
+  claim if result is some(units) { @is_worth(units, places) }
+  claim every units: Int {
+    if @is_worth(units, places) { result == units }
+  }
+
+  // `decimal.read` gives the same answers, but its claims are in terms that a proof here can't
+  // name.
+  kept = min(places, @fraction.size)
+  proof worth_in_units(self, places, kept)
+  if @fraction.bytes[kept..].any(digit => digit != '0') { return none }
+
+  sign = if @is_negative { "-" } else { "" }
+  digits = "{sign}0{@whole}{@fraction[..kept]}"
+  proof digits_are_parsed(self, kept, digits)
+  proof scaling_overflows(@value_to(kept), places - kept)
+  units = try digits.to_int()
+  if units == 0 { 0 } else { units.checked_mul(try Int(10).checked_pow(places - kept)) }
+}
+
+// Whether the number is exactly `units` divided by ten to the power `places`.
+pub spec fn Number.is_worth(self, units: Int, places: Int) -> Bool {
+  magnitude = value_of_digits(@whole.bytes + @fraction.bytes, 10)
+  value = if @is_negative { -magnitude } else { magnitude }
+  units * Int(10).power(@fraction.size) == value * Int(10).power(places)
+}

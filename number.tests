@@ -1,3 +1,5 @@
+import decimal
+
 type Cents = Decimal(2)
 
 fn positive(whole: Digits, fraction: Digits) -> Number {
@@ -54,4 +56,29 @@ test "another program reads the same sign and digits from the print" (sample: Sa
   expect written.is_negative == number.is_negative and written.exponent == 0
   expect written.whole == if number.whole == "" { "0" } else { number.whole[..] }
   expect written.fraction == number.fraction
+}
+
+type Places = Int where 0 <= it <= 25
+
+test "a conversion agrees with the decimal library" (sample: Sample, places: Places) {
+  number = sample.number()
+  expect number.to_units(places) == decimal.read("{number}", places)
+  expect number.to<Cents>() == Cents.read("{number}")
+}
+
+test "a conversion agrees with the decimal library at the ends of an Int" {
+  digits = each("9223372036854775807", "9223372036854775808", "9223372036854775809", "1", "9", "10")
+  for point in 0..=digits.size {
+    for is_negative in [false, true] {
+      number = Number { is_negative, whole: digits[..point], fraction: digits[point..] }
+      for places in 0..=22 {
+        expect number.to_units(places) == decimal.read("{number}", places)
+      }
+    }
+  }
+}
+
+test "only zero can be counted in units that are too small for an Int" {
+  expect negative("0", "0").to_units(Size.max_items()) == 0
+  expect positive("", "1").to_units(Size.max_items()) is none
 }
