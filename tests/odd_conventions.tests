@@ -60,8 +60,20 @@ test "odd conventions are refused, or else their own signs and symbols can be re
 }
 
 test "generated conventions are accepted or refused, and never panic" (conventions: Conventions) {
-  // Generated digits are hardly ever valid, so the other parts are tried with ordinary ones too.
-  digits: List<Text> = each(conventions.digits, ["0123456789"])
-  parser = Parser(Conventions { ..conventions, digits }) catch _ { return }
+  // Generated conventions are hardly ever valid, so their parts are tried among ordinary ones too.
+  plain = Conventions { decimal_mark: conventions.decimal_mark }
+  tried = each(
+    conventions,
+    Conventions { ..conventions, digits: plain.digits },
+    Conventions { ..plain, grouping: conventions.grouping },
+    Conventions { ..plain, negatives: conventions.negatives, plus_signs: conventions.plus_signs },
+    Conventions {
+      ..plain,
+      currencies: conventions.currencies,
+      percent_signs: conventions.percent_signs,
+    },
+  )
+
+  parser = Parser(tried) catch _ { return }
   expect parser.classify("") == :possible
 }
