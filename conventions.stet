@@ -1,9 +1,11 @@
 // How a caller describes a region's amounts, and the checks that the description has one meaning.
 
 import unicode
-import ./blanks { is_blank, spaces, visible }
+import ./blanks { is_blank, is_space, spaces, visible }
 import ./grammar { Frame, Grammar, Unit, has_no_lookalikes }
 import ./notation { GroupSize, Notation }
+
+part meaning
 
 pub data Conventions {
   // There's no default, since a wrong one would be off by a thousand.
@@ -60,6 +62,8 @@ pub ConventionsError is Shown {
 }
 
 internal fn Conventions.grammar(self) -> Grammar {
+  claim if succeeds { @is_followed_by(result) }
+
   notations = @notations()
   signs = @sign_frames(notations)
   var frames = copy signs
@@ -73,6 +77,8 @@ internal fn Conventions.grammar(self) -> Grammar {
 
 // Returns each combination of a set of digits and a separator.
 fn Conventions.notations(self) -> List<Notation> {
+  claim if succeeds { @has_just_notations(result) }
+
   if @digits.is_empty() { fail ConventionsError.no_digits }
   digit_sets = @digits.map(digits => digit_set(digits))
   separators = if @grouping is some(grouping) { grouping.distinct_separators() } else { [[]] }
@@ -91,6 +97,8 @@ fn Conventions.notations(self) -> List<Notation> {
 }
 
 fn digit_set(text: Str) -> [Char; 10] {
+  claim if succeeds { result[..] == text.char_list() }
+
   chars = text.char_list()
   if chars.size != 10 { fail ConventionsError.not_zero_to_nine(text) }
 
@@ -113,6 +121,12 @@ fn group_size(size: Int) -> GroupSize {
 
 // Returns each separator once, as the list of characters that count as it.
 fn Grouping.distinct_separators(self) -> List<List<Char>> {
+  claim if succeeds {
+    (every c in @separators { result.has(spellings_of(c)) }) and every spellings in result {
+      any c in @separators { spellings == spellings_of(c) }
+    }
+  }
+
   if @separators.is_empty() { fail ConventionsError.no_separators }
 
   var distinct = List<List<Char>>()
