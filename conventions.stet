@@ -1,11 +1,11 @@
 // How a caller describes a region's amounts, and the checks that the description has one meaning.
 
 import unicode
-import ./blanks { is_blank, is_space, spaces, visible }
+import ./blanks { is_blank, is_space, spaces, visible, without_blanks }
 import ./grammar { Frame, Grammar, Unit, has_no_lookalikes }
 import ./notation { GroupSize, Notation }
 
-part meaning
+part meaning, proofs/conventions
 
 pub data Conventions {
   // There's no default, since a wrong one would be off by a thousand.
@@ -65,13 +65,7 @@ internal fn Conventions.grammar(self) -> Grammar {
   claim if succeeds { @is_followed_by(result) }
 
   notations = @notations()
-  signs = @sign_frames(notations)
-  var frames = copy signs
-  for symbol in @symbol_frames(notations) {
-    // Regions differ on whether it's -$5 or $-5, but both can only mean one thing.
-    for sign in signs { frames.extend([nested(sign, symbol), nested(symbol, sign)]) }
-  }
-
+  frames = @frames(notations)
   Grammar(notations, distinct_frames(frames, notations[0].digits[1]))
 }
 
@@ -149,8 +143,39 @@ fn check_roles(digit_sets: [[Char; 10]], mark: Char, separators: [List<Char>]) {
   }
 }
 
+// Returns a frame for each sign, both alone and with each symbol.
+fn Conventions.frames(self, notations: [Notation]) -> List<Frame> {
+  claim if succeeds { @has_just_frames(result) }
+
+  signs = @sign_frames(notations)
+  symbols = @symbol_frames(notations)
+  signs + combinations(signs, symbols)
+}
+
+// Regions differ on whether it's -$5 or $-5, but both can only mean one thing.
+fn combinations(signs: [Frame], symbols: [Frame]) -> List<Frame> {
+  proved require every sign in signs { sign.unit is :plain }
+  proved require every symbol in symbols { not symbol.is_negative }
+  claim every frame in result { is_combination(frame, signs, symbols) }
+  claim every frame: Frame {
+    if is_combination(frame, signs, symbols) { result.has(frame) }
+  }
+
+  symbols.flat_map(symbol => signs.flat_map(sign => [nested(sign, symbol), nested(symbol, sign)]))
+}
+
 // Returns a frame for each way to write a sign, including not writing one.
 fn Conventions.sign_frames(self, notations: [Notation]) -> List<Frame> {
+  claim if succeeds {
+    every frame in result { @allows_sign(frame) }
+  }
+
+  claim if succeeds {
+    every frame: Frame {
+      if @allows_sign(frame) { result.has(frame) }
+    }
+  }
+
   var frames: List<Frame> = [Frame { before: [], after: [], is_negative: false }]
   for sign in @plus_signs {
     frames.push(Frame { before: affix(sign, notations), after: [], is_negative: false })
@@ -171,6 +196,16 @@ fn Conventions.sign_frames(self, notations: [Notation]) -> List<Frame> {
 
 // Returns a frame for each place that a currency symbol or a percent sign can go.
 fn Conventions.symbol_frames(self, notations: [Notation]) -> List<Frame> {
+  claim if succeeds {
+    every frame in result { @allows_symbol(frame) }
+  }
+
+  claim if succeeds {
+    every frame: Frame {
+      if @allows_symbol(frame) { result.has(frame) }
+    }
+  }
+
   money = @currencies.flat_map(currency => {
     placed(affix(currency.symbol, notations), currency.side, :currency(currency.code))
   })
@@ -202,6 +237,8 @@ fn nested(outer: Frame, inner: Frame) -> Frame {
 // Returns the visible characters of a symbol. It fails if they could hide a digit, or pass off a
 // misplaced mark or separator as something else.
 fn affix(symbol: Str, notations: [Notation]) -> List<Char> {
+  claim if succeeds { result == without_blanks(symbol.char_list()) }
+
   chars = visible(symbol.char_list())
   has_digit = chars.any(c => notations.any(notation => notation.digits.has(c)))
   is_punctuation = chars.all(c => notations.any(n => c == n.mark or n.separators.has(c)))
@@ -213,6 +250,9 @@ fn affix(symbol: Str, notations: [Notation]) -> List<Char> {
 // example.
 fn distinct_frames(frames: [Frame], digit: Char) -> List<Frame> {
   claim if succeeds { has_no_lookalikes(result) }
+  claim if succeeds {
+    (every frame in result { frames.has(frame) }) and every frame in frames { result.has(frame) }
+  }
 
   var by_look = Map<(List<Char>, List<Char>), Frame>()
   for frame in frames {

@@ -5,7 +5,7 @@ part of conventions
 
 // Whether the grammar has all that the conventions allow, and nothing else.
 internal spec fn Conventions.is_followed_by(self, grammar: Grammar) -> Bool {
-  @has_just_notations(grammar.notations)
+  @has_just_notations(grammar.notations) and @has_just_frames(grammar.frames)
 }
 
 spec fn Conventions.has_just_notations(self, notations: [Notation]) -> Bool {
@@ -29,4 +29,62 @@ spec fn Conventions.allows_notation(self, notation: Notation) -> Bool {
 
 spec fn spellings_of(separator: Char) -> [Char] {
   if is_space(separator) { spaces } else { [separator] }
+}
+
+spec fn Conventions.has_just_frames(self, frames: [Frame]) -> Bool {
+  (every frame in frames { @allows_frame(frame) }) and every frame: Frame {
+    if @allows_frame(frame) { frames.has(frame) }
+  }
+}
+
+// Whether the conventions let this surround a number, with this sign and this unit.
+spec fn Conventions.allows_frame(self, frame: Frame) -> Bool {
+  @allows_sign(frame) or any sign: Frame {
+    any symbol: Frame {
+      @allows_sign(sign) and @allows_symbol(symbol) and combines(frame, sign, symbol)
+    }
+  }
+}
+
+// Whether the frame is just a sign, or is nothing at all.
+spec fn Conventions.allows_sign(self, frame: Frame) -> Bool {
+  frame.unit is :plain
+    and if frame.is_negative {
+      any negative in @negatives {
+        match negative {
+          :before(sign) => is_placed(frame, sign, :before)
+          :after(sign) => is_placed(frame, sign, :after)
+          :parentheses => frame.before == ['('] and frame.after == [')']
+        }
+      }
+    } else {
+      (frame.before.size == 0 and frame.after.size == 0)
+        or any sign in @plus_signs { is_placed(frame, sign, :before) }
+    }
+}
+
+// Whether the frame is just a currency symbol or a percent sign.
+spec fn Conventions.allows_symbol(self, frame: Frame) -> Bool {
+  not frame.is_negative and match frame.unit {
+    :plain => false
+    :percent => any sign in @percent_signs { is_placed(frame, sign.symbol, sign.side) }
+    :currency(code) => any currency in @currencies {
+      currency.code == code and is_placed(frame, currency.symbol, currency.side)
+    }
+  }
+}
+
+// Whether the frame has just this symbol, on a side where it belongs.
+spec fn is_placed(frame: Frame, symbol: Str, side: Side) -> Bool {
+  chars = without_blanks(symbol.char_list())
+  (side != :after and frame.before == chars and frame.after.size == 0)
+    or (side != :before and frame.before.size == 0 and frame.after == chars)
+}
+
+// Whether the frame has the sign outside the symbol, or inside it.
+spec fn combines(frame: Frame, sign: Frame, symbol: Frame) -> Bool {
+  frame.is_negative == sign.is_negative
+    and frame.unit == symbol.unit
+    and ((frame.before == sign.before + symbol.before and frame.after == symbol.after + sign.after)
+      or (frame.before == symbol.before + sign.before and frame.after == sign.after + symbol.after))
 }
