@@ -62,20 +62,22 @@ pub ConventionsError is Shown {
 }
 
 internal fn Conventions.grammar(self) -> Grammar {
+  claim succeeds == @is_clear()
   claim if succeeds { @is_followed_by(result) }
 
   notations = @notations()
-  frames = @frames(notations)
-  Grammar(notations, distinct_frames(frames, notations[0].digits[1]))
+  Grammar(notations, distinct_frames(@frames(), notations[0].digits[1]))
 }
 
 // Returns each combination of a set of digits and a separator.
 fn Conventions.notations(self) -> List<Notation> {
+  claim succeeds == @has_clear_numbers()
   claim if succeeds { @has_just_notations(result) }
 
   if @digits.is_empty() { fail ConventionsError.no_digits }
   digit_sets = @digits.map(digits => digit_set(digits))
   separators = if @grouping is some(grouping) { grouping.distinct_separators() } else { [[]] }
+  proof roles_are_the_callers(self, digit_sets, separators)
   check_roles(digit_sets, @decimal_mark, separators)
 
   // Without a separator, the sizes are never used.
@@ -91,6 +93,7 @@ fn Conventions.notations(self) -> List<Notation> {
 }
 
 fn digit_set(text: Str) -> [Char; 10] {
+  claim succeeds == is_zero_to_nine(text.char_list())
   claim if succeeds { result[..] == text.char_list() }
 
   chars = text.char_list()
@@ -115,6 +118,8 @@ fn group_size(size: Int) -> GroupSize {
 
 // Returns each separator once, as the list of characters that count as it.
 fn Grouping.distinct_separators(self) -> List<List<Char>> {
+  claim succeeds == @has_clear_separators()
+  claim if succeeds { has_no_repeats(result.flat_map(spellings => spellings)) }
   claim if succeeds {
     (every c in @separators { result.has(spellings_of(c)) }) and every spellings in result {
       any c in @separators { spellings == spellings_of(c) }
@@ -134,21 +139,35 @@ fn Grouping.distinct_separators(self) -> List<List<Char>> {
 
 // Fails unless each character of a number has just one role.
 fn check_roles(digit_sets: [[Char; 10]], mark: Char, separators: [List<Char>]) {
+  spec roles = digit_sets.flat_map(digits => digits[..]) + [mark]
+  claim succeeds
+    == ((every c in roles { not is_blank(c) })
+      and has_no_repeats(roles + separators.flat_map(spellings => spellings)))
+
   var used = digit_sets.flat_map(digits => copy digits[..]) + [mark]
+  prove used == roles
   if used.first_where(is_blank) is some(c) { fail ConventionsError.blank(c) }
 
-  for spellings in separators { used.extend(spellings) }
+  for done, spellings in separators {
+    invariant used == roles + separators[..done].flat_map(each => each)
+
+    used.extend(spellings)
+  }
+
   for at, c in used {
+    invariant has_no_repeats(used[..at])
+
     if used[..at].has(c) { fail ConventionsError.used_twice(c) }
   }
 }
 
 // Returns a frame for each sign, both alone and with each symbol.
-fn Conventions.frames(self, notations: [Notation]) -> List<Frame> {
+fn Conventions.frames(self) -> List<Frame> {
+  claim succeeds == (@has_clear_signs() and @has_clear_symbols())
   claim if succeeds { @has_just_frames(result) }
 
-  signs = @sign_frames(notations)
-  symbols = @symbol_frames(notations)
+  signs = @sign_frames()
+  symbols = @symbol_frames()
   signs + combinations(signs, symbols)
 }
 
@@ -165,7 +184,8 @@ fn combinations(signs: [Frame], symbols: [Frame]) -> List<Frame> {
 }
 
 // Returns a frame for each way to write a sign, including not writing one.
-fn Conventions.sign_frames(self, notations: [Notation]) -> List<Frame> {
+fn Conventions.sign_frames(self) -> List<Frame> {
+  claim succeeds == @has_clear_signs()
   claim if succeeds {
     every frame in result { @allows_sign(frame) }
   }
@@ -178,14 +198,14 @@ fn Conventions.sign_frames(self, notations: [Notation]) -> List<Frame> {
 
   var frames: List<Frame> = [Frame { before: [], after: [], is_negative: false }]
   for sign in @plus_signs {
-    frames.push(Frame { before: affix(sign, notations), after: [], is_negative: false })
+    frames.push(Frame { before: @affix(sign), after: [], is_negative: false })
   }
 
   for negative in @negatives {
     (before, after) = match negative {
-      :before(sign) => (affix(sign, notations), List<Char>())
-      :after(sign) => (List<Char>(), affix(sign, notations))
-      :parentheses => (affix("(", notations), affix(")", notations))
+      :before(sign) => (@affix(sign), List<Char>())
+      :after(sign) => (List<Char>(), @affix(sign))
+      :parentheses => (@affix("("), @affix(")"))
     }
 
     frames.push(Frame { before, after, is_negative: true })
@@ -195,7 +215,8 @@ fn Conventions.sign_frames(self, notations: [Notation]) -> List<Frame> {
 }
 
 // Returns a frame for each place that a currency symbol or a percent sign can go.
-fn Conventions.symbol_frames(self, notations: [Notation]) -> List<Frame> {
+fn Conventions.symbol_frames(self) -> List<Frame> {
+  claim succeeds == @has_clear_symbols()
   claim if succeeds {
     every frame in result { @allows_symbol(frame) }
   }
@@ -206,12 +227,16 @@ fn Conventions.symbol_frames(self, notations: [Notation]) -> List<Frame> {
     }
   }
 
-  money = @currencies.flat_map(currency => {
-    placed(affix(currency.symbol, notations), currency.side, :currency(currency.code))
-  })
+  var frames = List<Frame>()
+  for currency in @currencies {
+    frames.extend(placed(@affix(currency.symbol), currency.side, :currency(currency.code)))
+  }
 
-  money
-    + @percent_signs.flat_map(sign => placed(affix(sign.symbol, notations), sign.side, :percent))
+  for sign in @percent_signs {
+    frames.extend(placed(@affix(sign.symbol), sign.side, :percent))
+  }
+
+  frames
 }
 
 fn placed(symbol: [Char], side: Side, unit: Unit) -> List<Frame> {
@@ -236,12 +261,13 @@ fn nested(outer: Frame, inner: Frame) -> Frame {
 
 // Returns the visible characters of a symbol. It fails if they could hide a digit, or pass off a
 // misplaced mark or separator as something else.
-fn affix(symbol: Str, notations: [Notation]) -> List<Char> {
+fn Conventions.affix(self, symbol: Str) -> List<Char> {
+  claim succeeds == @is_clear_symbol(symbol)
   claim if succeeds { result == without_blanks(symbol.char_list()) }
 
   chars = visible(symbol.char_list())
-  has_digit = chars.any(c => notations.any(notation => notation.digits.has(c)))
-  is_punctuation = chars.all(c => notations.any(n => c == n.mark or n.separators.has(c)))
+  has_digit = @digits.any(digits => digits.char_list().any(digit => chars.has(digit)))
+  is_punctuation = chars.all(c => c == @decimal_mark or (@grouping?.separators.has(c) else false))
   if has_digit or is_punctuation { fail ConventionsError.bad_symbol(symbol) }
   chars
 }
@@ -249,6 +275,7 @@ fn affix(symbol: Str, notations: [Notation]) -> List<Char> {
 // Drops repeats, and fails if two frames look alike but differ in meaning. `digit` is for its
 // example.
 fn distinct_frames(frames: [Frame], digit: Char) -> List<Frame> {
+  claim succeeds == has_no_lookalikes(frames)
   claim if succeeds { has_no_lookalikes(result) }
   claim if succeeds {
     (every frame in result { frames.has(frame) }) and every frame in frames { result.has(frame) }

@@ -88,3 +88,76 @@ spec fn combines(frame: Frame, sign: Frame, symbol: Frame) -> Bool {
     and ((frame.before == sign.before + symbol.before and frame.after == symbol.after + sign.after)
       or (frame.before == symbol.before + sign.before and frame.after == sign.after + symbol.after))
 }
+
+// Whether the conventions are well formed, and give no text two meanings.
+internal spec fn Conventions.is_clear(self) -> Bool {
+  @has_clear_numbers() and @has_clear_signs() and @has_clear_symbols() and not @has_lookalikes()
+}
+
+spec fn Conventions.has_clear_numbers(self) -> Bool {
+  @digits.size > 0
+    and (every digits in @digits { is_zero_to_nine(digits.char_list()) })
+    and has_no_repeats(@all_digits() + [@decimal_mark])
+    and (every c in @all_digits() + [@decimal_mark] { not is_blank(c) })
+    and match @grouping {
+      some(grouping) => grouping.has_clear_separators()
+        and (every c in grouping.separators { c != @decimal_mark and not @all_digits().has(c) })
+        and grouping.size >= 1
+        and (grouping.last_size else grouping.size) >= 1
+      none => true
+    }
+}
+
+spec fn Conventions.all_digits(self) -> [Char] { @digits.flat_map(digits => digits.char_list()) }
+
+spec fn is_zero_to_nine(chars: [Char]) -> Bool {
+  chars.size == 10 and every value, c in chars { (unicode.digit_value(c) else value) == value }
+}
+
+spec fn has_no_repeats(chars: [Char]) -> Bool {
+  every i in 0..chars.size {
+    every j in 0..i { chars[i] != chars[j] }
+  }
+}
+
+spec fn Grouping.has_clear_separators(self) -> Bool {
+  @separators.size > 0 and every c in @separators { is_space(c) or not is_blank(c) }
+}
+
+spec fn Conventions.has_clear_signs(self) -> Bool {
+  (every sign in @plus_signs { @is_clear_symbol(sign) }) and every negative in @negatives {
+    match negative {
+      :before(sign) | :after(sign) => @is_clear_symbol(sign)
+      :parentheses => @is_clear_symbol("(") and @is_clear_symbol(")")
+    }
+  }
+}
+
+spec fn Conventions.has_clear_symbols(self) -> Bool {
+  (every currency in @currencies { @is_clear_symbol(currency.symbol) })
+    and every sign in @percent_signs { @is_clear_symbol(sign.symbol) }
+}
+
+// Whether the symbol has no digit, and has something besides blanks, marks and separators.
+spec fn Conventions.is_clear_symbol(self, symbol: Str) -> Bool {
+  chars = without_blanks(symbol.char_list())
+  (every c in chars { not @all_digits().has(c) })
+    and any c in chars { c != @decimal_mark and not @is_separator(c) }
+}
+
+spec fn Conventions.is_separator(self, c: Char) -> Bool {
+  @grouping is some(grouping) and grouping.separators.has(c)
+}
+
+// Whether two frames look alike, but differ in their sign or their unit.
+spec fn Conventions.has_lookalikes(self) -> Bool {
+  any a: Frame {
+    any b: Frame {
+      @allows_frame(a)
+        and @allows_frame(b)
+        and a.before == b.before
+        and a.after == b.after
+        and a != b
+    }
+  }
+}
