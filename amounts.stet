@@ -48,6 +48,7 @@ pub type Parser { grammar: Grammar }
 
 // Fails if the conventions are malformed, or would give some text two meanings.
 pub fn Parser.new(conventions: Conventions) -> Parser fails ConventionsError {
+  claim never panics
   claim succeeds == conventions.is_clear()
   claim if succeeds { conventions.is_followed_by(result.grammar) }
 

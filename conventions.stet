@@ -2,7 +2,7 @@
 
 import unicode
 import ./blanks { is_blank, is_space, spaces, visible, without_blanks }
-import ./grammar { Frame, Grammar, Unit, has_no_lookalikes }
+import ./grammar { Frame, Grammar, Unit, are_compatible, has_no_digits, has_no_lookalikes }
 import ./notation { GroupSize, Notation }
 
 part meaning, proofs/conventions
@@ -66,13 +66,15 @@ internal fn Conventions.grammar(self) -> Grammar {
   claim if succeeds { @is_followed_by(result) }
 
   notations = @notations()
-  Grammar(notations, distinct_frames(@frames(), notations[0].digits[1]))
+  frames = distinct_frames(@frames(), notations[0].digits[1])
+  proof parts_fit_together(self, notations, frames)
+  Grammar(notations, frames)
 }
 
 // Returns each combination of a set of digits and a separator.
 fn Conventions.notations(self) -> List<Notation> {
   claim succeeds == @has_clear_numbers()
-  claim if succeeds { @has_just_notations(result) }
+  claim if succeeds { result.size > 0 and @has_just_notations(result) }
 
   if @digits.is_empty() { fail ConventionsError.no_digits }
   digit_sets = @digits.map(digits => digit_set(digits))
@@ -83,13 +85,16 @@ fn Conventions.notations(self) -> List<Notation> {
   // Without a separator, the sizes are never used.
   size = group_size(@grouping?.size else 1)
   last_size = group_size(@grouping?.last_size else size)
-  digit_sets.flat_map(digits => separators.map(spellings => Notation {
+  notations = digit_sets.flat_map(digits => separators.map(spellings => Notation {
     digits,
     mark: @decimal_mark,
     separators: spellings,
     group_size: size,
     last_group_size: last_size,
   }))
+
+  proof pairs_are_allowed(self, digit_sets, separators, size, last_size, notations)
+  notations
 }
 
 fn digit_set(text: Str) -> [Char; 10] {
@@ -120,11 +125,7 @@ fn group_size(size: Int) -> GroupSize {
 fn Grouping.distinct_separators(self) -> List<List<Char>> {
   claim succeeds == @has_clear_separators()
   claim if succeeds { has_no_repeats(result.flat_map(spellings => spellings)) }
-  claim if succeeds {
-    (every c in @separators { result.has(spellings_of(c)) }) and every spellings in result {
-      any c in @separators { spellings == spellings_of(c) }
-    }
-  }
+  claim if succeeds { @has_just_spellings(result) }
 
   if @separators.is_empty() { fail ConventionsError.no_separators }
 

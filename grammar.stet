@@ -33,11 +33,11 @@ pub type Grammar { pub readonly notations: List<Notation>, pub readonly frames: 
   claim has_no_lookalikes(@frames)
 
 // Whether a character has the same meaning in both, if it's a digit or the decimal mark of either.
-fn are_compatible(a: Notation, b: Notation) -> Bool {
+pub fn are_compatible(a: Notation, b: Notation) -> Bool {
   a.mark == b.mark and (a.digits == b.digits or a.digits.all(digit => not b.digits.has(digit)))
 }
 
-fn has_no_digits(frame: Frame, notation: Notation) -> Bool {
+pub fn has_no_digits(frame: Frame, notation: Notation) -> Bool {
   notation.digits.all(digit => not frame.before.has(digit) and not frame.after.has(digit))
 }
 
@@ -49,7 +49,7 @@ pub spec fn has_no_lookalikes(frames: [Frame]) -> Bool {
   }
 }
 
-pub fn Grammar.new(take notations: List<Notation>, take frames: List<Frame>) -> Grammar {
+pub inline fn Grammar.new(take notations: List<Notation>, take frames: List<Frame>) -> Grammar {
   proved require has_no_lookalikes(frames)
 
   Grammar { notations, frames }

@@ -50,3 +50,116 @@ proof fn roles_are_the_callers(
   flat_map_same(digit_sets, digits => digits[..], conventions.digits, digits => digits.char_list())
   joined_repeats(roles, spellings)
 }
+
+proof fn pairs_are_allowed(
+  conventions: Conventions,
+  digit_sets: [[Char; 10]],
+  separators: [List<Char>],
+  size: Int,
+  last_size: Int,
+  notations: [Notation],
+) {
+  require digit_sets.size == conventions.digits.size
+  require every i in 0..digit_sets.size { digit_sets[i][..] == conventions.digits[i].char_list() }
+  require match conventions.grouping {
+    some(grouping) => grouping.has_just_spellings(separators)
+      and size == grouping.size
+      and last_size == (grouping.last_size else size)
+    none => separators.size == 1 and separators[0].size == 0 and size == 1 and last_size == 1
+  }
+
+  require every notation in notations {
+    digit_sets.has(notation.digits)
+      and separators.has(notation.separators)
+      and notation.mark == conventions.decimal_mark
+      and notation.group_size == size
+      and notation.last_group_size == last_size
+  }
+
+  require every digits in digit_sets {
+    every spellings in separators {
+      any notation in notations {
+        notation.digits == digits and notation.separators == spellings
+      }
+    }
+  }
+
+  claim conventions.has_just_notations(notations)
+
+  prove every notation: Notation {
+    if conventions.allows_notation(notation) {
+      digit_sets.has(notation.digits) and separators.has(notation.separators)
+    }
+  }
+}
+
+// Two sets of digits that share a character are the same set.
+proof fn digit_sets_are_apart(sets: [Text], i: Int, j: Int, c: Char) {
+  require has_no_repeats(sets.flat_map(digits => digits.char_list()))
+  require 0 <= i < j < sets.size, sets[j].char_list().has(c)
+  claim not sets[i].char_list().has(c)
+
+  flat_map_join(sets[..j], sets[j..], digits => digits.char_list())
+  joined_repeats(
+    sets[..j].flat_map(digits => digits.char_list()),
+    sets[j..].flat_map(digits => digits.char_list()),
+  )
+}
+
+proof fn notations_are_compatible(conventions: Conventions, a: Notation, b: Notation) {
+  require conventions.has_clear_numbers(),
+    conventions.allows_notation(a),
+    conventions.allows_notation(b)
+  claim are_compatible(a, b)
+
+  joined_repeats(conventions.all_digits(), [conventions.decimal_mark])
+  if conventions.digits.find_where(digits => a.digits[..] == digits.char_list()) is some(i)
+      and conventions.digits.find_where(digits => b.digits[..] == digits.char_list()) is some(j) {
+    prove every c in a.digits { i == j or not b.digits.has(c) } by {
+      if i != j and b.digits.has(c) {
+        digit_sets_are_apart(conventions.digits, min(i, j), max(i, j), c)
+      }
+    }
+  }
+}
+
+spec fn Conventions.is_without_digits(self, frame: Frame) -> Bool {
+  every c in @all_digits() { not frame.before.has(c) and not frame.after.has(c) }
+}
+
+proof fn frame_has_no_digits(conventions: Conventions, frame: Frame) {
+  require conventions.has_clear_signs(),
+    conventions.has_clear_symbols(),
+    conventions.allows_frame(frame)
+  claim conventions.is_without_digits(frame)
+
+  prove every sign: Frame {
+    if conventions.allows_sign(sign) { conventions.is_without_digits(sign) }
+  }
+
+  prove every symbol: Frame {
+    if conventions.allows_symbol(symbol) { conventions.is_without_digits(symbol) }
+  }
+}
+
+// These are what a Grammar requires.
+proof fn parts_fit_together(conventions: Conventions, notations: [Notation], frames: [Frame]) {
+  require conventions.has_clear_numbers(),
+    conventions.has_clear_signs(),
+    conventions.has_clear_symbols()
+  require conventions.has_just_notations(notations), conventions.has_just_frames(frames)
+  claim frames.size > 0
+  claim every a in notations {
+    every b in notations { are_compatible(a, b) }
+  } by {
+    notations_are_compatible(conventions, a, b)
+  }
+
+  claim every notation in notations {
+    every frame in frames { has_no_digits(frame, notation) }
+  } by {
+    frame_has_no_digits(conventions, frame)
+  }
+
+  prove conventions.allows_frame(Frame { before: [], after: [], is_negative: false })
+}
