@@ -109,14 +109,15 @@ pub proof fn no_prefix_is_wrong(parser: Parser, typed: Str, finished: Str) {
   grammar.prefix_begins_amount(parser.grammar, typed.char_list(), finished.char_list())
 }
 
-// The digits of an amount are all the digits in the text, in order, wherever they were typed.
-pub proof fn no_digit_is_lost(parser: Parser, text: Str, amount: Amount) {
-  require parser.classify(text) == :complete(amount)
-  claim any notation in parser.grammar.notations {
-    amount.number.whole.bytes + amount.number.fraction.bytes == notation.digits_in(text.char_list())
-  }
+// The digits of an amount are all the digits in the text, in order, wherever they were typed and
+// whichever set they're from. There's always at least one.
+pub proof fn no_digit_is_lost(region: Conventions, parser: Parser, text: Str, amount: Amount) {
+  require Parser(region) == parser, parser.classify(text) == :complete(amount)
 
-  grammar.meaning_has_all_digits(parser.grammar, text.char_list(), amount)
+  spec digits = amount.number.whole.bytes + amount.number.fraction.bytes
+  claim digits == region.digits_in(text.char_list()) and digits.size > 0
+
+  conventions.meaning_has_all_digits(region, parser.grammar, text.char_list(), amount)
 }
 
 // Nothing is guessed: every way of taking the text apart gives the amount that was returned.

@@ -2,10 +2,12 @@
 
 import unicode
 import ./blanks { is_blank, is_space, spaces, visible, without_blanks }
-import ./grammar { Frame, Grammar, Unit, are_compatible, has_no_digits, has_no_lookalikes }
-import ./notation { GroupSize, Notation }
+import ./grammar {
+  Amount, Frame, Grammar, Layout, Unit, are_compatible, has_no_digits, has_no_lookalikes,
+}
+import ./notation { GroupSize, Notation, number_ends_with_digit, number_has_nothing_else }
 
-part meaning, proofs/conventions
+part meaning, proofs/conventions, proofs/readings
 
 pub data Conventions {
   // There's no default, since a wrong one would be off by a thousand.

@@ -161,3 +161,16 @@ spec fn Conventions.has_lookalikes(self) -> Bool {
     }
   }
 }
+
+// Returns each digit in `chars`, from any of the conventions' sets, in order and as ASCII.
+internal spec fn Conventions.digits_in(self, chars: [Char]) -> [u8] {
+  chars.flat_map(c => if @digit_value(c) is some(value) { ["0123456789"[value]] } else { [] })
+}
+
+spec fn Conventions.digit_value(self, c: Char) -> Int? {
+  claim if result is some(value) { 0 <= value <= 9 }
+
+  digits = try @digits.first_where(digits => digits.char_list().has(c))
+  value = try digits.char_list().find(c)
+  if value <= 9 { value } else { none }
+}

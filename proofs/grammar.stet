@@ -308,39 +308,6 @@ proof fn nothing_goes_further(grammar: Grammar, chars: [Char], start: Int, reach
   }
 }
 
-proof fn affix_adds_no_digits(notation: Notation, affix: [Char], chars: [Char]) {
-  require without_blanks(chars) == affix, every digit in notation.digits { not affix.has(digit) }
-  claim notation.digits_in(chars).size == 0
-
-  prove every at in 0..chars.size { not notation.digits.has(chars[at]) }
-}
-
-proof fn layout_has_all_digits(grammar: Grammar, chars: [Char], layout: Layout, amount: Amount) {
-  require grammar.fits(chars, layout), layout.gives(chars, amount)
-  claim amount.number.whole.bytes + amount.number.fraction.bytes == layout.notation.digits_in(chars)
-
-  notation = layout.notation
-  head = chars[..layout.start]
-  tail = chars[layout.end..]
-  affix_adds_no_digits(notation, layout.frame.before, head)
-  affix_adds_no_digits(notation, layout.frame.after, tail)
-}
-
-pub proof fn meaning_has_all_digits(grammar: Grammar, chars: [Char], amount: Amount) {
-  require grammar.can_mean(chars, amount)
-  claim any notation in grammar.notations {
-    amount.number.whole.bytes + amount.number.fraction.bytes == notation.digits_in(chars)
-  }
-
-  prove every layout: Layout {
-    if grammar.fits(chars, layout) and layout.gives(chars, amount) {
-      amount.number.whole.bytes + amount.number.fraction.bytes == layout.notation.digits_in(chars)
-    }
-  } by {
-    layout_has_all_digits(grammar, chars, layout, amount)
-  }
-}
-
 // The first layout's number can't start inside the second's opening.
 proof fn starts_no_earlier(grammar: Grammar, chars: [Char], a: Layout, b: Layout) {
   require grammar.fits(chars, a), grammar.fits(chars, b)

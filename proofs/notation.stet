@@ -156,3 +156,12 @@ pub proof fn beginning_can_finish(notation: Notation, chars: [Char]) {
 
   place_describes(notation, chars)
 }
+
+pub proof fn number_has_nothing_else(notation: Notation, chars: [Char]) {
+  require notation.begins_number(chars)
+  claim every c in chars {
+    notation.digits.has(c) or c == notation.mark or notation.separators.has(c)
+  }
+
+  if chars.size > 0 { number_has_nothing_else(notation, chars[..chars.size - 1]) }
+}
