@@ -120,6 +120,39 @@ pub proof fn no_digit_is_lost(region: Conventions, parser: Parser, text: Str, am
   conventions.meaning_has_all_digits(region, parser.grammar, text.char_list(), amount)
 }
 
+// An amount is never off by a thousand. It only has a fraction where the caller's own decimal mark
+// was typed, and that mark between two digits is never taken for anything else.
+pub proof fn only_the_mark_divides(region: Conventions, parser: Parser, text: Str, amount: Amount) {
+  require Parser(region) == parser, parser.classify(text) == :complete(amount)
+  claim region.is_divided_by_mark(text.char_list(), amount.number)
+
+  conventions.meaning_is_divided_by_mark(region, parser.grammar, text.char_list(), amount)
+}
+
+// Whatever else stands between two digits is one of the caller's separators, and has whole groups
+// between it and the end of the whole part. So it's never in the fraction, and is never just
+// dropped.
+pub proof fn no_separator_is_misplaced(
+  region: Conventions,
+  parser: Parser,
+  text: Str,
+  amount: Amount,
+  at: Int,
+) {
+  require Parser(region) == parser, parser.classify(text) == :complete(amount)
+
+  spec typed = text.char_list()
+
+  require region.is_between_digits(typed, at), typed[at] != region.decimal_mark
+
+  claim region.can_separate(
+    typed[at],
+    amount.number.whole.size - region.digits_in(typed[..at]).size,
+  )
+
+  conventions.meaning_has_whole_groups(region, parser.grammar, typed, amount, at)
+}
+
 // Nothing is guessed: every way of taking the text apart gives the amount that was returned.
 pub proof fn no_other_meaning(parser: Parser, text: Str, amount: Amount, other: Amount) {
   require parser.classify(text) == :complete(amount),

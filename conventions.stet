@@ -5,7 +5,11 @@ import ./blanks { is_blank, is_space, spaces, visible, without_blanks }
 import ./grammar {
   Amount, Frame, Grammar, Layout, Unit, are_compatible, has_no_digits, has_no_lookalikes,
 }
-import ./notation { GroupSize, Notation, number_ends_with_digit, number_has_nothing_else }
+import ./notation {
+  GroupSize, Notation, number_ends_with_digit, number_has_nothing_else, number_has_one_mark,
+  separator_is_placed,
+}
+import ./number { Number }
 
 part meaning, proofs/conventions, proofs/readings
 

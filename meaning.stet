@@ -174,3 +174,38 @@ spec fn Conventions.digit_value(self, c: Char) -> Int? {
   value = try digits.char_list().find(c)
   if value <= 9 { value } else { none }
 }
+
+// Whether the character at `at` isn't a digit, but there are digits somewhere on each side of it.
+internal spec fn Conventions.is_between_digits(self, chars: [Char], at: Int) -> Bool {
+  0 <= at < chars.size
+    and @digit_value(chars[at]) is none
+    and @digits_in(chars[..at]).size > 0
+    and @digits_in(chars[at..]).size > 0
+}
+
+// Whether the number's fraction starts at a decimal mark, and at any that's between two digits.
+internal spec fn Conventions.is_divided_by_mark(self, chars: [Char], number: Number) -> Bool {
+  (number.fraction.size == 0 or any at in 0..chars.size { @divides_at(chars, at, number) })
+    and every at in 0..chars.size {
+      if chars[at] == @decimal_mark and @is_between_digits(chars, at) {
+        @divides_at(chars, at, number)
+      }
+    }
+}
+
+spec fn Conventions.divides_at(self, chars: [Char], at: Int, number: Number) -> Bool {
+  0 <= at < chars.size
+    and chars[at] == @decimal_mark
+    and number.whole == @digits_in(chars[..at])
+    and number.fraction == @digits_in(chars[at..])
+}
+
+// Whether `c` is a separator, and can have this many digits of the whole part after it.
+internal spec fn Conventions.can_separate(self, c: Char, digits_after: Int) -> Bool {
+  grouping = @grouping else return false
+  last_size = grouping.last_size else grouping.size
+  (any listed in grouping.separators { c == listed or (is_space(c) and is_space(listed)) })
+    and grouping.size > 0
+    and digits_after >= last_size
+    and (digits_after - last_size) % grouping.size == 0
+}

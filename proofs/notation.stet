@@ -165,3 +165,94 @@ pub proof fn number_has_nothing_else(notation: Notation, chars: [Char]) {
 
   if chars.size > 0 { number_has_nothing_else(notation, chars[..chars.size - 1]) }
 }
+
+pub proof fn number_has_one_mark(notation: Notation, chars: [Char], at: Int) {
+  require notation.is_number(chars), 0 <= at < chars.size, chars[at] == notation.mark
+  claim chars.find(notation.mark) == at and notation.has_mark_at(chars, at)
+
+  steps_accept_numbers(notation, chars)
+  prefix_begins(notation, chars, at + 1)
+  prove every k in 0..chars.size {
+    if notation.is_whole(chars[..k]) { not chars[..k].has(notation.mark) }
+  } by {
+    whole_has_no_mark(notation, chars[..k])
+  }
+
+  if notation.is_whole(chars) { whole_has_no_mark(notation, chars) }
+}
+
+proof fn whole_has_no_mark(notation: Notation, chars: [Char]) {
+  require notation.is_whole(chars)
+  claim not chars.has(notation.mark)
+
+  if not notation.all_digits(chars) {
+    groups_have_no_mark(notation, chars[..chars.size - notation.last_group_size - 1])
+  }
+}
+
+proof fn groups_have_no_mark(notation: Notation, chars: [Char]) {
+  require notation.is_leading_groups(chars)
+  claim not chars.has(notation.mark)
+
+  if chars.size > notation.group_size {
+    groups_have_no_mark(notation, chars[..chars.size - notation.group_size - 1])
+  }
+}
+
+proof fn each_digit_counts(notation: Notation, chars: [Char]) {
+  require notation.all_digits(chars)
+  claim notation.digits_in(chars).size == chars.size
+}
+
+// The last group adds its own digits to those that follow an earlier place.
+proof fn last_group_counts(notation: Notation, chars: [Char], size: Int, at: Int) {
+  require notation.ends_with_group(chars, size),
+    0 <= at < chars.size,
+    not notation.digits.has(chars[at])
+
+  spec cut = chars.size - size - 1
+  claim at <= cut
+    and notation.digits_in(chars[at..]).size == notation.digits_in(chars[at..cut]).size + size
+
+  each_digit_counts(notation, chars[cut + 1..])
+  prove chars[at..] == chars[at..cut] + [chars[cut]] + chars[cut + 1..]
+}
+
+proof fn leading_groups_are_full(notation: Notation, chars: [Char], at: Int) {
+  require notation.is_leading_groups(chars),
+    0 <= at < chars.size,
+    not notation.digits.has(chars[at])
+  claim notation.separators.has(chars[at])
+    and notation.digits_in(chars[at..]).size % notation.group_size == 0
+
+  cut = chars.size - notation.group_size - 1
+  last_group_counts(notation, chars, notation.group_size, at)
+  if at < cut { leading_groups_are_full(notation, chars[..cut], at) }
+}
+
+proof fn groups_are_full(notation: Notation, whole: [Char], at: Int) {
+  require notation.is_whole(whole), 0 <= at < whole.size, not notation.digits.has(whole[at])
+
+  spec after = notation.digits_in(whole[at..]).size - notation.last_group_size
+  claim notation.separators.has(whole[at]) and after >= 0 and after % notation.group_size == 0
+
+  cut = whole.size - notation.last_group_size - 1
+  last_group_counts(notation, whole, notation.last_group_size, at)
+  if at < cut { leading_groups_are_full(notation, whole[..cut], at) }
+}
+
+pub proof fn separator_is_placed(notation: Notation, chars: [Char], number: Number, at: Int) {
+  require notation.is_number(chars), notation.has_digits_of(number, chars)
+  require 0 <= at < chars.size, not notation.digits.has(chars[at]), chars[at] != notation.mark
+
+  spec after = number.whole.size - notation.digits_in(chars[..at]).size - notation.last_group_size
+  claim notation.separators.has(chars[at]) and after >= 0 and after % notation.group_size == 0
+
+  end = chars.find(notation.mark) else chars.size
+  if end < chars.size { number_has_one_mark(notation, chars, end) }
+  whole = chars[..end]
+  prove notation.is_whole(whole) and at < end
+  groups_are_full(notation, whole, at)
+  prove notation.digits_in(whole)
+    == notation.digits_in(chars[..at]) + notation.digits_in(whole[at..])
+}

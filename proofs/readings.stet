@@ -125,3 +125,137 @@ internal proof fn meaning_has_all_digits(
     layout_has_all_digits(conventions, grammar, chars, layout, amount)
   }
 }
+
+proof fn digits_surround_number(
+  conventions: Conventions,
+  grammar: Grammar,
+  chars: [Char],
+  layout: Layout,
+  amount: Amount,
+  at: Int,
+) {
+  require conventions.reads(grammar, chars, layout, amount),
+    conventions.is_between_digits(chars, at)
+  claim layout.start <= at < layout.end
+
+  if at < layout.start {
+    digits_are_in_number(conventions, grammar, chars, layout, amount, layout.start)
+    digits_are_joined(conventions, chars[..layout.start], at)
+  } else if at >= layout.end {
+    digits_are_in_number(conventions, grammar, chars, layout, amount, layout.end)
+    digits_are_joined(conventions, chars[layout.end..], at - layout.end)
+  }
+}
+
+proof fn mark_divides(
+  conventions: Conventions,
+  grammar: Grammar,
+  chars: [Char],
+  layout: Layout,
+  amount: Amount,
+  at: Int,
+) {
+  require conventions.reads(grammar, chars, layout, amount)
+  require layout.start <= at < layout.end, chars[at] == conventions.decimal_mark
+  claim conventions.divides_at(chars, at, amount.number)
+
+  number_has_one_mark(layout.notation, chars[layout.start..layout.end], at - layout.start)
+  digits_are_in_number(conventions, grammar, chars, layout, amount, at)
+}
+
+proof fn layout_is_divided_by_mark(
+  conventions: Conventions,
+  grammar: Grammar,
+  chars: [Char],
+  layout: Layout,
+  amount: Amount,
+) {
+  require conventions.reads(grammar, chars, layout, amount)
+  claim conventions.is_divided_by_mark(chars, amount.number)
+
+  if chars[layout.start..layout.end].find(conventions.decimal_mark) is some(at) {
+    mark_divides(conventions, grammar, chars, layout, amount, layout.start + at)
+  }
+
+  prove every at in 0..chars.size {
+    if chars[at] == conventions.decimal_mark and conventions.is_between_digits(chars, at) {
+      conventions.divides_at(chars, at, amount.number)
+    }
+  } by {
+    digits_surround_number(conventions, grammar, chars, layout, amount, at)
+    mark_divides(conventions, grammar, chars, layout, amount, at)
+  }
+}
+
+internal proof fn meaning_is_divided_by_mark(
+  conventions: Conventions,
+  grammar: Grammar,
+  chars: [Char],
+  amount: Amount,
+) {
+  require conventions.is_clear(),
+    conventions.is_followed_by(grammar),
+    grammar.can_mean(chars, amount)
+  claim conventions.is_divided_by_mark(chars, amount.number)
+
+  prove every layout: Layout {
+    if conventions.reads(grammar, chars, layout, amount) {
+      conventions.is_divided_by_mark(chars, amount.number)
+    }
+  } by {
+    layout_is_divided_by_mark(conventions, grammar, chars, layout, amount)
+  }
+}
+
+proof fn layout_has_whole_groups(
+  conventions: Conventions,
+  grammar: Grammar,
+  chars: [Char],
+  layout: Layout,
+  amount: Amount,
+  at: Int,
+) {
+  require conventions.reads(grammar, chars, layout, amount)
+  require conventions.is_between_digits(chars, at), chars[at] != conventions.decimal_mark
+  claim conventions.can_separate(
+    chars[at],
+    amount.number.whole.size - conventions.digits_in(chars[..at]).size,
+  )
+
+  digits_surround_number(conventions, grammar, chars, layout, amount, at)
+  digits_are_in_number(conventions, grammar, chars, layout, amount, at)
+  if layout.notation.digits.has(chars[at]) {
+    digit_is_the_same(conventions, layout.notation, chars[at])
+  }
+
+  separator_is_placed(
+    layout.notation,
+    chars[layout.start..layout.end],
+    amount.number,
+    at - layout.start,
+  )
+}
+
+internal proof fn meaning_has_whole_groups(
+  conventions: Conventions,
+  grammar: Grammar,
+  chars: [Char],
+  amount: Amount,
+  at: Int,
+) {
+  require conventions.is_clear(),
+    conventions.is_followed_by(grammar),
+    grammar.can_mean(chars, amount)
+  require conventions.is_between_digits(chars, at), chars[at] != conventions.decimal_mark
+
+  spec after = amount.number.whole.size - conventions.digits_in(chars[..at]).size
+  claim conventions.can_separate(chars[at], after)
+
+  prove every layout: Layout {
+    if conventions.reads(grammar, chars, layout, amount) {
+      conventions.can_separate(chars[at], after)
+    }
+  } by {
+    layout_has_whole_groups(conventions, grammar, chars, layout, amount, at)
+  }
+}
