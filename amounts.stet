@@ -153,6 +153,21 @@ pub proof fn no_separator_is_misplaced(
   conventions.meaning_has_whole_groups(region, parser.grammar, typed, amount, at)
 }
 
+// A minus or a unit is never made up, and is never dropped. Each was typed in one of the caller's
+// ways, and nothing else was typed but blanks and the characters of a number.
+pub proof fn sign_and_unit_were_typed(
+  region: Conventions,
+  parser: Parser,
+  text: Str,
+  amount: Amount,
+) {
+  require Parser(region) == parser, parser.classify(text) == :complete(amount)
+  claim region.shows_sign_and_unit(text.char_list(), amount)
+  claim every c in text.char_list() { region.accounts_for(c, amount) }
+
+  conventions.meaning_was_typed(region, parser.grammar, text.char_list(), amount)
+}
+
 // Nothing is guessed: every way of taking the text apart gives the amount that was returned.
 pub proof fn no_other_meaning(parser: Parser, text: Str, amount: Amount, other: Amount) {
   require parser.classify(text) == :complete(amount),

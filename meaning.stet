@@ -209,3 +209,56 @@ internal spec fn Conventions.can_separate(self, c: Char, digits_after: Int) -> B
     and digits_after >= last_size
     and (digits_after - last_size) % grouping.size == 0
 }
+
+// Returns each way to write the unit.
+spec fn Conventions.symbols_of(self, unit: Unit) -> [Text] {
+  match unit {
+    :plain => []
+    :percent => @percent_signs.map(sign => sign.symbol)
+    :currency(code) =>
+      @currencies.filter(currency => currency.code == code).map(currency => currency.symbol)
+  }
+}
+
+// Whether the text has the amount's minus and its symbol, if the amount has those.
+internal spec fn Conventions.shows_sign_and_unit(self, chars: [Char], amount: Amount) -> Bool {
+  seen = without_blanks(chars)
+  (not amount.number.is_negative or any negative in @negatives { negative.appears_in(seen) })
+    and (amount.unit is :plain or any symbol in @symbols_of(amount.unit) {
+      is_part_of(without_blanks(symbol.char_list()), seen)
+    })
+}
+
+spec fn Negative.appears_in(self, seen: [Char]) -> Bool {
+  match self {
+    :before(sign) | :after(sign) => is_part_of(without_blanks(sign.char_list()), seen)
+    :parentheses => seen.has('(') and seen.has(')')
+  }
+}
+
+spec fn is_part_of(part: [Char], chars: [Char]) -> Bool {
+  any at in 0..=chars.size { part.is_prefix_of(chars[at..]) }
+}
+
+// Whether `c` is a blank, or belongs to a number, or to this amount's own sign or unit.
+internal spec fn Conventions.accounts_for(self, c: Char, amount: Amount) -> Bool {
+  is_blank(c)
+    or @all_digits().has(c)
+    or c == @decimal_mark
+    or @is_separator(c)
+    or @is_in_sign(c, amount.number.is_negative)
+    or any symbol in @symbols_of(amount.unit) { symbol.char_list().has(c) }
+}
+
+spec fn Conventions.is_in_sign(self, c: Char, is_negative: Bool) -> Bool {
+  if not is_negative {
+    return any sign in @plus_signs { sign.char_list().has(c) }
+  }
+
+  any negative in @negatives {
+    match negative {
+      :before(sign) | :after(sign) => sign.char_list().has(c)
+      :parentheses => c is '(' | ')'
+    }
+  }
+}

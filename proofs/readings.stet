@@ -259,3 +259,122 @@ internal proof fn meaning_has_whole_groups(
     layout_has_whole_groups(conventions, grammar, chars, layout, amount, at)
   }
 }
+
+proof fn middle_is_part(head: [Char], part: [Char], tail: [Char]) {
+  claim is_part_of(part, head + part + tail)
+
+  prove part.is_prefix_of((head + part + tail)[head.size..])
+}
+
+// Whether both sides of the frame are somewhere in `seen`, which has no blanks.
+spec fn is_seen(frame: Frame, seen: [Char]) -> Bool {
+  is_part_of(frame.before, seen) and is_part_of(frame.after, seen)
+}
+
+proof fn nested_are_seen(outer: Frame, inner: Frame, number: [Char], seen: [Char]) {
+  require seen == outer.before + inner.before + number + inner.after + outer.after
+  claim is_seen(outer, seen) and is_seen(inner, seen)
+
+  middle_is_part([], outer.before, inner.before + number + inner.after + outer.after)
+  middle_is_part(outer.before, inner.before, number + inner.after + outer.after)
+  middle_is_part(outer.before + inner.before + number, inner.after, outer.after)
+  middle_is_part(outer.before + inner.before + number + inner.after, outer.after, [])
+}
+
+proof fn sign_was_typed(conventions: Conventions, sign: Frame, seen: [Char]) {
+  require conventions.allows_sign(sign), is_seen(sign, seen)
+  claim not sign.is_negative or any negative in conventions.negatives { negative.appears_in(seen) }
+  claim every c in sign.before + sign.after { conventions.is_in_sign(c, sign.is_negative) }
+}
+
+proof fn symbol_was_typed(conventions: Conventions, frame: Frame, seen: [Char]) {
+  require conventions.allows_symbol(frame), is_seen(frame, seen)
+  claim any symbol in conventions.symbols_of(frame.unit) {
+    is_part_of(without_blanks(symbol.char_list()), seen)
+      and frame.before + frame.after == without_blanks(symbol.char_list())
+  }
+}
+
+proof fn frame_was_typed(
+  conventions: Conventions,
+  frame: Frame,
+  number: [Char],
+  chars: [Char],
+  amount: Amount,
+) {
+  require conventions.allows_frame(frame),
+    without_blanks(chars) == frame.before + number + frame.after
+  require amount.number.is_negative == frame.is_negative, amount.unit == frame.unit
+
+  spec is_typed = conventions.shows_sign_and_unit(chars, amount)
+    and every c in frame.before + frame.after { conventions.accounts_for(c, amount) }
+  claim is_typed
+
+  seen = without_blanks(chars)
+  if conventions.allows_sign(frame) {
+    nested_are_seen(frame, Frame { before: [], after: [], is_negative: false }, number, seen)
+    sign_was_typed(conventions, frame, seen)
+  } else {
+    prove every sign: Frame {
+      every symbol: Frame {
+        if conventions.allows_sign(sign)
+            and conventions.allows_symbol(symbol)
+            and combines(frame, sign, symbol) {
+          is_typed
+        }
+      }
+    } by {
+      if frame.before == sign.before + symbol.before and frame.after == symbol.after + sign.after {
+        nested_are_seen(sign, symbol, number, seen)
+      } else {
+        nested_are_seen(symbol, sign, number, seen)
+      }
+
+      sign_was_typed(conventions, sign, seen)
+      symbol_was_typed(conventions, symbol, seen)
+    }
+  }
+}
+
+proof fn layout_was_typed(
+  conventions: Conventions,
+  grammar: Grammar,
+  chars: [Char],
+  layout: Layout,
+  amount: Amount,
+) {
+  require conventions.reads(grammar, chars, layout, amount)
+  claim conventions.shows_sign_and_unit(chars, amount)
+  claim every c in chars { conventions.accounts_for(c, amount) }
+
+  number = chars[layout.start..layout.end]
+  prove chars == chars[..layout.start] + number + chars[layout.end..]
+  frame_was_typed(conventions, layout.frame, without_blanks(number), chars, amount)
+  number_ends_with_digit(layout.notation, number)
+  number_has_nothing_else(layout.notation, number)
+  prove every c in layout.notation.digits { conventions.all_digits().has(c) }
+  prove every c in layout.notation.separators { is_blank(c) or conventions.is_separator(c) }
+  prove every c in number { conventions.accounts_for(c, amount) }
+  prove every c in without_blanks(chars) { conventions.accounts_for(c, amount) }
+}
+
+internal proof fn meaning_was_typed(
+  conventions: Conventions,
+  grammar: Grammar,
+  chars: [Char],
+  amount: Amount,
+) {
+  require conventions.is_clear(),
+    conventions.is_followed_by(grammar),
+    grammar.can_mean(chars, amount)
+
+  spec is_typed = conventions.shows_sign_and_unit(chars, amount)
+    and every c in chars { conventions.accounts_for(c, amount) }
+  claim is_typed
+
+  prove every layout: Layout {
+    if conventions.reads(grammar, chars, layout, amount) { is_typed }
+  } by {
+    layout_was_typed(conventions, grammar, chars, layout, amount)
+  }
+}
