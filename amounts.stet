@@ -121,7 +121,8 @@ pub proof fn no_digit_is_lost(region: Conventions, parser: Parser, text: Str, am
 }
 
 // An amount is never off by a thousand. It only has a fraction where the caller's own decimal mark
-// was typed, and that mark between two digits is never taken for anything else.
+// was typed. That mark is never taken for anything else if it's between two digits, or if it's
+// right before a digit with only a blank or nothing in front of it.
 pub proof fn only_the_mark_divides(region: Conventions, parser: Parser, text: Str, amount: Amount) {
   require Parser(region) == parser, parser.classify(text) == :complete(amount)
   claim region.is_divided_by_mark(text.char_list(), amount.number)

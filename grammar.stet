@@ -77,6 +77,12 @@ spec fn Grammar.opens(self, chars: [Char], notation: Notation, frame: Frame, sta
     and 0 <= start < chars.size
     and without_blanks(chars[..start]) == frame.before
     and (chars[start] != notation.mark or @is_clear_mark(frame.before, notation.mark))
+    and not ends_with_loose_mark(chars[..start], notation.mark)
+}
+
+// A mark with a blank in front of it and a digit right after it looks like the start of a number.
+spec fn ends_with_loose_mark(chars: [Char], mark: Char) -> Bool {
+  chars.size >= 2 and is_blank(chars[chars.size - 2]) and chars[chars.size - 1] == mark
 }
 
 // A number can only start with its decimal mark if that couldn't be part of a symbol.
@@ -164,6 +170,11 @@ fn Grammar.read_from(self, notation: Notation, chars: [Char], start: Size) -> Re
   if chars.get(start) == notation.mark
       and before.last() is some(last)
       and not can_precede_mark(last) {
+    return :stopped(start)
+  }
+
+  // "Rs .500" could be half a rupee, or "Rs." with a stray space and then five hundred.
+  if start >= 2 and chars[start - 1] == notation.mark and is_blank(chars[start - 2]) {
     return :stopped(start)
   }
 

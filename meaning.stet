@@ -183,14 +183,23 @@ internal spec fn Conventions.is_between_digits(self, chars: [Char], at: Int) -> 
     and @digits_in(chars[at..]).size > 0
 }
 
-// Whether the number's fraction starts at a decimal mark, and at any that's between two digits.
+// Whether the number's fraction starts at a decimal mark, and at any that looks like part of a
+// number.
 internal spec fn Conventions.is_divided_by_mark(self, chars: [Char], number: Number) -> Bool {
   (number.fraction.size == 0 or any at in 0..chars.size { @divides_at(chars, at, number) })
     and every at in 0..chars.size {
-      if chars[at] == @decimal_mark and @is_between_digits(chars, at) {
+      if chars[at] == @decimal_mark
+          and (@is_between_digits(chars, at) or @leads_digits(chars, at)) {
         @divides_at(chars, at, number)
       }
     }
+}
+
+// Whether the character at `at` starts a word, and has a digit right after it.
+spec fn Conventions.leads_digits(self, chars: [Char], at: Int) -> Bool {
+  0 <= at < chars.size - 1
+    and (at == 0 or is_blank(chars[at - 1]))
+    and @all_digits().has(chars[at + 1])
 }
 
 spec fn Conventions.divides_at(self, chars: [Char], at: Int, number: Number) -> Bool {

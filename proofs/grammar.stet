@@ -76,6 +76,7 @@ proof fn parts_make_amount(
   require without_blanks(head) == frame.before, without_blanks(tail) == frame.after
   require number.size > 0
     and (number[0] != notation.mark or grammar.is_clear_mark(frame.before, notation.mark))
+  require not ends_with_loose_mark(head, notation.mark)
   claim grammar.is_amount(head + number + tail)
 
   chars = head + number + tail
@@ -104,7 +105,7 @@ proof fn opening_can_finish(grammar: Grammar, chars: [Char]) {
   if grammar.frames.first_where(frame => without_blanks(chars).is_prefix_of(frame.before))
       is some(frame) {
     notation = grammar.notations[0]
-    head = chars + rest_of(frame.before, chars)
+    head = chars + rest_of(frame.before, chars) + [' ']
     number = [notation.digits[0]]
     parts_make_amount(grammar, notation, frame, head, number, frame.after)
     prefix_begins_amount(grammar, chars, head + number + frame.after)
@@ -119,6 +120,7 @@ spec fn Grammar.can_scan(self, chars: [Char], notation: Notation, start: Int) ->
       and (chars.get(start) != notation.mark
         or before.size == 0
         or can_precede_mark(before[before.size - 1]))
+      and not ends_with_loose_mark(chars[..start], notation.mark)
   }
 }
 

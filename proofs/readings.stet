@@ -147,6 +147,49 @@ proof fn digits_surround_number(
   }
 }
 
+spec fn Conventions.is_more_than_marks(self, affix: [Char]) -> Bool {
+  affix.size == 0 or any c in affix { c != @decimal_mark }
+}
+
+proof fn opening_is_not_the_mark(conventions: Conventions, frame: Frame) {
+  require conventions.has_clear_signs(),
+    conventions.has_clear_symbols(),
+    conventions.allows_frame(frame)
+  claim conventions.is_more_than_marks(frame.before)
+
+  prove every sign: Frame {
+    if conventions.allows_sign(sign) { conventions.is_more_than_marks(sign.before) }
+  }
+
+  prove every symbol: Frame {
+    if conventions.allows_symbol(symbol) { conventions.is_more_than_marks(symbol.before) }
+  }
+}
+
+proof fn leading_mark_is_in_number(
+  conventions: Conventions,
+  grammar: Grammar,
+  chars: [Char],
+  layout: Layout,
+  amount: Amount,
+  at: Int,
+) {
+  require conventions.reads(grammar, chars, layout, amount)
+  require conventions.leads_digits(chars, at), chars[at] == conventions.decimal_mark
+  claim layout.start <= at < layout.end
+
+  frame_has_no_digits(conventions, layout.frame)
+  prove not is_blank(chars[at + 1])
+  prove if at + 1 < layout.start { layout.frame.before.has(chars[at + 1]) }
+  prove if at + 1 >= layout.end {
+    chars[layout.end..][at + 1 - layout.end] == chars[at + 1]
+      and layout.frame.after.has(chars[at + 1])
+  }
+
+  opening_is_not_the_mark(conventions, layout.frame)
+  prove if layout.start == 1 and at == 0 { layout.frame.before == [chars[0]] }
+}
+
 proof fn mark_divides(
   conventions: Conventions,
   grammar: Grammar,
@@ -178,11 +221,17 @@ proof fn layout_is_divided_by_mark(
   }
 
   prove every at in 0..chars.size {
-    if chars[at] == conventions.decimal_mark and conventions.is_between_digits(chars, at) {
+    if chars[at] == conventions.decimal_mark
+        and (conventions.is_between_digits(chars, at) or conventions.leads_digits(chars, at)) {
       conventions.divides_at(chars, at, amount.number)
     }
   } by {
-    digits_surround_number(conventions, grammar, chars, layout, amount, at)
+    if conventions.leads_digits(chars, at) {
+      leading_mark_is_in_number(conventions, grammar, chars, layout, amount, at)
+    } else {
+      digits_surround_number(conventions, grammar, chars, layout, amount, at)
+    }
+
     mark_divides(conventions, grammar, chars, layout, amount, at)
   }
 }

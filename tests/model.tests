@@ -19,6 +19,12 @@ const keys = "01., -()r%"
 
 // Returns every meaning that the text has in the small world.
 fn meanings(text: Str) -> Set<Amount> {
+  // The point of "r .5" is as likely to be a decimal mark as the end of the symbol.
+  parts = text.split_text(" .")
+  if parts.size > 1 and parts[0].trim().ends_with("r") and parts[1].get(0) is some('0' | '1') {
+    return Set()
+  }
+
   signs: List<(Str, Str)> = [("", ""), ("-", ""), ("", "-"), ("(", ")")]
   symbols: List<((Str, Str), Unit)> = [
     (("", ""), :plain),
@@ -68,7 +74,7 @@ fn plain_number(text: Str, is_negative: Bool) -> Number? {
 }
 
 fn can_be_finished(text: Str) -> Bool {
-  ["", "1", "11", ".1"].any(digits => ["", ")", ".", ".)"].any(closing => {
+  ["", "1", "11", ".1", " 1", ". 1"].any(digits => ["", ")", ".", ".)"].any(closing => {
     not meanings("{text}{digits}{closing}").is_empty()
   }))
 }

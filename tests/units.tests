@@ -64,6 +64,14 @@ test "a symbol can contain the mark, a separator or a space" {
   expect verdict(parser, each("100 F CFA", "100FCFA")) == "100 XOF"
 }
 
+test "a point after a blank is never taken for the end of a symbol, if a digit follows it" {
+  expect verdict(indian(), "Rs .500") == "Rs .[5]"
+  expect verdict(indian(), "-Rs\u{a0}.500") == "-Rs\u{a0}.[5]"
+  expect verdict(indian(), "Rs .") == "possible"
+  expect verdict(indian(), "Rs . 500") == "500 INR"
+  expect verdict(german(), "Fr .500") == "500 CHF"  // The point isn't the decimal mark there.
+}
+
 test "the point of an abbreviation is never read as a decimal mark" {
   parser = Parser(Conventions {
     decimal_mark: '.',
