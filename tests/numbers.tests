@@ -57,3 +57,7 @@ test "a mistake is placed in both characters and bytes" {
   expect egyptian().parse("١٢x٣") fails :wrong(Mistake { index: 2, .. })
   expect "{amounts.ParseError.wrong(mistake)}" == "character 3 can't be there in an amount"
 }
+
+test "an unfinished amount says so" {
+  expect "{amounts.ParseError.incomplete}" == "the amount is incomplete"
+}

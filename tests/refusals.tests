@@ -1,0 +1,30 @@
+// A claim says when conventions are refused. These check that the reason given is the right one.
+
+import amounts { Conventions, Currency, Grouping, Parser }
+
+fn refusal(conventions: Conventions) -> Text {
+  _ = Parser(conventions) catch e { return "{e}" }
+  "accepted"
+}
+
+fn grouped(take grouping: Grouping) -> Conventions { Conventions { decimal_mark: '.', grouping } }
+
+test "a refusal names the part of a number that's at fault" {
+  expect refusal(Conventions { decimal_mark: '.', digits: [] }) == "the conventions have no digits"
+  expect refusal(Conventions { decimal_mark: '.', digits: ["1234567890"] })
+    == `"1234567890" isn't the ten digits from zero to nine`
+  expect refusal(Conventions { decimal_mark: '\u{a0}' })
+    == "the blank character U+00A0 can't be used in a number"
+  expect refusal(grouped(Grouping { separators: [] })) == "the grouping has no separators"
+  expect refusal(grouped(Grouping { separators: [','], size: 0 })) == "a group can't have 0 digits"
+  expect refusal(grouped(Grouping { separators: ['.'] })) == `"." has two meanings in a number`
+}
+
+test "a refusal names the symbol that's at fault, or shows a text with two meanings" {
+  expect refusal(Conventions { decimal_mark: '.', plus_signs: ["+1"] })
+    == `"+1" is blank, or could be taken for part of a number`
+
+  currencies = ["USD", "CAD"].map(code => Currency { symbol: "$", code, side: :after })
+  expect refusal(Conventions { decimal_mark: '.', digits: ["٠١٢٣٤٥٦٧٨٩"], currencies })
+    == `"١$" would have two meanings`
+}
