@@ -152,7 +152,6 @@ fn check_roles(digit_sets: [[Char; 10]], mark: Char, separators: [List<Char>]) {
       and has_no_repeats(roles + separators.flat_map(spellings => spellings)))
 
   var used = digit_sets.flat_map(digits => copy digits[..]) + [mark]
-  prove used == roles
   if used.first_where(is_blank) is some(c) { fail ConventionsError.blank(c) }
 
   for done, spellings in separators {
@@ -162,8 +161,6 @@ fn check_roles(digit_sets: [[Char; 10]], mark: Char, separators: [List<Char>]) {
   }
 
   for at, c in used {
-    invariant has_no_repeats(used[..at])
-
     if used[..at].has(c) { fail ConventionsError.used_twice(c) }
   }
 }

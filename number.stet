@@ -65,7 +65,6 @@ pub fn Number.to_units(self, places: Size) -> Int? {
   sign = if @is_negative { "-" } else { "" }
   digits = "{sign}0{@whole}{@fraction[..kept]}"
   proof digits_are_parsed(self, kept, digits)
-  proof scaling_overflows(@value_to(kept), places - kept)
   units = try digits.to_int()
   if units == 0 { 0 } else { units.checked_mul(try Int(10).checked_pow(places - kept)) }
 }

@@ -17,9 +17,6 @@ spec fn Grouping.has_just_spellings(self, separators: [List<Char>]) -> Bool {
 proof fn joined_repeats(a: [Char], b: [Char]) {
   claim has_no_repeats(a + b)
     == (has_no_repeats(a) and has_no_repeats(b) and every c in b { not a.has(c) })
-
-  prove every i in 0..a.size { (a + b)[i] == a[i] }
-  prove every i in 0..b.size { (a + b)[a.size + i] == b[i] }
 }
 
 proof fn roles_are_the_callers(
@@ -85,12 +82,6 @@ proof fn pairs_are_allowed(
   }
 
   claim conventions.has_just_notations(notations)
-
-  prove every notation: Notation {
-    if conventions.allows_notation(notation) {
-      digit_sets.has(notation.digits) and separators.has(notation.separators)
-    }
-  }
 }
 
 // Two sets of digits that share a character are the same set.
@@ -98,12 +89,6 @@ proof fn digit_sets_are_apart(sets: [Text], i: Int, j: Int, c: Char) {
   require has_no_repeats(sets.flat_map(digits => digits.char_list()))
   require 0 <= i < j < sets.size, sets[j].char_list().has(c)
   claim not sets[i].char_list().has(c)
-
-  flat_map_join(sets[..j], sets[j..], digits => digits.char_list())
-  joined_repeats(
-    sets[..j].flat_map(digits => digits.char_list()),
-    sets[j..].flat_map(digits => digits.char_list()),
-  )
 }
 
 proof fn notations_are_compatible(conventions: Conventions, a: Notation, b: Notation) {
@@ -112,7 +97,6 @@ proof fn notations_are_compatible(conventions: Conventions, a: Notation, b: Nota
     conventions.allows_notation(b)
   claim are_compatible(a, b)
 
-  joined_repeats(conventions.all_digits(), [conventions.decimal_mark])
   if conventions.digits.find_where(digits => a.digits[..] == digits.char_list()) is some(i)
       and conventions.digits.find_where(digits => b.digits[..] == digits.char_list()) is some(j) {
     prove every c in a.digits { i == j or not b.digits.has(c) } by {

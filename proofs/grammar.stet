@@ -128,8 +128,6 @@ proof fn scan_opens(grammar: Grammar, chars: [Char], notation: Notation, frame: 
   require grammar.can_scan(chars, notation, start), start < chars.size
   require grammar.frames.has(frame), frame.before == without_blanks(chars[..start])
   claim grammar.opens(chars, notation, frame, start)
-
-  one_more_char(chars, start)
 }
 
 proof fn scan_can_finish(
@@ -243,7 +241,6 @@ proof fn start_is_forced(
         other => without_blanks(chars[..start]).is_prefix_of(other.before)
       ) is some(other) {
     one_more_char(chars, at)
-    visible_prefix(chars, at + 1, start)
     prove (frame.before + [chars[at]]).is_prefix_of(other.before)
     prove other.before[frame.before.size] == chars[at]
   }
@@ -319,8 +316,6 @@ proof fn starts_no_earlier(grammar: Grammar, chars: [Char], a: Layout, b: Layout
   number_begins_visibly(a.notation, chars[a.start..a.end])
   if a.start < b.start {
     one_more_char(chars, a.start)
-    prove (a.frame.before + [chars[a.start]]).is_prefix_of(b.frame.before)
-    prove b.frame.before[a.frame.before.size] == chars[a.start]
     prove has_no_digits(b.frame, a.notation)
   }
 }

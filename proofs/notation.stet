@@ -170,15 +170,11 @@ pub proof fn number_has_one_mark(notation: Notation, chars: [Char], at: Int) {
   require notation.is_number(chars), 0 <= at < chars.size, chars[at] == notation.mark
   claim chars.find(notation.mark) == at and notation.has_mark_at(chars, at)
 
-  steps_accept_numbers(notation, chars)
-  prefix_begins(notation, chars, at + 1)
   prove every k in 0..chars.size {
     if notation.is_whole(chars[..k]) { not chars[..k].has(notation.mark) }
   } by {
     whole_has_no_mark(notation, chars[..k])
   }
-
-  if notation.is_whole(chars) { whole_has_no_mark(notation, chars) }
 }
 
 proof fn whole_has_no_mark(notation: Notation, chars: [Char]) {

@@ -27,8 +27,6 @@ proof fn value_is_small(digits: [u8]) {
 proof fn quotient_is_exact(a: Int, b: Int, rest: Int, scale: Int) {
   require -scale < rest < scale
   claim (a * scale == b * scale + rest) == (a == b and rest == 0)
-
-  scaling_keeps_order(a, b, scale)
 }
 
 proof fn worth_in_units(number: Number, places: Int, kept: Int) {
@@ -55,12 +53,6 @@ proof fn worth_is(number: Number, places: Int, kept: Int, units: Int) {
   value_is_small(rest)
   if places >= number.fraction.size {
     power_of_sum(10, places - kept, kept)
-    quotient_is_exact(
-      units,
-      number.value_to(kept) * Int(10).power(places - kept),
-      0,
-      Int(10).power(kept),
-    )
   } else {
     scale = Int(10).power(rest.size)
     left = if number.is_negative { -value_of_digits(rest, 10) } else { value_of_digits(rest, 10) }
@@ -80,22 +72,4 @@ proof fn digits_are_parsed(number: Number, kept: Int, text: [u8]) {
 
   head = number.whole.bytes + number.fraction.bytes[..kept]
   value_of_joined("0".bytes, head)
-  prove text[Int(number.is_negative)..] == "0".bytes + head
-}
-
-// A product is too large if either of its factors is.
-proof fn scaling_overflows(value: Int, places: Int) {
-  require 0 <= places
-  claim if value != 0 and Int.min_value() <= value * Int(10).power(places) <= Int.max_value() {
-    Int.min_value() <= value <= Int.max_value() and Int(10).power(places) <= Int.max_value()
-  }
-
-  if places >= 19 {
-    power_grows_with_exponent(10, 19, places)
-  } else {
-    power_grows_with_exponent(10, places, 18)
-  }
-
-  prove Int(10).power(18) == 1_000_000_000_000_000_000 by { unfold Int(10).power(18) 19 }
-  prove Int(10).power(19) == 10_000_000_000_000_000_000
 }

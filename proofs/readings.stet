@@ -23,13 +23,11 @@ proof fn digit_is_the_same(conventions: Conventions, notation: Notation, c: Char
   require notation.digits.has(c) or c == notation.mark or notation.separators.has(c)
   claim conventions.digit_value(c) == notation.digits.find(c)
 
-  joined_repeats(conventions.all_digits(), [conventions.decimal_mark])
   if conventions.digits.find_where(digits => notation.digits[..] == digits.char_list()) is some(own)
       and conventions.digits.find_where(digits => digits.char_list().has(c)) is some(first) {
     prove conventions.all_digits().has(c)
     prove notation.digits.has(c)
     if first < own { digit_sets_are_apart(conventions.digits, first, own, c) }
-    prove first == own
   }
 }
 
@@ -39,7 +37,6 @@ proof fn affix_has_no_digits(conventions: Conventions, affix: [Char], chars: [Ch
   claim conventions.digits_in(chars).size == 0
 
   prove every c in chars { not conventions.all_digits().has(c) }
-  prove every c in chars { conventions.digit_value(c) is none }
 }
 
 proof fn digits_are_joined(conventions: Conventions, chars: [Char], at: Int) {
@@ -81,6 +78,8 @@ proof fn digits_are_in_number(
   affix_has_no_digits(conventions, layout.frame.before, chars[..layout.start])
   affix_has_no_digits(conventions, layout.frame.after, chars[layout.end..])
   number_digits_are_the_same(conventions, layout.notation, chars[layout.start..at])
+
+  // The same goes for the rest of the number.
   number_digits_are_the_same(conventions, layout.notation, chars[at..layout.end])
   digits_are_joined(conventions, chars[..at], layout.start)
   digits_are_joined(conventions, chars[at..], layout.end - at)
@@ -101,7 +100,6 @@ proof fn layout_has_all_digits(
   number_ends_with_digit(layout.notation, chars[layout.start..layout.end])
   digits_are_in_number(conventions, grammar, chars, layout, amount, layout.end)
   digits_are_joined(conventions, chars, layout.end)
-  prove digits == layout.notation.digits_in(chars[layout.start..layout.end])
 }
 
 internal proof fn meaning_has_all_digits(
@@ -156,14 +154,6 @@ proof fn opening_is_not_the_mark(conventions: Conventions, frame: Frame) {
     conventions.has_clear_symbols(),
     conventions.allows_frame(frame)
   claim conventions.is_more_than_marks(frame.before)
-
-  prove every sign: Frame {
-    if conventions.allows_sign(sign) { conventions.is_more_than_marks(sign.before) }
-  }
-
-  prove every symbol: Frame {
-    if conventions.allows_symbol(symbol) { conventions.is_more_than_marks(symbol.before) }
-  }
 }
 
 proof fn leading_mark_is_in_number(
@@ -179,7 +169,6 @@ proof fn leading_mark_is_in_number(
   claim layout.start <= at < layout.end
 
   frame_has_no_digits(conventions, layout.frame)
-  prove not is_blank(chars[at + 1])
   prove if at + 1 < layout.start { layout.frame.before.has(chars[at + 1]) }
   prove if at + 1 >= layout.end {
     chars[layout.end..][at + 1 - layout.end] == chars[at + 1]
@@ -309,12 +298,6 @@ internal proof fn meaning_has_whole_groups(
   }
 }
 
-proof fn middle_is_part(head: [Char], part: [Char], tail: [Char]) {
-  claim is_part_of(part, head + part + tail)
-
-  prove part.is_prefix_of((head + part + tail)[head.size..])
-}
-
 // Whether both sides of the frame are somewhere in `seen`, which has no blanks.
 spec fn is_seen(frame: Frame, seen: [Char]) -> Bool {
   is_part_of(frame.before, seen) and is_part_of(frame.after, seen)
@@ -323,11 +306,6 @@ spec fn is_seen(frame: Frame, seen: [Char]) -> Bool {
 proof fn nested_are_seen(outer: Frame, inner: Frame, number: [Char], seen: [Char]) {
   require seen == outer.before + inner.before + number + inner.after + outer.after
   claim is_seen(outer, seen) and is_seen(inner, seen)
-
-  middle_is_part([], outer.before, inner.before + number + inner.after + outer.after)
-  middle_is_part(outer.before, inner.before, number + inner.after + outer.after)
-  middle_is_part(outer.before + inner.before + number, inner.after, outer.after)
-  middle_is_part(outer.before + inner.before + number + inner.after, outer.after, [])
 }
 
 proof fn sign_was_typed(conventions: Conventions, sign: Frame, seen: [Char]) {
@@ -362,7 +340,6 @@ proof fn frame_was_typed(
   seen = without_blanks(chars)
   if conventions.allows_sign(frame) {
     nested_are_seen(frame, Frame { before: [], after: [], is_negative: false }, number, seen)
-    sign_was_typed(conventions, frame, seen)
   } else {
     prove every sign: Frame {
       every symbol: Frame {
@@ -373,6 +350,7 @@ proof fn frame_was_typed(
         }
       }
     } by {
+      // The sign is either outside the symbol or inside it.
       if frame.before == sign.before + symbol.before and frame.after == symbol.after + sign.after {
         nested_are_seen(sign, symbol, number, seen)
       } else {
@@ -397,12 +375,10 @@ proof fn layout_was_typed(
   claim every c in chars { conventions.accounts_for(c, amount) }
 
   number = chars[layout.start..layout.end]
-  prove chars == chars[..layout.start] + number + chars[layout.end..]
   frame_was_typed(conventions, layout.frame, without_blanks(number), chars, amount)
   number_ends_with_digit(layout.notation, number)
   number_has_nothing_else(layout.notation, number)
   prove every c in layout.notation.digits { conventions.all_digits().has(c) }
-  prove every c in layout.notation.separators { is_blank(c) or conventions.is_separator(c) }
   prove every c in number { conventions.accounts_for(c, amount) }
   prove every c in without_blanks(chars) { conventions.accounts_for(c, amount) }
 }
