@@ -14,6 +14,7 @@
 6. A text has one meaning. My sign and my currency are never guessed, and conventions that would need a guess are refused.
 
 ## Other rules
+- The blanks are six spaces (U+0020, U+00A0, U+2007, U+2009, U+202F and U+3000), the tab, CR and LF, and three direction marks (U+061C, U+200E and U+200F). Nothing else is skipped, so a dash that isn't a listed sign is wrong.
 - Symbols and signs are matched exactly, so "usd" isn't "USD" unless both are listed.
 - Blanks inside a symbol are skipped too, so "F CFA" and "FCFA" are the same symbol. But if a symbol ends with the decimal mark and that's typed after a blank, the number can't follow it directly: "Rs . 5" is an amount, and "Rs .5" isn't.
 - A space before or after a number is a blank and not a misplaced separator, even where spaces separate groups. So "12 " is complete.

@@ -53,7 +53,7 @@ demo/main.stet shows the verdict at each keystroke, in an American form and a Ge
 - It's a number, with at most one sign and at most one symbol. The sign can be inside or outside the symbol, as in `-$5`, `$-5`, `($5)` and `$(5)`.
 - A number has either no group separators or all of them, and none in its fraction. It keeps to one separator and one set of digits.
 - A grouped number can't start with a zero, since whoever types `0,123` doesn't mean 123.
-- `.5` and `$.50` are amounts, and `5.` isn't one yet. `Rs.500` is never half a rupee: it's 500 if you list "Rs.", and otherwise wrong.
+- `.5` and `$.50` are amounts, and `5.` isn't one yet. `Rs.500` is never half a rupee: it's 500 if you list "Rs.", and otherwise wrong. `Rs .500` could be either, so it's always wrong.
 - Spaces, line breaks and text-direction marks are skipped outside the number. If a space separates groups, so does a no-break or thin one.
 
 ## Results
@@ -64,12 +64,30 @@ A `Number` has `is_negative`, and its `whole` and `fraction` as ASCII digits of 
 A `Mistake` has the `character`, its `index` in Unicode code points, and its `offset` in bytes. Both count from 0.
 
 ## What's proved
-A parser turns your conventions into a list of ways to write a number, and a list of the signs and symbols that can surround one. For any such lists, and any text:
-- A text is complete exactly when it's an amount, so a misplaced separator is never accepted. `Notation.is_number` and `Grammar.is_amount` are the definitions.
+For any conventions:
+- `Parser(conventions)` succeeds exactly when they're well formed and no two ways of writing a sign and a symbol look alike but differ in meaning. It never panics.
+- The parser has your decimal mark, digits, separators, group sizes, signs, symbols and currency codes, and no others. meaning.stet defines both of these.
+
+For any text:
+- It's complete exactly when it's an amount under your conventions. `Notation.is_number` and `Grammar.is_amount` are the definitions, and the claims have their own lists of the blanks and of what can come before a leading decimal mark.
 - No prefix of an amount is ever called wrong, and a text that's called possible really can be finished.
 - A mistake is the first wrong character. What's before it can be finished, and nothing typed after it can help.
-- The result has every digit of the text, in order, each on the side of the decimal mark where it was typed.
 - No text has two meanings, in its digits, its sign or its unit.
 - `parse` agrees with `classify`, and neither panics.
 
-These are only tested: turning conventions into those lists, refusing bad conventions, which characters are blank or may come before a leading decimal mark, and printing and converting a `Number`. The tests use generated amounts, and compare the parser with a plain model under one small set of conventions, on every text of up to seven keys as far as its first mistake. The proofs rely on the lists being well formed, such as that no symbol contains a digit, and that's checked each time a parser is made.
+For any complete text, in claims that don't mention those definitions:
+- The result has every digit of the text, in order, whichever of your sets it's from.
+- It only has a fraction where your decimal mark was typed. The mark always starts the fraction if it's between two digits, or if a digit follows it and it comes first or after a blank.
+- Anything else between two digits is one of your separators, and is a whole number of groups from the end of the whole part.
+- The result's minus and its symbol were typed. Every other character is a blank, one of a number's, or from a listed way to write that same sign or unit.
+
+For any `Number`:
+- It prints as its sign and all of its digits, with a 0 in place of an empty whole part.
+- `to_units` gives its exact value, and returns none only if that would need rounding or doesn't fit. So does `to`, which is proved here for 0, 2, 3 and 18 places. Neither panics.
+
+Where the proofs stop:
+- They can't say that your conventions are your region's. Digits that Unicode doesn't give values, such as 一二三, are taken in the order that you list them.
+- A mark that's joined to the end of a listed symbol is part of that symbol. If you list both "$" and "$.", then `$.500` is 500.
+- They assume Stet's own libraries, and that memory doesn't run out.
+
+These are only tested: the defaults in the table above, which `ConventionsError` a refusal gives, the words of each error, and that no blank is a character that can be seen. The tests also read generated amounts back, compare conversions with the `decimal` library, and compare the parser with a plain model under one small set of conventions, on every text of up to seven keys as far as its first mistake.
