@@ -64,9 +64,23 @@ test "after any other symbol, a point may be an abbreviation's" {
   expect verdict(with_symbol(symbol), "{symbol}.500") == "{symbol}[.]"
 }
 
-test "a number can't start with its mark where a listed symbol has one" {
-  currencies = ["$", "$."].map(symbol => Currency { symbol, code: "USD", side: :before })
+test "a point that could either end a symbol or start the number isn't guessed at" {
+  symbol = each("$", "US$", "£", "€")
+  currencies = ["{symbol}", "{symbol}."].map(listed => Currency { symbol: listed, code: "XXX" })
   parser = Parser(Conventions { decimal_mark: '.', currencies })
-  expect verdict(parser, "$.500") == "500 USD"
-  expect verdict(parser, "$-.500") == "-0.500 USD"
+  expect verdict(parser, "{symbol}.500") == "{symbol}.[5]"
+  expect verdict(parser, "-{symbol}.500") == "-{symbol}.[5]"
+  expect verdict(parser, "{symbol}.") == "possible"
+  expect verdict(parser, "{symbol}. 500") == "500 XXX"
+  expect verdict(parser, "{symbol}0.500") == "0.500 XXX"
+  expect verdict(parser, "{symbol}-.500") == "-0.500 XXX"
+}
+
+test "nor is a point that could end a sign" {
+  parser = Parser(Conventions { decimal_mark: '.', plus_signs: ["-."] })
+  expect verdict(parser, "-.500") == "-.[5]"
+}
+
+test "a point ends the symbol if the symbol isn't listed without it" {
+  expect verdict(with_symbol("$."), "$.500") == "500 XXX"
 }
