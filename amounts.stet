@@ -177,3 +177,20 @@ pub proof fn no_other_meaning(parser: Parser, text: Str, amount: Amount, other: 
 
   grammar.meaning_is_unique(parser.grammar, text.char_list(), amount, other)
 }
+
+// Listing more signs or symbols never turns one amount into another. So where the longer list gives
+// a text a second reading, the parser can't just prefer that one.
+pub proof fn more_symbols_change_no_amount(
+  region: Conventions,
+  wider: Conventions,
+  parser: Parser,
+  wider_parser: Parser,
+  text: Str,
+  amount: Amount,
+  other: Amount,
+) {
+  require wider.extends(region), Parser(region) == parser, Parser(wider) == wider_parser
+  require parser.classify(text) == :complete(amount),
+    wider_parser.classify(text) == :complete(other)
+  claim other == amount
+}

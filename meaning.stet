@@ -162,6 +162,17 @@ spec fn Conventions.has_lookalikes(self) -> Bool {
   }
 }
 
+// Whether these conventions write numbers as the others do, and have all their signs and symbols.
+internal spec fn Conventions.extends(self, other: Conventions) -> Bool {
+  @decimal_mark == other.decimal_mark
+    and @grouping == other.grouping
+    and @digits == other.digits
+    and (every negative in other.negatives { @negatives.has(negative) })
+    and (every sign in other.plus_signs { @plus_signs.has(sign) })
+    and (every currency in other.currencies { @currencies.has(currency) })
+    and every sign in other.percent_signs { @percent_signs.has(sign) }
+}
+
 // Returns each digit in `chars`, from any of the conventions' sets, in order and as ASCII.
 internal spec fn Conventions.digits_in(self, chars: [Char]) -> [u8] {
   chars.flat_map(c => if @digit_value(c) is some(value) { ["0123456789"[value]] } else { [] })
