@@ -54,6 +54,7 @@ demo/main.stet shows the verdict at each keystroke, in an American form and a Ge
 - A number has either no group separators or all of them, and none in its fraction. It keeps to one separator and one set of digits.
 - A grouped number can't start with a zero, since whoever types `0,123` doesn't mean 123.
 - `.5` and `$.50` are amounts, and `5.` isn't one yet. `Rs.500` is never half a rupee: it's 500 if you list "Rs.", and otherwise wrong. `Rs .500` could be either, so it's always wrong.
+- If you list both "$" and "$.", then `$.500` has two readings, so it's only possible. `$.500.00`, `$.1,500`, `$. 500` and `$0.500` are amounts.
 - Spaces, line breaks and text-direction marks are skipped outside the number. If a space separates groups, so does a no-break or thin one.
 
 ## Results
@@ -72,7 +73,7 @@ For any text:
 - It's complete exactly when it's an amount under your conventions. `Notation.is_number` and `Grammar.is_amount` are the definitions, and the claims have their own lists of the blanks and of what can come before a leading decimal mark.
 - No prefix of an amount is ever called wrong, and a text that's called possible really can be finished.
 - A mistake is the first wrong character. What's before it can be finished, and nothing typed after it can help.
-- No text has two meanings, in its digits, its sign or its unit.
+- No text has two meanings, in its digits, its sign or its unit. Listing more signs or symbols never turns one amount into another, though it can leave a text incomplete or wrong.
 - `parse` agrees with `classify`, and neither panics.
 
 For any complete text, in claims that don't mention those definitions:
@@ -87,7 +88,7 @@ For any `Number`:
 
 Where the proofs stop:
 - They can't say that your conventions are your region's. Digits that Unicode doesn't give values, such as 一二三, are taken in the order that you list them.
-- A mark that's joined to the end of a listed symbol is part of that symbol. If you list both "$" and "$.", then `$.500` is 500.
+- A mark that's joined to the end of a listed symbol is part of that symbol, unless the text has another reading. If you list "$." but not "$", then `$.500` is 500.
 - They assume Stet's own libraries, and that memory doesn't run out.
 
 These are only tested: the defaults in the table above, which `ConventionsError` a refusal gives, the words of each error, and that no blank is a character that can be seen. The tests also read generated amounts back, compare conversions with the `decimal` library, and compare the parser with a plain model under one small set of conventions, on every text of up to seven keys as far as its first mistake.

@@ -175,7 +175,7 @@ pub proof fn no_other_meaning(parser: Parser, text: Str, amount: Amount, other: 
     parser.grammar.can_mean(text.char_list(), other)
   claim other == amount
 
-  grammar.meaning_is_unique(parser.grammar, text.char_list(), amount, other)
+  grammar.meanings_agree(parser.grammar, parser.grammar, text.char_list(), amount, other)
 }
 
 // Listing more signs or symbols never turns one amount into another. So where the longer list gives
@@ -193,4 +193,7 @@ pub proof fn more_symbols_change_no_amount(
   require parser.classify(text) == :complete(amount),
     wider_parser.classify(text) == :complete(other)
   claim other == amount
+
+  conventions.wider_includes(region, wider, parser.grammar, wider_parser.grammar)
+  grammar.meanings_agree(parser.grammar, wider_parser.grammar, text.char_list(), amount, other)
 }

@@ -3,7 +3,7 @@
 import ./blanks { is_blank, visible, without_blanks }
 import ./notation {
   Notation, beginning_can_finish, number_begins_visibly, number_ends_with_digit,
-  number_prefix_begins,
+  number_has_one_mark, number_prefix_begins,
 }
 import ./number { Number }
 
@@ -65,8 +65,7 @@ pub spec fn Grammar.is_amount(self, chars: [Char]) -> Bool {
 
 pub spec fn Grammar.fits(self, chars: [Char], layout: Layout) -> Bool {
   @opens(chars, layout.notation, layout.frame, layout.start)
-    and layout.start < layout.end <= chars.size
-    and layout.notation.is_number(chars[layout.start..layout.end])
+    and @has_number(chars, layout.notation, layout.start, layout.end)
     and without_blanks(chars[layout.end..]) == layout.frame.after
 }
 
@@ -89,6 +88,24 @@ spec fn ends_with_loose_mark(chars: [Char], mark: Char) -> Bool {
 spec fn Grammar.is_clear_mark(self, before: [Char], mark: Char) -> Bool {
   (before.size == 0 or is_never_abbreviated(before[before.size - 1]))
     and every frame in @frames { not (before + [mark]).is_prefix_of(frame.before) }
+}
+
+// Whether there's a number from `start` to `end`, which couldn't have started any earlier.
+spec fn Grammar.has_number(self, chars: [Char], notation: Notation, start: Int, end: Int) -> Bool {
+  0 <= start < end <= chars.size
+    and notation.is_number(chars[start..end])
+    and not (@ends_with_spare_mark(chars[..start], notation.mark)
+      and notation.all_digits(chars[start..end]))
+}
+
+// Whether the opening ends with a mark that it's whole without, and that could start a number
+// there.
+spec fn Grammar.ends_with_spare_mark(self, opening: [Char], mark: Char) -> Bool {
+  if opening.last() != mark { return false }
+
+  before = without_blanks(opening[..opening.size - 1])
+  (before.size == 0 or is_never_abbreviated(before[before.size - 1]))
+    and any frame in @frames { frame.before == before }
 }
 
 // These are ( + - − $ £ €. The claims have their own list, so that a slip in the code's can't
@@ -181,6 +198,15 @@ fn Grammar.read_from(self, notation: Notation, chars: [Char], start: Size) -> Re
   scan = notation.scan(chars[start..])
   proof scan_can_finish(self, chars, notation, start, start + scan.reach)
   end = start + (scan.end else return :stopped(start + scan.reach))
+
+  // If "$" and "$." are both listed, "$.500" is both 0.500 and 500. A separator or a second mark
+  // would settle it.
+  if @can_spare_mark(chars[..start], notation.mark)
+      and chars[start..end].all(c => notation.digits.has(c)) {
+    proof digits_are_stopped(self, chars, notation, start, end, start + scan.reach)
+    return :stopped(start + scan.reach)
+  }
+
   reach = end + affix_reach(closings, chars[end..])
   proof closing_can_finish(self, chars, notation, start, end, reach)
   if reach == chars.size and @frame(before, visible(chars[end..])) is some(frame) {
@@ -193,6 +219,17 @@ fn Grammar.read_from(self, notation: Notation, chars: [Char], start: Size) -> Re
 
   // Either may get further. After "1 ", the space could be a separator or come before a symbol.
   :stopped(max(start + scan.reach, reach))
+}
+
+// Whether a mark at the end of the opening could be the number's instead.
+fn Grammar.can_spare_mark(self, opening: [Char], mark: Char) -> Bool {
+  claim result == @ends_with_spare_mark(opening, mark)
+
+  if opening.last() != mark { return false }
+
+  before = visible(opening[..opening.size - 1])
+  if before.last() is some(last) and not can_precede_mark(last) { return false }
+  not @closings(before).is_empty()
 }
 
 // Whether a number that follows `c` can start with its decimal mark, as in $.50. After other

@@ -58,7 +58,7 @@ spec fn Notation.ends_with_group(self, chars: [Char], size: Int) -> Bool {
     and @all_digits(chars[chars.size - size..])
 }
 
-spec fn Notation.all_digits(self, chars: [Char]) -> Bool {
+pub spec fn Notation.all_digits(self, chars: [Char]) -> Bool {
   every c in chars { @digits.has(c) }
 }
 

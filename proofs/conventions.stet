@@ -147,3 +147,26 @@ proof fn parts_fit_together(conventions: Conventions, notations: [Notation], fra
 
   prove conventions.allows_frame(Frame { before: [], after: [], is_negative: false })
 }
+
+internal proof fn wider_includes(
+  conventions: Conventions,
+  wider: Conventions,
+  grammar: Grammar,
+  wider_grammar: Grammar,
+) {
+  require wider.extends(conventions),
+    conventions.is_followed_by(grammar),
+    wider.is_followed_by(wider_grammar)
+  claim wider_grammar.includes(grammar)
+
+  prove every sign: Frame {
+    if conventions.allows_sign(sign) { wider.allows_sign(sign) }
+  }
+
+  prove every symbol: Frame {
+    if conventions.allows_symbol(symbol) { wider.allows_symbol(symbol) }
+  }
+
+  prove every frame in grammar.frames { wider.allows_frame(frame) }
+  prove every notation in grammar.notations { wider.allows_notation(notation) }
+}

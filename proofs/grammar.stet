@@ -15,10 +15,17 @@ spec fn Grammar.opening_ends_at(self, chars: [Char], start: Int) -> Bool {
 
 // Whether the first `size` characters end in a number at `start`, or in the frame's closing after
 // it.
-spec fn goes_on(chars: [Char], notation: Notation, frame: Frame, start: Int, size: Int) -> Bool {
+spec fn Grammar.goes_on(
+  self,
+  chars: [Char],
+  notation: Notation,
+  frame: Frame,
+  start: Int,
+  size: Int,
+) -> Bool {
   0 <= start < size <= chars.size
     and (notation.begins_number(chars[start..size]) or any end in start + 1..=size {
-      notation.is_number(chars[start..end])
+      @has_number(chars, notation, start, end)
         and without_blanks(chars[end..size]).is_prefix_of(frame.after)
     })
 }
@@ -34,9 +41,9 @@ spec fn Grammar.is_stopped(
 ) -> Bool {
   every frame in @frames {
     if @opens(chars, notation, frame, start) {
-      (every k in reach + 1..=chars.size { not goes_on(chars, notation, frame, start, k) })
+      (every k in reach + 1..=chars.size { not @goes_on(chars, notation, frame, start, k) })
         and every end in start + 1..=chars.size {
-          not (notation.is_number(chars[start..end])
+          not (@has_number(chars, notation, start, end)
             and without_blanks(chars[end..]) == frame.after)
         }
     }
@@ -77,6 +84,7 @@ proof fn parts_make_amount(
   require number.size > 0
     and (number[0] != notation.mark or grammar.is_clear_mark(frame.before, notation.mark))
   require not ends_with_loose_mark(head, notation.mark)
+  require not (grammar.ends_with_spare_mark(head, notation.mark) and notation.all_digits(number))
   claim grammar.is_amount(head + number + tail)
 
   chars = head + number + tail
@@ -144,7 +152,7 @@ proof fn scan_can_finish(
   if reach > start
       and grammar.frames.first_where(frame => frame.before == without_blanks(chars[..start]))
         is some(frame) {
-    number = notation.finished(chars[start..reach])
+    number = notation.with_punctuation(notation.finished(chars[start..reach]))
     scan_opens(grammar, chars, notation, frame, start)
     beginning_can_finish(notation, chars[start..reach])
     filter_all(frame.after, c => not is_blank(c))
@@ -162,7 +170,7 @@ proof fn closing_can_finish(
   reach: Int,
 ) {
   require grammar.can_scan(chars, notation, start)
-  require start <= end <= reach <= chars.size, notation.is_number(chars[start..end])
+  require start <= end <= reach <= chars.size, grammar.has_number(chars, notation, start, end)
   require any frame in grammar.frames {
     frame.before == without_blanks(chars[..start])
       and without_blanks(chars[end..reach]).is_prefix_of(frame.after)
@@ -224,6 +232,23 @@ proof fn closing_is_stopped(
   }
 }
 
+// If the longest number is just digits, so is any shorter one, and a spare mark rules them all out.
+proof fn digits_are_stopped(
+  grammar: Grammar,
+  chars: [Char],
+  notation: Notation,
+  start: Int,
+  end: Int,
+  reach: Int,
+) {
+  require 0 <= start <= end <= reach <= chars.size
+  require grammar.ends_with_spare_mark(chars[..start], notation.mark),
+    notation.all_digits(chars[start..end])
+  require every k in end + 1..=chars.size { not notation.is_number(chars[start..k]) }
+  require every k in reach + 1..=chars.size { not notation.begins_number(chars[start..k]) }
+  claim grammar.is_stopped(chars, notation, start, reach)
+}
+
 proof fn start_is_forced(
   grammar: Grammar,
   chars: [Char],
@@ -267,7 +292,7 @@ proof fn amount_is_followed(
   require grammar.opening_ends_at(chars, start), grammar.fits(amount, layout)
   require start < size <= chars.size, size <= amount.size, chars[..size] == amount[..size]
   claim grammar.opens(chars, layout.notation, layout.frame, start)
-    and goes_on(chars, layout.notation, layout.frame, start, size)
+    and grammar.goes_on(chars, layout.notation, layout.frame, start, size)
 
   notation = layout.notation
   number = amount[layout.start..layout.end]
@@ -307,63 +332,113 @@ proof fn nothing_goes_further(grammar: Grammar, chars: [Char], start: Int, reach
   }
 }
 
-// The first layout's number can't start inside the second's opening.
-proof fn starts_no_earlier(grammar: Grammar, chars: [Char], a: Layout, b: Layout) {
-  require grammar.fits(chars, a), grammar.fits(chars, b)
-  claim a.start >= b.start
-
-  number_ends_with_digit(a.notation, chars[a.start..a.end])
-  number_begins_visibly(a.notation, chars[a.start..a.end])
-  if a.start < b.start {
-    one_more_char(chars, a.start)
-    prove has_no_digits(b.frame, a.notation)
-  }
+pub spec fn Grammar.includes(self, other: Grammar) -> Bool {
+  (every notation in other.notations { @notations.has(notation) })
+    and every frame in other.frames { @frames.has(frame) }
 }
 
-// Nor can it end inside the second's closing.
+// Whether the layout fits, apart from the rules about a mark between its opening and its number.
+// Unlike `fits`, this stays true in a grammar that has more frames.
+spec fn Grammar.spells(self, chars: [Char], layout: Layout) -> Bool {
+  @notations.has(layout.notation)
+    and @frames.has(layout.frame)
+    and 0 <= layout.start < layout.end <= chars.size
+    and without_blanks(chars[..layout.start]) == layout.frame.before
+    and layout.notation.is_number(chars[layout.start..layout.end])
+    and without_blanks(chars[layout.end..]) == layout.frame.after
+}
+
+// The first layout's number can only start inside the second's opening at a mark that ends it.
+proof fn only_a_mark_is_shared(grammar: Grammar, chars: [Char], a: Layout, b: Layout) {
+  require grammar.spells(chars, a), grammar.spells(chars, b), a.start < b.start
+  claim b.start == a.start + 1 and chars[a.start] == a.notation.mark
+  claim b.frame.before == a.frame.before + [a.notation.mark]
+  claim a.notation.all_digits(chars[b.start..a.end])
+
+  number = chars[a.start..a.end]
+  number_ends_with_digit(a.notation, number)
+  number_begins_visibly(a.notation, number)
+  one_more_char(chars, a.start)
+  prove has_no_digits(b.frame, a.notation)
+  prove every at in 0..b.start { not a.notation.digits.has(chars[at]) } by {
+    if a.notation.digits.has(chars[at]) {
+      affix_has_no_digit(a.notation, b.frame.before, chars[..b.start], at)
+    }
+  }
+
+  number_has_one_mark(a.notation, number, 0)
+  prove a.notation.digits.has(chars[a.start + 1])
+}
+
+// It can't end inside the second's closing at all.
 proof fn ends_no_later(grammar: Grammar, chars: [Char], a: Layout, b: Layout) {
-  require grammar.fits(chars, a), grammar.fits(chars, b)
+  require grammar.spells(chars, a), grammar.spells(chars, b)
   claim a.end <= b.end and a.notation.digits.has(chars[a.end - 1])
 
   number_ends_with_digit(a.notation, chars[a.start..a.end])
   prove has_no_digits(b.frame, a.notation)
 }
 
+// The wider grammar has both frames, so it would refuse a mark that they shared.
+proof fn starts_agree(grammar: Grammar, wider: Grammar, chars: [Char], a: Layout, b: Layout) {
+  require wider.includes(grammar), grammar.fits(chars, a), wider.fits(chars, b)
+  claim a.start == b.start
+
+  prove wider.spells(chars, a)
+  prove are_compatible(a.notation, b.notation)
+
+  if b.start < a.start { only_a_mark_is_shared(wider, chars, b, a) }
+  if a.start < b.start {
+    only_a_mark_is_shared(wider, chars, a, b)
+    ends_no_later(wider, chars, a, b)
+    ends_no_later(wider, chars, b, a)
+    prove a.notation.digits == b.notation.digits
+    prove wider.ends_with_spare_mark(chars[..b.start], b.notation.mark)
+  }
+}
+
 proof fn layouts_agree(
   grammar: Grammar,
+  wider: Grammar,
   chars: [Char],
   a: Layout,
   b: Layout,
   amount: Amount,
   other: Amount,
 ) {
+  require wider.includes(grammar)
   require grammar.fits(chars, a),
     a.gives(chars, amount),
-    grammar.fits(chars, b),
+    wider.fits(chars, b),
     b.gives(chars, other)
   claim amount == other
 
-  starts_no_earlier(grammar, chars, a, b)
-  starts_no_earlier(grammar, chars, b, a)
-  ends_no_later(grammar, chars, a, b)
-  ends_no_later(grammar, chars, b, a)
+  starts_agree(grammar, wider, chars, a, b)
+  ends_no_later(wider, chars, a, b)
+  ends_no_later(wider, chars, b, a)
   prove are_compatible(a.notation, b.notation)
 }
 
-pub proof fn meaning_is_unique(grammar: Grammar, chars: [Char], amount: Amount, other: Amount) {
-  require grammar.can_mean(chars, amount), grammar.can_mean(chars, other)
+pub proof fn meanings_agree(
+  grammar: Grammar,
+  wider: Grammar,
+  chars: [Char],
+  amount: Amount,
+  other: Amount,
+) {
+  require wider.includes(grammar), grammar.can_mean(chars, amount), wider.can_mean(chars, other)
   claim amount == other
 
   prove every a: Layout {
     every b: Layout {
       if grammar.fits(chars, a)
           and a.gives(chars, amount)
-          and grammar.fits(chars, b)
+          and wider.fits(chars, b)
           and b.gives(chars, other) {
         amount == other
       }
     }
   } by {
-    layouts_agree(grammar, chars, a, b, amount, other)
+    layouts_agree(grammar, wider, chars, a, b, amount, other)
   }
 }

@@ -143,6 +143,14 @@ pub spec fn Notation.finished(self, chars: [Char]) -> [Char] {
   }
 }
 
+// Returns a number that begins with this one, and is more than just digits.
+pub spec fn Notation.with_punctuation(self, number: [Char]) -> [Char] {
+  claim number.is_prefix_of(result) and not @all_digits(result)
+  claim if @is_number(number) { @is_number(result) }
+
+  if @all_digits(number) { number + [@mark, @digits[0]] } else { number }
+}
+
 spec fn Notation.zeros(self, count: Int) -> [Char] {
   claim result.size == max(count, 0) and @all_digits(result)
 

@@ -67,10 +67,14 @@ test "after any other symbol, a point may be an abbreviation's" {
 test "a point that could either end a symbol or start the number isn't guessed at" {
   symbol = each("$", "US$", "£", "€")
   currencies = ["{symbol}", "{symbol}."].map(listed => Currency { symbol: listed, code: "XXX" })
-  parser = Parser(Conventions { decimal_mark: '.', currencies })
-  expect verdict(parser, "{symbol}.500") == "{symbol}.[5]"
-  expect verdict(parser, "-{symbol}.500") == "-{symbol}.[5]"
+  grouping = Grouping { separators: [','] }
+  parser = Parser(Conventions { decimal_mark: '.', grouping, currencies })
+  expect verdict(parser, "{symbol}.500") == "possible"
+  expect verdict(parser, "-{symbol}.500") == "possible"
   expect verdict(parser, "{symbol}.") == "possible"
+  expect verdict(parser, "{symbol}.500 ") == "{symbol}.500[ ]"
+  expect verdict(parser, "{symbol}.500.00") == "500.00 XXX"
+  expect verdict(parser, "{symbol}.1,500") == "1500 XXX"
   expect verdict(parser, "{symbol}. 500") == "500 XXX"
   expect verdict(parser, "{symbol}0.500") == "0.500 XXX"
   expect verdict(parser, "{symbol}-.500") == "-0.500 XXX"
@@ -78,7 +82,10 @@ test "a point that could either end a symbol or start the number isn't guessed a
 
 test "nor is a point that could end a sign" {
   parser = Parser(Conventions { decimal_mark: '.', plus_signs: ["-."] })
-  expect verdict(parser, "-.500") == "-.[5]"
+  expect verdict(parser, "-.500") == "possible"
+
+  bracketed = Parser(Conventions { decimal_mark: '.', negatives: [:before("(."), :parentheses] })
+  expect verdict(bracketed, "(.12.0") == "-12.0"
 }
 
 test "a point ends the symbol if the symbol isn't listed without it" {
