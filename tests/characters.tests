@@ -91,3 +91,14 @@ test "nor is a point that could end a sign" {
 test "a point ends the symbol if the symbol isn't listed without it" {
   expect verdict(with_symbol("$."), "$.500") == "500 XXX"
 }
+
+test "a direction mark after a point doesn't settle what the point means" {
+  unseen = each("\u{61c}", "\u{200e}", "\u{200f}", "\u{200f}\u{200e}")
+  expect verdict(with_symbol("Rs."), "Rs .{unseen}500") == "Rs .{unseen}[5]"
+  expect verdict(with_symbol("Rs."), "Rs.{unseen}500") == "500 XXX"
+  expect verdict(with_symbol("Rs."), "Rs . {unseen}500") == "500 XXX"
+
+  currencies = ["$", "$."].map(symbol => Currency { symbol, code: "USD" })
+  parser = Parser(Conventions { decimal_mark: '.', currencies })
+  expect verdict(parser, "$.{unseen}500") == "possible"
+}
