@@ -3,6 +3,7 @@
 
 pub module
 
+import ./blanks { without_direction_marks }
 import ./conventions
 import ./grammar { Grammar }
 import ./number
@@ -196,4 +197,18 @@ pub proof fn more_symbols_change_no_amount(
 
   conventions.wider_includes(region, wider, parser.grammar, wider_parser.grammar)
   grammar.meanings_agree(parser.grammar, wider_parser.grammar, text.char_list(), amount, other)
+}
+
+// An amount is what it looks like. Direction marks can't be seen, so a text that has some is only
+// an amount if it's the same amount without them.
+pub proof fn nothing_unseen_decides(
+  region: Conventions,
+  parser: Parser,
+  text: Str,
+  shown: Str,
+  amount: Amount,
+) {
+  require Parser(region) == parser, parser.classify(text) == :complete(amount)
+  require shown.char_list() == without_direction_marks(text.char_list())
+  claim parser.classify(shown) == :complete(amount)
 }

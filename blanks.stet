@@ -22,6 +22,10 @@ pub fn visible(chars: [Char]) -> List<Char> {
 
 pub spec fn without_blanks(chars: [Char]) -> [Char] { chars.filter(c => not is_blank(c)) }
 
+pub spec fn without_direction_marks(chars: [Char]) -> [Char] {
+  chars.filter(c => not is_direction_mark(c))
+}
+
 // These list the blanks again for the claims, so that a slip in the code can't change those too.
 // The spaces are the ordinary, no-break, figure, thin, narrow no-break and ideographic ones.
 pub spec fn is_space(c: Char) -> Bool { Int(c) is 0x20 | 0xa0 | 0x2007 | 0x2009 | 0x202f | 0x3000 }
