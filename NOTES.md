@@ -16,7 +16,7 @@
 ## Other rules
 - The blanks are six spaces (U+0020, U+00A0, U+2007, U+2009, U+202F and U+3000), the tab, CR and LF, and three direction marks (U+061C, U+200E and U+200F). Nothing else is skipped, so a dash that isn't a listed sign is wrong.
 - Symbols and signs are matched exactly, so "usd" isn't "USD" unless both are listed.
-- Blanks inside a symbol are skipped too, so "F CFA" and "FCFA" are the same symbol. But if a symbol ends with the decimal mark and that's typed after a blank, the number can't follow it directly: "Rs . 5" is an amount, and "Rs .5" isn't.
+- Blanks inside a symbol are skipped too, so "F CFA" and "FCFA" are the same symbol. But if a symbol ends with the decimal mark and that's typed after a blank, the number can't follow it directly: "Rs . 5" is an amount, and "Rs .5" isn't. A direction mark after the point doesn't count as a gap.
 - A space before or after a number is a blank and not a misplaced separator, even where spaces separate groups. So "12 " is complete.
 - A tab or a line break never separates groups, so two pasted cells aren't joined into one number.
 - A number can start with its decimal mark only at the start of the text or after one of `( + - − $ £ €`, and only if no listed symbol or sign could begin with that mark there.

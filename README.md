@@ -81,6 +81,7 @@ For any complete text, in claims that don't mention those definitions:
 - It only has a fraction where your decimal mark was typed. The mark always starts the fraction if it's between two digits, or if a digit follows it and it comes first or after a blank.
 - Anything else between two digits is one of your separators, and is a whole number of groups from the end of the whole part.
 - The result's minus and its symbol were typed. Every other character is a blank, one of a number's, or from a listed way to write that same sign or unit.
+- It's still the same amount without its direction marks, which can't be seen.
 
 For any `Number`:
 - It prints as its sign and all of its digits, with a 0 in place of an empty whole part.

@@ -211,4 +211,7 @@ pub proof fn nothing_unseen_decides(
   require Parser(region) == parser, parser.classify(text) == :complete(amount)
   require shown.char_list() == without_direction_marks(text.char_list())
   claim parser.classify(shown) == :complete(amount)
+
+  conventions.meaning_is_shown(region, parser.grammar, text.char_list(), amount)
+  if parser.classify(shown) is :complete(other) { no_other_meaning(parser, shown, other, amount) }
 }

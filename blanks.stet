@@ -11,7 +11,35 @@ claim every c: Char { spaces.has(c) == is_space(c) }
 pub fn is_blank(c: Char) -> Bool {
   claim result == (is_space(c) or is_tab_or_break(c) or is_direction_mark(c))
 
-  spaces.has(c) or c is '\t' | '\n' | '\r' | '\u{61c}' | '\u{200e}' | '\u{200f}'
+  spaces.has(c) or c is '\t' | '\n' | '\r' or sets_direction(c)
+}
+
+fn sets_direction(c: Char) -> Bool {
+  claim result == is_direction_mark(c)
+
+  c is '\u{61c}' | '\u{200e}' | '\u{200f}'
+}
+
+// Direction marks take up no room, so whatever follows `chars` seems to touch the end of this.
+pub fn trim_direction_marks(chars: [Char]) -> [Char] {
+  claim result == up_to_last_shown(chars)
+
+  var size = chars.size
+  while size > 0 and sets_direction(chars[size - 1]) {
+    invariant up_to_last_shown(chars[..size]) == up_to_last_shown(chars)
+
+    size -= 1
+  }
+
+  chars[..size]
+}
+
+pub spec fn up_to_last_shown(chars: [Char]) -> [Char] {
+  if chars.last() is some(c) and is_direction_mark(c) {
+    up_to_last_shown(chars[..chars.size - 1])
+  } else {
+    chars
+  }
 }
 
 pub fn visible(chars: [Char]) -> List<Char> {
@@ -32,4 +60,4 @@ pub spec fn is_space(c: Char) -> Bool { Int(c) is 0x20 | 0xa0 | 0x2007 | 0x2009 
 
 spec fn is_tab_or_break(c: Char) -> Bool { Int(c) is 0x09 | 0x0a | 0x0d }
 
-spec fn is_direction_mark(c: Char) -> Bool { Int(c) is 0x61c | 0x200e | 0x200f }
+pub spec fn is_direction_mark(c: Char) -> Bool { Int(c) is 0x61c | 0x200e | 0x200f }

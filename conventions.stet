@@ -1,9 +1,10 @@
 // How a caller describes a region's amounts, and the checks that the description has one meaning.
 
 import unicode
-import ./blanks { is_blank, is_space, spaces, visible, without_blanks }
+import ./blanks { is_blank, is_space, spaces, visible, without_blanks, without_direction_marks }
 import ./grammar {
   Amount, Frame, Grammar, Layout, Unit, are_compatible, has_no_digits, has_no_lookalikes,
+  layout_is_shown,
 }
 import ./notation {
   GroupSize, Notation, number_ends_with_digit, number_has_nothing_else, number_has_one_mark,

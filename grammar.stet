@@ -1,13 +1,16 @@
 // Reads a whole amount, by trying each way that the conventions have to write one.
 
-import ./blanks { is_blank, visible, without_blanks }
+import ./blanks {
+  is_blank, is_direction_mark, trim_direction_marks, up_to_last_shown, visible, without_blanks,
+  without_direction_marks,
+}
 import ./notation {
   Notation, beginning_can_finish, number_begins_visibly, number_ends_with_digit,
-  number_has_one_mark, number_prefix_begins,
+  number_has_nothing_else, number_has_one_mark, number_prefix_begins,
 }
 import ./number { Number }
 
-part proofs/grammar
+part proofs/direction_marks, proofs/grammar
 
 pub type Unit =
   | plain
@@ -80,7 +83,8 @@ spec fn Grammar.opens(self, chars: [Char], notation: Notation, frame: Frame, sta
 }
 
 // A mark with a blank in front of it and a digit right after it looks like the start of a number.
-spec fn ends_with_loose_mark(chars: [Char], mark: Char) -> Bool {
+spec fn ends_with_loose_mark(opening: [Char], mark: Char) -> Bool {
+  chars = up_to_last_shown(opening)
   chars.size >= 2 and is_blank(chars[chars.size - 2]) and chars[chars.size - 1] == mark
 }
 
@@ -101,9 +105,10 @@ spec fn Grammar.has_number(self, chars: [Char], notation: Notation, start: Int, 
 // Whether the opening ends with a mark that it's whole without, and that could start a number
 // there.
 spec fn Grammar.ends_with_spare_mark(self, opening: [Char], mark: Char) -> Bool {
-  if opening.last() != mark { return false }
+  chars = up_to_last_shown(opening)
+  if chars.last() != mark { return false }
 
-  before = without_blanks(opening[..opening.size - 1])
+  before = without_blanks(chars[..chars.size - 1])
   (before.size == 0 or is_never_abbreviated(before[before.size - 1]))
     and any frame in @frames { frame.before == before }
 }
@@ -191,7 +196,9 @@ fn Grammar.read_from(self, notation: Notation, chars: [Char], start: Size) -> Re
   }
 
   // "Rs .500" could be half a rupee, or "Rs." with a stray space and then five hundred.
-  if start >= 2 and chars[start - 1] == notation.mark and is_blank(chars[start - 2]) {
+  if trim_direction_marks(chars[..start]) is [.., gap, point]
+      and is_blank(gap)
+      and point == notation.mark {
     return :stopped(start)
   }
 
@@ -225,9 +232,10 @@ fn Grammar.read_from(self, notation: Notation, chars: [Char], start: Size) -> Re
 fn Grammar.can_spare_mark(self, opening: [Char], mark: Char) -> Bool {
   claim result == @ends_with_spare_mark(opening, mark)
 
-  if opening.last() != mark { return false }
+  chars = trim_direction_marks(opening)
+  if chars.last() != mark { return false }
 
-  before = visible(opening[..opening.size - 1])
+  before = visible(chars[..chars.size - 1])
   if before.last() is some(last) and not can_precede_mark(last) { return false }
   not @closings(before).is_empty()
 }

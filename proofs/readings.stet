@@ -403,3 +403,23 @@ internal proof fn meaning_was_typed(
     layout_was_typed(conventions, grammar, chars, layout, amount)
   }
 }
+
+internal proof fn meaning_is_shown(
+  conventions: Conventions,
+  grammar: Grammar,
+  chars: [Char],
+  amount: Amount,
+) {
+  require conventions.is_clear(),
+    conventions.is_followed_by(grammar),
+    grammar.can_mean(chars, amount)
+
+  spec is_shown = grammar.can_mean(without_direction_marks(chars), amount)
+  claim is_shown
+
+  prove every layout: Layout {
+    if conventions.reads(grammar, chars, layout, amount) { is_shown }
+  } by {
+    layout_is_shown(grammar, chars, layout, amount)
+  }
+}
