@@ -69,7 +69,15 @@ test "a point after a blank is never taken for the end of a symbol, if a digit f
   expect verdict(indian(), "-Rs\u{a0}.500") == "-Rs\u{a0}.[5]"
   expect verdict(indian(), "Rs .") == "possible"
   expect verdict(indian(), "Rs . 500") == "500 INR"
-  expect verdict(german(), "Fr .500") == "500 CHF"  // The point isn't the decimal mark there.
+}
+
+test "a separator in front of a number isn't passed off as the end of a symbol" {
+  expect verdict(german(), "€ .500") == "€ [.]"
+  expect verdict(german(), "Fr .500") == "Fr .[5]"
+  expect verdict(german(), "Fr .1.500") == "Fr .[1]"
+  expect verdict(german(), "Fr .1 500") == "Fr .[1]"
+  expect verdict(german(), "Fr .\u{200e}500") == "Fr .\u{200e}[5]"
+  expect verdict(german(), each("Fr.500", "Fr. 500", "Fr . 500", "Fr.  500")) == "500 CHF"
 }
 
 test "the point of an abbreviation is never read as a decimal mark" {
