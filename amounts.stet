@@ -155,6 +155,19 @@ pub proof fn no_separator_is_misplaced(
   conventions.meaning_has_whole_groups(region, parser.grammar, typed, amount, at)
 }
 
+// Nor is a separator dropped from the front of a number. Unless it's a space, it's never right
+// before a digit with only a blank or nothing in front of it.
+pub proof fn no_separator_leads(
+  region: Conventions,
+  parser: Parser,
+  text: Str,
+  amount: Amount,
+  at: Int,
+) {
+  require Parser(region) == parser, parser.classify(text) == :complete(amount)
+  claim not region.has_leading_separator(text.char_list(), at)
+}
+
 // A minus or a unit is never made up, and is never dropped. Each was typed in one of the caller's
 // ways, and nothing else was typed but blanks and the characters of a number.
 pub proof fn sign_and_unit_were_typed(

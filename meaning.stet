@@ -213,6 +213,10 @@ spec fn Conventions.leads_digits(self, chars: [Char], at: Int) -> Bool {
     and @all_digits().has(chars[at + 1])
 }
 
+internal spec fn Conventions.has_leading_separator(self, chars: [Char], at: Int) -> Bool {
+  @leads_digits(chars, at) and @is_separator(chars[at]) and not is_blank(chars[at])
+}
+
 spec fn Conventions.divides_at(self, chars: [Char], at: Int, number: Number) -> Bool {
   0 <= at < chars.size
     and chars[at] == @decimal_mark
