@@ -3,7 +3,7 @@
 ## Open questions
 - Should "$1.234" be refused because dollars have two decimal places? The spec gives no limit, so it's read as 1.234 dollars, and the caller decides.
 - Should "0,123" be read as 123 where the comma separates groups? It's refused, since whoever typed it probably meant 0.123.
-- Should "Rs .500" be 500 rupees where "Rs." is listed and the point is the decimal mark? It's refused, since it could just as well mean 0.500.
+- Should "Rs .500" be 500 rupees where "Rs." is listed? It's refused whether the point is the decimal mark or a separator, since it could just as well mean 0.500.
 
 ## Rules that must always hold
 1. My amount is never off by a thousand. Only my region's decimal mark divides the whole part from the fraction.
@@ -16,7 +16,7 @@
 ## Other rules
 - The blanks are six spaces (U+0020, U+00A0, U+2007, U+2009, U+202F and U+3000), the tab, CR and LF, and three direction marks (U+061C, U+200E and U+200F). Nothing else is skipped, so a dash that isn't a listed sign is wrong.
 - Symbols and signs are matched exactly, so "usd" isn't "USD" unless both are listed.
-- Blanks inside a symbol are skipped too, so "F CFA" and "FCFA" are the same symbol. But if a symbol ends with the decimal mark and that's typed after a blank, the number can't follow it directly: "Rs . 5" is an amount, and "Rs .5" isn't. A direction mark after the point doesn't count as a gap.
+- Blanks inside a symbol are skipped too, so "F CFA" and "FCFA" are the same symbol. But if a symbol ends with the decimal mark or a separator, and that's typed after a blank, the number can't follow it directly: "Rs . 5" is an amount, and "Rs .5" isn't. A direction mark after the point doesn't count as a gap.
 - A space before or after a number is a blank and not a misplaced separator, even where spaces separate groups. So "12 " is complete.
 - A tab or a line break never separates groups, so two pasted cells aren't joined into one number.
 - A number can start with its decimal mark only at the start of the text or after one of `( + - − $ £ €`, and only if no listed symbol or sign could begin with that mark there.

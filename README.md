@@ -53,7 +53,7 @@ demo/main.stet shows the verdict at each keystroke, in an American form and a Ge
 - It's a number, with at most one sign and at most one symbol. The sign can be inside or outside the symbol, as in `-$5`, `$-5`, `($5)` and `$(5)`.
 - A number has either no group separators or all of them, and none in its fraction. It keeps to one separator and one set of digits.
 - A grouped number can't start with a zero, since whoever types `0,123` doesn't mean 123.
-- `.5` and `$.50` are amounts, and `5.` isn't one yet. `Rs.500` is never half a rupee: it's 500 if you list "Rs.", and otherwise wrong. `Rs .500` could be either, so it's always wrong.
+- `.5` and `$.50` are amounts, and `5.` isn't one yet. `Rs.500` is never half a rupee: it's 500 if you list "Rs.", and otherwise wrong. `Rs .500` could be either, so it's always wrong, even where the point separates groups.
 - If you list both "$" and "$.", then `$.500` has two readings, so it's only possible. `$.500.00`, `$.1,500`, `$. 500` and `$0.500` are amounts.
 - Spaces, line breaks and text-direction marks are skipped outside the number. If a space separates groups, so does a no-break or thin one.
 
@@ -79,7 +79,7 @@ For any text:
 For any complete text, in claims that don't mention those definitions:
 - The result has every digit of the text, in order, whichever of your sets it's from.
 - It only has a fraction where your decimal mark was typed. The mark always starts the fraction if it's between two digits, or if a digit follows it and it comes first or after a blank.
-- Anything else between two digits is one of your separators, and is a whole number of groups from the end of the whole part.
+- Anything else between two digits is one of your separators, and is a whole number of groups from the end of the whole part. No separator but a space comes right before a digit with only a blank or nothing in front of it.
 - The result's minus and its symbol were typed. Every other character is a blank, one of a number's, or from a listed way to write that same sign or unit.
 - It's still the same amount without its direction marks, which can't be seen.
 

@@ -166,6 +166,8 @@ pub proof fn no_separator_leads(
 ) {
   require Parser(region) == parser, parser.classify(text) == :complete(amount)
   claim not region.has_leading_separator(text.char_list(), at)
+
+  conventions.meaning_has_no_leading_separator(region, parser.grammar, text.char_list(), amount, at)
 }
 
 // A minus or a unit is never made up, and is never dropped. Each was typed in one of the caller's

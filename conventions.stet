@@ -7,8 +7,8 @@ import ./grammar {
   layout_is_shown,
 }
 import ./notation {
-  GroupSize, Notation, number_ends_with_digit, number_has_nothing_else, number_has_one_mark,
-  separator_is_placed,
+  GroupSize, Notation, number_begins_visibly, number_ends_with_digit, number_has_nothing_else,
+  number_has_one_mark, separator_is_placed,
 }
 import ./number { Number }
 

@@ -79,13 +79,17 @@ spec fn Grammar.opens(self, chars: [Char], notation: Notation, frame: Frame, sta
     and 0 <= start < chars.size
     and without_blanks(chars[..start]) == frame.before
     and (chars[start] != notation.mark or @is_clear_mark(frame.before, notation.mark))
-    and not ends_with_loose_mark(chars[..start], notation.mark)
+    and not @ends_with_loose_point(chars[..start])
 }
 
-// A mark with a blank in front of it and a digit right after it looks like the start of a number.
-spec fn ends_with_loose_mark(opening: [Char], mark: Char) -> Bool {
+// A mark or a separator with a blank in front of it and a digit right after it looks like the start
+// of a number.
+spec fn Grammar.ends_with_loose_point(self, opening: [Char]) -> Bool {
   chars = up_to_last_shown(opening)
-  chars.size >= 2 and is_blank(chars[chars.size - 2]) and chars[chars.size - 1] == mark
+  chars.size >= 2 and is_blank(chars[chars.size - 2]) and any notation in @notations {
+    last = chars[chars.size - 1]
+    last == notation.mark or (notation.separators.has(last) and not is_blank(last))
+  }
 }
 
 // A number can only start with its decimal mark if that couldn't be part of a symbol.
@@ -195,10 +199,11 @@ fn Grammar.read_from(self, notation: Notation, chars: [Char], start: Size) -> Re
     return :stopped(start)
   }
 
-  // "Rs .500" could be half a rupee, or "Rs." with a stray space and then five hundred.
+  // "Rs .500" could be half a rupee, or "Rs." with a stray space and then five hundred. Where
+  // the point separates groups, it could be a misplaced separator.
   if trim_direction_marks(chars[..start]) is [.., gap, point]
       and is_blank(gap)
-      and point == notation.mark {
+      and @is_punctuation(point) {
     return :stopped(start)
   }
 
@@ -226,6 +231,11 @@ fn Grammar.read_from(self, notation: Notation, chars: [Char], start: Size) -> Re
 
   // Either may get further. After "1 ", the space could be a separator or come before a symbol.
   :stopped(max(start + scan.reach, reach))
+}
+
+// Whether `c` is the decimal mark, or a separator that can be seen.
+fn Grammar.is_punctuation(self, c: Char) -> Bool {
+  not is_blank(c) and @notations.any(notation => c == notation.mark or notation.separators.has(c))
 }
 
 // Whether a mark at the end of the opening could be the number's instead.

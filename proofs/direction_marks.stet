@@ -23,7 +23,7 @@ proof fn last_shown_is_kept(chars: [Char]) {
 
 proof fn doubt_is_not_hidden(grammar: Grammar, opening: [Char], mark: Char) {
   spec shown = without_direction_marks(opening)
-  claim if ends_with_loose_mark(shown, mark) { ends_with_loose_mark(opening, mark) }
+  claim if grammar.ends_with_loose_point(shown) { grammar.ends_with_loose_point(opening) }
   claim if grammar.ends_with_spare_mark(shown, mark) { grammar.ends_with_spare_mark(opening, mark) }
 
   last_shown_is_kept(opening)

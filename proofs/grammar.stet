@@ -83,7 +83,7 @@ proof fn parts_make_amount(
   require without_blanks(head) == frame.before, without_blanks(tail) == frame.after
   require number.size > 0
     and (number[0] != notation.mark or grammar.is_clear_mark(frame.before, notation.mark))
-  require not ends_with_loose_mark(head, notation.mark)
+  require not grammar.ends_with_loose_point(head)
   require not (grammar.ends_with_spare_mark(head, notation.mark) and notation.all_digits(number))
   claim grammar.is_amount(head + number + tail)
 
@@ -128,7 +128,7 @@ spec fn Grammar.can_scan(self, chars: [Char], notation: Notation, start: Int) ->
       and (chars.get(start) != notation.mark
         or before.size == 0
         or can_precede_mark(before[before.size - 1]))
-      and not ends_with_loose_mark(chars[..start], notation.mark)
+      and not @ends_with_loose_point(chars[..start])
   }
 }
 

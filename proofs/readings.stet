@@ -17,6 +17,11 @@ spec fn Conventions.reads(
     and layout.gives(chars, amount)
 }
 
+proof fn digits_are_listed(conventions: Conventions, notation: Notation) {
+  require conventions.allows_notation(notation)
+  claim every c in notation.digits { conventions.all_digits().has(c) }
+}
+
 // A character of a number is a digit to the conventions just if it is to the number's own notation.
 proof fn digit_is_the_same(conventions: Conventions, notation: Notation, c: Char) {
   require conventions.has_clear_numbers(), conventions.allows_notation(notation)
@@ -145,18 +150,32 @@ proof fn digits_surround_number(
   }
 }
 
-spec fn Conventions.is_more_than_marks(self, affix: [Char]) -> Bool {
-  affix.size == 0 or any c in affix { c != @decimal_mark }
+spec fn Conventions.is_more_than_punctuation(self, affix: [Char]) -> Bool {
+  affix.size == 0 or any c in affix { c != @decimal_mark and not @is_separator(c) }
 }
 
-proof fn opening_is_not_the_mark(conventions: Conventions, frame: Frame) {
+proof fn opening_is_not_punctuation(conventions: Conventions, frame: Frame) {
   require conventions.has_clear_signs(),
     conventions.has_clear_symbols(),
     conventions.allows_frame(frame)
-  claim conventions.is_more_than_marks(frame.before)
+  claim conventions.is_more_than_punctuation(frame.before)
 }
 
-proof fn leading_mark_is_in_number(
+proof fn separator_has_notation(
+  conventions: Conventions,
+  grammar: Grammar,
+  notation: Notation,
+  c: Char,
+) {
+  require conventions.has_clear_numbers(), conventions.has_just_notations(grammar.notations)
+  require grammar.notations.has(notation), conventions.is_separator(c), not is_blank(c)
+  claim any other in grammar.notations { other.separators.has(c) }
+
+  digits_are_listed(conventions, notation)
+  prove conventions.allows_notation(Notation { ..notation, separators: [c] })
+}
+
+proof fn leading_point_is_in_number(
   conventions: Conventions,
   grammar: Grammar,
   chars: [Char],
@@ -165,7 +184,8 @@ proof fn leading_mark_is_in_number(
   at: Int,
 ) {
   require conventions.reads(grammar, chars, layout, amount)
-  require conventions.leads_digits(chars, at), chars[at] == conventions.decimal_mark
+  require conventions.leads_digits(chars, at)
+  require chars[at] == conventions.decimal_mark or conventions.has_leading_separator(chars, at)
   claim layout.start <= at < layout.end
 
   frame_has_no_digits(conventions, layout.frame)
@@ -175,7 +195,11 @@ proof fn leading_mark_is_in_number(
       and layout.frame.after.has(chars[at + 1])
   }
 
-  opening_is_not_the_mark(conventions, layout.frame)
+  if conventions.has_leading_separator(chars, at) {
+    separator_has_notation(conventions, grammar, layout.notation, chars[at])
+  }
+
+  opening_is_not_punctuation(conventions, layout.frame)
   prove if layout.start == 1 and at == 0 { layout.frame.before == [chars[0]] }
 }
 
@@ -216,7 +240,7 @@ proof fn layout_is_divided_by_mark(
     }
   } by {
     if conventions.leads_digits(chars, at) {
-      leading_mark_is_in_number(conventions, grammar, chars, layout, amount, at)
+      leading_point_is_in_number(conventions, grammar, chars, layout, amount, at)
     } else {
       digits_surround_number(conventions, grammar, chars, layout, amount, at)
     }
@@ -295,6 +319,53 @@ internal proof fn meaning_has_whole_groups(
     }
   } by {
     layout_has_whole_groups(conventions, grammar, chars, layout, amount, at)
+  }
+}
+
+// It would be inside the number, right after a space. But a number keeps to one separator.
+proof fn layout_has_no_leading_separator(
+  conventions: Conventions,
+  grammar: Grammar,
+  chars: [Char],
+  layout: Layout,
+  amount: Amount,
+  at: Int,
+) {
+  require conventions.reads(grammar, chars, layout, amount)
+  claim not conventions.has_leading_separator(chars, at)
+
+  if conventions.has_leading_separator(chars, at) {
+    number = chars[layout.start..layout.end]
+    leading_point_is_in_number(conventions, grammar, chars, layout, amount, at)
+    number_ends_with_digit(layout.notation, number)
+    number_begins_visibly(layout.notation, number)
+    number_has_nothing_else(layout.notation, number)
+    digits_are_listed(conventions, layout.notation)
+    prove number[at - layout.start] == chars[at] and layout.notation.separators.has(chars[at])
+    prove at > layout.start
+    prove number[at - 1 - layout.start] == chars[at - 1]
+      and layout.notation.separators.has(chars[at - 1])
+  }
+}
+
+internal proof fn meaning_has_no_leading_separator(
+  conventions: Conventions,
+  grammar: Grammar,
+  chars: [Char],
+  amount: Amount,
+  at: Int,
+) {
+  require conventions.is_clear(),
+    conventions.is_followed_by(grammar),
+    grammar.can_mean(chars, amount)
+
+  spec leads = conventions.has_leading_separator(chars, at)
+  claim not leads
+
+  prove every layout: Layout {
+    if conventions.reads(grammar, chars, layout, amount) { not leads }
+  } by {
+    layout_has_no_leading_separator(conventions, grammar, chars, layout, amount, at)
   }
 }
 
@@ -378,7 +449,7 @@ proof fn layout_was_typed(
   frame_was_typed(conventions, layout.frame, without_blanks(number), chars, amount)
   number_ends_with_digit(layout.notation, number)
   number_has_nothing_else(layout.notation, number)
-  prove every c in layout.notation.digits { conventions.all_digits().has(c) }
+  digits_are_listed(conventions, layout.notation)
   prove every c in number { conventions.accounts_for(c, amount) }
   prove every c in without_blanks(chars) { conventions.accounts_for(c, amount) }
 }
