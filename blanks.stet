@@ -25,11 +25,7 @@ pub fn trim_direction_marks(chars: [Char]) -> [Char] {
   claim result == up_to_last_shown(chars)
 
   var size = chars.size
-  while size > 0 and sets_direction(chars[size - 1]) {
-    invariant up_to_last_shown(chars[..size]) == up_to_last_shown(chars)
-
-    size -= 1
-  }
+  while size > 0 and sets_direction(chars[size - 1]) { size -= 1 }
 
   chars[..size]
 }

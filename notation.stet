@@ -131,16 +131,12 @@ pub fn Notation.scan(self, chars: [Char]) -> Scan {
   var end: Size? = none
   for at, c in chars {
     invariant @place_after(chars[..at]) == place
-    invariant if end is some(size) { size <= at and @is_number(chars[..size]) }
     invariant every k in 0..=at {
       if @is_number(chars[..k]) { end is some(size) and k <= size }
     }
 
     proof steps_accept_numbers(self, chars[..at + 1])
-    place = @step(place, c) else {
-      proof scan_is_stuck(self, chars, at + 1)
-      return Scan { reach: at, end }
-    }
+    place = @step(place, c) else return Scan { reach: at, end }
 
     if @can_end(place) { end = at + 1 }
   }

@@ -158,15 +158,4 @@ internal proof fn wider_includes(
     conventions.is_followed_by(grammar),
     wider.is_followed_by(wider_grammar)
   claim wider_grammar.includes(grammar)
-
-  prove every sign: Frame {
-    if conventions.allows_sign(sign) { wider.allows_sign(sign) }
-  }
-
-  prove every symbol: Frame {
-    if conventions.allows_symbol(symbol) { wider.allows_symbol(symbol) }
-  }
-
-  prove every frame in grammar.frames { wider.allows_frame(frame) }
-  prove every notation in grammar.notations { wider.allows_notation(notation) }
 }

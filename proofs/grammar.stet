@@ -66,11 +66,6 @@ spec fn rest_of(affix: [Char], chars: [Char]) -> [Char] {
   affix[min(without_blanks(chars).size, affix.size)..]
 }
 
-proof fn affix_can_finish(affix: [Char], chars: [Char]) {
-  require without_blanks(chars).is_prefix_of(affix), every c in affix { not is_blank(c) }
-  claim without_blanks(chars + rest_of(affix, chars)) == affix
-}
-
 proof fn parts_make_amount(
   grammar: Grammar,
   notation: Notation,
@@ -155,7 +150,6 @@ proof fn scan_can_finish(
     number = notation.with_punctuation(notation.finished(chars[start..reach]))
     scan_opens(grammar, chars, notation, frame, start)
     beginning_can_finish(notation, chars[start..reach])
-    filter_all(frame.after, c => not is_blank(c))
     parts_make_amount(grammar, notation, frame, chars[..start], number, frame.after)
     prefix_begins_amount(grammar, chars[..reach], chars[..start] + number + frame.after)
   }
@@ -184,7 +178,6 @@ proof fn closing_can_finish(
   ) is some(frame) {
     tail = chars[end..reach] + rest_of(frame.after, chars[end..reach])
     scan_opens(grammar, chars, notation, frame, start)
-    affix_can_finish(frame.after, chars[end..reach])
     parts_make_amount(grammar, notation, frame, chars[..start], chars[start..end], tail)
     prefix_begins_amount(grammar, chars[..reach], chars[..start] + chars[start..end] + tail)
   }
@@ -358,7 +351,6 @@ proof fn only_a_mark_is_shared(grammar: Grammar, chars: [Char], a: Layout, b: La
   number = chars[a.start..a.end]
   number_ends_with_digit(a.notation, number)
   number_begins_visibly(a.notation, number)
-  one_more_char(chars, a.start)
   prove has_no_digits(b.frame, a.notation)
   prove every at in 0..b.start { not a.notation.digits.has(chars[at]) } by {
     if a.notation.digits.has(chars[at]) {
@@ -367,7 +359,6 @@ proof fn only_a_mark_is_shared(grammar: Grammar, chars: [Char], a: Layout, b: La
   }
 
   number_has_one_mark(a.notation, number, 0)
-  prove a.notation.digits.has(chars[a.start + 1])
 }
 
 // It can't end inside the second's closing at all.
@@ -384,15 +375,14 @@ proof fn starts_agree(grammar: Grammar, wider: Grammar, chars: [Char], a: Layout
   require wider.includes(grammar), grammar.fits(chars, a), wider.fits(chars, b)
   claim a.start == b.start
 
-  prove wider.spells(chars, a)
   prove are_compatible(a.notation, b.notation)
 
   if b.start < a.start { only_a_mark_is_shared(wider, chars, b, a) }
   if a.start < b.start {
     only_a_mark_is_shared(wider, chars, a, b)
-    ends_no_later(wider, chars, a, b)
     ends_no_later(wider, chars, b, a)
-    prove a.notation.digits == b.notation.digits
+
+    // The second number is then just digits after a spare mark, which `has_number` rules out.
     prove wider.ends_with_spare_mark(chars[..b.start], b.notation.mark)
   }
 }

@@ -98,15 +98,6 @@ proof fn prefix_begins(notation: Notation, chars: [Char], size: Int) {
   if size < chars.size { prefix_begins(notation, chars[..chars.size - 1], size) }
 }
 
-proof fn scan_is_stuck(notation: Notation, chars: [Char], size: Int) {
-  require 0 <= size <= chars.size, not notation.begins_number(chars[..size])
-  claim every k in size..=chars.size {
-    not notation.begins_number(chars[..k]) and not notation.is_number(chars[..k])
-  } by {
-    steps_accept_numbers(notation, chars[..k])
-  }
-}
-
 pub proof fn number_prefix_begins(notation: Notation, number: [Char], size: Int) {
   require 0 <= size <= number.size, notation.is_number(number)
   claim notation.begins_number(number[..size])

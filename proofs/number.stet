@@ -58,7 +58,6 @@ proof fn worth_is(number: Number, places: Int, kept: Int, units: Int) {
     left = if number.is_negative { -value_of_digits(rest, 10) } else { value_of_digits(rest, 10) }
     power_of_sum(10, rest.size, kept)
     quotient_is_exact(units * scale, number.value_to(kept) * scale + left, 0, Int(10).power(kept))
-    quotient_is_exact(units, number.value_to(kept), left, scale)
   }
 }
 

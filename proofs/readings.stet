@@ -171,7 +171,6 @@ proof fn separator_has_notation(
   require grammar.notations.has(notation), conventions.is_separator(c), not is_blank(c)
   claim any other in grammar.notations { other.separators.has(c) }
 
-  digits_are_listed(conventions, notation)
   prove conventions.allows_notation(Notation { ..notation, separators: [c] })
 }
 
@@ -190,10 +189,6 @@ proof fn leading_point_is_in_number(
 
   frame_has_no_digits(conventions, layout.frame)
   prove if at + 1 < layout.start { layout.frame.before.has(chars[at + 1]) }
-  prove if at + 1 >= layout.end {
-    chars[layout.end..][at + 1 - layout.end] == chars[at + 1]
-      and layout.frame.after.has(chars[at + 1])
-  }
 
   if conventions.has_leading_separator(chars, at) {
     separator_has_notation(conventions, grammar, layout.notation, chars[at])
@@ -341,10 +336,6 @@ proof fn layout_has_no_leading_separator(
     number_begins_visibly(layout.notation, number)
     number_has_nothing_else(layout.notation, number)
     digits_are_listed(conventions, layout.notation)
-    prove number[at - layout.start] == chars[at] and layout.notation.separators.has(chars[at])
-    prove at > layout.start
-    prove number[at - 1 - layout.start] == chars[at - 1]
-      and layout.notation.separators.has(chars[at - 1])
   }
 }
 
