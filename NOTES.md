@@ -4,6 +4,10 @@
 - Should "$1.234" be refused because dollars have two decimal places? The spec gives no limit, so it's read as 1.234 dollars, and the caller decides.
 - Should "0,123" be read as 123 where the comma separates groups? It's refused, since whoever typed it probably meant 0.123.
 - Should "Rs .500" be 500 rupees where "Rs." is listed? It's refused whether the point is the decimal mark or a separator, since it could just as well mean 0.500.
+- Should conventions that list both "$" and "$." be refused? They're accepted, and only a text that has both readings, such as "$.500", is never complete.
+- Should ".5" be an amount where a symbol that can go in front starts with the decimal mark, as ".د.ب" does? It's wrong at its 5, though it has only one reading. Listing the symbol with `side: :after` avoids that.
+- Should a tab or a line break be allowed between a number and its sign or symbol? It's skipped, so two pasted cells that hold "-" and "5" are read as -5.
+- Should the order of digits such as 〇一二 be checked? Only Unicode's decimal digits are, so a caller who lists "一二三四五六七八九〇" has 一 read as zero.
 
 ## Rules that must always hold
 1. My amount is never off by a thousand. Only my region's decimal mark divides the whole part from the fraction.
@@ -11,7 +15,7 @@
 3. Every digit that I typed is kept, in order, including zeros at the end.
 4. While I'm typing a valid amount, I'm never told that it's wrong.
 5. If I'm told that a character is wrong, it's the first one that is: what came before it can still be finished.
-6. A text has one meaning. My sign and my currency are never guessed, and conventions that would need a guess are refused.
+6. A text has one meaning. My sign and my currency are never guessed, and conventions that would need a guess at those are refused. A text whose point could belong to either its symbol or its number is never complete.
 
 ## Other rules
 - The blanks are six spaces (U+0020, U+00A0, U+2007, U+2009, U+202F and U+3000), the tab, CR and LF, and three direction marks (U+061C, U+200E and U+200F). Nothing else is skipped, so a dash that isn't a listed sign is wrong.

@@ -37,7 +37,7 @@ fn main() {
 demo/main.stet shows the verdict at each keystroke, in an American form and a German one. Build it with `stet build demo/main.stet -o tmp/demo`, and run `tmp/demo '1.234,50 €'`.
 
 ## Conventions
-`Parser(conventions)` fails with a `ConventionsError` if they're malformed or would give some text two meanings, as when "$" is both USD and CAD. Make a parser once, and keep it.
+`Parser(conventions)` fails with a `ConventionsError` if they're malformed or would give some text two signs or two units, as when "$" is both USD and CAD. Make a parser once, and keep it.
 
 | Field | Default | Examples |
 |-|-|-|
@@ -54,6 +54,7 @@ demo/main.stet shows the verdict at each keystroke, in an American form and a Ge
 - A number has either no group separators or all of them, and none in its fraction. It keeps to one separator and one set of digits.
 - A grouped number can't start with a zero, since whoever types `0,123` doesn't mean 123.
 - `.5` and `$.50` are amounts, and `5.` isn't one yet. `Rs.500` is never half a rupee: it's 500 if you list "Rs.", and otherwise wrong. `Rs .500` could be either, so it's always wrong, even where the point separates groups.
+- A number can't start with its mark where a listed symbol could have one. So if ".د.ب" can go in front, `.5` is wrong.
 - If you list both "$" and "$.", then `$.500` has two readings, so it's only possible. `$.500.00`, `$.1,500`, `$. 500` and `$0.500` are amounts.
 - Spaces, line breaks and text-direction marks are skipped outside the number. If a space separates groups, so does a no-break or thin one.
 

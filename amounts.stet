@@ -47,7 +47,7 @@ pub ParseError is Shown {
 
 pub type Parser { grammar: Grammar }
 
-// Fails if the conventions are malformed, or would give some text two meanings.
+// Fails if the conventions are malformed, or would give some text two signs or two units.
 pub fn Parser.new(conventions: Conventions) -> Parser fails ConventionsError {
   claim never panics
   claim succeeds == conventions.is_clear()
