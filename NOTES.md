@@ -15,7 +15,7 @@
 3. Every digit that I typed is kept, in order, including zeros at the end.
 4. While I'm typing a valid amount, I'm never told that it's wrong.
 5. If I'm told that a character is wrong, it's the first one that is: what came before it can still be finished.
-6. A text has one meaning. My sign and my currency are never guessed, and conventions that would need a guess at those are refused. A text whose point could belong to either its symbol or its number is never complete.
+6. A text has one meaning. My sign and my currency are never guessed, and conventions that would need a guess at those are refused. A text that the conventions could read as two amounts is never complete.
 
 ## Other rules
 - The blanks are six spaces (U+0020, U+00A0, U+2007, U+2009, U+202F and U+3000), the tab, CR and LF, and three direction marks (U+061C, U+200E and U+200F). Nothing else is skipped, so a dash that isn't a listed sign is wrong.
