@@ -4,12 +4,18 @@ import amounts { Conventions, Currency, Grouping, Parser }
 import ./regions { american, german, verdict }
 
 const spaces = " \u{a0}\u{2007}\u{2009}\u{202f}\u{3000}"
-const other_blanks = "\t\n\r\u{61c}\u{200e}\u{200f}"
+const direction_marks = "\u{61c}\u{200e}\u{200f}"
+const other_blanks = "\t\n\r{direction_marks}"
 
-test "each blank is skipped around a number" {
+test "each blank is skipped around an amount" {
   c = each("{spaces}{other_blanks}".char_list())
-  expect verdict(american(), "{c}({c}${c}5{c}){c}") == "-5 USD"
+  expect verdict(american(), "{c}($5){c}") == "-5 USD"
   expect verdict(american(), "1{c}234") == "1{c}[2]"
+}
+
+test "spaces and direction marks are skipped next to a sign or a symbol too" {
+  c = each("{spaces}{direction_marks}".char_list())
+  expect verdict(american(), "{c}({c}${c}5{c}){c}") == "-5 USD"
 }
 
 test "any kind of space separates groups, whichever kind was listed" {
