@@ -3,7 +3,7 @@
 
 pub module
 
-import ./blanks { without_direction_marks }
+import ./blanks { is_tab_or_break, without_blanks, without_direction_marks }
 import ./conventions
 import ./grammar { Grammar }
 import ./number
@@ -183,6 +183,18 @@ pub proof fn sign_and_unit_were_typed(
   claim every c in text.char_list() { region.accounts_for(c, amount) }
 
   conventions.meaning_was_typed(region, parser.grammar, text.char_list(), amount)
+}
+
+// An amount is never put together from two cells or two lines. Wherever its text has a tab or a
+// line break, there's nothing but blanks on one side of that.
+pub proof fn no_cells_are_joined(parser: Parser, text: Str, at: Int) {
+  require parser.classify(text) is :complete(_)
+
+  spec typed = text.char_list()
+
+  require 0 <= at < typed.size, is_tab_or_break(typed[at])
+
+  claim without_blanks(typed[..at]).size == 0 or without_blanks(typed[at..]).size == 0
 }
 
 // Nothing is guessed: every way of taking the text apart gives the amount that was returned.

@@ -54,6 +54,6 @@ pub spec fn without_direction_marks(chars: [Char]) -> [Char] {
 // The spaces are the ordinary, no-break, figure, thin, narrow no-break and ideographic ones.
 pub spec fn is_space(c: Char) -> Bool { Int(c) is 0x20 | 0xa0 | 0x2007 | 0x2009 | 0x202f | 0x3000 }
 
-spec fn is_tab_or_break(c: Char) -> Bool { Int(c) is 0x09 | 0x0a | 0x0d }
+pub spec fn is_tab_or_break(c: Char) -> Bool { Int(c) is 0x09 | 0x0a | 0x0d }
 
 pub spec fn is_direction_mark(c: Char) -> Bool { Int(c) is 0x61c | 0x200e | 0x200f }

@@ -15,10 +15,13 @@ fn small_world() -> Parser {
   })
 }
 
-const keys = "01., -()r%"
+const keys = "01., -()r%\t"
 
 // Returns every meaning that the text has in the small world.
 fn meanings(text: Str) -> Set<Amount> {
+  // A tab can come before or after everything else, but never in between.
+  if text.trim().has('\t') { return Set() }
+
   // The point of "r .5" is as likely to be a decimal mark as the end of the symbol.
   parts = text.split_text(" .")
   if parts.size > 1 and parts[0].trim().ends_with("r") and parts[1].get(0) is some('0' | '1') {

@@ -131,6 +131,25 @@ test "adding or removing one separator spoils an amount" (sample: Sample) {
   }
 }
 
+test "a break ends the amount, wherever it's typed" (sample: Sample) {
+  parser = sample.parser()
+  text = sample.text()
+  break_char = each('\t', '\r', '\n')
+  for count in 0..=text.char_count() {
+    first = text.first_chars(count)
+    second = text[first.size..]
+    verdict = parser.classify("{first}{break_char}{second}")
+    if first.is_blank() or second.is_blank() {
+      expect verdict == :complete(sample.amount())
+      continue
+    }
+
+    gap = second.size - second.trim_start().size
+    index = if parser.classify(first) is :complete(_) { count + 1 + gap } else { count }
+    expect verdict is :wrong(mistake) and mistake.index == index
+  }
+}
+
 test "a stray character is the mistake, wherever it's typed" (sample: Sample) {
   parser = sample.parser()
   text = sample.text()
