@@ -6,7 +6,6 @@
 - Should "Rs .500" be 500 rupees where "Rs." is listed? It's refused whether the point is the decimal mark or a separator, since it could just as well mean 0.500.
 - Should conventions that list both "$" and "$." be refused? They're accepted, and only a text that has both readings, such as "$.500", is never complete.
 - Should ".5" be an amount where a symbol that can go in front starts with the decimal mark, as ".د.ب" does? It's wrong at its 5, though it has only one reading. Listing the symbol with `side: :after` avoids that.
-- Should a tab or a line break be allowed between a number and its sign or symbol? It's skipped, so two pasted cells that hold "-" and "5" are read as -5.
 - Should the order of digits such as 〇一二 be checked? Only Unicode's decimal digits are, so a caller who lists "一二三四五六七八九〇" has 一 read as zero.
 
 ## Rules that must always hold
@@ -16,13 +15,13 @@
 4. While I'm typing a valid amount, I'm never told that it's wrong.
 5. If I'm told that a character is wrong, it's the first one that is: what came before it can still be finished.
 6. A text has one meaning. My sign and my currency are never guessed, and conventions that would need a guess at those are refused. A text that the conventions could read as two amounts is never complete.
+7. An amount is never put together from two cells or two lines.
 
 ## Other rules
 - The blanks are six spaces (U+0020, U+00A0, U+2007, U+2009, U+202F and U+3000), the tab, CR and LF, and three direction marks (U+061C, U+200E and U+200F). Nothing else is skipped, so a dash that isn't a listed sign is wrong.
 - Symbols and signs are matched exactly, so "usd" isn't "USD" unless both are listed.
-- Blanks inside a symbol are skipped too, so "F CFA" and "FCFA" are the same symbol. But if a symbol ends with the decimal mark or a separator, and that's typed after a blank, the number can't follow it directly: "Rs . 5" is an amount, and "Rs .5" isn't. A direction mark after the point doesn't count as a gap.
+- Any blank in a symbol that the caller lists is left out of it, so "F CFA" and "FCFA" are the same symbol. Spaces and direction marks are skipped inside a typed one too. But if a symbol ends with the decimal mark or a separator, and that's typed after a blank, the number can't follow it directly: "Rs . 5" is an amount, and "Rs .5" isn't. A direction mark after the point doesn't count as a gap.
 - A space before or after a number is a blank and not a misplaced separator, even where spaces separate groups. So "12 " is complete.
-- A tab or a line break never separates groups, so two pasted cells aren't joined into one number.
 - A number can start with its decimal mark only at the start of the text or after one of `( + - − $ £ €`, and only if no listed symbol or sign could begin with that mark there.
 - An ungrouped number keeps its leading zeros, and -0 keeps its sign.
 - An empty or blank text is possible, and `parse` fails on it as incomplete.

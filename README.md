@@ -56,7 +56,8 @@ demo/main.stet shows the verdict at each keystroke, in an American form and a Ge
 - `.5` and `$.50` are amounts, and `5.` isn't one yet. `Rs.500` is never half a rupee: it's 500 if you list "Rs.", and otherwise wrong. `Rs .500` could be either, so it's always wrong, even where the point separates groups.
 - A number can't start with its mark where a listed symbol could have one. So if ".د.ب" can go in front, `.5` is wrong.
 - If you list both "$" and "$.", then `$.500` has two readings, so it's only possible. `$.500.00`, `$.1,500`, `$. 500` and `$0.500` are amounts.
-- Spaces, line breaks and text-direction marks are skipped outside the number. If a space separates groups, so does a no-break or thin one.
+- Spaces and text-direction marks are skipped outside the number. If a space separates groups, so does a no-break or thin one.
+- A tab, CR or LF is skipped before or after the whole amount, but can't stand anywhere inside it, even within a symbol. So two pasted cells are never joined. After an unfinished amount the break is the mistake, as in `-` TAB `5`. After a complete one the text stays complete, and the next character that isn't a blank is the mistake, as in `5` TAB `%`.
 
 ## Results
 An `Amount` has a `unit` and a `number`. The unit is `:plain`, `:percent` or `:currency(code)`. A symbol is always optional, so check the unit. 12.5% has the number 12.5.
@@ -82,6 +83,7 @@ For any complete text, in claims that don't mention those definitions:
 - It only has a fraction where your decimal mark was typed. The mark always starts the fraction if it's between two digits, or if a digit follows it and it comes first or after a blank.
 - Anything else between two digits is one of your separators, and is a whole number of groups from the end of the whole part. No separator but a space comes right before a digit with only a blank or nothing in front of it.
 - The result's minus and its symbol were typed. Every other character is a blank, one of a number's, or from a listed way to write that same sign or unit.
+- It's all in one cell and on one line: any tab, CR or LF has only blanks before it, or only blanks after it.
 - It's still the same amount without its direction marks, which can't be seen.
 
 For any `Number`:

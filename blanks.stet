@@ -11,7 +11,13 @@ claim every c: Char { spaces.has(c) == is_space(c) }
 pub fn is_blank(c: Char) -> Bool {
   claim result == (is_space(c) or is_tab_or_break(c) or is_direction_mark(c))
 
-  spaces.has(c) or c is '\t' | '\n' | '\r' or sets_direction(c)
+  spaces.has(c) or ends_cell(c) or sets_direction(c)
+}
+
+pub fn ends_cell(c: Char) -> Bool {
+  claim result == is_tab_or_break(c)
+
+  c is '\t' | '\n' | '\r'
 }
 
 fn sets_direction(c: Char) -> Bool {
@@ -36,6 +42,36 @@ pub spec fn up_to_last_shown(chars: [Char]) -> [Char] {
   } else {
     chars
   }
+}
+
+// Returns where the first cell that isn't blank ends, at a tab, a line break or the end of the
+// text.
+pub fn first_cell_end(chars: [Char]) -> Size {
+  claim result <= chars.size and is_unbroken(chars[..result])
+  claim result == chars.size or is_break_after_text(chars, result)
+
+  start = chars.find_where(c => not is_blank(c)) else return chars.size
+  start + (chars[start..].find_where(ends_cell) else return chars.size)
+}
+
+// Whether no tab or line break stands between two characters that aren't blanks.
+pub spec fn is_one_cell(chars: [Char]) -> Bool {
+  every at in 0..chars.size {
+    if is_break_after_text(chars, at) { is_all_blank(chars[at..]) }
+  }
+}
+
+// Whether the text is one cell, and that cell hasn't ended yet.
+pub spec fn is_unbroken(chars: [Char]) -> Bool {
+  every at in 0..chars.size { not is_break_after_text(chars, at) }
+}
+
+pub spec fn is_break_after_text(chars: [Char], at: Int) -> Bool {
+  0 <= at < chars.size and is_tab_or_break(chars[at]) and not is_all_blank(chars[..at])
+}
+
+pub spec fn is_all_blank(chars: [Char]) -> Bool {
+  every c in chars { is_blank(c) }
 }
 
 pub fn visible(chars: [Char]) -> List<Char> {

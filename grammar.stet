@@ -1,7 +1,8 @@
 // Reads a whole amount, by trying each way that the conventions have to write one.
 
 import ./blanks {
-  is_blank, is_direction_mark, trim_direction_marks, up_to_last_shown, visible, without_blanks,
+  first_cell_end, is_all_blank, is_blank, is_break_after_text, is_direction_mark, is_one_cell,
+  is_tab_or_break, is_unbroken, trim_direction_marks, up_to_last_shown, visible, without_blanks,
   without_direction_marks,
 }
 import ./notation {
@@ -10,7 +11,7 @@ import ./notation {
 }
 import ./number { Number }
 
-part proofs/direction_marks, proofs/grammar
+part proofs/cells, proofs/direction_marks, proofs/grammar
 
 pub type Unit =
   | plain
@@ -20,7 +21,7 @@ pub type Unit =
 pub data Amount { number: Number, unit: Unit }
 
 // What can surround a number, such as "($" and ")", and what that means. These two affixes have no
-// blanks, and any blanks in the text around the number are skipped.
+// blanks, and any blanks in the cell around the number are skipped.
 pub data Frame { before: List<Char>, after: List<Char>, is_negative: Bool, unit: Unit = :plain }
   where before.all(c => not is_blank(c)) and after.all(c => not is_blank(c))
 
@@ -67,7 +68,8 @@ pub spec fn Grammar.is_amount(self, chars: [Char]) -> Bool {
 }
 
 pub spec fn Grammar.fits(self, chars: [Char], layout: Layout) -> Bool {
-  @opens(chars, layout.notation, layout.frame, layout.start)
+  is_one_cell(chars)
+    and @opens(chars, layout.notation, layout.frame, layout.start)
     and @has_number(chars, layout.notation, layout.start, layout.end)
     and without_blanks(chars[layout.end..]) == layout.frame.after
 }
@@ -146,14 +148,36 @@ pub type Reading =
   | complete(Amount)
   | stopped(Size)  // after this many characters, which are the beginning of some amount
 
-pub fn Grammar.read(self, chars: [Char]) -> Reading {
-  claim (result is :complete(_)) == @is_amount(chars)
-  claim if result is :complete(amount) { @can_mean(chars, amount) }
-  claim if result is :stopped(reach) {
-    reach <= chars.size
+// Whether the reading is the text's meaning, or else stops just where the text goes wrong or ends.
+spec fn Grammar.reads_as(self, chars: [Char], reading: Reading) -> Bool {
+  match reading {
+    :complete(amount) => @is_amount(chars) and @can_mean(chars, amount)
+    :stopped(reach) => not @is_amount(chars)
+      and reach <= chars.size
       and @begins_amount(chars[..reach])
       and every k in reach + 1..=chars.size { not @begins_amount(chars[..k]) }
   }
+}
+
+// An amount has to be finished within one cell, and only blanks can follow that. Otherwise the dash
+// that a sheet shows for zero would become its neighbor's minus.
+pub fn Grammar.read(self, chars: [Char]) -> Reading {
+  claim @reads_as(chars, result)
+
+  end = first_cell_end(chars)
+  reading = @read_cell(chars[..end])
+  if reading is :complete(_) and chars[end..].find_where(c => not is_blank(c)) is some(gap) {
+    proof next_cell_is_wrong(self, chars, end, end + gap)
+    return :stopped(end + gap)
+  }
+
+  proof cell_decides(self, chars, end, reading)
+  reading
+}
+
+fn Grammar.read_cell(self, chars: [Char]) -> Reading {
+  proved require is_unbroken(chars)
+  claim @reads_as(chars, result)
 
   // No affix has a digit, so a number can only start where the opening affixes stop matching.
   start = @opening_reach(chars)
@@ -182,7 +206,7 @@ fn Grammar.opening_reach(self, chars: [Char]) -> Size {
 
 // Reads a number at `start`, and then the rest of a frame that opens with what's before it.
 fn Grammar.read_from(self, notation: Notation, chars: [Char], start: Size) -> Reading {
-  proved require @notations.has(notation), @opening_ends_at(chars, start)
+  proved require is_unbroken(chars), @notations.has(notation), @opening_ends_at(chars, start)
   claim if result is :complete(amount) { @can_mean(chars, amount) }
   claim if result is :stopped(at) {
     start <= at <= chars.size

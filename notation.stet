@@ -1,6 +1,6 @@
 // Reads the digits of a number, with its group separators and its decimal mark.
 
-import ./blanks { is_blank }
+import ./blanks { ends_cell, is_blank }
 import ./number { Digits, Number }
 
 part proofs/notation
@@ -17,7 +17,7 @@ pub data Notation {
   last_group_size: GroupSize,  // of the group just before the decimal mark
 }
   where not digits.has(mark) and not is_blank(mark),
-    every c in separators { c != mark and not digits.has(c) },
+    every c in separators { c != mark and not digits.has(c) and not ends_cell(c) },
     every c in digits { not is_blank(c) }
 
 // This is the definition of a number that the claims use: a whole part, a fraction or both.

@@ -31,6 +31,21 @@ proof fn doubt_is_not_hidden(grammar: Grammar, opening: [Char], mark: Char) {
   if trimmed.size > 0 { blanks_include_direction_marks(trimmed[..trimmed.size - 1]) }
 }
 
+proof fn shown_is_one_cell(chars: [Char]) {
+  spec shown = without_direction_marks(chars)
+  claim is_all_blank(shown) == is_all_blank(chars)
+  claim if is_unbroken(chars) { is_unbroken(shown) }
+  claim if is_one_cell(chars) { is_one_cell(shown) }
+
+  if chars.last() is some(last) {
+    front = chars[..chars.size - 1]
+    shown_is_one_cell(front)
+    one_more_in_cell(front, last)
+    one_more_in_cell(without_direction_marks(front), last)
+    prove chars == front + [last]
+  }
+}
+
 pub proof fn layout_is_shown(grammar: Grammar, chars: [Char], layout: Layout, amount: Amount) {
   require grammar.fits(chars, layout), layout.gives(chars, amount)
   require every c in layout.notation.separators { not is_direction_mark(c) }
@@ -46,6 +61,7 @@ pub proof fn layout_is_shown(grammar: Grammar, chars: [Char], layout: Layout, am
 
   shown = head + number + tail
   prove without_direction_marks(chars) == shown
+  shown_is_one_cell(chars)
   blanks_include_direction_marks(chars[..layout.start])
   blanks_include_direction_marks(chars[layout.end..])
   doubt_is_not_hidden(grammar, chars[..layout.start], layout.notation.mark)

@@ -78,12 +78,16 @@ proof fn parts_make_amount(
   require without_blanks(head) == frame.before, without_blanks(tail) == frame.after
   require number.size > 0
     and (number[0] != notation.mark or grammar.is_clear_mark(frame.before, notation.mark))
+  require is_unbroken(head), has_no_breaks(tail)
   require not grammar.ends_with_loose_point(head)
   require not (grammar.ends_with_spare_mark(head, notation.mark) and notation.all_digits(number))
   claim grammar.is_amount(head + number + tail)
 
   chars = head + number + tail
   end = head.size + number.size
+  number_has_no_breaks(notation, number)
+  cell_goes_on(head, number)
+  cell_goes_on(head + number, tail)
   prove grammar.fits(chars, Layout { notation, frame, start: head.size, end })
 }
 
@@ -102,6 +106,7 @@ pub proof fn amount_begins_itself(grammar: Grammar, chars: [Char]) {
 }
 
 proof fn opening_can_finish(grammar: Grammar, chars: [Char]) {
+  require is_unbroken(chars)
   require any frame in grammar.frames { without_blanks(chars).is_prefix_of(frame.before) }
   claim grammar.begins_amount(chars)
 
@@ -110,6 +115,8 @@ proof fn opening_can_finish(grammar: Grammar, chars: [Char]) {
     notation = grammar.notations[0]
     head = chars + rest_of(frame.before, chars) + [' ']
     number = [notation.digits[0]]
+    cell_goes_on(chars, rest_of(frame.before, chars))
+    cell_goes_on(chars + rest_of(frame.before, chars), [' '])
     parts_make_amount(grammar, notation, frame, head, number, frame.after)
     prefix_begins_amount(grammar, chars, head + number + frame.after)
   }
@@ -117,7 +124,7 @@ proof fn opening_can_finish(grammar: Grammar, chars: [Char]) {
 
 // Whether the tests that `read_from` makes before it scans have passed.
 spec fn Grammar.can_scan(self, chars: [Char], notation: Notation, start: Int) -> Bool {
-  @notations.has(notation) and @opening_ends_at(chars, start) and {
+  is_unbroken(chars) and @notations.has(notation) and @opening_ends_at(chars, start) and {
     before = without_blanks(chars[..start])
     (any frame in @frames { frame.before == before })
       and (chars.get(start) != notation.mark
@@ -150,6 +157,7 @@ proof fn scan_can_finish(
     number = notation.with_punctuation(notation.finished(chars[start..reach]))
     scan_opens(grammar, chars, notation, frame, start)
     beginning_can_finish(notation, chars[start..reach])
+    prefix_is_unbroken(chars, start)
     parts_make_amount(grammar, notation, frame, chars[..start], number, frame.after)
     prefix_begins_amount(grammar, chars[..reach], chars[..start] + number + frame.after)
   }
@@ -178,6 +186,9 @@ proof fn closing_can_finish(
   ) is some(frame) {
     tail = chars[end..reach] + rest_of(frame.after, chars[end..reach])
     scan_opens(grammar, chars, notation, frame, start)
+    prefix_is_unbroken(chars, start)
+    number_ends_with_digit(notation, chars[start..end])
+    no_break_follows(chars, end, reach)
     parts_make_amount(grammar, notation, frame, chars[..start], chars[start..end], tail)
     prefix_begins_amount(grammar, chars[..reach], chars[..start] + chars[start..end] + tail)
   }

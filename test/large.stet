@@ -38,4 +38,9 @@ fn main() {
   if parser.parse("{padding}5{padding}XLZ{padding}").unit != :currency("XLZ") {
     panic("long runs of blanks hid the currency")
   }
+
+  breaks = "\t\r\n".repeat(groups)
+  if parser.classify("{breaks}5{breaks}-") is not :wrong(amounts.Mistake { character: '-', .. }) {
+    panic("a dash after many empty cells wasn't the mistake")
+  }
 }

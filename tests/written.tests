@@ -144,7 +144,7 @@ test "a break ends the amount, wherever it's typed" (sample: Sample) {
       continue
     }
 
-    gap = second.size - second.trim_start().size
+    gap = second.char_list().find_where(c => c is not ' ' | '\u{202f}') else panic("it's blank")
     index = if parser.classify(first) is :complete(_) { count + 1 + gap } else { count }
     expect verdict is :wrong(mistake) and mistake.index == index
   }
