@@ -121,6 +121,26 @@ pub proof fn no_digit_is_lost(region: Conventions, parser: Parser, text: Str, am
   conventions.meaning_has_all_digits(region, parser.grammar, text.char_list(), amount)
 }
 
+// A digit that has a value of its own is never read as another, however the caller listed it.
+pub proof fn no_digit_is_misread(
+  region: Conventions,
+  parser: Parser,
+  text: Str,
+  amount: Amount,
+  at: Int,
+) {
+  require Parser(region) == parser, parser.classify(text) == :complete(amount)
+
+  spec typed = text.char_list()
+  spec digits = amount.number.whole.bytes + amount.number.fraction.bytes
+
+  require 0 <= at < typed.size, region.all_digits().has(typed[at])
+
+  claim if conventions.own_value(typed[at]) is some(value) {
+    digits.get(region.digits_in(typed[..at]).size) == "0123456789"[value]
+  }
+}
+
 // An amount is never off by a thousand. It only has a fraction where the caller's own decimal mark
 // was typed. That mark is never taken for anything else if it's between two digits, or if it's
 // right before a digit with only a blank or nothing in front of it.

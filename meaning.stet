@@ -108,10 +108,30 @@ spec fn Conventions.has_clear_numbers(self) -> Bool {
     }
 }
 
-spec fn Conventions.all_digits(self) -> [Char] { @digits.flat_map(digits => digits.char_list()) }
+internal spec fn Conventions.all_digits(self) -> [Char] {
+  @digits.flat_map(digits => digits.char_list())
+}
 
 spec fn is_zero_to_nine(chars: [Char]) -> Bool {
   chars.size == 10 and every value, c in chars { (unicode.digit_value(c) else value) == value }
+}
+
+// The value of a decimal digit in any script, or of a Chinese numeral. The claims have their own
+// list of those, so that a slip in the code's can't change them too.
+internal spec fn own_value(c: Char) -> Int? {
+  match Int(c) {
+    0x3007 | 0x96f6 => 0  // 〇 and 零
+    0x4e00 => 1           // 一
+    0x4e8c => 2           // 二
+    0x4e09 => 3           // 三
+    0x56db => 4           // 四
+    0x4e94 => 5           // 五
+    0x516d => 6           // 六
+    0x4e03 => 7           // 七
+    0x516b => 8           // 八
+    0x4e5d => 9           // 九
+    else => unicode.digit_value(c)
+  }
 }
 
 spec fn has_no_repeats(chars: [Char]) -> Bool {

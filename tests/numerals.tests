@@ -20,6 +20,18 @@ test "Chinese numerals in order are read, with either zero" {
   expect verdict(with_digits("零壹贰叁肆伍陆柒捌玖"), "壹零零") == "100"
 }
 
+test "each Chinese numeral can be listed at its own value, and at no other" {
+  numerals = each("〇一二三四五六七八九", "零一二三四五六七八九").char_list()
+  value = each(0..10)
+  place = each(0..10)
+  digits = "{"abcdefghi"[..place]}{numerals[value]}{"abcdefghi"[place..]}"
+  if place == value {
+    expect verdict(with_digits(digits), "{numerals[value]}") == "{value}"
+  } else {
+    expect with_digits(digits) fails :not_zero_to_nine(_)
+  }
+}
+
 test "other numerals are taken in the order that they're listed" {
   expect verdict(with_digits("零贰壹叁肆伍陆柒捌玖"), "壹贰") == "21"
 }
