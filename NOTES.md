@@ -6,7 +6,6 @@
 - Should "Rs .500" be 500 rupees where "Rs." is listed? It's refused whether the point is the decimal mark or a separator, since it could just as well mean 0.500.
 - Should conventions that list both "$" and "$." be refused? They're accepted, and only a text that has both readings, such as "$.500", is never complete.
 - Should ".5" be an amount where a symbol that can go in front starts with the decimal mark, as ".د.ب" does? It's wrong at its 5, though it has only one reading. Listing the symbol with `side: :after` avoids that.
-- Should the order of digits such as 〇一二 be checked? Only Unicode's decimal digits are, so a caller who lists "一二三四五六七八九〇" has 一 read as zero.
 
 ## Rules that must always hold
 1. My amount is never off by a thousand. Only my region's decimal mark divides the whole part from the fraction.
@@ -16,6 +15,7 @@
 5. If I'm told that a character is wrong, it's the first one that is: what came before it can still be finished.
 6. A text has one meaning. My sign and my currency are never guessed, and conventions that would need a guess at those are refused. A text that the conventions could read as two amounts is never complete.
 7. An amount is never put together from two cells or two lines.
+8. A digit that Unicode gives a decimal value, or one of the Chinese numerals 〇零一二三四五六七八九, is never read as another digit.
 
 ## Other rules
 - The blanks are six spaces (U+0020, U+00A0, U+2007, U+2009, U+202F and U+3000), the tab, CR and LF, and three direction marks (U+061C, U+200E and U+200F). Nothing else is skipped, so a dash that isn't a listed sign is wrong.
@@ -26,4 +26,4 @@
 - An ungrouped number keeps its leading zeros, and -0 keeps its sign.
 - An empty or blank text is possible, and `parse` fails on it as incomplete.
 - A sign or a symbol is refused if it's blank, contains one of the conventions' digits, or is made only of decimal marks and separators.
-- Sets of digits can't share a character, and a digit that Unicode knows has to be listed at its own value.
+- Sets of digits can't share a character.

@@ -49,6 +49,8 @@ demo/main.stet shows the verdict at each keystroke, in an American form and a Ge
 | `currencies` | None | `[Currency { symbol: "$", code: "USD", side: :before }]`. The default side is `:either` |
 | `percent_signs` | None | `[PercentSign {}]` for 5%, or `[PercentSign { symbol: "٪", side: :either }]` |
 
+Each set of digits runs from zero to nine. It's refused if one of Unicode's decimal digits, or one of the Chinese numerals 一二三四五六七八九, isn't at its own value, or if 〇 or 零 isn't the zero. Any other characters, such as 壹贰叁, are taken in the order that you list them, so a slip in that order isn't caught.
+
 ## What's an amount
 - It's a number, with at most one sign and at most one symbol. The sign can be inside or outside the symbol, as in `-$5`, `$-5`, `($5)` and `$(5)`.
 - A number has either no group separators or all of them, and none in its fraction. It keeps to one separator and one set of digits.
@@ -80,6 +82,7 @@ For any text:
 
 For any complete text, in claims that don't mention those definitions:
 - The result has every digit of the text, in order, whichever of your sets it's from.
+- None of Unicode's decimal digits, and none of 〇零一二三四五六七八九, is read as another digit.
 - It only has a fraction where your decimal mark was typed. The mark always starts the fraction if it's between two digits, or if a digit follows it and it comes first or after a blank.
 - Anything else between two digits is one of your separators, and is a whole number of groups from the end of the whole part. No separator but a space comes right before a digit with only a blank or nothing in front of it.
 - The result's minus and its symbol were typed. Every other character is a blank, one of a number's, or from a listed way to write that same sign or unit.
@@ -91,7 +94,7 @@ For any `Number`:
 - `to_units` gives its exact value, and returns none only if that would need rounding or doesn't fit. So does `to`, which is proved here for 0, 2, 3 and 18 places. Neither panics.
 
 Where the proofs stop:
-- They can't say that your conventions are your region's. Digits that Unicode doesn't give values, such as 一二三, are taken in the order that you list them.
+- They can't say that your conventions are your region's. Nor can they say that digits such as 壹贰叁, which the package has no values for, are in the right order.
 - A mark that's joined to the end of a listed symbol is part of that symbol, unless the text has another reading. If you list "$." but not "$", then `$.500` is 500.
 - They assume Stet's own libraries, and that memory doesn't run out.
 

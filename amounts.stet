@@ -139,6 +139,9 @@ pub proof fn no_digit_is_misread(
   claim if conventions.own_value(typed[at]) is some(value) {
     digits.get(region.digits_in(typed[..at]).size) == "0123456789"[value]
   }
+
+  no_digit_is_lost(region, parser, text, amount)
+  conventions.digit_has_own_value(region, typed, at)
 }
 
 // An amount is never off by a thousand. It only has a fraction where the caller's own decimal mark

@@ -114,7 +114,7 @@ fn digit_set(text: Str) -> [Char; 10] {
   var digits: [Char; 10] = ['0'; 10]
   for value, c in chars {
     // The keyboard's order, "1234567890", would silently change every amount.
-    if unicode.digit_value(c) is some(known) and known != value {
+    if known_value(c) is some(known) and known != value {
       fail ConventionsError.not_zero_to_nine(text)
     }
 
@@ -122,6 +122,14 @@ fn digit_set(text: Str) -> [Char; 10] {
   }
 
   digits
+}
+
+// Unicode doesn't count Chinese numerals as decimal digits, so it gives them no value here.
+fn known_value(c: Char) -> Int? {
+  claim result == own_value(c)
+
+  if c == '零' { return 0 }
+  ['〇', '一', '二', '三', '四', '五', '六', '七', '八', '九'].find(c) else unicode.digit_value(c)
 }
 
 fn group_size(size: Int) -> GroupSize {

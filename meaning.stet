@@ -113,7 +113,7 @@ internal spec fn Conventions.all_digits(self) -> [Char] {
 }
 
 spec fn is_zero_to_nine(chars: [Char]) -> Bool {
-  chars.size == 10 and every value, c in chars { (unicode.digit_value(c) else value) == value }
+  chars.size == 10 and every value, c in chars { (own_value(c) else value) == value }
 }
 
 // The value of a decimal digit in any script, or of a Chinese numeral. The claims have their own

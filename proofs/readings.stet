@@ -50,6 +50,19 @@ proof fn digits_are_joined(conventions: Conventions, chars: [Char], at: Int) {
     == conventions.digits_in(chars[..at]) + conventions.digits_in(chars[at..])
 }
 
+internal proof fn digit_has_own_value(conventions: Conventions, chars: [Char], at: Int) {
+  require conventions.is_clear(), 0 <= at < chars.size, conventions.all_digits().has(chars[at])
+  claim if own_value(chars[at]) is some(value) {
+    conventions.digits_in(chars).get(conventions.digits_in(chars[..at]).size) == "0123456789"[value]
+  }
+
+  prove conventions.digit_value(chars[at]) is some(listed)
+    and (own_value(chars[at]) else listed) == listed
+
+  digits_are_joined(conventions, chars, at)
+  digits_are_joined(conventions, chars[at..], 1)
+}
+
 proof fn number_digits_are_the_same(conventions: Conventions, notation: Notation, chars: [Char]) {
   require conventions.has_clear_numbers(), conventions.allows_notation(notation)
   require every c in chars {
