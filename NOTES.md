@@ -1,11 +1,7 @@
 # Notes
 
 ## Open questions
-- Should "$1.234" be refused because dollars have two decimal places? The spec gives no limit, so it's read as 1.234 dollars, and the caller decides.
-- Should "0,123" be read as 123 where the comma separates groups? It's refused, since whoever typed it probably meant 0.123.
-- Should "Rs .500" be 500 rupees where "Rs." is listed? It's refused whether the point is the decimal mark or a separator, since it could just as well mean 0.500.
-- Should conventions that list both "$" and "$." be refused? They're accepted, and only a text that has both readings, such as "$.500", is never complete.
-- Should ".5" be an amount where a symbol that can go in front starts with the decimal mark, as ".د.ب" does? It's wrong at its 5, though it has only one reading. Listing the symbol with `side: :after` avoids that.
+None.
 
 ## Rules that must always hold
 1. My amount is never off by a thousand. Only my region's decimal mark divides the whole part from the fraction.
@@ -23,6 +19,7 @@
 - Any blank in a symbol that the caller lists is left out of it, so "F CFA" and "FCFA" are the same symbol. Spaces and direction marks are skipped inside a typed one too. But if a symbol ends with the decimal mark or a separator, and that's typed after a blank, the number can't follow it directly: "Rs . 5" is an amount, and "Rs .5" isn't. A direction mark after the point doesn't count as a gap.
 - A space before or after a number is a blank and not a misplaced separator, even where spaces separate groups. So "12 " is complete.
 - A number can start with its decimal mark only at the start of the text or after one of `( + - − $ £ €`, and only if no listed symbol or sign could begin with that mark there.
+- A currency doesn't limit the decimal places, so "$1.234" is 1.234 dollars.
 - An ungrouped number keeps its leading zeros, and -0 keeps its sign.
 - An empty or blank text is possible, and `parse` fails on it as incomplete.
 - A sign or a symbol is refused if it's blank, contains one of the conventions' digits, or is made only of decimal marks and separators.

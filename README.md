@@ -56,7 +56,7 @@ Each set of digits runs from zero to nine. It's refused if one of Unicode's deci
 - A number has either no group separators or all of them, and none in its fraction. It keeps to one separator and one set of digits.
 - A grouped number can't start with a zero, since whoever types `0,123` doesn't mean 123.
 - `.5` and `$.50` are amounts, and `5.` isn't one yet. `Rs.500` is never half a rupee: it's 500 if you list "Rs.", and otherwise wrong. `Rs .500` could be either, so it's always wrong, even where the point separates groups.
-- A number can't start with its mark where a listed symbol could have one. So if ".د.ب" can go in front, `.5` is wrong.
+- A number can't start with its mark where a listed symbol could have one. So if ".د.ب" can go in front, `.5` is wrong. Listing that symbol only after the number, with `side: :after`, avoids this.
 - If you list both "$" and "$.", then `$.500` has two readings, so it's only possible. `$.500.00`, `$.1,500`, `$. 500` and `$0.500` are amounts.
 - Spaces and text-direction marks are skipped outside the number. If a space separates groups, so does a no-break or thin one.
 - A tab, CR or LF is skipped before or after the whole amount, but can't stand anywhere inside it, even within a symbol. So two pasted cells are never joined. After an unfinished amount the break is the mistake, as in `-` TAB `5`. After a complete one the text stays complete, and the next character that isn't a blank is the mistake, as in `5` TAB `%`.

@@ -65,6 +65,15 @@ test "a number can start with its mark after a sign, a parenthesis, $, £ or €
   expect verdict(with_symbol(symbol), "{symbol}{each("", " ")}.50") == "0.50 XXX"
 }
 
+test "a symbol that starts with the mark rules out .5, unless it only goes after the number" {
+  expect verdict(with_symbol(".د.ب"), ".5") == ".[5]"
+
+  currencies = [Currency { symbol: ".د.ب", code: "BHD", side: :after }]
+  parser = Parser(Conventions { decimal_mark: '.', currencies })
+  expect verdict(parser, ".5") == "0.5"
+  expect verdict(parser, ".5 .د.ب") == "0.5 BHD"
+}
+
 test "after any other symbol, a point may be an abbreviation's" {
   symbol = each("R", "kr", "S/", "Bs", "zł", "руб", "₹", "₨", "¥", "$U")
   expect verdict(with_symbol(symbol), "{symbol}.500") == "{symbol}[.]"

@@ -10,6 +10,10 @@ test "money comes with its currency" {
   expect verdict(egyptian(), "\u{200f}١٬٢٣٤٫٥٠\u{a0}ج.م.\u{200f}") == "1234.50 EGP"
 }
 
+test "a currency doesn't limit the decimal places" {
+  expect verdict(american(), "$1.234") == "1.234 USD"
+}
+
 test "a percentage isn't divided by a hundred" {
   expect verdict(american(), "12.50%") == "12.50%"
   expect verdict(german(), "-12,5 %") == "-12.5%"
