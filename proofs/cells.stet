@@ -29,38 +29,18 @@ proof fn cell_goes_on(chars: [Char], more: [Char]) {
   claim is_unbroken(chars + more)
 }
 
-proof fn one_more_in_cell(chars: [Char], c: Char) {
-  claim is_unbroken(chars + [c])
-    == (is_unbroken(chars) and (is_all_blank(chars) or not is_tab_or_break(c)))
-  claim is_one_cell(chars + [c])
-    == if is_blank(c) { is_one_cell(chars) } else { is_unbroken(chars) }
-}
-
 // Blanks at the end of a text make no difference to how it's taken apart.
-proof fn layout_ignores_end(
-  grammar: Grammar,
-  chars: [Char],
-  end: Int,
-  layout: Layout,
-  amount: Amount,
-) {
+proof fn layout_ignores_end(grammar: Grammar, chars: [Char], end: Int, layout: Layout) {
   require 0 <= end <= chars.size, is_all_blank(chars[end..])
   claim grammar.fits(chars, layout) == grammar.fits(chars[..end], layout)
   claim if grammar.fits(chars, layout) {
-    layout.gives(chars, amount) == layout.gives(chars[..end], amount)
+    every amount: Amount {
+      layout.gives(chars, amount) == layout.gives(chars[..end], amount)
+    }
   }
 
-  cell = chars[..end]
-  prove is_one_cell(chars) == is_one_cell(cell)
   if grammar.fits(chars, layout) {
     number_ends_with_digit(layout.notation, chars[layout.start..layout.end])
-  }
-
-  if 0 <= layout.start < layout.end <= end {
-    prove cell[..layout.start] == chars[..layout.start]
-    prove cell[layout.start..layout.end] == chars[layout.start..layout.end]
-    prove chars[layout.end..] == cell[layout.end..] + chars[end..]
-    prove without_blanks(chars[layout.end..]) == without_blanks(cell[layout.end..])
   }
 }
 
@@ -71,10 +51,7 @@ proof fn amount_ignores_end(grammar: Grammar, chars: [Char], end: Int) {
   prove every layout: Layout {
     grammar.fits(chars, layout) == grammar.fits(chars[..end], layout)
   } by {
-    layout_ignores_end(grammar, chars, end, layout, Amount {
-      number: Number { is_negative: false, whole: "", fraction: "" },
-      unit: :plain,
-    })
+    layout_ignores_end(grammar, chars, end, layout)
   }
 }
 
@@ -89,10 +66,7 @@ proof fn break_ends_amount(grammar: Grammar, chars: [Char], end: Int, size: Int)
       grammar.is_amount(chars[..end]) and is_all_blank(chars[end..size])
     }
   } by {
-    amount = chars[..size] + ending.chars
-    prove amount[..end] == chars[..end]
-    prove is_break_after_text(amount, end)
-    amount_ignores_end(grammar, amount, end)
+    amount_ignores_end(grammar, chars[..size] + ending.chars, end)
   }
 }
 
@@ -103,11 +77,6 @@ proof fn next_cell_is_wrong(grammar: Grammar, chars: [Char], end: Int, at: Int) 
 
   amount_ignores_end(grammar, chars[..at], end)
   amount_begins_itself(grammar, chars[..at])
-  prove every k in at + 1..=chars.size { not grammar.begins_amount(chars[..k]) } by {
-    if grammar.begins_amount(chars[..k]) { break_ends_amount(grammar, chars, end, k) }
-  }
-
-  amount_begins_itself(grammar, chars)
 }
 
 proof fn cell_decides(grammar: Grammar, chars: [Char], end: Int, reading: Reading) {
@@ -123,15 +92,13 @@ proof fn cell_decides(grammar: Grammar, chars: [Char], end: Int, reading: Readin
           grammar.fits(chars, layout) and layout.gives(chars, amount)
         }
       } by {
-        layout_ignores_end(grammar, chars, end, layout, amount)
+        layout_ignores_end(grammar, chars, end, layout)
       }
     }
     :stopped(_) => {
       prove every k in end + 1..=chars.size { not grammar.begins_amount(chars[..k]) } by {
         if grammar.begins_amount(chars[..k]) { break_ends_amount(grammar, chars, end, k) }
       }
-
-      amount_begins_itself(grammar, chars)
     }
   }
 }

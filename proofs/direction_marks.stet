@@ -37,13 +37,7 @@ proof fn shown_is_one_cell(chars: [Char]) {
   claim if is_unbroken(chars) { is_unbroken(shown) }
   claim if is_one_cell(chars) { is_one_cell(shown) }
 
-  if chars.last() is some(last) {
-    front = chars[..chars.size - 1]
-    shown_is_one_cell(front)
-    one_more_in_cell(front, last)
-    one_more_in_cell(without_direction_marks(front), last)
-    prove chars == front + [last]
-  }
+  if chars.size > 0 { shown_is_one_cell(chars[..chars.size - 1]) }
 }
 
 pub proof fn layout_is_shown(grammar: Grammar, chars: [Char], layout: Layout, amount: Amount) {

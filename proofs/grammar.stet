@@ -86,8 +86,6 @@ proof fn parts_make_amount(
   chars = head + number + tail
   end = head.size + number.size
   number_has_no_breaks(notation, number)
-  cell_goes_on(head, number)
-  cell_goes_on(head + number, tail)
   prove grammar.fits(chars, Layout { notation, frame, start: head.size, end })
 }
 
@@ -363,11 +361,7 @@ proof fn only_a_mark_is_shared(grammar: Grammar, chars: [Char], a: Layout, b: La
   number_ends_with_digit(a.notation, number)
   number_begins_visibly(a.notation, number)
   prove has_no_digits(b.frame, a.notation)
-  prove every at in 0..b.start { not a.notation.digits.has(chars[at]) } by {
-    if a.notation.digits.has(chars[at]) {
-      affix_has_no_digit(a.notation, b.frame.before, chars[..b.start], at)
-    }
-  }
+  prove every at in 0..b.start { not a.notation.digits.has(chars[at]) }
 
   number_has_one_mark(a.notation, number, 0)
 }

@@ -60,7 +60,6 @@ internal proof fn digit_has_own_value(conventions: Conventions, chars: [Char], a
     and (own_value(chars[at]) else listed) == listed
 
   digits_are_joined(conventions, chars, at)
-  digits_are_joined(conventions, chars[at..], 1)
 }
 
 proof fn number_digits_are_the_same(conventions: Conventions, notation: Notation, chars: [Char]) {
