@@ -232,6 +232,7 @@ fn Grammar.read_from(self, notation: Notation, chars: [Char], start: Size) -> Re
   }
 
   scan = notation.scan(chars[start..])
+  prove if scan.end is none { @is_stopped(chars, notation, start, start + scan.reach) }
   proof scan_can_finish(self, chars, notation, start, start + scan.reach)
   end = start + (scan.end else return :stopped(start + scan.reach))
 
