@@ -12,6 +12,9 @@ None.
 6. A text has one meaning. My sign and my currency are never guessed, and conventions that would need a guess at those are refused. A text that the conventions could read as two amounts is never complete.
 7. An amount is never put together from two cells or two lines.
 8. A digit that Unicode gives a decimal value, or one of the Chinese numerals 〇零一二三四五六七八九, is never read as another digit.
+9. A field never gives me an amount outside its limits, or one that differs from what the conventions alone read.
+10. While I'm typing an amount that the field takes, I'm never told that it's wrong. If I'm told to keep typing, or that a character is wrong, what I have up to there can still be finished within the limits.
+11. A caller who gives no limits gets the answers of the conventions alone, and pays nothing for limits.
 
 ## Other rules
 - The blanks are six spaces (U+0020, U+00A0, U+2007, U+2009, U+202F and U+3000), the tab, CR and LF, and three direction marks (U+061C, U+200E and U+200F). Nothing else is skipped, so a dash that isn't a listed sign is wrong.
@@ -19,8 +22,11 @@ None.
 - Any blank in a symbol that the caller lists is left out of it, so "F CFA" and "FCFA" are the same symbol. Spaces and direction marks are skipped inside a typed one too. But if a symbol ends with the decimal mark or a separator, and that's typed after a blank, the number can't follow it directly: "Rs . 5" is an amount, and "Rs .5" isn't. A direction mark after the point doesn't count as a gap.
 - A space before or after a number is a blank and not a misplaced separator, even where spaces separate groups. So "12 " is complete.
 - A number can start with its decimal mark only at the start of the text or after one of `( + - − $ £ €`, and only if no listed symbol or sign could begin with that mark there.
-- A currency doesn't limit the decimal places, so "$1.234" is 1.234 dollars.
+- A currency doesn't limit the decimal places, so "$1.234" is 1.234 dollars unless a field's limits refuse it.
 - An ungrouped number keeps its leading zeros, and -0 keeps its sign.
 - An empty or blank text is possible, and `parse` fails on it as incomplete.
 - A sign or a symbol is refused if it's blank, contains one of the conventions' digits, or is made only of decimal marks and separators.
 - Sets of digits can't share a character.
+- A least of -0 is a least of zero, so it refuses a minus too.
+- A bound can have more decimal places than its unit takes. With 2 places and a least of 0.001, the smallest amount is 0.01, and a failure still names 0.001.
+- Limits with a negative number of places are refused, since no amount can be typed within them.
