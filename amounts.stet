@@ -21,6 +21,7 @@ pub type ConventionsError = conventions.ConventionsError
 pub type Amount = grammar.Amount
 pub type Unit = grammar.Unit
 pub type Number = number.Number
+pub type NotADecimal = number.NotADecimal
 
 pub type Verdict =
   | complete(Amount)

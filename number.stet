@@ -12,6 +12,24 @@ pub data Number {
   fraction: Digits,  // empty if there was no decimal mark
 }
 
+pub data NotADecimal { written: Text }
+
+pub NotADecimal is Shown {
+  fn text(self) -> Text { "\"{@written}\" isn't a decimal such as -1234.50" }
+}
+
+// Reads a number as programs write it in every region, such as -1234.50.
+pub fn Number.new(written: Str) -> Number fails NotADecimal {
+  is_negative = written.starts_with("-")
+  unsigned = if is_negative { written.trim_prefix("-") } else { written.trim_prefix("+") }
+  (front, back) = unsigned.cut('.')
+  if unsigned == "" or back == "" { fail NotADecimal { written } }
+
+  whole = Digits.of(front) else fail NotADecimal { written }
+  fraction = Digits.of(back else "") else fail NotADecimal { written }
+  Number { is_negative, whole, fraction }
+}
+
 // Writes the number for other programs to read, as in -1234.50.
 pub Number is Shown {
   fn text(self) -> Text {

@@ -17,6 +17,18 @@ test "a number prints with all of its digits" {
   expect "{negative("0", "00")}" == "-0.00"
 }
 
+test "a number is made from a decimal as programs write it" {
+  expect Number("-1234.50") == negative("1234", "50")
+  expect Number(each("007", "+007")) == positive("007", "")
+  expect Number(".5") == positive("", "5")
+}
+
+test "nothing else makes a number" {
+  written = each("", "-", ".", "5.", "1,000", "1.2.3", "-+5", "--5", " 5", "1e3", "٥")
+  expect Number(written) fails NotADecimal { .. }
+  expect "{NotADecimal { written: "1,5" }}" == `"1,5" isn't a decimal such as -1234.50`
+}
+
 test "a conversion is exact" {
   expect negative("1234", "5").to<Cents>() == Cents.units(-123_450)
   expect positive("007", "5000").to<Cents>() == Cents.units(750)
@@ -56,6 +68,12 @@ test "another program reads the same sign and digits from the print" (sample: Sa
   expect written.is_negative == number.is_negative and written.exponent == 0
   expect written.whole == if number.whole == "" { "0" } else { number.whole[..] }
   expect written.fraction == number.fraction
+}
+
+test "a number is made again from its print" (sample: Sample) {
+  number = sample.number()
+  expect Number("{number}")
+    == if number.whole == "" { Number { ..number, whole: "0" } } else { number }
 }
 
 type Places = Int where 0 <= it <= 25
