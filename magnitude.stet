@@ -1,0 +1,68 @@
+// Compares decimals of any length by value, leaving out their signs.
+
+import ./number { Number }
+
+// How many digits come before the decimal point. It's negative if zeros come after that instead.
+type Point = Int where -Size.max_items() <= it <= 4 * Size.max_items()
+
+// The digits have no zeros at either end, so 0.050 is "5" at -1, and 1200 is "12" at 4. A
+// comparison then reads no more than the shorter number, however long the other is.
+pub type Magnitude { pub readonly digits: List<u8>, pub readonly point: Point }
+
+pub type Order = less | equal | greater
+
+// `digits` are ASCII, and `point` of them come before the decimal point.
+pub fn Magnitude.new(digits: [u8], point: Size) -> Magnitude {
+  first = digits.find_where(digit => digit != '0') else return Magnitude.zero()
+  Magnitude { digits: without_last(digits[first..], '0'), point: point - first }
+}
+
+pub fn Magnitude.zero() -> Magnitude { Magnitude { digits: [], point: 0 } }
+
+pub fn Magnitude.of_number(number: Number) -> Magnitude {
+  Magnitude(number.whole.bytes + number.fraction.bytes, number.whole.size)
+}
+
+// Returns the whole number that the digits spell.
+pub fn Magnitude.of_digits(digits: [u8]) -> Magnitude { Magnitude(digits, digits.size) }
+
+pub fn Magnitude.is_zero(self) -> Bool { @digits.is_empty() }
+
+// Returns how many decimal places it takes to write. That's negative for a multiple of ten.
+pub fn Magnitude.places(self) -> Int { @digits.size - @point }
+
+// Cuts this off after some decimal places, and compares what its digits then spell with `units`,
+// which is a whole number. So 12.34 is equal to 123 at one place, and to 1 at minus one.
+pub fn Magnitude.compare_at(self, places: i128, units: Magnitude) -> Order {
+  if @is_zero() or places <= -@point {
+    return if units.is_zero() { :equal } else { :less }
+  }
+
+  // At this many places, both have the same number of digits.
+  level = units.point - @point
+  if places != level {
+    return if places < level { :less } else { :greater }
+  }
+
+  kept = without_last(@digits.first_items(units.point), '0')
+  if kept == units.digits { :equal } else if kept < units.digits[..] { :less } else { :greater }
+}
+
+// Whether this is less than the number that has the digits of `units`, and that many places.
+pub fn Magnitude.is_below(self, units: Magnitude, places: i128) -> Bool {
+  @compare_at(places, units) is :less
+}
+
+pub fn Magnitude.is_above(self, units: Magnitude, places: i128) -> Bool {
+  match @compare_at(places, units) {
+    :less => false
+    :equal => not @is_zero() and @places() > places
+    :greater => true
+  }
+}
+
+// Leaves off any run of `digit` at the end.
+fn without_last(digits: [u8], digit: u8) -> [u8] {
+  last = digits.find_last_where(other => other != digit) else return digits[..0]
+  digits[..last + 1]
+}
