@@ -5,7 +5,9 @@ pub module
 
 import ./blanks { is_tab_or_break, without_blanks, without_direction_marks }
 import ./conventions
+import ./field { Rules }
 import ./grammar { Grammar }
+import ./limits
 import ./number
 
 pub type Digits = number.Digits
@@ -17,6 +19,9 @@ pub type Currency = conventions.Currency
 pub type PercentSign = conventions.PercentSign
 pub type Side = conventions.Side
 pub type ConventionsError = conventions.ConventionsError
+
+pub type Limits = limits.Limits
+pub type LimitsError = limits.LimitsError
 
 pub type Amount = grammar.Amount
 pub type Unit = grammar.Unit
@@ -101,6 +106,14 @@ pub fn Parser.parse(self, text: Str) -> Amount fails ParseError {
     :possible => fail :incomplete
     :wrong(mistake) => fail :wrong(mistake)
   }
+}
+
+// A parser that only takes some units, each within its limits.
+pub type Field { rules: Rules }
+
+// Fails unless each unit is listed once, and has some amount that can be typed within its limits.
+pub fn Field.new(parser: Parser, units: [Limits]) -> Field fails LimitsError {
+  Field { rules: Rules(parser.grammar, units) }
 }
 
 // Nobody who is partway through a valid amount is told that it's wrong.

@@ -3,6 +3,7 @@
 import ./grammar { Amount, Unit }
 import ./magnitude { Magnitude }
 import ./number { Number }
+import ./range { Range }
 
 // One unit that a field takes.
 pub data Limits {
@@ -10,6 +11,31 @@ pub data Limits {
   most_places: Int? = none,  // They're counted as typed, so 12.500 has three.
   least: Number? = none,     // If it's zero or more, even -0 is below it.
   greatest: Number? = none,
+}
+
+pub type LimitsError =
+  | no_units
+  | listed_twice(Unit)
+  | no_symbol(Unit)  // The conventions have no way to write it.
+  | no_amount(Unit)  // None can be typed within its limits.
+
+pub LimitsError is Shown {
+  fn text(self) -> Text {
+    match self {
+      :no_units => "the limits list no unit"
+      :listed_twice(unit) => "the limits list {name_of(unit)} twice"
+      :no_symbol(unit) => "the conventions have no symbol for {name_of(unit)}"
+      :no_amount(unit) => "no amount can be typed within the limits for {name_of(unit)}"
+    }
+  }
+}
+
+fn name_of(unit: Unit) -> Str {
+  match unit {
+    :plain => "plain numbers"
+    :percent => "percentages"
+    :currency(code) => code
+  }
 }
 
 // The limit that an amount breaks. If it breaks several, it's the first of these.
@@ -66,6 +92,20 @@ pub fn breach(listed: [Limits], amount: Amount) -> Breach? {
   }
 
   none
+}
+
+// Returns what can be typed with this sign, or none if nothing can.
+internal fn Limits.range(self, is_negative: Bool) -> Range? {
+  // A minus turns the bounds around, so that the greatest is the nearer one to zero.
+  (near, far) = if is_negative { (@greatest, @least) } else { (@least, @greatest) }
+  if far is some(bound) and is_below_zero(bound) != is_negative { return none }
+
+  var bottom = Magnitude.zero()
+  if near is some(bound) and is_below_zero(bound) == is_negative {
+    bottom = Magnitude.of_number(bound)
+  }
+
+  Range.between(bottom, far.map(bound => Magnitude.of_number(bound)), @most_places)
 }
 
 fn is_below_zero(number: Number) -> Bool {

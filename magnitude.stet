@@ -61,6 +61,18 @@ pub fn Magnitude.is_above(self, units: Magnitude, places: i128) -> Bool {
   }
 }
 
+// Returns the least number that's at least this one, and has no more than `most` decimal places.
+pub fn Magnitude.rounded_up(self, most: Int) -> Magnitude {
+  require most >= 0
+
+  if @places() <= most { return self }
+
+  var digits = copy without_last(@digits[..max(0, @point + most)], '9')
+  last = digits.pop() else return Magnitude { digits: ['1'], point: max(@point, -most) + 1 }
+  digits.push(last + 1)
+  Magnitude { digits, point: @point }
+}
+
 // Leaves off any run of `digit` at the end.
 fn without_last(digits: [u8], digit: u8) -> [u8] {
   last = digits.find_last_where(other => other != digit) else return digits[..0]
