@@ -61,6 +61,14 @@ pub fn Magnitude.is_above(self, units: Magnitude, places: i128) -> Bool {
   }
 }
 
+// Returns how many more digits have to be cut off this, after `places`, to leave at most `units`.
+pub fn Magnitude.excess_digits(self, places: Size, units: Magnitude) -> Int {
+  if @compare_at(places, units) is not :greater { return 0 }
+
+  excess = @point + places - units.point
+  if @compare_at(places - excess, units) is :greater { excess + 1 } else { excess }
+}
+
 // Returns the least number that's at least this one, and has no more than `most` decimal places.
 pub fn Magnitude.rounded_up(self, most: Int) -> Magnitude {
   require most >= 0

@@ -63,7 +63,7 @@ pub spec fn Notation.all_digits(self, chars: [Char]) -> Bool {
 }
 
 // Where a reader is within a number. Each Int counts the digits so far in that group.
-type Place = start | first_group(Int) | ungrouped | group(Int) | after_mark | fraction
+pub type Place = start | first_group(Int) | ungrouped | group(Int) | after_mark | fraction
 
 // Returns where one more character leads, or none if no number goes on that way.
 fn Notation.step(self, place: Place, c: Char) -> Place? {
@@ -142,6 +142,45 @@ pub fn Notation.scan(self, chars: [Char]) -> Scan {
   }
 
   Scan { reach: chars.size, end }
+}
+
+// The beginning of a number, with its digits in ASCII. The last `places` of them follow the mark.
+pub data Progress { place: Place = :start, digits: List<u8> = [], places: Size = 0 }
+
+// Returns none if no number goes on with `chars`.
+pub fn Notation.advanced(self, from: Progress, chars: [Char]) -> Progress? {
+  var progress = from
+  for c in chars {
+    progress.place = try @step(progress.place, c)
+    if @digits.find(c) is some(value) { progress.digits.push('0' + u8(value)) }
+    if progress.place is :fraction { progress.places += 1 }
+  }
+
+  progress
+}
+
+// Returns the fewest digits, but no fewer than `wanted`, that can be added to the whole part from
+// here. Each of the sizes can fill an Int, so their sum needs a wider type.
+pub fn Notation.more_whole_digits(self, place: Place, wanted: Int, must_group: Bool) -> i128? {
+  size = i128(@group_size)
+  last_size = i128(@last_group_size)
+  match place {
+    :after_mark | :fraction => if wanted == 0 { 0 } else { none }
+    :start | :first_group(_) | :ungrouped if not must_group => wanted
+    :first_group(count) if not @separators.is_empty() => {
+      // Digits that don't make a full group have to fit in the first one.
+      leading = max(0, wanted - last_size)
+      spare = leading % size
+      last_size + if count + spare <= size { leading } else { leading - spare + size }
+    }
+    :group(count) if wanted <= last_size - count => last_size - count
+    :group(count) if count <= size => {
+      // This group isn't the last, so it's filled, and so is any other before the last.
+      leading = wanted - last_size + count
+      last_size - count + ((leading - 1) / size + 1) * size
+    }
+    else => none
+  }
 }
 
 // Returns the value of a number that `scan` found to be complete.
