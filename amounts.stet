@@ -6,7 +6,7 @@ pub module
 import ./blanks { is_tab_or_break, without_blanks, without_direction_marks }
 import ./conventions
 import ./field { Rules }
-import ./grammar { Grammar }
+import ./grammar { Grammar, Reading }
 import ./limits
 import ./number
 
@@ -84,7 +84,11 @@ pub fn Parser.classify(self, text: Str) -> Verdict {
 
   chars = text.char_list()
   proof grammar.amount_begins_itself(@grammar, chars)
-  match @grammar.read(chars) {
+  verdict_of(text, chars, @grammar.read(chars))
+}
+
+fn verdict_of(text: Str, chars: [Char], take reading: Reading) -> Verdict {
+  match take reading {
     :complete(amount) => :complete(amount)
     :stopped(reach) if reach == chars.size => :possible
     :stopped(index) =>
@@ -114,6 +118,12 @@ pub type Field { rules: Rules }
 // Fails unless each unit is listed once, and has some amount that can be typed within its limits.
 pub fn Field.new(parser: Parser, units: [Limits]) -> Field fails LimitsError {
   Field { rules: Rules(parser.grammar, units) }
+}
+
+// Judges the text so far. It's only possible if more typing could bring it within the limits.
+pub fn Field.classify(self, text: Str) -> Verdict {
+  chars = text.char_list()
+  verdict_of(text, chars, @rules.read(chars))
 }
 
 // Nobody who is partway through a valid amount is told that it's wrong.

@@ -198,7 +198,7 @@ fn Grammar.read_cell(self, chars: [Char]) -> Reading {
   :stopped(reach)
 }
 
-fn Grammar.opening_reach(self, chars: [Char]) -> Size {
+pub fn Grammar.opening_reach(self, chars: [Char]) -> Size {
   claim @opening_ends_at(chars, result)
 
   affix_reach(@frames.map(frame => frame.before[..]), chars)
@@ -264,7 +264,7 @@ fn Grammar.is_punctuation(self, c: Char) -> Bool {
 }
 
 // Whether a mark at the end of the opening could be the number's instead.
-fn Grammar.can_spare_mark(self, opening: [Char], mark: Char) -> Bool {
+pub fn Grammar.can_spare_mark(self, opening: [Char], mark: Char) -> Bool {
   claim result == @ends_with_spare_mark(opening, mark)
 
   chars = trim_direction_marks(opening)
@@ -301,7 +301,7 @@ fn Grammar.frame(self, before: [Char], after: [Char]) -> read Frame? {
 }
 
 // Returns how many characters are the beginning of some affix, once their blanks are left out.
-fn affix_reach(affixes: [[Char]], chars: [Char]) -> Size {
+pub fn affix_reach(affixes: [[Char]], chars: [Char]) -> Size {
   proved require affixes.size > 0
   claim result <= chars.size
   claim any affix in affixes { without_blanks(chars[..result]).is_prefix_of(affix) }

@@ -1,6 +1,6 @@
 // Some real conventions, for the other tests to share.
 
-import amounts { Conventions, Currency, Grouping, Parser, PercentSign }
+import amounts { Conventions, Currency, Grouping, Parser, PercentSign, Verdict }
 
 pub fn american() -> Parser {
   Parser(Conventions {
@@ -46,8 +46,10 @@ pub fn egyptian() -> Parser {
 }
 
 // Returns the amount, or "possible", or the text up to its mistake with that in brackets.
-pub fn verdict(parser: Parser, text: Str) -> Text {
-  match parser.classify(text) {
+pub fn verdict(parser: Parser, text: Str) -> Text { described(parser.classify(text), text) }
+
+pub fn described(judged: Verdict, text: Str) -> Text {
+  match judged {
     :complete(amount) => match amount.unit {
       :plain => "{amount.number}"
       :percent => "{amount.number}%"
