@@ -22,6 +22,7 @@ pub type ConventionsError = conventions.ConventionsError
 
 pub type Limits = limits.Limits
 pub type LimitsError = limits.LimitsError
+pub type Breach = limits.Breach
 
 pub type Amount = grammar.Amount
 pub type Unit = grammar.Unit
@@ -112,6 +113,21 @@ pub fn Parser.parse(self, text: Str) -> Amount fails ParseError {
   }
 }
 
+pub type FieldError =
+  | incomplete
+  | wrong(Mistake)
+  | outside(Breach)  // The conventions read the text as an amount, but the limits don't allow it.
+
+pub FieldError is Shown {
+  fn text(self) -> Text {
+    match self {
+      :incomplete => "{ParseError.incomplete}"
+      :wrong(mistake) => "{ParseError.wrong(mistake)}"
+      :outside(breach) => "{breach}"
+    }
+  }
+}
+
 // A parser that only takes some units, each within its limits.
 pub type Field { rules: Rules }
 
@@ -124,6 +140,20 @@ pub fn Field.new(parser: Parser, units: [Limits]) -> Field fails LimitsError {
 pub fn Field.classify(self, text: Str) -> Verdict {
   chars = text.char_list()
   verdict_of(text, chars, @rules.read(chars))
+}
+
+// Reads a text that's finished. If it's an amount outside the limits, the failure says which one.
+pub fn Field.parse(self, text: Str) -> Amount fails FieldError {
+  if @rules.grammar.read(text.char_list()) is :complete(amount)
+      and limits.breach(@rules.units, amount) is some(breach) {
+    fail :outside(breach)
+  }
+
+  match @classify(text) {
+    :complete(amount) => amount
+    :possible => fail :incomplete
+    :wrong(mistake) => fail :wrong(mistake)
+  }
 }
 
 // Nobody who is partway through a valid amount is told that it's wrong.
