@@ -63,8 +63,8 @@ fn Rules.reach(self, chars: [Char]) -> Size {
 
   var reach = start
   for notation in @grammar.notations {
-    reach = max(reach, @number_reach(notation, chars, start))
-    reach = max(reach, @closing_reach(notation, chars, start))
+    stop = @number_reach(notation, chars, start)
+    reach = max(reach, max(stop, @closing_reach(notation, chars, start, stop)))
   }
 
   reach
@@ -79,9 +79,10 @@ fn Rules.number_reach(self, notation: Notation, chars: [Char], start: Size) -> S
   start + number_reach(ranges, notation, chars[start..], needs_punctuation)
 }
 
-// Returns how far the text goes with a whole number at `start`, and then a closing that takes it.
-fn Rules.closing_reach(self, notation: Notation, chars: [Char], start: Size) -> Size {
-  end = start + (notation.scan(chars[start..]).end else return start)
+// Returns how far the text goes with a number that's complete by `stop`, and then a closing that
+// takes it. That needn't be the text's longest number: if 1 000 is too large, "1 " is still an amount.
+fn Rules.closing_reach(self, notation: Notation, chars: [Char], start: Size, stop: Size) -> Size {
+  end = start + (notation.scan(chars[start..stop]).end else return start)
   if @grammar.can_spare_mark(chars[..start], notation.mark)
       and chars[start..end].all(c => notation.digits.has(c)) {
     return start

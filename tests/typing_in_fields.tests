@@ -95,3 +95,9 @@ test "bounds are the same whichever digits are typed" {
   expect verdict(field, "٥٠٠١") == "٥٠٠[١]"
   expect verdict(field, "٥0") == "٥[0]"
 }
+
+test "a space that can't separate groups within the limits is still a blank" {
+  field = Field(regions.german(), [between(:plain, 2, "0", "100")])
+  expect verdict(field, "1 ") == "1"
+  expect verdict(field, each("1 0", "1 000")) == "1 [0]"
+}
