@@ -1,7 +1,9 @@
-// Types each argument into an American form and a German one, and shows what each says at every
-// keystroke. With no arguments, it types a few samples.
+// Types each argument into an American form, a German one and a payment field, and shows what each
+// says at every keystroke. With no arguments, it types a few samples.
 
-import amounts { Conventions, Currency, Grouping, Parser, PercentSign, Verdict }
+import amounts {
+  Conventions, Currency, Field, Grouping, Limits, Number, Parser, PercentSign, Verdict,
+}
 import unicode
 
 fn american() -> Parser {
@@ -23,6 +25,12 @@ fn german() -> Parser {
   })
 }
 
+// Takes dollars, to the cent, from 10 to 5,000. The symbol is optional.
+fn payment() -> Field {
+  plain = Limits { unit: :plain, most_places: 2, least: Number("10"), greatest: Number("5000") }
+  Field(american(), [plain, Limits { ..plain, unit: :currency("USD") }])
+}
+
 fn describe(verdict: Verdict) -> Text {
   match verdict {
     :complete(amount) => match amount.unit {
@@ -35,19 +43,29 @@ fn describe(verdict: Verdict) -> Text {
   }
 }
 
-fn keystroke_table(text: Str, parsers: [Parser]) -> Text {
-  var rows: List<List<Text>> = [["Typed", "American", "German"]]
+fn keystroke_table(text: Str, parsers: [Parser], field: Field) -> Text {
+  var rows: List<List<Text>> = [["Typed", "American", "German", "$10 to $5,000"]]
   for count in 1..=text.char_count() {
     typed = text.first_chars(count)
-    rows.push(["{typed}"] + parsers.map(parser => describe(parser.classify(typed))))
+    verdicts = parsers.map(parser => parser.classify(typed)) + [field.classify(typed)]
+    rows.push(["{typed}"] + verdicts.map(describe))
   }
 
-  unicode.format_table(rows, [:left, :left, :left])
+  unicode.format_table(rows, [:left, :left, :left, :left])
+}
+
+fn submit(text: Str, field: Field) -> Text {
+  amount = field.parse(text) catch e { return "The payment is refused: {e}." }
+  "The payment is for {amount.number} dollars."
 }
 
 fn main() {
   parsers = [american(), german()]
+  field = payment()
   var texts = Env.args().map(arg => "{arg}")
-  if texts.is_empty() { texts = ["1.234,50 €", "($1,234.50)"] }
-  for text in texts { Console.print(keystroke_table(text, parsers)) }
+  if texts.is_empty() { texts = ["1.234,50 €", "($1,234.50)", "$12.500"] }
+  for text in texts {
+    Console.print(keystroke_table(text, parsers, field))
+    Console.print("{submit(text, field)}\n")
+  }
 }
