@@ -1,6 +1,7 @@
-// Reads texts of several megabytes, under conventions with hundreds of currencies.
+// Reads texts of several megabytes, under conventions with hundreds of currencies, and in fields
+// that take them all.
 
-import amounts { Conventions, Currency, Grouping, Parser }
+import amounts { Conventions, Currency, Field, Grouping, Limits, Number, Parser }
 
 const groups = 1_000_000
 
@@ -14,6 +15,47 @@ fn many_currencies() -> List<Currency> {
   }
 
   currencies
+}
+
+// Panics unless the text's first mistake is at `index`.
+fn check_mistake(field: Field, text: Str, index: Int) {
+  if field.classify(text) is not :wrong(mistake) or mistake.index != index {
+    panic("a field didn't find the mistake at {index}")
+  }
+}
+
+fn check_fields(parser: Parser) {
+  zeros = "0".repeat(groups)
+  payments = Field(parser, many_currencies().map(currency => Limits {
+    unit: :currency(currency.code),
+    least: Number("10"),
+    greatest: Number("5000"),
+  }))
+
+  if payments.parse("{zeros}5000,{zeros} XLZ").number.text() != "{zeros}5000.{zeros}" {
+    panic("a field lost some zeros")
+  }
+
+  check_mistake(payments, "{zeros}5001{zeros}", groups + 3)
+  check_mistake(payments, "5000,{zeros}1{zeros}", groups + 5)
+  check_mistake(payments, "50{" ".repeat(groups)}-", groups + 2)
+
+  // Bounds can be as long as the text.
+  digits = "234".repeat(groups)
+  narrow = Field(parser, [
+    Limits {
+      unit: :plain,
+      most_places: 1,
+      least: Number("1{digits}.05"),
+      greatest: Number("1{digits}.25"),
+    },
+  ])
+  whole = "1{" 234".repeat(groups)}"
+  if narrow.classify(whole) != :possible or narrow.classify("{whole},2") is not :complete(_) {
+    panic("a field misjudged a number between long bounds")
+  }
+
+  check_mistake(narrow, "{whole},0", whole.size + 1)
 }
 
 fn main() {
@@ -43,4 +85,6 @@ fn main() {
   if parser.classify("{breaks}5{breaks}-") is not :wrong(amounts.Mistake { character: '-', .. }) {
     panic("a dash after many empty cells wasn't the mistake")
   }
+
+  check_fields(parser)
 }
