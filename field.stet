@@ -80,7 +80,8 @@ fn Rules.number_reach(self, notation: Notation, chars: [Char], start: Size) -> S
 }
 
 // Returns how far the text goes with a number that's complete by `stop`, and then a closing that
-// takes it. That needn't be the text's longest number: if 1 000 is too large, "1 " is still an amount.
+// takes it. That needn't be the text's longest number: if 1 000 is too large, "1 " is still an
+// amount.
 fn Rules.closing_reach(self, notation: Notation, chars: [Char], start: Size, stop: Size) -> Size {
   end = start + (notation.scan(chars[start..stop]).end else return start)
   if @grammar.can_spare_mark(chars[..start], notation.mark)
