@@ -88,6 +88,7 @@ fn Conventions.notations(self) -> List<Notation> {
   separators = if @grouping is some(grouping) { grouping.distinct_separators() } else { [[]] }
   proof roles_are_the_callers(self, digit_sets, separators)
   check_roles(digit_sets, @decimal_mark, separators)
+  proof each_set_has_no_repeats(digit_sets)
 
   // Without a separator, the sizes are never used.
   size = group_size(@grouping?.size else 1)

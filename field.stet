@@ -15,6 +15,7 @@ pub type Rules {
   pub readonly units: List<Limits>,
   choices: List<Choice>,
 }
+  claim @choices.size > 0
 
 pub fn Rules.new(grammar: Grammar, units: [Limits]) -> Rules {
   if units.is_empty() { fail LimitsError.no_units }

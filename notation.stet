@@ -1,9 +1,10 @@
 // Reads the digits of a number, with its group separators and its decimal mark.
 
 import ./blanks { ends_cell, is_blank }
+import ./magnitude { are_digits }
 import ./number { Digits, Number }
 
-part proofs/notation
+part proofs/notation, proofs/progress
 
 pub type GroupSize = Int where it >= 1
 
@@ -18,7 +19,8 @@ pub data Notation {
 }
   where not digits.has(mark) and not is_blank(mark),
     every c in separators { c != mark and not digits.has(c) and not ends_cell(c) },
-    every c in digits { not is_blank(c) }
+    every c in digits { not is_blank(c) },
+    every value, c in digits { not digits[..value].has(c) }
 
 // This is the definition of a number that the claims use: a whole part, a fraction or both.
 pub spec fn Notation.is_number(self, chars: [Char]) -> Bool {
@@ -66,7 +68,7 @@ pub spec fn Notation.all_digits(self, chars: [Char]) -> Bool {
 pub type Place = start | first_group(Int) | ungrouped | group(Int) | after_mark | fraction
 
 // Returns where one more character leads, or none if no number goes on that way.
-fn Notation.step(self, place: Place, c: Char) -> Place? {
+pub fn Notation.step(self, place: Place, c: Char) -> Place? {
   if @digits.has(c) {
     match place {
       // Whoever types 0,123 is using the comma as a decimal mark, and doesn't mean 123.
@@ -102,7 +104,7 @@ fn Notation.can_take_separator(self, place: Place) -> Bool {
   }
 }
 
-fn Notation.can_end(self, place: Place) -> Bool {
+pub fn Notation.can_end(self, place: Place) -> Bool {
   match place {
     :first_group(_) | :ungrouped | :fraction => true
     :group(count) => count == @last_group_size
@@ -147,10 +149,32 @@ pub fn Notation.scan(self, chars: [Char]) -> Scan {
 // The beginning of a number, with its digits in ASCII. The last `places` of them follow the mark.
 pub data Progress { place: Place = :start, digits: List<u8> = [], places: Size = 0 }
 
-// Returns none if no number goes on with `chars`.
-pub fn Notation.advanced(self, from: Progress, chars: [Char]) -> Progress? {
+// Goes on from the first `done` characters to the first `wanted`, unless those begin no number.
+pub fn Notation.advanced(
+  self,
+  from: Progress,
+  chars: [Char],
+  done: Size,
+  wanted: Size,
+) -> Progress? {
+  proved require done <= wanted <= chars.size, @has_reached(from, chars[..done])
+  claim if result is some(progress) {
+    @has_reached(progress, chars[..wanted])
+  } else {
+    not @begins_number(chars[..wanted])
+  }
+
   var progress = from
-  for c in chars {
+  for at in done..wanted {
+    invariant @has_reached(progress, chars[..at])
+
+    c = chars[at]
+    proof one_more_step(self, chars[..at], c)
+    prove chars[..at] + [c] == chars[..at + 1]
+    prove if @begins_number(chars[..wanted]) { @begins_number(chars[..at + 1]) } by {
+      prefix_begins(self, chars[..wanted], at + 1)
+    }
+
     progress.place = try @step(progress.place, c)
     if @digits.find(c) is some(value) { progress.digits.push('0' + u8(value)) }
     if progress.place is :fraction { progress.places += 1 }
@@ -162,6 +186,14 @@ pub fn Notation.advanced(self, from: Progress, chars: [Char]) -> Progress? {
 // Returns the fewest digits, but no fewer than `wanted`, that can be added to the whole part from
 // here. Each of the sizes can fill an Int, so their sum needs a wider type.
 pub fn Notation.more_whole_digits(self, place: Place, wanted: Int, must_group: Bool) -> i128? {
+  proved require wanted >= 0, @is_real(place)
+  claim if result is some(more) { more >= wanted and @can_add(place, more, must_group) }
+  claim every other: Count {
+    if other.digits >= wanted and @can_add(place, other.digits, must_group) {
+      result is some(more) and more <= other.digits
+    }
+  }
+
   size = i128(@group_size)
   last_size = i128(@last_group_size)
   match place {
@@ -218,4 +250,11 @@ pub spec fn Notation.has_digits_of(self, number: Number, chars: [Char]) -> Bool 
 // Returns each digit in `chars`, in order, as ASCII.
 pub spec fn Notation.digits_in(self, chars: [Char]) -> [u8] {
   chars.flat_map(c => if @digits.find(c) is some(value) { ["0123456789"[value]] } else { [] })
+}
+
+// A number's value is its `units_in`, divided by ten to the power of its `places_in`.
+pub spec fn Notation.units_in(self, chars: [Char]) -> Int { value_of_digits(@digits_in(chars), 10) }
+
+pub spec fn Notation.places_in(self, chars: [Char]) -> Int {
+  if chars.find(@mark) is some(at) { @digits_in(chars[at..]).size } else { 0 }
 }

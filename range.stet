@@ -1,16 +1,62 @@
 // The numbers that a field takes with one sign and one unit.
 
-import ./magnitude { Magnitude }
-import ./notation { Notation, Place, Progress }
+import ./magnitude { Magnitude, are_digits, ceilings_agree, floor_grows, next_place, order_holds }
+import ./grammar { Ending }
+import ./notation {
+  Count, Notation, Place, Progress, digit_is_added, finished_place, number_prefix_begins,
+  one_more_step, place_is_known, prefix_begins, room_is_used, room_was_there, steps_accept_numbers,
+}
+
+part proofs/range
 
 // The bottom can itself be typed, so a range is never empty.
 pub type Range { bottom: Magnitude, top: Magnitude?, most_places: Int? }
+  claim if @most_places is some(most) { most >= 0 and @bottom.is_exact_at(most) }
+  claim if @top is some(top) {
+    @bottom.floor(@bottom.places()) <= top.floor(@bottom.places())
+  }
+
+// Whether it has the number whose digits spell `units`, and that has that many places.
+pub spec fn Range.contains(self, units: Int, places: Int) -> Bool {
+  is_between(@bottom, @top, @most_places, units, places)
+}
+
+pub spec fn is_between(
+  least: Magnitude,
+  top: Magnitude?,
+  most_places: Int?,
+  units: Int,
+  places: Int,
+) -> Bool {
+  0 <= places <= (most_places else places)
+    and least.ceiling(places) <= units
+    and (top is none or (top is some(bound) and units <= bound.floor(places)))
+}
+
+pub spec data Fraction { units: Int, places: Int }
+
+// Whether `chars` is one of its numbers. If that `needs_punctuation`, it can't be just digits.
+pub spec fn Range.takes(self, notation: Notation, chars: [Char], needs_punctuation: Bool) -> Bool {
+  notation.is_number(chars)
+    and not (needs_punctuation and notation.all_digits(chars))
+    and @contains(notation.units_in(chars), notation.places_in(chars))
+}
+
+pub spec fn Range.begins(self, notation: Notation, chars: [Char], needs_punctuation: Bool) -> Bool {
+  any ending: Ending { @takes(notation, chars + ending.chars, needs_punctuation) }
+}
 
 // Returns none if no number with so few places is between the two.
 pub fn Range.between(least: Magnitude, take top: Magnitude?, most_places: Int?) -> Range? {
+  claim every x: Fraction {
+    is_between(least, top, most_places, x.units, x.places)
+      == (result is some(range) and range.contains(x.units, x.places))
+  }
+
   if most_places is some(most) and most < 0 { return none }
 
   bottom = if most_places is some(most) { least.rounded_up(most) } else { least }
+  proof rounding_loses_nothing(least, bottom, top, most_places)
   if top is some(bound) and bound.is_below(Magnitude.of_digits(bottom.digits), bottom.places()) {
     return none
   }
@@ -20,19 +66,25 @@ pub fn Range.between(least: Magnitude, take top: Magnitude?, most_places: Int?) 
 
 // Whether it has the number with the digits of `units`, and that many places.
 pub fn Range.has(self, units: Magnitude, places: Size) -> Bool {
+  proved require units.is_exact_at(0)
+  claim result == @contains(units.floor(0), places)
+
   @takes_places(places) and not @bottom.is_above(units, places) and not @ends_below(units, places)
 }
 
 fn Range.takes_places(self, places: Int) -> Bool {
+  claim result == @allows_places(places)
+
   @most_places is none or (@most_places is some(most) and places <= most)
 }
 
 fn Range.ends_below(self, units: Magnitude, places: i128) -> Bool {
+  proved require units.is_exact_at(0)
+
   @top is some(top) and top.is_below(units, places)
 }
 
-// Whether a number that has begun this way can be finished within the range. If it
-// `needs_punctuation`, it can't be left as just digits.
+// Whether a number that has begun this way can be finished within the range.
 fn Range.can_finish(
   self,
   notation: Notation,
@@ -41,12 +93,26 @@ fn Range.can_finish(
   places: Size,
   needs_punctuation: Bool,
 ) -> Bool {
+  proved require units.is_exact_at(0), notation.is_real(place)
+  claim result == @is_ahead(notation, place, units.floor(0), places, needs_punctuation)
+
   if not @takes_places(if place is :after_mark { 1 } else { places }) { return false }
 
   // The whole part has to be long enough to reach the bottom, and then the shortest is the best.
   wanted = @bottom.excess_digits(places, units)
   must_group = needs_punctuation and not @takes_places(1)
+  proof fewer_fall_short(@bottom, units.floor(0), places, wanted)
   more = notation.more_whole_digits(place, wanted, must_group) else return false
+  proof fewest_decide(
+    self,
+    notation,
+    place,
+    units.floor(0),
+    places,
+    needs_punctuation,
+    wanted,
+    more,
+  )
   not @ends_below(units, places - more)
 }
 
@@ -57,11 +123,27 @@ pub fn number_reach(
   chars: [Char],
   needs_punctuation: Bool,
 ) -> Size {
+  claim result <= chars.size
+  claim result == 0
+    or any range in ranges { range.begins(notation, chars[..result], needs_punctuation) }
+  claim every range in ranges {
+    every k in result + 1..=chars.size { not range.begins(notation, chars[..k], needs_punctuation) }
+  }
+
   // A test can read a whole bound, so this searches by halves instead of testing at each character.
   var reach = 0, progress = Progress {}, too_far = chars.size + 1
   while too_far - reach > 1 {
+    invariant 0 <= reach < too_far <= chars.size + 1
+      and notation.has_reached(progress, chars[..reach])
+    invariant reach == 0
+      or any range in ranges { range.begins(notation, chars[..reach], needs_punctuation) }
+    invariant every range in ranges {
+      every k in too_far..=chars.size { not range.begins(notation, chars[..k], needs_punctuation) }
+    }
+
     middle = (reach + too_far) / 2
-    if notation.advanced(progress, chars[reach..middle]) is some(next)
+    proof progress_decides(ranges, notation, chars, middle, needs_punctuation)
+    if notation.advanced(progress, chars, reach, middle) is some(next)
         and any_can_finish(ranges, notation, next, needs_punctuation) {
       reach = middle
       progress = next
@@ -79,6 +161,17 @@ fn any_can_finish(
   progress: Progress,
   needs_punctuation: Bool,
 ) -> Bool {
+  proved require are_digits(progress.digits), notation.is_real(progress.place)
+  claim result == any range in ranges {
+    range.is_ahead(
+      notation,
+      progress.place,
+      value_of_digits(progress.digits, 10),
+      progress.places,
+      needs_punctuation,
+    )
+  }
+
   units = Magnitude.of_digits(progress.digits)
   ranges.any(
     range => range.can_finish(notation, progress.place, units, progress.places, needs_punctuation)

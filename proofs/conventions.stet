@@ -19,6 +19,17 @@ proof fn joined_repeats(a: [Char], b: [Char]) {
     == (has_no_repeats(a) and has_no_repeats(b) and every c in b { not a.has(c) })
 }
 
+proof fn each_set_has_no_repeats(sets: [[Char; 10]]) {
+  require has_no_repeats(sets.flat_map(digits => digits[..]))
+  claim every digits in sets { has_no_repeats(digits[..]) }
+
+  if sets.last() is some(last) {
+    rest = sets[..sets.size - 1]
+    joined_repeats(rest.flat_map(digits => digits[..]), last[..])
+    each_set_has_no_repeats(rest)
+  }
+}
+
 proof fn roles_are_the_callers(
   conventions: Conventions,
   digit_sets: [[Char; 10]],

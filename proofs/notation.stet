@@ -3,7 +3,7 @@
 part of notation
 
 // Returns where the steps lead after all of `chars`.
-spec fn Notation.place_after(self, chars: [Char]) -> Place? {
+pub spec fn Notation.place_after(self, chars: [Char]) -> Place? {
   last = chars.last() else return :start
   @step(try @place_after(chars[..chars.size - 1]), last)
 }
@@ -78,7 +78,7 @@ proof fn fraction_is_read(notation: Notation, chars: [Char], at: Int) {
   if at == rest.size { whole_is_read(notation, rest) } else { fraction_is_read(notation, rest, at) }
 }
 
-proof fn steps_accept_numbers(notation: Notation, chars: [Char]) {
+pub proof fn steps_accept_numbers(notation: Notation, chars: [Char]) {
   claim notation.is_number(chars)
     == (notation.place_after(chars) is some(place) and notation.can_end(place))
 
@@ -91,7 +91,7 @@ proof fn steps_accept_numbers(notation: Notation, chars: [Char]) {
   }
 }
 
-proof fn prefix_begins(notation: Notation, chars: [Char], size: Int) {
+pub proof fn prefix_begins(notation: Notation, chars: [Char], size: Int) {
   require 0 <= size <= chars.size, notation.begins_number(chars)
   claim notation.begins_number(chars[..size])
 
