@@ -2,7 +2,7 @@
 
 import ./blanks { first_cell_end, visible }
 import ./grammar { Frame, Grammar, Reading, affix_reach }
-import ./limits { Limits, LimitsError, breach }
+import ./limits { Limits, LimitsError, breach, has_no_unit_twice }
 import ./magnitude { Magnitude }
 import ./notation { Notation }
 import ./range { Range, number_reach }
@@ -15,7 +15,7 @@ pub type Rules {
   pub readonly units: List<Limits>,
   choices: List<Choice>,
 }
-  claim @choices.size > 0
+  claim @choices.size > 0 and has_no_unit_twice(@units)
 
 pub fn Rules.new(grammar: Grammar, units: [Limits]) -> Rules {
   if units.is_empty() { fail LimitsError.no_units }

@@ -93,3 +93,23 @@ pub spec fn Number.is_worth(self, units: Int, places: Int) -> Bool {
   value = if @is_negative { -magnitude } else { magnitude }
   units * Int(10).power(@fraction.size) == value * Int(10).power(places)
 }
+
+// For the claims, a number is its `units` divided by ten to the power `places`.
+internal spec data Value { is_negative: Bool, units: Int, places: Int }
+  where units >= 0 and places >= 0
+
+internal spec fn value_of(number: Number) -> Value {
+  Value {
+    is_negative: number.is_negative,
+    units: value_of_digits(number.whole.bytes + number.fraction.bytes, 10),
+    places: number.fraction.size,
+  }
+}
+
+internal spec fn Value.signed(self) -> Int {
+  if @is_negative { -@units } else { @units }
+}
+
+internal spec fn Value.is_less_than(self, other: Value) -> Bool {
+  @signed() * Int(10).power(other.places) < other.signed() * Int(10).power(@places)
+}

@@ -6,6 +6,7 @@ import ./notation {
   Count, Notation, Place, Progress, digit_is_added, finished_place, number_prefix_begins,
   one_more_step, place_is_known, prefix_begins, room_is_used, room_was_there, steps_accept_numbers,
 }
+import ./number { Value }
 
 part proofs/range
 
@@ -33,8 +34,6 @@ pub spec fn is_between(
     and (top is none or (top is some(bound) and units <= bound.floor(places)))
 }
 
-pub spec data Fraction { units: Int, places: Int }
-
 // Whether `chars` is one of its numbers. If that `needs_punctuation`, it can't be just digits.
 pub spec fn Range.takes(self, notation: Notation, chars: [Char], needs_punctuation: Bool) -> Bool {
   notation.is_number(chars)
@@ -48,9 +47,9 @@ pub spec fn Range.begins(self, notation: Notation, chars: [Char], needs_punctuat
 
 // Returns none if no number with so few places is between the two.
 pub fn Range.between(least: Magnitude, take top: Magnitude?, most_places: Int?) -> Range? {
-  claim every x: Fraction {
-    is_between(least, top, most_places, x.units, x.places)
-      == (result is some(range) and range.contains(x.units, x.places))
+  claim every value: Value {
+    is_between(least, top, most_places, value.units, value.places)
+      == (result is some(range) and range.contains(value.units, value.places))
   }
 
   if most_places is some(most) and most < 0 { return none }

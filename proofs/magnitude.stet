@@ -175,6 +175,17 @@ proof fn nines_carry(digits: [u8], kept: Int, count: Int) {
   }
 }
 
+pub proof fn only_zero_is_nothing(magnitude: Magnitude, places: Int) {
+  claim (magnitude.ceiling(places) == 0) == (magnitude.digits.size == 0)
+
+  count = magnitude.point + places
+  if magnitude.digits.size == 0 {
+    head_of_nothing(magnitude.digits, count)
+  } else if count > 0 {
+    longer_is_greater(magnitude.digits, count, [], 0)
+  }
+}
+
 pub proof fn next_place(magnitude: Magnitude, places: Int) {
   claim 0 <= magnitude.floor(places + 1) - 10 * magnitude.floor(places) <= 9
   claim 0 <= 10 * magnitude.ceiling(places) - magnitude.ceiling(places + 1) <= 9

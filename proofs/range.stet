@@ -69,22 +69,22 @@ proof fn rounding_loses_nothing(
     bottom == least
   }
 
-  claim every x: Fraction {
-    is_between(least, top, most_places, x.units, x.places)
-      == is_between(bottom, top, most_places, x.units, x.places)
+  claim every value: Value {
+    is_between(least, top, most_places, value.units, value.places)
+      == is_between(bottom, top, most_places, value.units, value.places)
   } by {
-    if most_places is some(most) and x.places <= most {
-      ceilings_agree(least, bottom, most, x.places)
+    if most_places is some(most) and value.places <= most {
+      ceilings_agree(least, bottom, most, value.places)
     }
   }
 
-  claim every x: Fraction {
-    if top is some(bound) and is_between(bottom, top, most_places, x.units, x.places) {
+  claim every value: Value {
+    if top is some(bound) and is_between(bottom, top, most_places, value.units, value.places) {
       bottom.floor(bottom.places()) <= bound.floor(bottom.places())
     }
   } by {
-    if top is some(bound) and bottom.ceiling(x.places) <= bound.floor(x.places) {
-      order_holds(bottom, bound, x.places, bottom.places())
+    if top is some(bound) and bottom.ceiling(value.places) <= bound.floor(value.places) {
+      order_holds(bottom, bound, value.places, bottom.places())
     }
   }
 }
