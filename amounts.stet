@@ -133,17 +133,56 @@ pub type Field { rules: Rules }
 
 // Fails unless each unit is listed once, and has some amount that can be typed within its limits.
 pub fn Field.new(parser: Parser, units: [Limits]) -> Field fails LimitsError {
+  claim never panics
+  claim succeeds
+    == (units.size > 0
+      and limits.has_no_unit_twice(units)
+      and every each in units { field.can_be_typed(parser.grammar, each) })
+  claim if succeeds {
+    result.rules.grammar == parser.grammar and result.rules.units == units
+  }
+
   Field { rules: Rules(parser.grammar, units) }
 }
 
 // Judges the text so far. It's only possible if more typing could bring it within the limits.
 pub fn Field.classify(self, text: Str) -> Verdict {
+  spec typed = text.char_list()
+
+  claim never panics
+  claim terminates
+  claim (result is :complete(_)) == @rules.takes(typed)
+  claim if result is :complete(amount) { @rules.grammar.can_mean(typed, amount) }
+  claim (result is :wrong(_)) == not @rules.begins(typed)
+  claim if result is :wrong(mistake) {
+    mistake.index < typed.size
+      and mistake.character == typed[mistake.index]
+      and @rules.begins(typed[..mistake.index])
+      and not @rules.begins(typed[..mistake.index + 1])
+  }
+
+  claim if result is :wrong(mistake) {
+    text.is_boundary(mistake.offset) and text[..mistake.offset].char_count() == mistake.index
+  }
+
   chars = text.char_list()
+  proof field.prefix_begins_field(@rules, chars, chars)
   verdict_of(text, chars, @rules.read(chars))
 }
 
 // Reads a text that's finished. If it's an amount outside the limits, the failure says which one.
 pub fn Field.parse(self, text: Str) -> Amount fails FieldError {
+  claim never panics
+  claim if @parser().classify(text) is :complete(amount) and not @allows(amount) {
+    fails :outside(breach) and breach.is_first(@rules.units, amount)
+  } else {
+    match @classify(text) {
+      :complete(amount) => succeeds and result == amount
+      :possible => fails :incomplete
+      :wrong(mistake) => fails :wrong(reported) and reported == mistake
+    }
+  }
+
   if @rules.grammar.read(text.char_list()) is :complete(amount)
       and limits.breach(@rules.units, amount) is some(breach) {
     fail :outside(breach)
@@ -154,6 +193,12 @@ pub fn Field.parse(self, text: Str) -> Amount fails FieldError {
     :possible => fail :incomplete
     :wrong(mistake) => fail :wrong(mistake)
   }
+}
+
+spec fn Field.parser(self) -> Parser { Parser { grammar: @rules.grammar } }
+
+spec fn Field.allows(self, amount: Amount) -> Bool {
+  limits.is_within(@rules.units, amount.unit, number.value_of(amount.number))
 }
 
 // Nobody who is partway through a valid amount is told that it's wrong.
@@ -318,4 +363,72 @@ pub proof fn nothing_unseen_decides(
 
   conventions.meaning_is_shown(region, parser.grammar, text.char_list(), amount)
   if parser.classify(shown) is :complete(other) { no_other_meaning(parser, shown, other, amount) }
+}
+
+// A field gives just the amounts that the conventions alone read, and that are within its limits.
+pub proof fn limits_only_refuse(
+  parser: Parser,
+  units: [Limits],
+  limited: Field,
+  text: Str,
+  amount: Amount,
+) {
+  require Field(parser, units) == limited
+
+  claim (limited.classify(text) == :complete(amount))
+    == (parser.classify(text) == :complete(amount)
+      and limits.is_within(units, amount.unit, number.value_of(amount.number)))
+
+  if parser.classify(text) is :complete(unlimited) {
+    field.meaning_decides(limited.rules, text.char_list(), unlimited)
+    if limited.classify(text) is :complete(other) {
+      no_other_meaning(parser, text, unlimited, other)
+    }
+  }
+}
+
+// Nobody who is partway through an amount that a field takes is told that it's wrong.
+pub proof fn no_prefix_is_wrong_in_field(limited: Field, typed: Str, finished: Str) {
+  require finished.starts_with(typed), limited.classify(finished) is :complete(_)
+  claim limited.classify(typed) is not :wrong(_)
+
+  field.prefix_begins_field(limited.rules, typed.char_list(), finished.char_list())
+}
+
+// What a form stores is within its limits too. Counted in cents or any other units, an amount that
+// a field gives is never less than the least, or more than the greatest.
+pub proof fn counted_amount_is_within(
+  parser: Parser,
+  units: [Limits],
+  limited: Field,
+  text: Str,
+  amount: Amount,
+  listed: Limits,
+  places: Size,
+) {
+  require Field(parser, units) == limited, limited.classify(text) == :complete(amount)
+  require units.has(listed), listed.unit == amount.unit
+
+  claim if amount.number.to_units(places) is some(count)
+      and listed.least is some(least)
+      and least.to_units(places) is some(fewest) {
+    count >= fewest
+  }
+
+  claim if amount.number.to_units(places) is some(count)
+      and listed.greatest is some(greatest)
+      and greatest.to_units(places) is some(most) {
+    count <= most
+  }
+
+  limits_only_refuse(parser, units, limited, text, amount)
+  if amount.number.to_units(places) is some(count) {
+    if listed.least is some(least) and least.to_units(places) is some(fewest) {
+      number.counts_keep_order(amount.number, count, least, fewest, places)
+    }
+
+    if listed.greatest is some(greatest) and greatest.to_units(places) is some(most) {
+      number.counts_keep_order(greatest, most, amount.number, count, places)
+    }
+  }
 }

@@ -1,11 +1,21 @@
 // Reads an amount that has to be within a field's limits.
 
-import ./blanks { first_cell_end, visible }
-import ./grammar { Frame, Grammar, Reading, affix_reach }
-import ./limits { Limits, LimitsError, breach, has_no_unit_twice }
+import ./blanks {
+  first_cell_end, is_all_blank, is_break_after_text, is_unbroken, visible, without_blanks,
+}
+import ./grammar {
+  Amount, Ending, Frame, Grammar, Layout, Reading, affix_has_no_digit, affix_reach,
+  amount_begins_itself, beginning_opens, break_ends_amount, cell_goes_on, has_no_breaks,
+  layout_ignores_end, layouts_match, no_break_follows, parts_make_amount, prefix_is_unbroken,
+  rest_of, start_is_forced, visible_prefix,
+}
+import ./limits { Limits, LimitsError, breach, has_no_unit_twice, is_within }
 import ./magnitude { Magnitude }
-import ./notation { Notation }
-import ./range { Range, number_reach }
+import ./notation { Notation, number_begins_visibly, number_ends_with_digit }
+import ./number { Number, Value, value_of }
+import ./range { Range, number_reach, prefix_of_taken, zero_begins }
+
+part proofs/choices, proofs/field
 
 // A frame that the field takes, and the numbers that it can have inside.
 data Choice { frame: Frame, range: Range }
@@ -16,18 +26,66 @@ pub type Rules {
   choices: List<Choice>,
 }
   claim @choices.size > 0 and has_no_unit_twice(@units)
+  claim are_choices_for(@choices, @grammar.frames, @units)
+
+// This is the definition of what a field takes that the claims use: an amount under its
+// conventions, that's within the limits of its unit.
+pub spec fn Rules.takes(self, chars: [Char]) -> Bool {
+  any layout: Layout { @fits(chars, layout) }
+}
+
+spec fn Rules.fits(self, chars: [Char], layout: Layout) -> Bool {
+  @grammar.fits(chars, layout) and is_within(@units, layout.frame.unit, value_in(chars, layout))
+}
+
+spec fn value_in(chars: [Char], layout: Layout) -> Value {
+  number = chars.slice(layout.start, layout.end) else []
+  Value {
+    is_negative: layout.frame.is_negative,
+    units: layout.notation.units_in(number),
+    places: layout.notation.places_in(number),
+  }
+}
+
+// Whether the field takes the text, or would after more typing.
+pub spec fn Rules.begins(self, chars: [Char]) -> Bool {
+  any ending: Ending { @takes(chars + ending.chars) }
+}
+
+// Whether some text is an amount in this unit, and is within its limits.
+pub spec fn can_be_typed(grammar: Grammar, limits: Limits) -> Bool {
+  any text: Ending {
+    any layout: Layout {
+      grammar.fits(text.chars, layout)
+        and layout.frame.unit == limits.unit
+        and limits.allows(value_in(text.chars, layout))
+    }
+  }
+}
 
 pub fn Rules.new(grammar: Grammar, units: [Limits]) -> Rules {
+  claim succeeds
+    == (units.size > 0
+      and has_no_unit_twice(units)
+      and every limits in units { can_be_typed(grammar, limits) })
+  claim if succeeds { result.grammar == grammar and result.units == units }
+
   if units.is_empty() { fail LimitsError.no_units }
 
   var choices = List<Choice>()
   for at, limits in units {
+    invariant has_no_unit_twice(units[..at]) and (at == 0 or choices.size > 0)
+    invariant every done in units[..at] { can_be_typed(grammar, done) }
+    invariant are_choices_for(choices, grammar.frames, units[..at])
+
     unit = limits.unit
     if units[..at].any(other => other.unit == unit) { fail LimitsError.listed_twice(unit) }
     if not grammar.frames.any(frame => frame.unit == unit) { fail LimitsError.no_symbol(unit) }
 
     added = choices_for(grammar, limits)
+    proof choices_can_be_typed(grammar, limits, added)
     if added.is_empty() { fail LimitsError.no_amount(unit) }
+    proof choices_add_up(grammar.frames, units, at, choices, added)
     choices.extend(added)
   }
 
@@ -35,6 +93,8 @@ pub fn Rules.new(grammar: Grammar, units: [Limits]) -> Rules {
 }
 
 fn choices_for(grammar: Grammar, limits: Limits) -> List<Choice> {
+  claim are_choices_for(result, grammar.frames, [limits])
+
   grammar.frames.filter_map(frame => {
     if frame.unit != limits.unit { return none }
     Choice { frame, range: try limits.range(frame.is_negative) }
@@ -44,59 +104,131 @@ fn choices_for(grammar: Grammar, limits: Limits) -> List<Choice> {
 // Only the grammar says what a text means, so limits never choose between two readings. They can
 // only refuse its amount, or stop it sooner.
 pub fn Rules.read(self, chars: [Char]) -> Reading {
-  cell = chars[..first_cell_end(chars)]
-  match @grammar.read(cell) {
-    :complete(amount) if breach(@units, amount) is none => if cell.size == chars.size {
-      :complete(amount)
-    } else {
-      @grammar.read(chars)
-    }
-    :complete(_) => :stopped(@reach(cell))
-    :stopped(at) => :stopped(@reach(cell[..at]))
+  claim match result {
+    :complete(amount) => @takes(chars) and @grammar.can_mean(chars, amount)
+    :stopped(reach) => not @takes(chars) and @stops_at(chars, reach)
   }
+
+  end = first_cell_end(chars)
+  reading = @grammar.read(chars[..end])
+  proof reading_decides(self, chars[..end], reading)
+  if reading is :complete(amount) and breach(@units, amount) is none {
+    if end == chars.size { return reading }
+
+    whole = @grammar.read(chars)
+    proof blanks_can_follow(self, chars, end, whole)
+    return whole
+  }
+
+  stop = if reading is :stopped(at) { at } else { end }
+  proof amount_begins_itself(@grammar, chars[..end])
+  proof prefix_is_unbroken(chars[..end], stop)
+  reach = @reach(chars[..stop])
+  proof cell_is_refused(self, chars, end, stop, reach)
+  :stopped(reach)
+}
+
+// Whether the text can be finished in the field after `reach` characters, and after no more.
+pub spec fn Rules.stops_at(self, chars: [Char], reach: Int) -> Bool {
+  0 <= reach <= chars.size
+    and @begins(chars[..reach])
+    and every k in reach + 1..=chars.size { not @begins(chars[..k]) }
 }
 
 // Given the beginning of an amount, returns how much of it begins one that's within the limits.
 fn Rules.reach(self, chars: [Char]) -> Size {
+  proved require is_unbroken(chars), @grammar.begins_amount(chars)
+  claim @stops_at(chars, result)
+
   opening = affix_reach(@choices.map(choice => choice.frame.before[..]), chars)
   start = @grammar.opening_reach(chars)
+  proof opening_decides(self, chars, opening, start)
   if opening < start or start == chars.size { return opening }
 
   var reach = start
-  for notation in @grammar.notations {
-    stop = @number_reach(notation, chars, start)
-    reach = max(reach, max(stop, @closing_reach(notation, chars, start, stop)))
+  for done, notation in @grammar.notations {
+    invariant start <= reach <= chars.size and @begins(chars[..reach])
+    invariant every i in 0..done { @is_stopped(chars, @grammar.notations[i], start, reach) }
+
+    stop = @reach_from(notation, chars, start)
+    proof going_on_begins(self, chars, notation, start, stop)
+    reach = max(reach, stop)
   }
 
+  proof nothing_goes_further(self, chars, start, reach)
   reach
 }
 
-// Returns how far a number at `start` goes, while more typing could bring it within the limits.
-fn Rules.number_reach(self, notation: Notation, chars: [Char], start: Size) -> Size {
-  before = visible(chars[..start])
-  ranges: List<read Range> =
-    @choices.filter_map(choice => if choice.frame.before == before { choice.range } else { none })
-  needs_punctuation = @grammar.can_spare_mark(chars[..start], notation.mark)
-  start + number_reach(ranges, notation, chars[start..], needs_punctuation)
-}
+// Follows a number at `start` while more typing could bring it within the limits, and then a
+// closing that takes it.
+fn Rules.reach_from(self, notation: Notation, chars: [Char], start: Size) -> Size {
+  proved require start <= chars.size, @grammar.notations.has(notation)
+  claim start <= result <= chars.size and @is_stopped(chars, notation, start, result)
+  claim result == start
+    or any choice in @choices { @goes_on(chars, notation, choice, start, result) }
 
-// Returns how far the text goes with a number that's complete by `stop`, and then a closing that
-// takes it. That needn't be the text's longest number: if 1 000 is too large, "1 " is still an
-// amount.
-fn Rules.closing_reach(self, notation: Notation, chars: [Char], start: Size, stop: Size) -> Size {
-  end = start + (notation.scan(chars[start..stop]).end else return start)
-  if @grammar.can_spare_mark(chars[..start], notation.mark)
-      and chars[start..end].all(c => notation.digits.has(c)) {
-    return start
+  before = visible(chars[..start])
+  needs_punctuation = @grammar.can_spare_mark(chars[..start], notation.mark)
+  stop = start + number_reach(@ranges(before), notation, chars[start..], needs_punctuation)
+  prove @number_stops_at(chars, notation, start, stop)
+
+  // This needn't be the text's longest number. If 1 000 is too large, "1 " is still an amount.
+  size = notation.scan(chars[start..stop]).end
+  proof only_longest_can_close(self, chars, notation, start, stop, size)
+  end = start + (size else return stop)
+  if needs_punctuation and chars[start..end].all(c => notation.digits.has(c)) { return stop }
+
+  number = notation.value(chars[start..end], false)
+  proof value_is_typed(notation, chars[start..end], number)
+  closings = @closings(before, number)
+  if closings.is_empty() { return stop }
+
+  reach = end + affix_reach(closings, chars[end..])
+  prove every choice in @choices {
+    every k in end..=chars.size {
+      if @is_in_closing(chars, notation, choice, start, end, k) { k <= reach }
+    }
+  } by {
+    if @is_in_closing(chars, notation, choice, start, end, k) {
+      prove choice.takes(before, value_of(number)) and chars[end..][..k - end] == chars[end..k]
+    }
   }
 
-  before = visible(chars[..start])
-  number = notation.value(chars[start..end], false)
+  prove chars[end..][..reach - end] == chars[end..reach]
+    and chars[start..stop][..end - start] == chars[start..end]
+  prove any choice in @choices { @is_in_closing(chars, notation, choice, start, end, reach) }
+  proof closing_decides(self, chars, notation, start, stop, end, reach)
+  max(stop, reach)
+}
+
+// Returns the ranges of the numbers that can have `before` in front.
+fn Rules.ranges(self, before: [Char]) -> List<read Range> {
+  claim every choice in @choices {
+    if choice.frame.before == before { result.has(choice.range) }
+  }
+
+  claim every range in result {
+    any choice in @choices { choice.frame.before == before and choice.range == range }
+  }
+
+  @choices.filter_map(choice => if choice.frame.before == before { choice.range } else { none })
+}
+
+// Returns what can come after this number, if it has `before` in front.
+fn Rules.closings(self, before: [Char], number: Number) -> List<[Char]> {
+  claim every choice in @choices {
+    if choice.takes(before, value_of(number)) { result.has(choice.frame.after) }
+  }
+
+  claim every after in result {
+    any choice in @choices {
+      choice.takes(before, value_of(number)) and choice.frame.after == after
+    }
+  }
+
   units = Magnitude.of_digits(number.whole.bytes + number.fraction.bytes)
-  closings = @choices.filter_map(choice => {
+  @choices.filter_map(choice => {
     is_taken = choice.frame.before == before and choice.range.has(units, number.fraction.size)
     if is_taken { choice.frame.after[..] } else { none }
   })
-
-  if closings.is_empty() { start } else { end + affix_reach(closings, chars[end..]) }
 }

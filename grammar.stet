@@ -75,7 +75,13 @@ pub spec fn Grammar.fits(self, chars: [Char], layout: Layout) -> Bool {
 }
 
 // Whether the text opens with the frame, so that a number can be at `start`.
-spec fn Grammar.opens(self, chars: [Char], notation: Notation, frame: Frame, start: Int) -> Bool {
+pub spec fn Grammar.opens(
+  self,
+  chars: [Char],
+  notation: Notation,
+  frame: Frame,
+  start: Int,
+) -> Bool {
   @notations.has(notation)
     and @frames.has(frame)
     and 0 <= start < chars.size
@@ -101,7 +107,13 @@ spec fn Grammar.is_clear_mark(self, before: [Char], mark: Char) -> Bool {
 }
 
 // Whether there's a number from `start` to `end`, which couldn't have started any earlier.
-spec fn Grammar.has_number(self, chars: [Char], notation: Notation, start: Int, end: Int) -> Bool {
+pub spec fn Grammar.has_number(
+  self,
+  chars: [Char],
+  notation: Notation,
+  start: Int,
+  end: Int,
+) -> Bool {
   0 <= start < end <= chars.size
     and notation.is_number(chars[start..end])
     and not (@ends_with_spare_mark(chars[..start], notation.mark)
@@ -110,7 +122,7 @@ spec fn Grammar.has_number(self, chars: [Char], notation: Notation, start: Int, 
 
 // Whether the opening ends with a mark that it's whole without, and that could start a number
 // there.
-spec fn Grammar.ends_with_spare_mark(self, opening: [Char], mark: Char) -> Bool {
+pub spec fn Grammar.ends_with_spare_mark(self, opening: [Char], mark: Char) -> Bool {
   chars = up_to_last_shown(opening)
   if chars.last() != mark { return false }
 
@@ -149,7 +161,7 @@ pub type Reading =
   | stopped(Size)  // after this many characters, which are the beginning of some amount
 
 // Whether the reading is the text's meaning, or else stops just where the text goes wrong or ends.
-spec fn Grammar.reads_as(self, chars: [Char], reading: Reading) -> Bool {
+pub spec fn Grammar.reads_as(self, chars: [Char], reading: Reading) -> Bool {
   match reading {
     :complete(amount) => @is_amount(chars) and @can_mean(chars, amount)
     :stopped(reach) => not @is_amount(chars)

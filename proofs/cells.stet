@@ -2,7 +2,7 @@
 
 part of grammar
 
-spec fn has_no_breaks(chars: [Char]) -> Bool {
+pub spec fn has_no_breaks(chars: [Char]) -> Bool {
   every c in chars { not is_tab_or_break(c) }
 }
 
@@ -14,23 +14,23 @@ proof fn number_has_no_breaks(notation: Notation, number: [Char]) {
   number_has_nothing_else(notation, number)
 }
 
-proof fn prefix_is_unbroken(chars: [Char], size: Int) {
+pub proof fn prefix_is_unbroken(chars: [Char], size: Int) {
   require is_unbroken(chars), 0 <= size <= chars.size
   claim is_unbroken(chars[..size])
 }
 
-proof fn no_break_follows(chars: [Char], from: Int, to: Int) {
+pub proof fn no_break_follows(chars: [Char], from: Int, to: Int) {
   require is_unbroken(chars), 0 < from <= to <= chars.size, not is_blank(chars[from - 1])
   claim has_no_breaks(chars[from..to])
 }
 
-proof fn cell_goes_on(chars: [Char], more: [Char]) {
+pub proof fn cell_goes_on(chars: [Char], more: [Char]) {
   require is_unbroken(chars), has_no_breaks(more)
   claim is_unbroken(chars + more)
 }
 
 // Blanks at the end of a text make no difference to how it's taken apart.
-proof fn layout_ignores_end(grammar: Grammar, chars: [Char], end: Int, layout: Layout) {
+pub proof fn layout_ignores_end(grammar: Grammar, chars: [Char], end: Int, layout: Layout) {
   require 0 <= end <= chars.size, is_all_blank(chars[end..])
   claim grammar.fits(chars, layout) == grammar.fits(chars[..end], layout)
   claim if grammar.fits(chars, layout) {
@@ -56,7 +56,7 @@ proof fn amount_ignores_end(grammar: Grammar, chars: [Char], end: Int) {
 }
 
 // A text that goes past a break can only be finished if it already is.
-proof fn break_ends_amount(grammar: Grammar, chars: [Char], end: Int, size: Int) {
+pub proof fn break_ends_amount(grammar: Grammar, chars: [Char], end: Int, size: Int) {
   require is_break_after_text(chars, end), end < size <= chars.size
   require grammar.begins_amount(chars[..size])
   claim grammar.is_amount(chars[..end]) and is_all_blank(chars[end..size])

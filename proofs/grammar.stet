@@ -3,7 +3,7 @@
 part of grammar
 
 // Whether `start` is as far as the text matches the beginning of any frame.
-spec fn Grammar.opening_ends_at(self, chars: [Char], start: Int) -> Bool {
+pub spec fn Grammar.opening_ends_at(self, chars: [Char], start: Int) -> Bool {
   0 <= start <= chars.size
     and (any frame in @frames { without_blanks(chars[..start]).is_prefix_of(frame.before) })
     and every frame in @frames {
@@ -56,17 +56,17 @@ proof fn one_more_char(chars: [Char], at: Int) {
     == without_blanks(chars[..at]) + if is_blank(chars[at]) { [] } else { [chars[at]] }
 }
 
-proof fn visible_prefix(chars: [Char], short: Int, long: Int) {
+pub proof fn visible_prefix(chars: [Char], short: Int, long: Int) {
   require 0 <= short <= long <= chars.size
   claim without_blanks(chars[..short]).is_prefix_of(without_blanks(chars[..long]))
 }
 
 // Returns what has to be typed after `chars` to finish the affix.
-spec fn rest_of(affix: [Char], chars: [Char]) -> [Char] {
+pub spec fn rest_of(affix: [Char], chars: [Char]) -> [Char] {
   affix[min(without_blanks(chars).size, affix.size)..]
 }
 
-proof fn parts_make_amount(
+pub proof fn parts_make_amount(
   grammar: Grammar,
   notation: Notation,
   frame: Frame,
@@ -81,12 +81,16 @@ proof fn parts_make_amount(
   require is_unbroken(head), has_no_breaks(tail)
   require not grammar.ends_with_loose_point(head)
   require not (grammar.ends_with_spare_mark(head, notation.mark) and notation.all_digits(number))
+  claim grammar.fits(head + number + tail, Layout {
+    notation,
+    frame,
+    start: head.size,
+    end: head.size + number.size,
+  })
+
   claim grammar.is_amount(head + number + tail)
 
-  chars = head + number + tail
-  end = head.size + number.size
   number_has_no_breaks(notation, number)
-  prove grammar.fits(chars, Layout { notation, frame, start: head.size, end })
 }
 
 pub proof fn prefix_begins_amount(grammar: Grammar, chars: [Char], amount: [Char]) {
@@ -192,7 +196,7 @@ proof fn closing_can_finish(
   }
 }
 
-proof fn affix_has_no_digit(notation: Notation, affix: [Char], chars: [Char], at: Int) {
+pub proof fn affix_has_no_digit(notation: Notation, affix: [Char], chars: [Char], at: Int) {
   require 0 <= at < chars.size, notation.digits.has(chars[at])
   require every digit in notation.digits { not affix.has(digit) }
   claim not without_blanks(chars).is_prefix_of(affix)
@@ -251,7 +255,7 @@ proof fn digits_are_stopped(
   claim grammar.is_stopped(chars, notation, start, reach)
 }
 
-proof fn start_is_forced(
+pub proof fn start_is_forced(
   grammar: Grammar,
   chars: [Char],
   notation: Notation,
@@ -310,6 +314,32 @@ proof fn amount_is_followed(
       visible_prefix(tail, size - layout.end, tail.size)
       prove chars[start..layout.end] == number
         and chars[layout.end..size] == tail[..size - layout.end]
+    }
+  }
+}
+
+// Once an amount's beginning is past its opening, any frame that opens that way can have a number.
+pub proof fn beginning_opens(
+  grammar: Grammar,
+  chars: [Char],
+  start: Int,
+  notation: Notation,
+  frame: Frame,
+) {
+  require grammar.begins_amount(chars), grammar.opening_ends_at(chars, start), start < chars.size
+  require grammar.notations.has(notation),
+    grammar.frames.has(frame),
+    frame.before == without_blanks(chars[..start])
+  claim grammar.opens(chars, notation, frame, start)
+
+  prove every ending: Ending {
+    every layout: Layout {
+      if grammar.fits(chars + ending.chars, layout) { grammar.opens(chars, notation, frame, start) }
+    }
+  } by {
+    if grammar.fits(chars + ending.chars, layout) {
+      amount_is_followed(grammar, chars, start, chars + ending.chars, layout, chars.size)
+      prove are_compatible(notation, layout.notation)
     }
   }
 }
@@ -390,6 +420,18 @@ proof fn starts_agree(grammar: Grammar, wider: Grammar, chars: [Char], a: Layout
     // The second number is then just digits after a spare mark, which `has_number` rules out.
     prove wider.ends_with_spare_mark(chars[..b.start], b.notation.mark)
   }
+}
+
+// A text can only be taken apart in one way, though several notations may have its number.
+pub proof fn layouts_match(grammar: Grammar, chars: [Char], a: Layout, b: Layout) {
+  require grammar.fits(chars, a), grammar.fits(chars, b)
+  claim a.start == b.start and a.end == b.end and a.frame == b.frame
+  claim a.notation.digits == b.notation.digits and a.notation.mark == b.notation.mark
+
+  starts_agree(grammar, grammar, chars, a, b)
+  ends_no_later(grammar, chars, a, b)
+  ends_no_later(grammar, chars, b, a)
+  prove are_compatible(a.notation, b.notation)
 }
 
 proof fn layouts_agree(

@@ -72,3 +72,14 @@ proof fn digits_are_parsed(number: Number, kept: Int, text: [u8]) {
   head = number.whole.bytes + number.fraction.bytes[..kept]
   value_of_joined("0".bytes, head)
 }
+
+internal proof fn counts_keep_order(a: Number, a_units: Int, b: Number, b_units: Int, places: Int) {
+  require a.is_worth(a_units, places), b.is_worth(b_units, places)
+  claim value_of(a).is_less_than(value_of(b)) == (a_units < b_units)
+
+  a_scale = Int(10).power(a.fraction.size)
+  b_scale = Int(10).power(b.fraction.size)
+  scale = Int(10).power(places)
+  prove a_units * (a_scale * b_scale) == value_of(a).signed() * b_scale * scale
+  prove b_units * (a_scale * b_scale) == value_of(b).signed() * a_scale * scale
+}

@@ -1,0 +1,153 @@
+// Shows that a field's choices have just the amounts that its limits allow, and that each has some.
+
+part of field
+
+spec fn are_choices_for(choices: [Choice], frames: [Frame], units: [Limits]) -> Bool {
+  (every choice in choices {
+    frames.has(choice.frame) and any limits in units { limits.unit == choice.frame.unit }
+  })
+    and every frame in frames {
+      every value: Value {
+        if value.is_negative == frame.is_negative {
+          is_within(units, frame.unit, value)
+            == any choice in choices { choice.frame == frame and choice.has(value) }
+        }
+      }
+    }
+}
+
+spec fn Choice.has(self, value: Value) -> Bool { @range.contains(value.units, value.places) }
+
+spec fn Choice.takes(self, before: [Char], value: Value) -> Bool {
+  @frame.before == before and @has(value)
+}
+
+spec fn Choice.fits(self, grammar: Grammar, chars: [Char], layout: Layout) -> Bool {
+  grammar.fits(chars, layout) and layout.frame == @frame and @has(value_in(chars, layout))
+}
+
+spec fn Choice.begins(self, grammar: Grammar, chars: [Char]) -> Bool {
+  any ending: Ending {
+    any layout: Layout { @fits(grammar, chars + ending.chars, layout) }
+  }
+}
+
+proof fn choices_add_up(
+  frames: [Frame],
+  units: [Limits],
+  at: Int,
+  choices: [Choice],
+  added: [Choice],
+) {
+  require 0 <= at < units.size
+  require are_choices_for(choices, frames, units[..at]), are_choices_for(added, frames, [units[at]])
+  claim are_choices_for(choices + added, frames, units[..at + 1])
+}
+
+proof fn prefix_begins_choice(
+  grammar: Grammar,
+  choice: Choice,
+  chars: [Char],
+  amount: [Char],
+  layout: Layout,
+) {
+  require chars.is_prefix_of(amount), choice.fits(grammar, amount, layout)
+  claim choice.begins(grammar, chars)
+
+  ending = Ending { chars: amount[chars.size..] }
+  prove chars + ending.chars == amount
+  prove choice.fits(grammar, chars + ending.chars, layout)
+}
+
+proof fn parts_begin_choice(
+  grammar: Grammar,
+  choice: Choice,
+  notation: Notation,
+  chars: [Char],
+  head: [Char],
+  number: [Char],
+  tail: [Char],
+) {
+  require grammar.opens(head + number, notation, choice.frame, head.size), is_unbroken(head)
+  require choice.range.takes(notation, number, grammar.ends_with_spare_mark(head, notation.mark))
+  require without_blanks(tail) == choice.frame.after, has_no_breaks(tail)
+  require chars.is_prefix_of(head + number + tail)
+  claim choice.begins(grammar, chars)
+
+  amount = head + number + tail
+  layout = Layout { notation, frame: choice.frame, start: head.size, end: head.size + number.size }
+  prove (head + number)[..head.size] == head
+  parts_make_amount(grammar, notation, choice.frame, head, number, tail)
+  prove amount[layout.start..layout.end] == number
+  prefix_begins_choice(grammar, choice, chars, amount, layout)
+}
+
+// After a space and a zero, no mark can be mistaken for the number's or the symbol's.
+proof fn opening_begins_choice(grammar: Grammar, choice: Choice, chars: [Char]) {
+  require grammar.frames.has(choice.frame),
+    is_unbroken(chars),
+    without_blanks(chars).is_prefix_of(choice.frame.before)
+  claim choice.begins(grammar, chars)
+
+  notation = grammar.notations[0]
+  rest = rest_of(choice.frame.before, chars)
+  head = chars + rest + [' ']
+  cell_goes_on(chars, rest)
+  cell_goes_on(chars + rest, [' '])
+  zero_begins(choice.range, notation)
+  prove without_blanks(head) == choice.frame.before
+  prove not grammar.ends_with_spare_mark(head, notation.mark)
+  prove every ending: Ending {
+    if choice.range.takes(notation, [notation.digits[0]] + ending.chars, false) {
+      choice.begins(grammar, chars)
+    }
+  } by {
+    number = [notation.digits[0]] + ending.chars
+    prove (head + number)[..head.size] == head
+    parts_begin_choice(grammar, choice, notation, chars, head, number, choice.frame.after)
+  }
+}
+
+proof fn choices_can_be_typed(grammar: Grammar, limits: Limits, choices: [Choice]) {
+  require are_choices_for(choices, grammar.frames, [limits])
+  claim (choices.size > 0) == can_be_typed(grammar, limits)
+
+  if choices.first() is some(choice) {
+    opening_begins_choice(grammar, choice, [])
+    prove every text: Ending {
+      every layout: Layout {
+        if choice.fits(grammar, text.chars, layout) {
+          is_within([limits], choice.frame.unit, value_in(text.chars, layout))
+        }
+      }
+    }
+  } else {
+    prove every text: Ending {
+      every layout: Layout {
+        if grammar.fits(text.chars, layout) {
+          not is_within([limits], layout.frame.unit, value_in(text.chars, layout))
+        }
+      }
+    }
+  }
+}
+
+proof fn some_choice_fits(rules: Rules, chars: [Char], layout: Layout) {
+  claim rules.fits(chars, layout)
+    == any choice in rules.choices { choice.fits(rules.grammar, chars, layout) }
+}
+
+proof fn choice_begins_field(rules: Rules, choice: Choice, chars: [Char]) {
+  require rules.choices.has(choice), choice.begins(rules.grammar, chars)
+  claim rules.begins(chars)
+
+  prove every ending: Ending {
+    every layout: Layout {
+      if choice.fits(rules.grammar, chars + ending.chars, layout) {
+        rules.fits(chars + ending.chars, layout)
+      }
+    }
+  } by {
+    some_choice_fits(rules, chars + ending.chars, layout)
+  }
+}
