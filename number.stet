@@ -20,6 +20,9 @@ pub NotADecimal is Shown {
 
 // Reads a number as programs write it in every region, such as -1234.50.
 pub fn Number.new(written: Str) -> Number fails NotADecimal {
+  claim never panics
+  claim if succeeds { result.is_written_as(written.bytes) }
+
   is_negative = written.starts_with("-")
   unsigned = if is_negative { written.trim_prefix("-") } else { written.trim_prefix("+") }
   (front, back) = unsigned.cut('.')
@@ -28,6 +31,15 @@ pub fn Number.new(written: Str) -> Number fails NotADecimal {
   whole = Digits.of(front) else fail NotADecimal { written }
   fraction = Digits.of(back else "") else fail NotADecimal { written }
   Number { is_negative, whole, fraction }
+}
+
+spec fn Number.is_written_as(self, written: [u8]) -> Bool {
+  unsigned = @whole.bytes + if @fraction.size > 0 { ".".bytes + @fraction.bytes } else { [] }
+  if @is_negative {
+    written == "-".bytes + unsigned
+  } else {
+    written == unsigned or written == "+".bytes + unsigned
+  }
 }
 
 // Writes the number for other programs to read, as in -1234.50.
