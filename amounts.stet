@@ -378,13 +378,6 @@ pub proof fn limits_only_refuse(
   claim (limited.classify(text) == :complete(amount))
     == (parser.classify(text) == :complete(amount)
       and limits.is_within(units, amount.unit, number.value_of(amount.number)))
-
-  if parser.classify(text) is :complete(unlimited) {
-    field.meaning_decides(limited.rules, text.char_list(), unlimited)
-    if limited.classify(text) is :complete(other) {
-      no_other_meaning(parser, text, unlimited, other)
-    }
-  }
 }
 
 // Nobody who is partway through an amount that a field takes is told that it's wrong.
@@ -425,10 +418,6 @@ pub proof fn counted_amount_is_within(
   if amount.number.to_units(places) is some(count) {
     if listed.least is some(least) and least.to_units(places) is some(fewest) {
       number.counts_keep_order(amount.number, count, least, fewest, places)
-    }
-
-    if listed.greatest is some(greatest) and greatest.to_units(places) is some(most) {
-      number.counts_keep_order(greatest, most, amount.number, count, places)
     }
   }
 }

@@ -5,9 +5,8 @@ import ./blanks {
 }
 import ./grammar {
   Amount, Ending, Frame, Grammar, Layout, Reading, affix_has_no_digit, affix_reach,
-  amount_begins_itself, beginning_opens, break_ends_amount, cell_goes_on, has_no_breaks,
-  layout_ignores_end, layouts_match, no_break_follows, parts_make_amount, prefix_is_unbroken,
-  rest_of, start_is_forced, visible_prefix,
+  amount_begins_itself, beginning_opens, cell_goes_on, has_no_breaks, layout_ignores_end,
+  layouts_match, parts_make_amount, rest_of, start_is_forced, visible_prefix,
 }
 import ./limits { Limits, LimitsError, breach, has_no_unit_twice, is_within }
 import ./magnitude { Magnitude }
@@ -75,7 +74,6 @@ pub fn Rules.new(grammar: Grammar, units: [Limits]) -> Rules {
   var choices = List<Choice>()
   for at, limits in units {
     invariant has_no_unit_twice(units[..at]) and (at == 0 or choices.size > 0)
-    invariant every done in units[..at] { can_be_typed(grammar, done) }
     invariant are_choices_for(choices, grammar.frames, units[..at])
 
     unit = limits.unit
@@ -85,7 +83,6 @@ pub fn Rules.new(grammar: Grammar, units: [Limits]) -> Rules {
     added = choices_for(grammar, limits)
     proof choices_can_be_typed(grammar, limits, added)
     if added.is_empty() { fail LimitsError.no_amount(unit) }
-    proof choices_add_up(grammar.frames, units, at, choices, added)
     choices.extend(added)
   }
 
@@ -122,7 +119,6 @@ pub fn Rules.read(self, chars: [Char]) -> Reading {
 
   stop = if reading is :stopped(at) { at } else { end }
   proof amount_begins_itself(@grammar, chars[..end])
-  proof prefix_is_unbroken(chars[..end], stop)
   reach = @reach(chars[..stop])
   proof cell_is_refused(self, chars, end, stop, reach)
   :stopped(reach)
@@ -147,6 +143,7 @@ fn Rules.reach(self, chars: [Char]) -> Size {
 
   var reach = start
   for done, notation in @grammar.notations {
+    // The text can still be finished at `reach`, and no notation so far gets further.
     invariant start <= reach <= chars.size and @begins(chars[..reach])
     invariant every i in 0..done { @is_stopped(chars, @grammar.notations[i], start, reach) }
 
@@ -170,7 +167,6 @@ fn Rules.reach_from(self, notation: Notation, chars: [Char], start: Size) -> Siz
   before = visible(chars[..start])
   needs_punctuation = @grammar.can_spare_mark(chars[..start], notation.mark)
   stop = start + number_reach(@ranges(before), notation, chars[start..], needs_punctuation)
-  prove @number_stops_at(chars, notation, start, stop)
 
   // This needn't be the text's longest number. If 1 000 is too large, "1 " is still an amount.
   size = notation.scan(chars[start..stop]).end
@@ -194,10 +190,6 @@ fn Rules.reach_from(self, notation: Notation, chars: [Char], start: Size) -> Siz
     }
   }
 
-  prove chars[end..][..reach - end] == chars[end..reach]
-    and chars[start..stop][..end - start] == chars[start..end]
-  prove any choice in @choices { @is_in_closing(chars, notation, choice, start, end, reach) }
-  proof closing_decides(self, chars, notation, start, stop, end, reach)
   max(stop, reach)
 }
 

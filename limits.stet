@@ -156,7 +156,6 @@ internal fn Limits.range(self, is_negative: Bool) -> Range? {
 
   // A minus turns the bounds around, so that the greatest is the nearer one to zero.
   (near, far) = if is_negative { (@greatest, @least) } else { (@least, @greatest) }
-  proof far_bound_rules_out(self, is_negative)
   if far is some(bound) and is_below_zero(bound) != is_negative { return none }
 
   var bottom = Magnitude.zero()

@@ -97,7 +97,6 @@ pub fn Magnitude.excess_digits(self, places: Size, units: Magnitude) -> Int {
   claim result >= 0 and @floor(places - result) <= units.floor(0)
   claim result == 0 or @floor(places - result + 1) > units.floor(0)
 
-  proof sizes_decide(self, places, units)
   if @compare_at(places, units) is not :greater { return 0 }
 
   excess = @point + places - units.point

@@ -68,7 +68,7 @@ pub spec fn Notation.all_digits(self, chars: [Char]) -> Bool {
 pub type Place = start | first_group(Int) | ungrouped | group(Int) | after_mark | fraction
 
 // Returns where one more character leads, or none if no number goes on that way.
-pub fn Notation.step(self, place: Place, c: Char) -> Place? {
+fn Notation.step(self, place: Place, c: Char) -> Place? {
   if @digits.has(c) {
     match place {
       // Whoever types 0,123 is using the comma as a decimal mark, and doesn't mean 123.
@@ -104,7 +104,7 @@ fn Notation.can_take_separator(self, place: Place) -> Bool {
   }
 }
 
-pub fn Notation.can_end(self, place: Place) -> Bool {
+fn Notation.can_end(self, place: Place) -> Bool {
   match place {
     :first_group(_) | :ungrouped | :fraction => true
     :group(count) => count == @last_group_size
@@ -170,7 +170,6 @@ pub fn Notation.advanced(
 
     c = chars[at]
     proof one_more_step(self, chars[..at], c)
-    prove chars[..at] + [c] == chars[..at + 1]
     prove if @begins_number(chars[..wanted]) { @begins_number(chars[..at + 1]) } by {
       prefix_begins(self, chars[..wanted], at + 1)
     }

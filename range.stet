@@ -1,10 +1,10 @@
 // The numbers that a field takes with one sign and one unit.
 
-import ./magnitude { Magnitude, are_digits, ceilings_agree, floor_grows, next_place, order_holds }
+import ./magnitude { Magnitude, are_digits, ceilings_agree, floor_grows, order_holds }
 import ./grammar { Ending }
 import ./notation {
-  Count, Notation, Place, Progress, digit_is_added, finished_place, number_prefix_begins,
-  one_more_step, place_is_known, prefix_begins, room_is_used, room_was_there, steps_accept_numbers,
+  Count, Notation, Place, Progress, digit_is_added, finished_place, one_more_step, place_is_known,
+  room_is_used, room_was_there, steps_accept_numbers,
 }
 import ./number { Value }
 
@@ -134,6 +134,8 @@ pub fn number_reach(
   while too_far - reach > 1 {
     invariant 0 <= reach < too_far <= chars.size + 1
       and notation.has_reached(progress, chars[..reach])
+
+    // Some range can be reached from `reach`, and none from `too_far`.
     invariant reach == 0
       or any range in ranges { range.begins(notation, chars[..reach], needs_punctuation) }
     invariant every range in ranges {

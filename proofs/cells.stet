@@ -14,12 +14,12 @@ proof fn number_has_no_breaks(notation: Notation, number: [Char]) {
   number_has_nothing_else(notation, number)
 }
 
-pub proof fn prefix_is_unbroken(chars: [Char], size: Int) {
+proof fn prefix_is_unbroken(chars: [Char], size: Int) {
   require is_unbroken(chars), 0 <= size <= chars.size
   claim is_unbroken(chars[..size])
 }
 
-pub proof fn no_break_follows(chars: [Char], from: Int, to: Int) {
+proof fn no_break_follows(chars: [Char], from: Int, to: Int) {
   require is_unbroken(chars), 0 < from <= to <= chars.size, not is_blank(chars[from - 1])
   claim has_no_breaks(chars[from..to])
 }
@@ -56,7 +56,7 @@ proof fn amount_ignores_end(grammar: Grammar, chars: [Char], end: Int) {
 }
 
 // A text that goes past a break can only be finished if it already is.
-pub proof fn break_ends_amount(grammar: Grammar, chars: [Char], end: Int, size: Int) {
+proof fn break_ends_amount(grammar: Grammar, chars: [Char], end: Int, size: Int) {
   require is_break_after_text(chars, end), end < size <= chars.size
   require grammar.begins_amount(chars[..size])
   claim grammar.is_amount(chars[..end]) and is_all_blank(chars[end..size])

@@ -32,18 +32,6 @@ spec fn Choice.begins(self, grammar: Grammar, chars: [Char]) -> Bool {
   }
 }
 
-proof fn choices_add_up(
-  frames: [Frame],
-  units: [Limits],
-  at: Int,
-  choices: [Choice],
-  added: [Choice],
-) {
-  require 0 <= at < units.size
-  require are_choices_for(choices, frames, units[..at]), are_choices_for(added, frames, [units[at]])
-  claim are_choices_for(choices + added, frames, units[..at + 1])
-}
-
 proof fn prefix_begins_choice(
   grammar: Grammar,
   choice: Choice,
@@ -76,9 +64,7 @@ proof fn parts_begin_choice(
 
   amount = head + number + tail
   layout = Layout { notation, frame: choice.frame, start: head.size, end: head.size + number.size }
-  prove (head + number)[..head.size] == head
   parts_make_amount(grammar, notation, choice.frame, head, number, tail)
-  prove amount[layout.start..layout.end] == number
   prefix_begins_choice(grammar, choice, chars, amount, layout)
 }
 
@@ -114,13 +100,6 @@ proof fn choices_can_be_typed(grammar: Grammar, limits: Limits, choices: [Choice
 
   if choices.first() is some(choice) {
     opening_begins_choice(grammar, choice, [])
-    prove every text: Ending {
-      every layout: Layout {
-        if choice.fits(grammar, text.chars, layout) {
-          is_within([limits], choice.frame.unit, value_in(text.chars, layout))
-        }
-      }
-    }
   } else {
     prove every text: Ending {
       every layout: Layout {
@@ -140,14 +119,4 @@ proof fn some_choice_fits(rules: Rules, chars: [Char], layout: Layout) {
 proof fn choice_begins_field(rules: Rules, choice: Choice, chars: [Char]) {
   require rules.choices.has(choice), choice.begins(rules.grammar, chars)
   claim rules.begins(chars)
-
-  prove every ending: Ending {
-    every layout: Layout {
-      if choice.fits(rules.grammar, chars + ending.chars, layout) {
-        rules.fits(chars + ending.chars, layout)
-      }
-    }
-  } by {
-    some_choice_fits(rules, chars + ending.chars, layout)
-  }
 }

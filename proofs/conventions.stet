@@ -25,7 +25,6 @@ proof fn each_set_has_no_repeats(sets: [[Char; 10]]) {
 
   if sets.last() is some(last) {
     rest = sets[..sets.size - 1]
-    joined_repeats(rest.flat_map(digits => digits[..]), last[..])
     each_set_has_no_repeats(rest)
   }
 }

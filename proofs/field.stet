@@ -79,12 +79,6 @@ proof fn value_is_typed(notation: Notation, chars: [Char], number: Number) {
   require notation.has_digits_of(number, chars)
   claim value_of(number).units == notation.units_in(chars)
     and value_of(number).places == notation.places_in(chars)
-
-  if chars.find(notation.mark) is some(at) {
-    prove chars == chars[..at] + chars[at..]
-    prove notation.digits_in(chars)
-      == notation.digits_in(chars[..at]) + notation.digits_in(chars[at..])
-  }
 }
 
 // A shorter number would leave a digit in the closing.
@@ -121,42 +115,11 @@ proof fn only_longest_can_close(
         number,
         rules.grammar.ends_with_spare_mark(chars[..start], notation.mark),
       )
-      prove rules.is_in_number(chars, notation, choice, start, end)
-      prove end <= stop and chars[start..stop][..end - start] == number
       if longest is some(size) and start + size > end {
-        number_ends_with_digit(notation, chars[start..stop][..size])
         prove grammar.has_no_digits(choice.frame, notation)
         affix_has_no_digit(notation, choice.frame.after, chars[end..k], start + size - 1 - end)
       }
     }
-  }
-}
-
-proof fn closing_decides(
-  rules: Rules,
-  chars: [Char],
-  notation: Notation,
-  start: Int,
-  stop: Int,
-  end: Int,
-  reach: Int,
-) {
-  require rules.number_stops_at(chars, notation, start, stop)
-  require any choice in rules.choices {
-    rules.is_in_closing(chars, notation, choice, start, end, reach)
-  }
-
-  require every choice in rules.choices {
-    every k in stop + 1..=chars.size {
-      every other in start + 1..=k {
-        if rules.is_in_closing(chars, notation, choice, start, other, k) { k <= reach }
-      }
-    }
-  }
-
-  claim rules.is_stopped(chars, notation, start, max(stop, reach))
-  claim any choice in rules.choices {
-    rules.goes_on(chars, notation, choice, start, max(stop, reach))
   }
 }
 
@@ -173,7 +136,6 @@ proof fn number_begins_choice(
   claim choice.begins(rules.grammar, chars[..size])
 
   head = chars[..start]
-  prefix_is_unbroken(chars, start)
   prove every ending: Ending {
     if choice.range.takes(
       notation,
@@ -211,10 +173,7 @@ proof fn closing_begins_choice(
   claim choice.begins(rules.grammar, chars[..size])
 
   tail = chars[end..size] + rest_of(choice.frame.after, chars[end..size])
-  prefix_is_unbroken(chars, start)
   number_ends_with_digit(notation, chars[start..end])
-  no_break_follows(chars, end, size)
-  prove (chars[..start] + chars[start..end])[..start] == chars[..start]
   parts_begin_choice(
     rules.grammar,
     choice,
@@ -274,14 +233,11 @@ proof fn choice_is_followed(
   number = amount[layout.start..layout.end]
   if size <= layout.start {
     visible_prefix(amount, size, layout.start)
-    prove size <= start
   } else {
     number_ends_with_digit(notation, number)
     number_begins_visibly(notation, number)
-    prove chars[..layout.start] == amount[..layout.start]
     start_is_forced(rules.grammar, chars, notation, layout.frame, layout.start, start)
     needs_punctuation = rules.grammar.ends_with_spare_mark(chars[..start], notation.mark)
-    prove choice.range.takes(notation, number, needs_punctuation)
     if size <= layout.end {
       prefix_of_taken(choice.range, notation, chars[start..size], number, needs_punctuation)
     } else {
@@ -289,7 +245,6 @@ proof fn choice_is_followed(
       visible_prefix(tail, size - layout.end, tail.size)
       prove chars[start..layout.end] == number
         and chars[layout.end..size] == tail[..size - layout.end]
-      prove rules.is_in_closing(chars, notation, choice, start, layout.end, size)
     }
   }
 }
@@ -347,9 +302,7 @@ proof fn opening_decides(rules: Rules, chars: [Char], opening: Int, start: Int) 
   if rules.choices.first_where(
     choice => without_blanks(chars[..opening]).is_prefix_of(choice.frame.before)
   ) is some(choice) {
-    prefix_is_unbroken(chars, opening)
     opening_begins_choice(rules.grammar, choice, chars[..opening])
-    choice_begins_field(rules, choice, chars[..opening])
   }
 }
 
@@ -372,10 +325,6 @@ pub proof fn prefix_begins_field(rules: Rules, chars: [Char], amount: [Char]) {
   prove chars + ending.chars == amount
 }
 
-proof fn field_is_narrower(rules: Rules, chars: [Char]) {
-  claim if rules.begins(chars) { rules.grammar.begins_amount(chars) }
-}
-
 proof fn value_is_the_amounts(
   grammar: Grammar,
   chars: [Char],
@@ -387,12 +336,11 @@ proof fn value_is_the_amounts(
   claim layout.frame.unit == amount.unit and value_in(chars, layout) == value_of(amount.number)
 
   layouts_match(grammar, chars, given, layout)
-  prove layout.notation.has_digits_of(amount.number, chars[layout.start..layout.end])
   value_is_typed(layout.notation, chars[layout.start..layout.end], amount.number)
 }
 
 // A text has one meaning, so the field takes it just if that's within the limits.
-pub proof fn meaning_decides(rules: Rules, chars: [Char], amount: Amount) {
+proof fn meaning_decides(rules: Rules, chars: [Char], amount: Amount) {
   require rules.grammar.can_mean(chars, amount)
   claim rules.takes(chars) == is_within(rules.units, amount.unit, value_of(amount.number))
 
@@ -426,9 +374,6 @@ proof fn field_ignores_end(rules: Rules, chars: [Char], end: Int) {
     rules.fits(chars, layout) == rules.fits(chars[..end], layout)
   } by {
     layout_ignores_end(rules.grammar, chars, end, layout)
-    if rules.grammar.fits(chars[..end], layout) {
-      prove chars[..end][layout.start..layout.end] == chars[layout.start..layout.end]
-    }
   }
 }
 
@@ -442,17 +387,11 @@ proof fn blanks_can_follow(rules: Rules, chars: [Char], end: Int, reading: Readi
     :stopped(reach) => not rules.takes(chars) and rules.stops_at(chars, reach)
   }
 
-  amount_begins_itself(rules.grammar, chars)
   amount_begins_itself(rules.grammar, chars[..end])
   size = if reading is :stopped(reach) { reach } else { chars.size }
-  prove end <= size
-  if size > end { break_ends_amount(rules.grammar, chars, end, size) }
-  prove chars[..size][..end] == chars[..end] and chars[..size][end..] == chars[end..size]
   field_ignores_end(rules, chars[..size], end)
   prefix_begins_field(rules, chars[..size], chars[..size])
-  prove every k in size + 1..=chars.size { not rules.begins(chars[..k]) } by {
-    field_is_narrower(rules, chars[..k])
-  }
+  prove every k in size + 1..=chars.size { not rules.begins(chars[..k]) }
 }
 
 proof fn break_ends_field(rules: Rules, chars: [Char], end: Int, size: Int) {
@@ -463,7 +402,6 @@ proof fn break_ends_field(rules: Rules, chars: [Char], end: Int, size: Int) {
     if rules.takes(chars[..size] + ending.chars) { rules.takes(chars[..end]) }
   } by {
     amount = chars[..size] + ending.chars
-    prove amount[..end] == chars[..end] and is_break_after_text(amount, end)
     field_ignores_end(rules, amount, end)
   }
 }
@@ -476,11 +414,7 @@ proof fn cell_is_refused(rules: Rules, chars: [Char], end: Int, stop: Int, reach
   require every k in stop + 1..=end { not rules.grammar.begins_amount(chars[..end][..k]) }
   claim not rules.takes(chars) and rules.stops_at(chars, reach)
 
-  prefix_begins_field(rules, chars, chars)
   prove every k in reach + 1..=chars.size { not rules.begins(chars[..k]) } by {
-    field_is_narrower(rules, chars[..k])
-    if k <= stop { prove chars[..stop][..k] == chars[..k] }
-    if k <= end { prove chars[..end][..k] == chars[..k] }
     if k > end and rules.begins(chars[..k]) { break_ends_field(rules, chars, end, k) }
   }
 }

@@ -339,7 +339,6 @@ pub proof fn beginning_opens(
   } by {
     if grammar.fits(chars + ending.chars, layout) {
       amount_is_followed(grammar, chars, start, chars + ending.chars, layout, chars.size)
-      prove are_compatible(notation, layout.notation)
     }
   }
 }

@@ -6,12 +6,6 @@ spec fn is_magnitude_of(magnitude: Magnitude, number: Number) -> Bool {
   magnitude.is_exactly(value_of(number).units, number.fraction.size)
 }
 
-proof fn zero_is_between(a: Value, b: Value) {
-  claim if a.signed() < 0 <= b.signed() { a.is_less_than(b) }
-  claim if a.signed() <= 0 < b.signed() { a.is_less_than(b) }
-  claim if a.signed() >= 0 >= b.signed() { not a.is_less_than(b) }
-}
-
 proof fn signs_set_order(number: Number, magnitude: Magnitude, value: Value) {
   require is_magnitude_of(magnitude, number)
 
@@ -27,22 +21,6 @@ proof fn signs_set_order(number: Number, magnitude: Magnitude, value: Value) {
   }
 
   order_is_by_value(magnitude, bound.units, bound.places, value.units, value.places)
-  zero_is_between(value, bound)
-  zero_is_between(bound, value)
-}
-
-proof fn far_bound_rules_out(limits: Limits, is_negative: Bool) {
-  spec far = if is_negative { limits.least } else { limits.greatest }
-
-  claim every value: Value {
-    if value.is_negative == is_negative
-        and far is some(bound)
-        and (value_of(bound).signed() < 0) != is_negative {
-      not limits.allows(value)
-    }
-  } by {
-    if far is some(bound) { zero_is_between(value_of(bound), value) }
-  }
 }
 
 // Whether these are the nearest to zero and the furthest from it that the limits allow with a sign.
@@ -71,8 +49,6 @@ proof fn bounds_are_the_same(limits: Limits, bottom: Magnitude, top: Magnitude?,
   far = if value.is_negative { limits.least } else { limits.greatest }
   only_zero_is_nothing(bottom, value.places)
   if near is some(bound) {
-    zero_is_between(value, value_of(bound))
-    zero_is_between(value_of(bound), value)
     if is_magnitude_of(bottom, bound) { signs_set_order(bound, bottom, value) }
   }
 

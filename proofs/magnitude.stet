@@ -49,26 +49,11 @@ proof fn head_is_at_most(a: [u8], b: [u8], count: Int) {
   if count > 0 { head_is_at_most(a, b, count - 1) }
 }
 
-proof fn heads_agree(a: [u8], b: [u8], count: Int) {
-  require every at in 0..count { digit_at(a, at) == digit_at(b, at) }
-  claim head(a, count) == head(b, count)
-
-  head_is_at_most(a, b, count)
-  head_is_at_most(b, a, count)
-}
-
 proof fn head_stays_less(a: [u8], b: [u8], count: Int, more: Int) {
   require 0 <= count <= more, head(a, count) < head(b, count)
   claim head(a, more) < head(b, more)
 
   if more > count { head_stays_less(a, b, count, more - 1) }
-}
-
-proof fn head_of_nothing(digits: [u8], count: Int) {
-  require digits.size == 0
-  claim head(digits, count) == 0
-
-  if count > 0 { head_of_nothing(digits, count - 1) }
 }
 
 proof fn head_is_value(digits: [u8], count: Int) {
@@ -92,7 +77,6 @@ proof fn zeros_add_nothing(digits: [u8], first: Int, kept: [u8]) {
 
   head_is_value(digits, digits.size)
   leading_zeros_add_nothing(digits, first, digits.size)
-  heads_agree(kept, digits[first..], digits.size - first)
 }
 
 proof fn longer_is_greater(a: [u8], count: Int, b: [u8], fewer: Int) {
@@ -110,7 +94,6 @@ proof fn sizes_decide(bound: Magnitude, places: Int, units: Magnitude) {
   claim if size > units.point { bound.floor(places) > units.floor(0) }
   claim if size == 0 { bound.floor(places) == 0 }
 
-  if bound.digits.size == 0 { head_of_nothing(bound.digits, bound.point + places) }
   if size < units.point {
     longer_is_greater(units.digits, units.point, bound.digits, size)
   }
@@ -134,7 +117,6 @@ proof fn earlier_is_less(a: [u8], b: [u8], count: Int, same: Int) {
   } else if a[same] == b[same] {
     earlier_is_less(a, b, count, same + 1)
   } else {
-    heads_agree(a, b, same)
     head_stays_less(a, b, same + 1, count)
   }
 }
@@ -151,7 +133,6 @@ proof fn digits_decide(digits: [u8], kept: [u8], other: [u8], count: Int) {
     head(digits, count) > head(other, count)
   }
 
-  heads_agree(digits, kept, count)
   if kept.less(other) { earlier_is_less(kept, other, count, 0) }
   if other.less(kept) { earlier_is_less(other, kept, count, 0) }
 }
@@ -168,27 +149,14 @@ proof fn nines_carry(digits: [u8], kept: Int, count: Int) {
       head(digits[..kept - 1] + [digits[kept - 1] + 1], count)
     }
 
-  if count > kept {
-    nines_carry(digits, kept, count - 1)
-  } else if kept > 0 {
-    heads_agree(digits, digits[..kept - 1] + [digits[kept - 1] + 1], kept - 1)
-  }
+  if count > kept { nines_carry(digits, kept, count - 1) }
 }
 
 pub proof fn only_zero_is_nothing(magnitude: Magnitude, places: Int) {
   claim (magnitude.ceiling(places) == 0) == (magnitude.digits.size == 0)
 
   count = magnitude.point + places
-  if magnitude.digits.size == 0 {
-    head_of_nothing(magnitude.digits, count)
-  } else if count > 0 {
-    longer_is_greater(magnitude.digits, count, [], 0)
-  }
-}
-
-pub proof fn next_place(magnitude: Magnitude, places: Int) {
-  claim 0 <= magnitude.floor(places + 1) - 10 * magnitude.floor(places) <= 9
-  claim 0 <= 10 * magnitude.ceiling(places) - magnitude.ceiling(places + 1) <= 9
+  if magnitude.digits.size > 0 and count > 0 { longer_is_greater(magnitude.digits, count, [], 0) }
 }
 
 pub proof fn floor_grows(magnitude: Magnitude, places: Int, more: Int) {
@@ -208,8 +176,6 @@ pub proof fn order_holds(a: Magnitude, b: Magnitude, places: Int, other: Int) {
 
   if other != places {
     order_holds(a, b, places, if other > places { other - 1 } else { other + 1 })
-    next_place(a, if other > places { other - 1 } else { other })
-    next_place(b, if other > places { other - 1 } else { other })
   }
 }
 
@@ -218,11 +184,7 @@ pub proof fn ceilings_agree(a: Magnitude, b: Magnitude, places: Int, fewer: Int)
   claim a.ceiling(fewer) == b.ceiling(fewer)
   decreases places - fewer
 
-  if fewer < places {
-    ceilings_agree(a, b, places, fewer + 1)
-    next_place(a, fewer)
-    next_place(b, fewer)
-  }
+  if fewer < places { ceilings_agree(a, b, places, fewer + 1) }
 }
 
 proof fn scaling_keeps_order(magnitude: Magnitude, units: Int, places: Int, more: Int) {
@@ -232,11 +194,7 @@ proof fn scaling_keeps_order(magnitude: Magnitude, units: Int, places: Int, more
   claim (magnitude.ceiling(places + more) > units * Int(10).power(more))
     == (magnitude.ceiling(places) > units)
 
-  if more > 0 {
-    scaling_keeps_order(magnitude, units, places, more - 1)
-    next_place(magnitude, places + more - 1)
-    prove units * Int(10).power(more) == 10 * (units * Int(10).power(more - 1))
-  }
+  if more > 0 { scaling_keeps_order(magnitude, units, places, more - 1) }
 }
 
 // Compares the fraction that a magnitude is with another, by multiplying each by the other's scale.

@@ -91,7 +91,7 @@ pub proof fn steps_accept_numbers(notation: Notation, chars: [Char]) {
   }
 }
 
-pub proof fn prefix_begins(notation: Notation, chars: [Char], size: Int) {
+proof fn prefix_begins(notation: Notation, chars: [Char], size: Int) {
   require 0 <= size <= chars.size, notation.begins_number(chars)
   claim notation.begins_number(chars[..size])
 

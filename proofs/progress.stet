@@ -45,8 +45,6 @@ pub proof fn place_is_known(notation: Notation, chars: [Char], place: Place) {
 
   if chars.last() is some(c) and notation.place_after(chars[..chars.size - 1]) is some(earlier) {
     place_is_known(notation, chars[..chars.size - 1], earlier)
-    prove chars[..chars.size - 1] + [c] == chars
-    place_is_added(notation, chars[..chars.size - 1], c)
   }
 }
 
@@ -55,10 +53,7 @@ proof fn place_is_added(notation: Notation, chars: [Char], c: Char) {
     == notation.places_in(chars)
       + if chars.has(notation.mark) and notation.digits.has(c) { 1 } else { 0 }
 
-  if chars.find(notation.mark) is some(at) {
-    prove (chars + [c]).find(notation.mark) == at
-    prove (chars + [c])[at..] == chars[at..] + [c]
-  }
+  if chars.find(notation.mark) is some(at) { prove (chars + [c])[at..] == chars[at..] + [c] }
 }
 
 pub proof fn digit_is_added(notation: Notation, chars: [Char], c: Char) {
@@ -68,8 +63,6 @@ pub proof fn digit_is_added(notation: Notation, chars: [Char], c: Char) {
     } else {
       notation.units_in(chars)
     }
-
-  prove notation.digits_in(chars + [c]) == notation.digits_in(chars) + notation.digits_in([c])
 }
 
 pub proof fn one_more_step(notation: Notation, chars: [Char], c: Char) {
@@ -85,11 +78,8 @@ pub proof fn one_more_step(notation: Notation, chars: [Char], c: Char) {
         == notation.places_in(chars) + if next is :fraction { 1 } else { 0 }
   }
 
-  prove (chars + [c])[..chars.size] == chars
-
   place_is_added(notation, chars, c)
   if notation.place_after(chars) is some(place) { place_is_known(notation, chars, place) }
-  if notation.place_after(chars + [c]) is some(next) { place_is_known(notation, chars + [c], next) }
 }
 
 // One character earlier, the whole part had room for that character too.

@@ -93,8 +93,6 @@ proof fn fewer_fall_short(bottom: Magnitude, units: Int, places: Int, wanted: In
   require wanted == 0 or bottom.floor(places - wanted + 1) > units
   claim every more: Count {
     if 0 <= more.digits < wanted { bottom.floor(places - more.digits) > units }
-  } by {
-    floor_grows(bottom, places - wanted + 1, places - more.digits)
   }
 }
 
@@ -124,17 +122,7 @@ proof fn fewest_decide(
     == (range.top is none or (range.top is some(top) and units <= top.floor(places - fewest)))
 
   floor_grows(range.bottom, places - fewest, places - wanted)
-  if range.surrounds(units, places - fewest) {
-    prove range.is_ahead_by(
-      notation,
-      place,
-      units,
-      places,
-      needs_punctuation,
-      Count { digits: fewest }.digits,
-    )
-    found_ahead(range, notation, place, units, places, needs_punctuation, Count { digits: fewest })
-  } else if range.top is some(top) {
+  if not range.surrounds(units, places - fewest) and range.top is some(top) {
     prove every more: Count {
       not range.is_ahead_by(notation, place, units, places, needs_punctuation, more.digits)
     } by {
@@ -143,25 +131,9 @@ proof fn fewest_decide(
   }
 }
 
-proof fn found_ahead(
-  range: Range,
-  notation: Notation,
-  place: Place,
-  units: Int,
-  places: Int,
-  needs_punctuation: Bool,
-  more: Count,
-) {
-  require range.is_ahead_by(notation, place, units, places, needs_punctuation, more.digits)
-  claim range.is_ahead(notation, place, units, places, needs_punctuation)
-}
-
 proof fn digit_can_go(range: Range, units: Int, digit: Int, places: Int) {
   require 0 <= digit <= 9, range.surrounds(10 * units + digit, places + 1)
   claim range.surrounds(units, places)
-
-  next_place(range.bottom, places)
-  if range.top is some(top) { next_place(top, places) }
 }
 
 // Returns the least digit that keeps the number from falling below the bottom.
@@ -175,9 +147,7 @@ proof fn digit_can_come(range: Range, units: Int, places: Int) {
   spec digit = range.next_digit(units, places)
   claim 0 <= digit <= 9 and range.surrounds(10 * units + digit, places + 1)
 
-  next_place(range.bottom, places)
   if range.top is some(top) {
-    next_place(top, places)
     order_holds(range.bottom, top, range.bottom.places(), places + 1)
   }
 }
@@ -201,9 +171,6 @@ proof fn step_back(
     if is_whole_digit { more + 1 } else { more },
   )
 
-  prefix_begins(notation, chars + [c], chars.size)
-  prove (chars + [c])[..chars.size] == chars
-  one_more_step(notation, chars, c)
   digit_is_added(notation, chars, c)
   if notation.place_after(chars) is some(place)
       and notation.place_after(chars + [c]) is some(next) {
@@ -236,7 +203,6 @@ proof fn prefix_follows(
   if size < chars.size {
     rest = chars[..chars.size - 1]
     c = chars[chars.size - 1]
-    prove rest + [c] == chars
     step_back(range, notation, rest, c, needs_punctuation, more)
     is_whole_digit = notation.digits.has(c) and notation.place_after(chars) is not some(:fraction)
     prefix_follows(
@@ -246,16 +212,6 @@ proof fn prefix_follows(
       size,
       needs_punctuation,
       if is_whole_digit { more + 1 } else { more },
-    )
-  } else if notation.place_after(chars) is some(place) {
-    found_ahead(
-      range,
-      notation,
-      place,
-      notation.units_in(chars),
-      notation.places_in(chars),
-      needs_punctuation,
-      Count { digits: more },
     )
   }
 }
@@ -269,17 +225,6 @@ spec fn Range.follows(self, notation: Notation, chars: [Char], needs_punctuation
       notation.places_in(chars),
       needs_punctuation,
     )
-}
-
-proof fn number_follows(range: Range, notation: Notation, chars: [Char], needs_punctuation: Bool) {
-  require range.takes(notation, chars, needs_punctuation)
-  claim range.follows_by(notation, chars, needs_punctuation, 0)
-
-  steps_accept_numbers(notation, chars)
-  if notation.place_after(chars) is some(place) {
-    place_is_known(notation, chars, place)
-    finished_place(notation, place, needs_punctuation and not range.allows_places(1))
-  }
 }
 
 pub proof fn prefix_of_taken(
@@ -398,7 +343,6 @@ proof fn range_is_reached(
     shorter_begins(range, notation, chars, chars + [c], needs_punctuation)
   } else if notation.place_after(chars) is some(place) {
     place_is_known(notation, chars, place)
-    finished_place(notation, place, needs_punctuation and not range.allows_places(1))
     steps_accept_numbers(notation, chars)
     prefix_of_taken(range, notation, chars, chars, needs_punctuation)
   }
@@ -442,9 +386,7 @@ proof fn following_is_beginning(
       range.follows(notation, chars, needs_punctuation)
     }
   } by {
-    number_follows(range, notation, chars + ending.chars, needs_punctuation)
     prefix_follows(range, notation, chars + ending.chars, chars.size, needs_punctuation, 0)
-    prove (chars + ending.chars)[..chars.size] == chars
   }
 }
 
@@ -469,8 +411,6 @@ proof fn progress_decides(
         range.begins(notation, chars[..size], needs_punctuation)
       }
     }
-  } by {
-    shorter_begins(range, notation, chars[..size], chars[..k], needs_punctuation)
   }
 }
 
@@ -479,7 +419,6 @@ pub proof fn zero_begins(range: Range, notation: Notation) {
   claim range.begins(notation, [notation.digits[0]], false)
 
   zero = notation.digits[0]
-  one_more_step(notation, [], zero)
   digit_is_added(notation, [], zero)
   followed_by_begins(range, notation, [zero], false, max(0, range.bottom.point))
 }
