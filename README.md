@@ -1,5 +1,5 @@
 # amounts
-Reads numbers, percentages and money under regional conventions that you describe. It returns an exact decimal with its currency or percent sign. While someone is still typing, it says whether the text is complete, still possible or already wrong, and which character first went wrong.
+Reads numbers, percentages and money under regional conventions that you describe. It returns an exact decimal with its currency or percent sign. While someone is still typing, it says whether the text is complete, still possible or already wrong, and which character first went wrong. A field can also have limits: its units, their decimal places, and their least and greatest values.
 
 Add it with `stet add PATH/TO/THIS/FOLDER forms/amounts`.
 
@@ -34,7 +34,7 @@ fn main() {
 }
 ```
 
-demo/main.stet shows the verdict at each keystroke, in an American form and a German one. Build it with `stet build demo/main.stet -o tmp/demo`, and run `tmp/demo '1.234,50 €'`.
+demo/main.stet shows the verdict at each keystroke, in an American form, a German one and a payment field with limits. Build it with `stet build demo/main.stet -o tmp/demo`, and run `tmp/demo '1.234,50 €'`.
 
 ## Conventions
 `Parser(conventions)` fails with a `ConventionsError` if they're malformed or would give some text two signs or two units, as when "$" is both USD and CAD. Make a parser once, and keep it.
@@ -62,11 +62,53 @@ Each set of digits runs from zero to nine. It's refused if one of Unicode's deci
 - A tab, CR or LF is skipped before or after the whole amount, but can't stand anywhere inside it, even within a symbol. So two pasted cells are never joined. After an unfinished amount the break is the mistake, as in `-` TAB `5`. After a complete one the text stays complete, and the next character that isn't a blank is the mistake, as in `5` TAB `%`.
 
 ## Results
-An `Amount` has a `unit` and a `number`. The unit is `:plain`, `:percent` or `:currency(code)`. A symbol is always optional, so check the unit. 12.5% has the number 12.5.
+An `Amount` has a `unit` and a `number`. The unit is `:plain`, `:percent` or `:currency(code)`. For a `Parser`, a symbol is always optional, so check the unit, or use a `Field`. 12.5% has the number 12.5.
 
 A `Number` has `is_negative`, and its `whole` and `fraction` as ASCII digits of any length. They're just as they were typed, so 1.5 and 1.50 aren't equal. It prints as `-1234.50`. `to<D>()` converts it to a Decimal type, and `to_units(2)` to a count of cents. Both return none rather than round or overflow.
 
 A `Mistake` has the `character`, its `index` in Unicode code points, and its `offset` in bytes. Both count from 0.
+
+## Limits
+A `Field` is a parser and a list of the units that it takes. It has the same `classify` and `parse`.
+
+```stet
+import forms/amounts { Conventions, Currency, Field, Grouping, Limits, Number, Parser }
+
+fn main() {
+  american = Parser(Conventions {
+    decimal_mark: '.',
+    grouping: Grouping { separators: [','] },
+    currencies: [Currency { symbol: "$", code: "USD", side: :before }],
+  })
+
+  plain = Limits { unit: :plain, most_places: 2, least: Number("10"), greatest: Number("5000") }
+  payment = Field(american, [plain, Limits { ..plain, unit: :currency("USD") }])
+
+  Console.print("{payment.classify("5") is :possible}")        // true, as it could become 50
+  Console.print("{payment.classify("$12.500") is :wrong(_)}")  // true, at the last 0
+
+  amount = payment.parse("5") catch e {
+    Console.print("{e}")  // the amount has to be at least 10
+    return
+  }
+
+  Console.print("{amount.number}")
+}
+```
+
+| In `Limits` | Default | Meaning |
+|-|-|-|
+| `unit` | You have to give one | `:plain`, `:percent` or `:currency(code)`. If plain isn't listed, a symbol is required |
+| `most_places` | Any | They're counted as typed, so 12.500 has three. With 0, there's no decimal mark |
+| `least`, `greatest` | None | Both are included, and they're compared by value. For percent, 12.5% is 12.5 |
+
+- `Number("-1234.50")` makes a bound of any length. It's written with a point and no separators in every region, and anything else fails with `NotADecimal`.
+- Negative zero counts as zero. But where the least is zero or more, any amount with a negative sign is below it.
+- `Field(parser, limits)` fails with a `LimitsError` if no unit is listed, if one is listed twice, or if one has no symbol in the conventions or no amount that can be typed within its limits. Make a field once, and keep it.
+- A text is complete if the conventions read it as an amount that's within its unit's limits. Nothing is rounded or moved to a bound, and limits never choose between two readings.
+- It's possible if more digits, a sign or a symbol could still make it complete. Otherwise it's wrong, at the first character that rules that out.
+
+`parse` fails with a `FieldError`. If the conventions read the text as an amount, that's `:outside(breach)`, with the first of these that applies: `:unit_not_taken(unit)`, `:too_many_places(most)`, `:below_least(least)` or `:above_greatest(greatest)`. Otherwise it's `:incomplete` or `:wrong(mistake)`, as the field's verdict says. The words are English and print a bound with a point, so for another region, write your own from what the breach holds.
 
 ## What's proved
 For any conventions:
@@ -89,7 +131,16 @@ For any complete text, in claims that don't mention those definitions:
 - It's all in one cell and on one line: any tab, CR or LF has only blanks before it, or only blanks after it.
 - It's still the same amount without its direction marks, which can't be seen.
 
+For any field and any text:
+- It's complete exactly when the conventions alone read an amount that's within its unit's limits, and it gives that same amount. `Limits.allows` is the definition, in exact arithmetic.
+- Counted by `to_units`, that amount is never less than the least or more than the greatest, counted the same way.
+- No prefix of an amount that the field takes is called wrong, and a text that's called possible really can be finished within the limits.
+- A mistake is the first wrong character. What's before it can be finished within the limits, and nothing typed after it can help.
+- `parse` names the first limit that an amount breaks, and otherwise agrees with `classify`. Neither panics.
+- `Field(parser, limits)` succeeds exactly when there's a unit, none is listed twice, and each has some text that's within its limits. It never panics.
+
 For any `Number`:
+- One that's made by `Number(text)` has just the sign and the digits of that text.
 - It prints as its sign and all of its digits, with a 0 in place of an empty whole part.
 - `to_units` gives its exact value, and returns none only if that would need rounding or doesn't fit. So does `to`, which is proved here for 0, 2, 3 and 18 places. Neither panics.
 
@@ -98,4 +149,4 @@ Where the proofs stop:
 - A mark that's joined to the end of a listed symbol is part of that symbol, unless the text has another reading. If you list "$." but not "$", then `$.500` is 500.
 - They assume Stet's own libraries, and that memory doesn't run out.
 
-These are only tested: the defaults in the table above, which `ConventionsError` a refusal gives, the words of each error, and that no blank is a character that can be seen. The tests also read generated amounts back, compare conversions with the `decimal` library, and compare the parser with a plain model under one small set of conventions, on every text of up to seven keys as far as its first mistake.
+These are only tested: the defaults in the tables above, which `ConventionsError` or `LimitsError` a refusal gives, which texts `Number(text)` accepts, the words of each error, and that no blank is a character that can be seen. The tests also read generated amounts back, compare conversions with the `decimal` library, and compare the parser with a plain model under one small set of conventions, on every text of up to seven keys as far as its first mistake. Fields are compared with a plain model too, on short texts and near generated bounds, and a script runs them on texts and bounds of several megabytes.
