@@ -15,10 +15,12 @@ None.
 9. A field never gives me an amount outside its limits, or one that differs from what the conventions alone read.
 10. While I'm typing an amount that the field takes, I'm never told that it's wrong. If I'm told to keep typing, or that a character is wrong, what I have up to there can still be finished within the limits.
 11. A caller who gives no limits gets the answers of the conventions alone, and pays nothing for limits.
+12. A dash for no cents adds no digit and takes none away. My amount has just the digits that I typed.
+13. A caller who lists no dashes needs no change, and gets the answers that there were before dashes. So `ConventionsError` has no case just for dashes, which would break a caller's `match`.
 
 ## Other rules
-- The blanks are six spaces (U+0020, U+00A0, U+2007, U+2009, U+202F and U+3000), the tab, CR and LF, and three direction marks (U+061C, U+200E and U+200F). Nothing else is skipped, so a dash that isn't a listed sign is wrong.
-- Symbols and signs are matched exactly, so "usd" isn't "USD" unless both are listed.
+- The blanks are six spaces (U+0020, U+00A0, U+2007, U+2009, U+202F and U+3000), the tab, CR and LF, and three direction marks (U+061C, U+200E and U+200F). Nothing else is skipped, so a dash that isn't listed, as a sign or for no cents, is wrong.
+- Symbols, signs and dashes are matched exactly, so "usd" isn't "USD" unless both are listed.
 - Any blank in a symbol that the caller lists is left out of it, so "F CFA" and "FCFA" are the same symbol. Spaces and direction marks are skipped inside a typed one too. But if a symbol ends with the decimal mark or a separator, and that's typed after a blank, the number can't follow it directly: "Rs . 5" is an amount, and "Rs .5" isn't. A direction mark after the point doesn't count as a gap.
 - A space before or after a number is a blank and not a misplaced separator, even where spaces separate groups. So "12 " is complete.
 - A number can start with its decimal mark only at the start of the text or after one of `( + - − $ £ €`, and only if no listed symbol or sign could begin with that mark there.
@@ -30,3 +32,7 @@ None.
 - A least of -0 is a least of zero, so it refuses a minus too.
 - A bound can have more decimal places than its unit takes. With 2 places and a least of 0.001, the smallest amount is 0.01, and a failure still names 0.001.
 - Limits with a negative number of places are refused, since no amount can be typed within them.
+- A dash for no cents touches the decimal mark, which touches the whole part. Not even a direction mark can come between them, or inside the dash.
+- The dash right after the mark is never a minus. Where "-" is both the dash and a minus after the number, "5,-" is 5 and "5,--" is -5.
+- By rule 6, conventions are refused as ambiguous if a dash would give some text two meanings. That's so for the dashes "-" and "--" with a minus "-" after the number, and for the dash "-" with a currency symbol ",-". Two readings that give the same amount are no reason to refuse.
+- A dash settles a mark that could be the symbol's, as a fraction does. With "$" and "$." both listed, "$.500.-" is 500.
