@@ -24,6 +24,7 @@ pub data Conventions {
   plus_signs: List<Text> = ["+"],  // These go before the number.
   currencies: List<Currency> = [],
   percent_signs: List<PercentSign> = [],
+  dashes: List<Text> = [],  // Each can stand in place of the fraction, as in 5,- for 5.
 }
 
 pub type Negative = before(Text) | after(Text) | parentheses
@@ -74,6 +75,7 @@ internal fn Conventions.grammar(self) -> Grammar {
 
   notations = @notations()
   frames = distinct_frames(@frames(), notations[0].digits[1])
+  _ = @marked_dashes()
   proof parts_fit_together(self, notations, frames)
   Grammar(notations, frames)
 }
@@ -284,6 +286,24 @@ fn Conventions.affix(self, symbol: Str) -> List<Char> {
   is_punctuation = chars.all(c => c == @decimal_mark or (@grouping?.separators.has(c) else false))
   if has_digit or is_punctuation { fail ConventionsError.bad_symbol(symbol) }
   chars
+}
+
+// Returns each dash with the decimal mark in front, as it's typed after a whole part.
+fn Conventions.marked_dashes(self) -> List<List<Char>> { @dashes.map(dash => @marked_dash(dash)) }
+
+fn Conventions.marked_dash(self, dash: Str) -> List<Char> {
+  chars = dash.char_list()
+  if chars.is_empty() { fail ConventionsError.bad_symbol(dash) }
+  if chars.first_where(is_blank) is some(c) { fail ConventionsError.blank(c) }
+  if chars.first_where(c => @has_role(c)) is some(c) { fail ConventionsError.used_twice(c) }
+  [@decimal_mark] + chars
+}
+
+// Whether `c` is a digit, the decimal mark or a separator.
+fn Conventions.has_role(self, c: Char) -> Bool {
+  @digits.any(digits => digits.char_list().has(c))
+    or c == @decimal_mark
+    or (@grouping?.separators.has(c) else false)
 }
 
 // Drops repeats, and fails if two frames look alike but differ in meaning. `digit` is for its

@@ -11,6 +11,7 @@ test "the defaults are the ones in the README" {
     plus_signs: ["+"],
     currencies: [],
     percent_signs: [],
+    dashes: [],
   }
 
   expect Grouping { separators: [','] } == Grouping { separators: [','], size: 3, last_size: none }

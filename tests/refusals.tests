@@ -28,3 +28,23 @@ test "a refusal names the symbol that's at fault, or shows a text with two meani
   expect refusal(Conventions { decimal_mark: '.', digits: ["٠١٢٣٤٥٦٧٨٩"], currencies })
     == `"١$" would have two meanings`
 }
+
+fn with_dash(dash: Str) -> Conventions {
+  Conventions {
+    decimal_mark: ',',
+    grouping: Grouping { separators: ['.', '’'] },
+    digits: ["0123456789", "٠١٢٣٤٥٦٧٨٩"],
+    dashes: ["–", dash],
+  }
+}
+
+test "a dash can't be empty, or hold a blank, a digit, the mark or a separator" {
+  expect refusal(with_dash("")) == `"" is blank, or could be taken for part of a number`
+  expect refusal(with_dash("- -")) == "the blank character U+0020 can't be used in a number"
+  expect refusal(with_dash("-\u{200e}")) == "the blank character U+200E can't be used in a number"
+  expect refusal(with_dash("00")) == `"0" has two meanings in a number`
+  expect refusal(with_dash("-٠")) == `"٠" has two meanings in a number`
+  expect refusal(with_dash(",-")) == `"," has two meanings in a number`
+  expect refusal(with_dash("-’")) == `"’" has two meanings in a number`
+  expect refusal(with_dash(each("-", "--", "–", "="))) == "accepted"
+}
