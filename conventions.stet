@@ -3,8 +3,8 @@
 import unicode
 import ./blanks { is_blank, is_space, spaces, visible, without_blanks, without_direction_marks }
 import ./grammar {
-  Amount, Frame, Grammar, Layout, Unit, are_compatible, has_no_digits, has_no_lookalikes,
-  layout_is_shown,
+  Amount, Frame, Grammar, Layout, Unit, are_compatible, can_precede_mark, has_no_digits,
+  has_no_lookalikes, layout_is_shown,
 }
 import ./notation {
   GroupSize, Notation, number_begins_visibly, number_ends_with_digit, number_has_nothing_else,
@@ -75,7 +75,9 @@ internal fn Conventions.grammar(self) -> Grammar {
 
   notations = @notations()
   frames = distinct_frames(@frames(), notations[0].digits[1])
-  _ = @marked_dashes()
+  dashes = @marked_dashes()
+  check_dashed_frames(frames, dashes, notations[0].digits[1])
+  check_shared_marks(frames, dashes, notations[0].digits[1])
   proof parts_fit_together(self, notations, frames)
   Grammar(notations, frames)
 }
@@ -320,11 +322,41 @@ fn distinct_frames(frames: [Frame], digit: Char) -> List<Frame> {
     invariant every look, kept in by_look { look == (kept.before, kept.after) }
 
     if by_look.get_or_insert((frame.before, frame.after), frame) != frame {
-      var example = ""
-      for c in frame.before + [digit] + frame.after { example.push_char(c) }
-      fail ConventionsError.ambiguous(example)
+      fail ConventionsError.ambiguous(example(frame, digit))
     }
   }
 
   by_look.values()
+}
+
+// Fails if a dash leaves the sign or the unit in doubt. With a minus after the number, 5,-- could
+// have one long dash, or a short one and then the minus.
+fn check_dashed_frames(frames: [Frame], dashes: [List<Char>], digit: Char) {
+  if dashes.is_empty() { return }
+
+  dashed =
+    dashes.flat_map(dash => frames.map(frame => Frame { ..frame, after: dash + frame.after }))
+  _ = distinct_frames(frames + dashed, digit)
+}
+
+// Fails if a text such as $.5.-x could be 5 with a dash, between "$." and "x", but could also be
+// .5, between "$" and ".-x".
+fn check_shared_marks(frames: [Frame], dashes: [List<Char>], digit: Char) {
+  for dash in dashes {
+    for frame in frames {
+      after = frame.after.strip_prefix(dash) else continue
+      if frame.before.last() is some(last) and not can_precede_mark(last) { continue }
+
+      before = frame.before + dash.first_items(1)
+      if frames.any(other => other.before == before and other.after == after) {
+        fail ConventionsError.ambiguous(example(Frame { ..frame, before }, digit))
+      }
+    }
+  }
+}
+
+fn example(frame: Frame, digit: Char) -> Text {
+  var text = ""
+  for c in frame.before + [digit] + frame.after { text.push_char(c) }
+  text
 }

@@ -289,7 +289,7 @@ pub fn Grammar.can_spare_mark(self, opening: [Char], mark: Char) -> Bool {
 
 // Whether a number that follows `c` can start with its decimal mark, as in $.50. After other
 // symbols a point may end an abbreviation, and Rs.500 is five hundred rupees, not half of one.
-fn can_precede_mark(c: Char) -> Bool {
+pub fn can_precede_mark(c: Char) -> Bool {
   claim result == is_never_abbreviated(c)
 
   c is '(' | '+' | '-' | '−' | '$' | '£' | '€'

@@ -48,3 +48,34 @@ test "a dash can't be empty, or hold a blank, a digit, the mark or a separator" 
   expect refusal(with_dash("-’")) == `"’" has two meanings in a number`
   expect refusal(with_dash(each("-", "--", "–", "="))) == "accepted"
 }
+
+test "a dash can't leave the sign or the unit in doubt" {
+  trailing = Conventions { decimal_mark: ',', negatives: [:after("-")] }
+  expect refusal(Conventions { ..trailing, dashes: ["-", "--"] })
+    == `"1,--" would have two meanings`
+  expect refusal(Conventions { ..trailing, dashes: [each("-", "--"), "–"] }) == "accepted"
+
+  kroner = Conventions { decimal_mark: ',', currencies: [Currency { symbol: ",-", code: "NOK" }] }
+  expect refusal(kroner) == "accepted"
+  expect refusal(Conventions { ..kroner, dashes: ["-"] }) == `"1,-" would have two meanings`
+}
+
+test "a dash can look like part of a symbol, if the amount is the same either way" {
+  currencies = ["kr", ",-kr"].map(symbol => Currency { symbol, code: "NOK", side: :after })
+  expect refusal(Conventions { decimal_mark: ',', currencies, dashes: ["-"] }) == "accepted"
+}
+
+test "a dash can't leave it in doubt which mark is the number's" {
+  dollars = Conventions {
+    decimal_mark: '.',
+    negatives: [:after("x"), :after(".-x")],
+    currencies: ["$", "$."].map(symbol => Currency { symbol, code: "USD", side: :before }),
+  }
+
+  expect refusal(dollars) == "accepted"
+  expect refusal(Conventions { ..dollars, dashes: ["-"] }) == `"$.1.-x" would have two meanings`
+
+  // A number never starts with its mark after "Rs", so there's no doubt.
+  currencies = ["Rs", "Rs."].map(symbol => Currency { symbol, code: "INR", side: :before })
+  expect refusal(Conventions { ..dollars, currencies, dashes: ["-"] }) == "accepted"
+}
