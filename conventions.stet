@@ -79,7 +79,7 @@ internal fn Conventions.grammar(self) -> Grammar {
   check_dashed_frames(frames, dashes, notations[0].digits[1])
   check_shared_marks(frames, dashes, notations[0].digits[1])
   proof parts_fit_together(self, notations, frames)
-  Grammar(notations, frames)
+  Grammar(notations, frames, dashes)
 }
 
 // Returns each combination of a set of digits and a separator.

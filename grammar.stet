@@ -25,8 +25,13 @@ pub data Amount { number: Number, unit: Unit }
 pub data Frame { before: List<Char>, after: List<Char>, is_negative: Bool, unit: Unit = :plain }
   where before.all(c => not is_blank(c)) and after.all(c => not is_blank(c))
 
-// An amount is a number in any of the notations, inside any of the frames.
-pub type Grammar { pub readonly notations: List<Notation>, pub readonly frames: List<Frame> }
+// An amount is a number in any of the notations, inside any of the frames. If the number is just a
+// whole part, any of the dashes can come right after it.
+pub type Grammar {
+  pub readonly notations: List<Notation>,
+  pub readonly frames: List<Frame>,
+  pub readonly dashes: List<List<Char>>,  // Each has the decimal mark in front, as in ",-".
+}
   where notations.size > 0 and frames.size > 0,
     every a in notations {
       every b in notations { are_compatible(a, b) }
@@ -53,10 +58,14 @@ pub spec fn has_no_lookalikes(frames: [Frame]) -> Bool {
   }
 }
 
-pub inline fn Grammar.new(take notations: List<Notation>, take frames: List<Frame>) -> Grammar {
+pub inline fn Grammar.new(
+  take notations: List<Notation>,
+  take frames: List<Frame>,
+  take dashes: List<List<Char>>,
+) -> Grammar {
   proved require has_no_lookalikes(frames)
 
-  Grammar { notations, frames }
+  Grammar { notations, frames, dashes }
 }
 
 // One way to take a text apart, in which its number is from `start` to `end`.
@@ -248,17 +257,15 @@ fn Grammar.read_from(self, notation: Notation, chars: [Char], start: Size) -> Re
   proof scan_can_finish(self, chars, notation, start, start + scan.reach)
   end = start + (scan.end else return :stopped(start + scan.reach))
 
-  // If "$" and "$." are both listed, "$.500" is both 0.500 and 500. A separator or a second mark
-  // would settle it.
-  if @can_spare_mark(chars[..start], notation.mark)
-      and chars[start..end].all(c => notation.digits.has(c)) {
+  dashes = @dashes_after(chars[..start], notation, chars[start..end])
+  if dashes.is_empty() {
     proof digits_are_stopped(self, chars, notation, start, end, start + scan.reach)
     return :stopped(start + scan.reach)
   }
 
-  reach = end + affix_reach(closings, chars[end..])
+  reach = end + closing_reach(dashes, closings, chars[end..])
   proof closing_can_finish(self, chars, notation, start, end, reach)
-  if reach == chars.size and @frame(before, visible(chars[end..])) is some(frame) {
+  if reach == chars.size and @frame(before, dashes, chars[end..]) is some(frame) {
     prove @fits(chars, Layout { notation, frame, start, end })
     number = notation.value(chars[start..end], frame.is_negative)
     return :complete(Amount { number, unit: frame.unit })
@@ -268,6 +275,23 @@ fn Grammar.read_from(self, notation: Notation, chars: [Char], start: Size) -> Re
 
   // Either may get further. After "1 ", the space could be a separator or come before a symbol.
   :stopped(max(start + scan.reach, reach))
+}
+
+// Returns the dashes that can come right after the number. An empty one means that it needs none.
+pub fn Grammar.dashes_after(
+  self,
+  opening: [Char],
+  notation: Notation,
+  number: [Char],
+) -> List<List<Char>> {
+  var dashes = List<List<Char>>()
+  if not @dashes.is_empty() and not number.has(notation.mark) { dashes.extend(@dashes) }
+
+  // If "$" and "$." are both listed, "$.500" is both 0.500 and 500. A separator or a second mark
+  // would settle it.
+  is_in_doubt = @can_spare_mark(opening, notation.mark) and number.all(c => notation.digits.has(c))
+  if not is_in_doubt { dashes.push([]) }
+  dashes
 }
 
 // Whether `c` is the decimal mark, or a separator that can be seen.
@@ -308,8 +332,30 @@ fn Grammar.closings(self, before: [Char]) -> List<[Char]> {
   @frames.filter_map(frame => if frame.before == before { frame.after[..] } else { none })
 }
 
-fn Grammar.frame(self, before: [Char], after: [Char]) -> read Frame? {
-  @frames.first_where(frame => frame.before == before and frame.after == after)
+// Finds a frame that opens with `before`, if `tail` is one of the dashes and then its closing.
+fn Grammar.frame(self, before: [Char], dashes: [List<Char>], tail: [Char]) -> read Frame? {
+  for dash in dashes {
+    after = visible(tail.strip_prefix(dash) else continue)
+    if @frames.first_where(frame => frame.before == before and frame.after == after)
+        is some(frame) {
+      return frame
+    }
+  }
+
+  none
+}
+
+// Returns how many characters are the beginning of some dash and then some closing. Each dash is
+// tried, since the rest of a longer one could be the start of a closing instead.
+pub fn closing_reach(dashes: [List<Char>], closings: [[Char]], tail: [Char]) -> Size {
+  var reach = 0
+  for dash in dashes {
+    matched = tail.common_prefix(dash).size
+    closed = if matched == dash.size { affix_reach(closings, tail[matched..]) } else { 0 }
+    reach = max(reach, matched + closed)
+  }
+
+  reach
 }
 
 // Returns how many characters are the beginning of some affix, once their blanks are left out.
