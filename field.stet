@@ -5,8 +5,8 @@ import ./blanks {
 }
 import ./grammar {
   Amount, Ending, Frame, Grammar, Layout, Reading, affix_has_no_digit, affix_reach,
-  amount_begins_itself, beginning_opens, cell_goes_on, has_no_breaks, layout_ignores_end,
-  layouts_match, parts_make_amount, rest_of, start_is_forced, visible_prefix,
+  amount_begins_itself, beginning_opens, cell_goes_on, closing_reach, has_no_breaks,
+  layout_ignores_end, layouts_match, parts_make_amount, rest_of, start_is_forced, visible_prefix,
 }
 import ./limits { Limits, LimitsError, breach, has_no_unit_twice, is_within }
 import ./magnitude { Magnitude }
@@ -156,8 +156,8 @@ fn Rules.reach(self, chars: [Char]) -> Size {
   reach
 }
 
-// Follows a number at `start` while more typing could bring it within the limits, and then a
-// closing that takes it.
+// Follows a number at `start` while more typing could bring it within the limits, and then any dash
+// and a closing that takes it.
 fn Rules.reach_from(self, notation: Notation, chars: [Char], start: Size) -> Size {
   proved require start <= chars.size, @grammar.notations.has(notation)
   claim start <= result <= chars.size and @is_stopped(chars, notation, start, result)
@@ -165,21 +165,25 @@ fn Rules.reach_from(self, notation: Notation, chars: [Char], start: Size) -> Siz
     or any choice in @choices { @goes_on(chars, notation, choice, start, result) }
 
   before = visible(chars[..start])
-  needs_punctuation = @grammar.can_spare_mark(chars[..start], notation.mark)
+
+  // A dash can follow any whole number, and then that has a mark without any decimal places.
+  needs_punctuation =
+    @grammar.dashes.is_empty() and @grammar.can_spare_mark(chars[..start], notation.mark)
   stop = start + number_reach(@ranges(before), notation, chars[start..], needs_punctuation)
 
   // This needn't be the text's longest number. If 1 000 is too large, "1 " is still an amount.
   size = notation.scan(chars[start..stop]).end
   proof only_longest_can_close(self, chars, notation, start, stop, size)
   end = start + (size else return stop)
-  if needs_punctuation and chars[start..end].all(c => notation.digits.has(c)) { return stop }
+  dashes = @grammar.dashes_after(chars[..start], notation, chars[start..end])
+  if dashes.is_empty() { return stop }
 
   number = notation.value(chars[start..end], false)
   proof value_is_typed(notation, chars[start..end], number)
   closings = @closings(before, number)
   if closings.is_empty() { return stop }
 
-  reach = end + affix_reach(closings, chars[end..])
+  reach = end + closing_reach(dashes, closings, chars[end..])
   prove every choice in @choices {
     every k in end..=chars.size {
       if @is_in_closing(chars, notation, choice, start, end, k) { k <= reach }
