@@ -7,7 +7,7 @@ import amounts {
 import ./fields { between }
 
 // The space is both a separator and a blank, and "$.5" has two readings.
-fn small_world(size: Int, last_size: Int) -> Parser {
+fn small_world(size: Int, last_size: Int, dashes: [Text] = []) -> Parser {
   Parser(Conventions {
     decimal_mark: '.',
     grouping: Grouping { separators: [' '], size, last_size },
@@ -15,6 +15,7 @@ fn small_world(size: Int, last_size: Int) -> Parser {
     plus_signs: [],
     currencies: ["$", "$."].map(symbol => Currency { symbol, code: "USD", side: :before }),
     percent_signs: [PercentSign {}],
+    dashes,
   })
 }
 
@@ -101,6 +102,14 @@ test "a field agrees with the model on every short text" {
   world.explore_from("$.", 5)
 }
 
+test "a field agrees with the model where a dash is listed" {
+  set_time_limit(120s)
+  world = World(small_world(1, 2, [each("-", "--")]), each(sample_limits()))
+  world.explore_from("", 5)
+  world.explore_from("$.", 5)
+  for text in ["10.", "$999.", "$.999", "$.9 99"] { world.explore_from(text, 4) }
+}
+
 type GroupSize = Int where 1 <= it <= 3
 type Digit = Int where 0 <= it <= 9
 type Few = List<Digit> where it.size <= 3
@@ -130,7 +139,8 @@ test "a field agrees with the model near generated bounds" (
     greatest: bounds[1],
   }
 
-  world = World(small_world(size, last_size), [limits]) catch _ {
+  dashes = each(List<Text>(), ["-"])
+  world = World(small_world(size, last_size, dashes), [limits]) catch _ {
     // Then the first number at or above the least, with so few places, is past the greatest.
     step = Int(10).pow(9 - (limits.most_places else 9))
     expect billionths(bounds[0]).ceil_div(step) * step > billionths(bounds[1])

@@ -4,7 +4,7 @@ import amounts { Amount, Conventions, Currency, Grouping, Number, Parser, Percen
 
 // Groups are short, so that a few keys reach all of their rules. The space is both a separator and
 // a blank, and the symbol "r." ends with the decimal mark.
-fn small_world() -> Parser {
+fn small_world(dashes: [Text]) -> Parser {
   Parser(Conventions {
     decimal_mark: '.',
     grouping: Grouping { separators: [',', ' '], size: 1, last_size: 2 },
@@ -12,13 +12,14 @@ fn small_world() -> Parser {
     plus_signs: [],
     currencies: [Currency { symbol: "r.", code: "R" }],
     percent_signs: [PercentSign {}],
+    dashes,
   })
 }
 
 const keys = "01., -()r%\t"
 
 // Returns every meaning that the text has in the small world.
-fn meanings(text: Str) -> Set<Amount> {
+fn meanings(text: Str, dashes: [Text]) -> Set<Amount> {
   // A tab can come before or after everything else, but never in between.
   if text.trim().has('\t') { return Set() }
 
@@ -43,7 +44,7 @@ fn meanings(text: Str) -> Set<Amount> {
         inside = unwrapped(text, outer) else continue
         core = unwrapped(inside, inner) else continue
         if core.starts_with(".") and (outer.0 + inner.0).ends_with("r.") { continue }
-        number = plain_number(core, sign != ("", "")) else continue
+        number = plain_number(core, sign != ("", ""), dashes) else continue
         found.add(Amount { number, unit })
       }
     }
@@ -60,8 +61,9 @@ fn unwrapped(text: Str, affixes: (Str, Str)) -> Str? {
   rest
 }
 
-fn plain_number(text: Str, is_negative: Bool) -> Number? {
+fn plain_number(text: Str, is_negative: Bool, dashes: [Text]) -> Number? {
   (front, back) = text.cut('.')
+  if dashes.any(dash => back == dash[..]) { return plain_number(front, is_negative, []) }
   if text == "" or back == "" { return none }
 
   groups = front.split_text(if front.has(',') { "," } else { " " })
@@ -76,33 +78,45 @@ fn plain_number(text: Str, is_negative: Bool) -> Number? {
   Number { is_negative, whole, fraction }
 }
 
-fn can_be_finished(text: Str) -> Bool {
-  ["", "1", "11", ".1", " 1", ". 1"].any(digits => ["", ")", ".", ".)"].any(closing => {
-    not meanings("{text}{digits}{closing}").is_empty()
+fn can_be_finished(text: Str, dashes: [Text]) -> Bool {
+  ["", "1", "11", ".1", " 1", ". 1", "-"].any(digits => ["", ")", ".", ".)"].any(closing => {
+    not meanings("{text}{digits}{closing}", dashes).is_empty()
   }))
 }
 
 // Checks the text, and all that can follow it until the first mistake or the last keystroke.
-fn explore(parser: Parser, text: Str, keystrokes: Int) {
+fn explore(parser: Parser, dashes: [Text], text: Str, keystrokes: Int) {
   match parser.classify(text) {
-    :complete(amount) => expect (text, meanings(text).keys()) == (text, [amount])
-    :possible => expect (text, meanings(text).size, can_be_finished(text)) == (text, 0, true)
+    :complete(amount) => expect (text, meanings(text, dashes).keys()) == (text, [amount])
+    :possible =>
+      expect (text, meanings(text, dashes).size, can_be_finished(text, dashes)) == (text, 0, true)
     :wrong(mistake) => {
-      expect (text, mistake.index, can_be_finished(text)) == (text, text.size - 1, false)
+      expect (text, mistake.index, can_be_finished(text, dashes)) == (text, text.size - 1, false)
       return
     }
   }
 
   if keystrokes == 0 { return }
-  for key in keys.chars { explore(parser, "{text}{key}", keystrokes - 1) }
+  for key in keys.chars { explore(parser, dashes, "{text}{key}", keystrokes - 1) }
 }
 
 test "the parser agrees with the model on every short text" {
   set_time_limit(120s)
-  explore(small_world(), each(keys.char_list().map(key => "{key}")), 6)
+  explore(small_world([]), [], each(keys.char_list().map(key => "{key}")), 6)
 }
 
 test "the parser agrees with the model where a longer text goes on" {
   set_time_limit(120s)
-  explore(small_world(), each("1,1,1", "(r.1 1", "-1 1 11", "(1,11.0"), 4)
+  explore(small_world([]), [], each("1,1,1", "(r.1 1", "-1 1 11", "(1,11.0"), 4)
+}
+
+// "-" is also a minus after the number, and "r" is also the start of a symbol.
+const dash_lists: List<List<Text>> = [["-"], ["--", "r"]]
+
+test "the parser agrees with the model where dashes are listed" {
+  set_time_limit(120s)
+  dashes = each(dash_lists)
+  parser = small_world(dashes)
+  explore(parser, dashes, "", 6)
+  for text in ["1,11.", "(r.1 11", "(0.", "-r.1."] { explore(parser, dashes, text, 5) }
 }

@@ -59,6 +59,15 @@ test "odd conventions are refused, or else their own signs and symbols can be re
   expect (amount.number.text(), amount.unit) == ("-12.0", :currency("XXX"))
 }
 
+test "an odd dash is refused, or else it changes no amount" (draft: Draft, dash: Symbol) {
+  conventions = Conventions { ..draft.conventions(), dashes: [dash.written()] }
+  parser = Parser(conventions) catch _ { return }
+  digits = conventions.digits[0].char_list()
+  number = "{digits[1]}{digits[2]}{draft.mark.character}{dash.written()}"
+  expect parser.parse(number).number.text() == "12"
+  expect parser.parse("{number}{draft.minus.written()}").number.text() == "-12"
+}
+
 test "generated conventions are accepted or refused, and never panic" (conventions: Conventions) {
   // Generated conventions are hardly ever valid, so their parts are tried among ordinary ones too.
   plain = Conventions { decimal_mark: conventions.decimal_mark }
@@ -66,6 +75,7 @@ test "generated conventions are accepted or refused, and never panic" (conventio
     conventions,
     Conventions { ..conventions, digits: plain.digits },
     Conventions { ..plain, grouping: conventions.grouping },
+    Conventions { ..plain, dashes: conventions.dashes },
     Conventions { ..plain, negatives: conventions.negatives, plus_signs: conventions.plus_signs },
     Conventions {
       ..plain,

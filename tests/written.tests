@@ -23,6 +23,12 @@ table Sign    | before: Str | after: Str | is_negative: Bool {
   parentheses | "("         | ")"        | true
 }
 
+table Dash    | written: Str {
+  hyphen      | "-"
+  en_dash     | "–"
+  two_hyphens | "--"
+}
+
 type Symbol = absent | francs_before | francs_after | percent
 type Digit = Int where 0 <= it <= 9
 type SmallSize = Int where 1 <= it <= 4
@@ -40,6 +46,7 @@ type Sample {
   first_digit: Digit,
   other_digits: List<Digit>,
   fraction: List<Digit>,
+  dash: Dash?,  // It's only written if there's no fraction.
 }
 
 fn Sample.parser(self) -> Parser {
@@ -50,6 +57,7 @@ fn Sample.parser(self) -> Parser {
     negatives: [:before("-"), :after("CR"), :parentheses],
     currencies: [Currency { symbol: "Fr.", code: "CHF" }, Currency { symbol: "F", code: "XOF" }],
     percent_signs: [PercentSign {}],
+    dashes: if @dash is none { [] } else { Dash.all.map(dash => "{dash.written}") },
   })
 }
 
@@ -75,6 +83,8 @@ fn Sample.written(self, cuts: [Int]) -> Text {
     if at == @whole().size { number.push_char(@marks.mark) }
     number.push_char(digits[digit])
   }
+
+  if @fraction.is_empty() and @dash is some(dash) { number.add("{@marks.mark}{dash.written}") }
 
   (before, after) = match @symbol {
     :absent => ("", "")
