@@ -22,6 +22,7 @@ fn german() -> Parser {
     grouping: Grouping { separators: ['.', ' '] },
     currencies: [Currency { symbol: "€", code: "EUR" }],
     percent_signs: [PercentSign {}],
+    dashes: ["-", "–"],
   })
 }
 

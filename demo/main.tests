@@ -11,6 +11,10 @@ test "the forms disagree as 1.234,5 is typed" {
   ]
 }
 
+test "the German form takes a dash for no cents" {
+  expect describe(german().classify(each("5,- €", "5,– €"))) == "5 EUR"
+}
+
 test "a payment is taken, or refused with a reason" {
   expect submit("$12.50", payment()) == "The payment is for 12.50 dollars."
   expect submit("5", payment()) == "The payment is refused: the amount has to be at least 10."
