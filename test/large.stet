@@ -58,6 +58,32 @@ fn check_fields(parser: Parser) {
   check_mistake(narrow, "{whole},0", whole.size + 1)
 }
 
+fn check_dashes() {
+  long_dash = "–".repeat(groups)
+  parser = Parser(Conventions {
+    decimal_mark: ',',
+    grouping: Grouping { separators: ['.', ' '] },
+    currencies: many_currencies(),
+    dashes: ["-", "--", "–"],
+  })
+
+  text = "1{" 234".repeat(groups)},--{" ".repeat(groups)}XLZ"
+  whole_units = Field(parser, [Limits { unit: :currency("XLZ"), most_places: 0 }])
+  if parser.parse(text).number.text() != "1{"234".repeat(groups)}"
+      or whole_units.parse(text) != parser.parse(text) {
+    panic("a dash changed a long number")
+  }
+
+  check_mistake(whole_units, "{text}-", text.size)
+  check_mistake(whole_units, "5,{long_dash}", 3)
+
+  // A dash can be as long as the text.
+  if Parser(Conventions { decimal_mark: ',', dashes: [long_dash] }).parse("5,{long_dash}").number
+      != Number("5") {
+    panic("a long dash changed a number")
+  }
+}
+
 fn main() {
   parser = Parser(Conventions {
     decimal_mark: ',',
@@ -87,4 +113,5 @@ fn main() {
   }
 
   check_fields(parser)
+  check_dashes()
 }
