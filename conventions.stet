@@ -3,7 +3,8 @@
 import unicode
 import ./blanks { is_blank, is_space, spaces, visible, without_blanks, without_direction_marks }
 import ./grammar {
-  Amount, Frame, Grammar, Layout, Unit, are_compatible, can_precede_mark, has_no_digits,
+  Amount, Frame, Grammar, Layout, Unit, are_compatible, are_marked_dashes, can_precede_mark,
+  confuse_mark, confuse_meaning, leave_mark_clear, leave_meaning_clear, has_no_digits,
   has_no_lookalikes, layout_is_shown,
 }
 import ./notation {
@@ -76,6 +77,7 @@ internal fn Conventions.grammar(self) -> Grammar {
   notations = @notations()
   frames = distinct_frames(@frames(), notations[0].digits[1])
   dashes = @marked_dashes()
+  proof dashes_fit_notations(self, notations, dashes)
   check_dashed_frames(frames, dashes, notations[0].digits[1])
   check_shared_marks(frames, dashes, notations[0].digits[1])
   proof parts_fit_together(self, notations, frames)
@@ -291,9 +293,17 @@ fn Conventions.affix(self, symbol: Str) -> List<Char> {
 }
 
 // Returns each dash with the decimal mark in front, as it's typed after a whole part.
-fn Conventions.marked_dashes(self) -> List<List<Char>> { @dashes.map(dash => @marked_dash(dash)) }
+fn Conventions.marked_dashes(self) -> List<List<Char>> {
+  claim succeeds == @has_clear_dashes()
+  claim if succeeds { result == @typed_dashes() }
+
+  @dashes.map(dash => @marked_dash(dash))
+}
 
 fn Conventions.marked_dash(self, dash: Str) -> List<Char> {
+  claim succeeds == @is_clear_dash(dash)
+  claim if succeeds { result == [@decimal_mark] + dash.char_list() }
+
   chars = dash.char_list()
   if chars.is_empty() { fail ConventionsError.bad_symbol(dash) }
   if chars.first_where(is_blank) is some(c) { fail ConventionsError.blank(c) }
@@ -332,6 +342,13 @@ fn distinct_frames(frames: [Frame], digit: Char) -> List<Frame> {
 // Fails if a dash leaves the sign or the unit in doubt. With a minus after the number, 5,-- could
 // have one long dash, or a short one and then the minus.
 fn check_dashed_frames(frames: [Frame], dashes: [List<Char>], digit: Char) {
+  proved require has_no_lookalikes(frames)
+  proved require every dash in dashes {
+    every c in dash { not is_blank(c) }
+  }
+
+  claim succeeds == leave_meaning_clear(dashes, frames)
+
   if dashes.is_empty() { return }
 
   dashed =
@@ -342,6 +359,12 @@ fn check_dashed_frames(frames: [Frame], dashes: [List<Char>], digit: Char) {
 // Fails if a text such as $.5.-x could be 5 with a dash, between "$." and "x", but could also be
 // .5, between "$" and ".-x".
 fn check_shared_marks(frames: [Frame], dashes: [List<Char>], digit: Char) {
+  proved require every dash in dashes {
+    every c in dash { not is_blank(c) }
+  }
+
+  claim succeeds == leave_mark_clear(dashes, frames)
+
   for dash in dashes {
     for frame in frames {
       after = frame.after.strip_prefix(dash) else continue

@@ -40,6 +40,8 @@ pub type Grammar {
       every frame in frames { has_no_digits(frame, notation) }
     }
   claim has_no_lookalikes(@frames)
+  claim are_marked_dashes(@dashes, @notations)
+  claim leave_meaning_clear(@dashes, @frames) and leave_mark_clear(@dashes, @frames)
 
 // Whether a character has the same meaning in both, if it's a digit or the decimal mark of either.
 pub fn are_compatible(a: Notation, b: Notation) -> Bool {
@@ -58,12 +60,53 @@ pub spec fn has_no_lookalikes(frames: [Frame]) -> Bool {
   }
 }
 
+pub spec fn are_marked_dashes(dashes: [List<Char>], notations: [Notation]) -> Bool {
+  every notation in notations {
+    every dash in dashes {
+      dash.first() == notation.mark and is_dash_like(dash, notation)
+    }
+  }
+}
+
+pub spec fn is_dash_like(dash: [Char], notation: Notation) -> Bool {
+  every c in dash { not is_blank(c) and not notation.digits.has(c) }
+}
+
+pub spec fn leave_meaning_clear(dashes: [List<Char>], frames: [Frame]) -> Bool {
+  every a in frames {
+    every b in frames { not confuse_meaning(dashes, a, b) }
+  }
+}
+
+pub spec fn leave_mark_clear(dashes: [List<Char>], frames: [Frame]) -> Bool {
+  every a in frames {
+    every b in frames { not confuse_mark(dashes, a, b) }
+  }
+}
+
+// Whether `a` with a dash looks like `b`, with or without one, and they differ in sign or unit.
+pub spec fn confuse_meaning(dashes: [List<Char>], a: Frame, b: Frame) -> Bool {
+  a.before == b.before
+    and (a.is_negative != b.is_negative or a.unit != b.unit)
+    and any dash in dashes {
+      dash + a.after == b.after or any other in dashes { dash + a.after == other + b.after }
+    }
+}
+
+// Whether `a`, around digits and a dash, looks like `b` around the mark and those digits.
+pub spec fn confuse_mark(dashes: [List<Char>], a: Frame, b: Frame) -> Bool {
+  (b.before.size == 0 or is_never_abbreviated(b.before[b.before.size - 1])) and any dash in dashes {
+    a.before == b.before + dash.first_items(1) and dash + a.after == b.after
+  }
+}
+
 pub inline fn Grammar.new(
   take notations: List<Notation>,
   take frames: List<Frame>,
   take dashes: List<List<Char>>,
 ) -> Grammar {
-  proved require has_no_lookalikes(frames)
+  proved require has_no_lookalikes(frames), are_marked_dashes(dashes, notations)
+  proved require leave_meaning_clear(dashes, frames), leave_mark_clear(dashes, frames)
 
   Grammar { notations, frames, dashes }
 }

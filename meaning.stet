@@ -5,7 +5,14 @@ part of conventions
 
 // Whether the grammar has all that the conventions allow, and nothing else.
 internal spec fn Conventions.is_followed_by(self, grammar: Grammar) -> Bool {
-  @has_just_notations(grammar.notations) and @has_just_frames(grammar.frames)
+  @has_just_notations(grammar.notations)
+    and @has_just_frames(grammar.frames)
+    and grammar.dashes == @typed_dashes()
+}
+
+// Returns what can be typed after a whole part, in place of a fraction.
+spec fn Conventions.typed_dashes(self) -> [List<Char>] {
+  @dashes.map(dash => [@decimal_mark] + dash.char_list())
 }
 
 spec fn Conventions.has_just_notations(self, notations: [Notation]) -> Bool {
@@ -91,7 +98,12 @@ spec fn combines(frame: Frame, sign: Frame, symbol: Frame) -> Bool {
 
 // Whether the conventions are well formed, and give no text two meanings.
 internal spec fn Conventions.is_clear(self) -> Bool {
-  @has_clear_numbers() and @has_clear_signs() and @has_clear_symbols() and not @has_lookalikes()
+  @has_clear_numbers()
+    and @has_clear_signs()
+    and @has_clear_symbols()
+    and not @has_lookalikes()
+    and @has_clear_dashes()
+    and not @has_confusing_dashes()
 }
 
 spec fn Conventions.has_clear_numbers(self) -> Bool {
@@ -167,6 +179,27 @@ spec fn Conventions.is_clear_symbol(self, symbol: Str) -> Bool {
 
 spec fn Conventions.is_separator(self, c: Char) -> Bool {
   @grouping is some(grouping) and grouping.separators.has(c)
+}
+
+spec fn Conventions.has_clear_dashes(self) -> Bool {
+  every dash in @dashes { @is_clear_dash(dash) }
+}
+
+spec fn Conventions.is_clear_dash(self, dash: Str) -> Bool {
+  dash.char_list().size > 0 and every c in dash.char_list() {
+    not (is_blank(c) or @all_digits().has(c) or c == @decimal_mark or @is_separator(c))
+  }
+}
+
+// Whether some text with a dash could be read as two amounts.
+spec fn Conventions.has_confusing_dashes(self) -> Bool {
+  any a: Frame {
+    any b: Frame {
+      @allows_frame(a)
+        and @allows_frame(b)
+        and (confuse_meaning(@typed_dashes(), a, b) or confuse_mark(@typed_dashes(), a, b))
+    }
+  }
 }
 
 // Whether two frames look alike, but differ in their sign or their unit.

@@ -158,6 +158,16 @@ proof fn parts_fit_together(conventions: Conventions, notations: [Notation], fra
   prove conventions.allows_frame(Frame { before: [], after: [], is_negative: false })
 }
 
+proof fn dashes_fit_notations(
+  conventions: Conventions,
+  notations: [Notation],
+  dashes: [List<Char>],
+) {
+  require conventions.has_clear_numbers(), conventions.has_clear_dashes()
+  require conventions.has_just_notations(notations), dashes == conventions.typed_dashes()
+  claim are_marked_dashes(dashes, notations)
+}
+
 internal proof fn wider_includes(
   conventions: Conventions,
   wider: Conventions,
