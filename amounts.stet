@@ -328,8 +328,8 @@ pub proof fn no_other_meaning(parser: Parser, text: Str, amount: Amount, other: 
   grammar.meanings_agree(parser.grammar, parser.grammar, text.char_list(), amount, other)
 }
 
-// Listing more signs or symbols never turns one amount into another. So where the longer list gives
-// a text a second reading, the parser can't just prefer that one.
+// Listing more signs, symbols or dashes never turns one amount into another. So where the longer
+// list gives a text a second reading, the parser can't just prefer that one.
 pub proof fn more_symbols_change_no_amount(
   region: Conventions,
   wider: Conventions,

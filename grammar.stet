@@ -11,7 +11,7 @@ import ./notation {
 }
 import ./number { Number }
 
-part proofs/cells, proofs/direction_marks, proofs/grammar
+part proofs/cells, proofs/closings, proofs/direction_marks, proofs/grammar
 
 pub type Unit =
   | plain
@@ -111,8 +111,9 @@ pub inline fn Grammar.new(
   Grammar { notations, frames, dashes }
 }
 
-// One way to take a text apart, in which its number is from `start` to `end`.
-pub spec data Layout { notation: Notation, frame: Frame, start: Int, end: Int }
+// One way to take a text apart, in which its number is from `start` to `end`. Right after that
+// is the mark and its dash, unless `dash` is empty.
+pub spec data Layout { notation: Notation, frame: Frame, start: Int, end: Int, dash: List<Char> }
 
 // This is the definition of an amount that the claims use.
 pub spec fn Grammar.is_amount(self, chars: [Char]) -> Bool {
@@ -122,8 +123,15 @@ pub spec fn Grammar.is_amount(self, chars: [Char]) -> Bool {
 pub spec fn Grammar.fits(self, chars: [Char], layout: Layout) -> Bool {
   is_one_cell(chars)
     and @opens(chars, layout.notation, layout.frame, layout.start)
-    and @has_number(chars, layout.notation, layout.start, layout.end)
-    and without_blanks(chars[layout.end..]) == layout.frame.after
+    and has_number(chars, layout.notation, layout.start, layout.end)
+    and @dashes_for(chars[..layout.start], layout.notation, chars[layout.start..layout.end])
+      .has(layout.dash)
+    and is_closing(chars[layout.end..], layout.dash, layout.frame.after)
+}
+
+// Whether `tail` is the dash, with nothing before it or inside it, and then the closing.
+pub spec fn is_closing(tail: [Char], dash: [Char], after: [Char]) -> Bool {
+  dash.is_prefix_of(tail) and without_blanks(tail[dash.size..]) == after
 }
 
 // Whether the text opens with the frame, so that a number can be at `start`.
@@ -158,18 +166,20 @@ spec fn Grammar.is_clear_mark(self, before: [Char], mark: Char) -> Bool {
     and every frame in @frames { not (before + [mark]).is_prefix_of(frame.before) }
 }
 
-// Whether there's a number from `start` to `end`, which couldn't have started any earlier.
-pub spec fn Grammar.has_number(
+pub spec fn has_number(chars: [Char], notation: Notation, start: Int, end: Int) -> Bool {
+  0 <= start < end <= chars.size and notation.is_number(chars[start..end])
+}
+
+// A number can have any of the dashes if it has no mark of its own. It can go without one unless it
+// could then have started any earlier.
+pub spec fn Grammar.dashes_for(
   self,
-  chars: [Char],
+  opening: [Char],
   notation: Notation,
-  start: Int,
-  end: Int,
-) -> Bool {
-  0 <= start < end <= chars.size
-    and notation.is_number(chars[start..end])
-    and not (@ends_with_spare_mark(chars[..start], notation.mark)
-      and notation.all_digits(chars[start..end]))
+  number: [Char],
+) -> [List<Char>] {
+  is_in_doubt = @ends_with_spare_mark(opening, notation.mark) and notation.all_digits(number)
+  (if number.has(notation.mark) { [] } else { @dashes }) + if is_in_doubt { [] } else { [[]] }
 }
 
 // Whether the opening ends with a mark that it's whole without, and that could start a number
@@ -296,7 +306,10 @@ fn Grammar.read_from(self, notation: Notation, chars: [Char], start: Size) -> Re
   }
 
   scan = notation.scan(chars[start..])
-  prove if scan.end is none { @is_stopped(chars, notation, start, start + scan.reach) }
+  prove if scan.end is none { @is_stopped(chars, notation, start, start + scan.reach) } by {
+    no_number_is_stopped(self, chars, notation, start, start + scan.reach)
+  }
+
   proof scan_can_finish(self, chars, notation, start, start + scan.reach)
   end = start + (scan.end else return :stopped(start + scan.reach))
 
@@ -309,9 +322,10 @@ fn Grammar.read_from(self, notation: Notation, chars: [Char], start: Size) -> Re
   reach = end + closing_reach(dashes, closings, chars[end..])
   proof closing_can_finish(self, chars, notation, start, end, reach)
   if reach == chars.size and @frame(before, dashes, chars[end..]) is some(frame) {
-    prove @fits(chars, Layout { notation, frame, start, end })
     number = notation.value(chars[start..end], frame.is_negative)
-    return :complete(Amount { number, unit: frame.unit })
+    amount = Amount { number, unit: frame.unit }
+    proof closed_number_is_meant(self, chars, notation, frame, start, end, amount)
+    return :complete(amount)
   }
 
   proof closing_is_stopped(self, chars, notation, start, end, max(start + scan.reach, reach))
@@ -327,6 +341,8 @@ pub fn Grammar.dashes_after(
   notation: Notation,
   number: [Char],
 ) -> List<List<Char>> {
+  claim result == @dashes_for(opening, notation, number)
+
   var dashes = List<List<Char>>()
   if not @dashes.is_empty() and not number.has(notation.mark) { dashes.extend(@dashes) }
 
@@ -377,6 +393,14 @@ fn Grammar.closings(self, before: [Char]) -> List<[Char]> {
 
 // Finds a frame that opens with `before`, if `tail` is one of the dashes and then its closing.
 fn Grammar.frame(self, before: [Char], dashes: [List<Char>], tail: [Char]) -> read Frame? {
+  claim if result is some(frame) {
+    @frames.has(frame) and frame.before == before and is_any_closing(tail, dashes, frame.after)
+  } else {
+    every frame in @frames {
+      frame.before != before or not is_any_closing(tail, dashes, frame.after)
+    }
+  }
+
   for dash in dashes {
     after = visible(tail.strip_prefix(dash) else continue)
     if @frames.first_where(frame => frame.before == before and frame.after == after)
@@ -391,14 +415,47 @@ fn Grammar.frame(self, before: [Char], dashes: [List<Char>], tail: [Char]) -> re
 // Returns how many characters are the beginning of some dash and then some closing. Each dash is
 // tried, since the rest of a longer one could be the start of a closing instead.
 pub fn closing_reach(dashes: [List<Char>], closings: [[Char]], tail: [Char]) -> Size {
+  proved require dashes.size > 0, closings.size > 0
+  claim result <= tail.size
+  claim any after in closings { begins_any_closing(tail[..result], dashes, after) }
+  claim every after in closings {
+    every k in result + 1..=tail.size { not begins_any_closing(tail[..k], dashes, after) }
+  }
+
+  claim every after in closings {
+    if is_any_closing(tail, dashes, after) { result == tail.size }
+  } by {
+    if is_any_closing(tail, dashes, after) {
+      prove tail[..tail.size] == tail and begins_any_closing(tail, dashes, after)
+    }
+  }
+
   var reach = 0
-  for dash in dashes {
-    matched = tail.common_prefix(dash).size
-    closed = if matched == dash.size { affix_reach(closings, tail[matched..]) } else { 0 }
-    reach = max(reach, matched + closed)
+  for done, dash in dashes {
+    invariant 0 <= reach <= tail.size
+    invariant any after in closings { begins_any_closing(tail[..reach], dashes, after) }
+    invariant every after in closings {
+      every i in 0..done {
+        every k in reach + 1..=tail.size { not begins_closing(tail[..k], dashes[i], after) }
+      }
+    }
+
+    reach = max(reach, dash_reach(dash, closings, tail))
   }
 
   reach
+}
+
+fn dash_reach(dash: [Char], closings: [[Char]], tail: [Char]) -> Size {
+  proved require closings.size > 0
+  claim result <= tail.size
+  claim any after in closings { begins_closing(tail[..result], dash, after) }
+  claim every after in closings {
+    every k in result + 1..=tail.size { not begins_closing(tail[..k], dash, after) }
+  }
+
+  matched = tail.common_prefix(dash).size
+  if matched < dash.size { matched } else { matched + affix_reach(closings, tail[matched..]) }
 }
 
 // Returns how many characters are the beginning of some affix, once their blanks are left out.

@@ -215,7 +215,8 @@ spec fn Conventions.has_lookalikes(self) -> Bool {
   }
 }
 
-// Whether these conventions write numbers as the others do, and have all their signs and symbols.
+// Whether these conventions write numbers as the others do, and have all their signs, symbols and
+// dashes.
 internal spec fn Conventions.extends(self, other: Conventions) -> Bool {
   @decimal_mark == other.decimal_mark
     and @grouping == other.grouping
@@ -223,7 +224,8 @@ internal spec fn Conventions.extends(self, other: Conventions) -> Bool {
     and (every negative in other.negatives { @negatives.has(negative) })
     and (every sign in other.plus_signs { @plus_signs.has(sign) })
     and (every currency in other.currencies { @currencies.has(currency) })
-    and every sign in other.percent_signs { @percent_signs.has(sign) }
+    and (every sign in other.percent_signs { @percent_signs.has(sign) })
+    and every dash in other.dashes { @dashes.has(dash) }
 }
 
 // Returns each digit in `chars`, from any of the conventions' sets, in order and as ASCII.

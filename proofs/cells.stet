@@ -29,6 +29,22 @@ pub proof fn cell_goes_on(chars: [Char], more: [Char]) {
   claim is_unbroken(chars + more)
 }
 
+proof fn closing_ignores_end(
+  notation: Notation,
+  tail: [Char],
+  end: Int,
+  dash: [Char],
+  after: [Char],
+) {
+  require 0 <= end <= tail.size, is_all_blank(tail[end..]), is_dash_like(dash, notation)
+  claim is_closing(tail, dash, after) == is_closing(tail[..end], dash, after)
+
+  if dash.is_prefix_of(tail) {
+    prove dash.size <= end
+    prove tail[dash.size..] == tail[..end][dash.size..] + tail[end..]
+  }
+}
+
 // Blanks at the end of a text make no difference to how it's taken apart.
 pub proof fn layout_ignores_end(grammar: Grammar, chars: [Char], end: Int, layout: Layout) {
   require 0 <= end <= chars.size, is_all_blank(chars[end..])
@@ -41,6 +57,20 @@ pub proof fn layout_ignores_end(grammar: Grammar, chars: [Char], end: Int, layou
 
   if grammar.fits(chars, layout) {
     number_ends_with_digit(layout.notation, chars[layout.start..layout.end])
+  }
+
+  if grammar.fits(chars, layout) or grammar.fits(chars[..end], layout) {
+    prove layout.end <= end and is_dash_like(layout.dash, layout.notation)
+    closing_ignores_end(
+      layout.notation,
+      chars[layout.end..],
+      end - layout.end,
+      layout.dash,
+      layout.frame.after,
+    )
+    prove chars[..end][layout.end..] == chars[layout.end..][..end - layout.end]
+    prove chars[..end][..layout.start] == chars[..layout.start]
+    prove chars[..end][layout.start..layout.end] == chars[layout.start..layout.end]
   }
 }
 

@@ -54,17 +54,26 @@ proof fn parts_begin_choice(
   chars: [Char],
   head: [Char],
   number: [Char],
+  dash: [Char],
   tail: [Char],
 ) {
   require grammar.opens(head + number, notation, choice.frame, head.size), is_unbroken(head)
-  require choice.range.takes(notation, number, grammar.ends_with_spare_mark(head, notation.mark))
-  require without_blanks(tail) == choice.frame.after, has_no_breaks(tail)
+  require choice.range.takes(notation, number, false),
+    grammar.dashes_for(head, notation, number).has(dash)
+  require is_closing(tail, dash, choice.frame.after), has_no_breaks(tail)
   require chars.is_prefix_of(head + number + tail)
   claim choice.begins(grammar, chars)
 
   amount = head + number + tail
-  layout = Layout { notation, frame: choice.frame, start: head.size, end: head.size + number.size }
-  parts_make_amount(grammar, notation, choice.frame, head, number, tail)
+  layout = Layout {
+    notation,
+    frame: choice.frame,
+    start: head.size,
+    end: head.size + number.size,
+    dash,
+  }
+
+  parts_make_amount(grammar, notation, choice.frame, head, number, dash, tail)
   prefix_begins_choice(grammar, choice, chars, amount, layout)
 }
 
@@ -90,7 +99,7 @@ proof fn opening_begins_choice(grammar: Grammar, choice: Choice, chars: [Char]) 
   } by {
     number = [notation.digits[0]] + ending.chars
     prove (head + number)[..head.size] == head
-    parts_begin_choice(grammar, choice, notation, chars, head, number, choice.frame.after)
+    parts_begin_choice(grammar, choice, notation, chars, head, number, [], choice.frame.after)
   }
 }
 

@@ -40,6 +40,16 @@ proof fn shown_is_one_cell(chars: [Char]) {
   if chars.size > 0 { shown_is_one_cell(chars[..chars.size - 1]) }
 }
 
+proof fn closing_is_shown(notation: Notation, tail: [Char], dash: [Char], after: [Char]) {
+  require is_closing(tail, dash, after), is_dash_like(dash, notation)
+  claim is_closing(without_direction_marks(tail), dash, after)
+
+  rest = tail[dash.size..]
+  prove tail == dash + rest and without_direction_marks(dash) == dash
+  prove without_direction_marks(tail)[dash.size..] == without_direction_marks(rest)
+  blanks_include_direction_marks(rest)
+}
+
 pub proof fn layout_is_shown(grammar: Grammar, chars: [Char], layout: Layout, amount: Amount) {
   require grammar.fits(chars, layout), layout.gives(chars, amount)
   require every c in layout.notation.separators { not is_direction_mark(c) }
@@ -57,7 +67,7 @@ pub proof fn layout_is_shown(grammar: Grammar, chars: [Char], layout: Layout, am
   prove without_direction_marks(chars) == shown
   shown_is_one_cell(chars)
   blanks_include_direction_marks(chars[..layout.start])
-  blanks_include_direction_marks(chars[layout.end..])
+  closing_is_shown(layout.notation, chars[layout.end..], layout.dash, layout.frame.after)
   doubt_is_not_hidden(grammar, chars[..layout.start], layout.notation.mark)
 
   moved = Layout { ..layout, start: head.size, end: head.size + number.size }

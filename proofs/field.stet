@@ -3,7 +3,7 @@
 part of field
 
 // Whether the first `size` characters end in a number at `start` that the choice could take, or in
-// its closing after one that it does take.
+// a dash or its closing after one that it does take.
 spec fn Rules.goes_on(
   self,
   chars: [Char],
@@ -31,8 +31,13 @@ spec fn Rules.is_in_number(
     and choice.range.begins(
       notation,
       chars[start..size],
-      @grammar.ends_with_spare_mark(chars[..start], notation.mark),
+      @needs_punctuation(chars[..start], notation),
     )
+}
+
+// Whether a number that's just digits can't follow the opening, even with a dash.
+spec fn Rules.needs_punctuation(self, opening: [Char], notation: Notation) -> Bool {
+  @grammar.dashes.size == 0 and @grammar.ends_with_spare_mark(opening, notation.mark)
 }
 
 spec fn Rules.is_in_closing(
@@ -49,9 +54,9 @@ spec fn Rules.is_in_closing(
     and choice.range.takes(
       notation,
       chars[start..end],
-      @grammar.ends_with_spare_mark(chars[..start], notation.mark),
+      @needs_punctuation(chars[..start], notation),
     )
-    and without_blanks(chars[end..size]).is_prefix_of(choice.frame.after)
+    and @grammar.is_in_closing(chars, notation, choice.frame, start, end, size)
 }
 
 spec fn Rules.is_stopped(self, chars: [Char], notation: Notation, start: Int, reach: Int) -> Bool {
@@ -113,11 +118,19 @@ proof fn only_longest_can_close(
         notation,
         number,
         number,
-        rules.grammar.ends_with_spare_mark(chars[..start], notation.mark),
+        rules.needs_punctuation(chars[..start], notation),
       )
       if longest is some(size) and start + size > end {
-        prove grammar.has_no_digits(choice.frame, notation)
-        affix_has_no_digit(notation, choice.frame.after, chars[end..k], start + size - 1 - end)
+        dashes = rules.grammar.dashes_for(chars[..start], notation, number)
+        number_ends_with_digit(notation, chars[start..stop][..size])
+        closing_has_no_digit(
+          rules.grammar,
+          notation,
+          choice.frame,
+          dashes,
+          chars[end..k],
+          start + size - 1 - end,
+        )
       }
     }
   }
@@ -140,13 +153,15 @@ proof fn number_begins_choice(
     if choice.range.takes(
       notation,
       chars[start..size] + ending.chars,
-      rules.grammar.ends_with_spare_mark(head, notation.mark),
+      rules.needs_punctuation(head, notation),
     ) {
       choice.begins(rules.grammar, chars[..size])
     }
   } by {
     number = chars[start..size] + ending.chars
     prove (head + number)[..start] == head
+    dash = rules.grammar.dashes_for(head, notation, number)[0]
+    closing_is_finished(notation, [], dash, choice.frame)
     parts_begin_choice(
       rules.grammar,
       choice,
@@ -154,7 +169,8 @@ proof fn number_begins_choice(
       chars[..size],
       head,
       number,
-      choice.frame.after,
+      dash,
+      rest_of_closing([], dash, choice.frame.after),
     )
   }
 }
@@ -172,17 +188,17 @@ proof fn closing_begins_choice(
   require rules.is_in_closing(chars, notation, choice, start, end, size)
   claim choice.begins(rules.grammar, chars[..size])
 
-  tail = chars[end..size] + rest_of(choice.frame.after, chars[end..size])
-  number_ends_with_digit(notation, chars[start..end])
-  parts_begin_choice(
-    rules.grammar,
-    choice,
-    notation,
-    chars[..size],
-    chars[..start],
-    chars[start..end],
-    tail,
-  )
+  head = chars[..start]
+  number = chars[start..end]
+  typed = chars[end..size]
+  if rules.grammar.dashes_for(head, notation, number)
+        .first_where(dash => begins_closing(typed, dash, choice.frame.after))
+      is some(dash) {
+    tail = typed + rest_of_closing(typed, dash, choice.frame.after)
+    number_ends_with_digit(notation, number)
+    closing_is_finished(notation, typed, dash, choice.frame)
+    parts_begin_choice(rules.grammar, choice, notation, chars[..size], head, number, dash, tail)
+  }
 }
 
 proof fn going_on_begins(rules: Rules, chars: [Char], notation: Notation, start: Int, size: Int) {
@@ -237,14 +253,16 @@ proof fn choice_is_followed(
     number_ends_with_digit(notation, number)
     number_begins_visibly(notation, number)
     start_is_forced(rules.grammar, chars, notation, layout.frame, layout.start, start)
-    needs_punctuation = rules.grammar.ends_with_spare_mark(chars[..start], notation.mark)
+    needs_punctuation = rules.needs_punctuation(chars[..start], notation)
     if size <= layout.end {
       prefix_of_taken(choice.range, notation, chars[start..size], number, needs_punctuation)
     } else {
       tail = amount[layout.end..]
-      visible_prefix(tail, size - layout.end, tail.size)
+      closing_prefix_begins(tail, layout.dash, layout.frame.after, size - layout.end)
       prove chars[start..layout.end] == number
         and chars[layout.end..size] == tail[..size - layout.end]
+      prove chars[..start] == amount[..start]
+      prove rules.is_in_closing(chars, notation, choice, start, layout.end, size)
     }
   }
 }

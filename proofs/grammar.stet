@@ -13,8 +13,8 @@ pub spec fn Grammar.opening_ends_at(self, chars: [Char], start: Int) -> Bool {
     }
 }
 
-// Whether the first `size` characters end in a number at `start`, or in the frame's closing after
-// it.
+// Whether the first `size` characters end in a number at `start`, or in a dash or the frame's
+// closing after it.
 spec fn Grammar.goes_on(
   self,
   chars: [Char],
@@ -24,10 +24,42 @@ spec fn Grammar.goes_on(
   size: Int,
 ) -> Bool {
   0 <= start < size <= chars.size
-    and (notation.begins_number(chars[start..size]) or any end in start + 1..=size {
-      @has_number(chars, notation, start, end)
-        and without_blanks(chars[end..size]).is_prefix_of(frame.after)
-    })
+    and (notation.begins_number(chars[start..size])
+      or any end in start + 1..=size { @is_in_closing(chars, notation, frame, start, end, size) })
+}
+
+pub spec fn Grammar.is_in_closing(
+  self,
+  chars: [Char],
+  notation: Notation,
+  frame: Frame,
+  start: Int,
+  end: Int,
+  size: Int,
+) -> Bool {
+  has_number(chars, notation, start, end)
+    and end <= size <= chars.size
+    and begins_any_closing(
+      chars[end..size],
+      @dashes_for(chars[..start], notation, chars[start..end]),
+      frame.after,
+    )
+}
+
+spec fn Grammar.is_closed(
+  self,
+  chars: [Char],
+  notation: Notation,
+  frame: Frame,
+  start: Int,
+  end: Int,
+) -> Bool {
+  has_number(chars, notation, start, end)
+    and is_any_closing(
+      chars[end..],
+      @dashes_for(chars[..start], notation, chars[start..end]),
+      frame.after,
+    )
 }
 
 // Whether a number at `start` in this notation makes no amount of the text, and leads no further
@@ -43,8 +75,7 @@ spec fn Grammar.is_stopped(
     if @opens(chars, notation, frame, start) {
       (every k in reach + 1..=chars.size { not @goes_on(chars, notation, frame, start, k) })
         and every end in start + 1..=chars.size {
-          not (@has_number(chars, notation, start, end)
-            and without_blanks(chars[end..]) == frame.after)
+          not @is_closed(chars, notation, frame, start, end)
         }
     }
   }
@@ -72,25 +103,30 @@ pub proof fn parts_make_amount(
   frame: Frame,
   head: [Char],
   number: [Char],
+  dash: [Char],
   tail: [Char],
 ) {
   require grammar.notations.has(notation), grammar.frames.has(frame), notation.is_number(number)
-  require without_blanks(head) == frame.before, without_blanks(tail) == frame.after
+  require without_blanks(head) == frame.before, is_closing(tail, dash, frame.after)
   require number.size > 0
     and (number[0] != notation.mark or grammar.is_clear_mark(frame.before, notation.mark))
   require is_unbroken(head), has_no_breaks(tail)
   require not grammar.ends_with_loose_point(head)
-  require not (grammar.ends_with_spare_mark(head, notation.mark) and notation.all_digits(number))
+  require grammar.dashes_for(head, notation, number).has(dash)
   claim grammar.fits(head + number + tail, Layout {
     notation,
     frame,
     start: head.size,
     end: head.size + number.size,
+    dash,
   })
 
   claim grammar.is_amount(head + number + tail)
 
   number_has_no_breaks(notation, number)
+  chars = head + number + tail
+  end = head.size + number.size
+  prove chars[..head.size] == head and chars[head.size..end] == number and chars[end..] == tail
 }
 
 pub proof fn prefix_begins_amount(grammar: Grammar, chars: [Char], amount: [Char]) {
@@ -119,7 +155,7 @@ proof fn opening_can_finish(grammar: Grammar, chars: [Char]) {
     number = [notation.digits[0]]
     cell_goes_on(chars, rest_of(frame.before, chars))
     cell_goes_on(chars + rest_of(frame.before, chars), [' '])
-    parts_make_amount(grammar, notation, frame, head, number, frame.after)
+    parts_make_amount(grammar, notation, frame, head, number, [], frame.after)
     prefix_begins_amount(grammar, chars, head + number + frame.after)
   }
 }
@@ -160,7 +196,7 @@ proof fn scan_can_finish(
     scan_opens(grammar, chars, notation, frame, start)
     beginning_can_finish(notation, chars[start..reach])
     prefix_is_unbroken(chars, start)
-    parts_make_amount(grammar, notation, frame, chars[..start], number, frame.after)
+    parts_make_amount(grammar, notation, frame, chars[..start], number, [], frame.after)
     prefix_begins_amount(grammar, chars[..reach], chars[..start] + number + frame.after)
   }
 }
@@ -174,29 +210,57 @@ proof fn closing_can_finish(
   reach: Int,
 ) {
   require grammar.can_scan(chars, notation, start)
-  require start <= end <= reach <= chars.size, grammar.has_number(chars, notation, start, end)
   require any frame in grammar.frames {
     frame.before == without_blanks(chars[..start])
-      and without_blanks(chars[end..reach]).is_prefix_of(frame.after)
+      and grammar.is_in_closing(chars, notation, frame, start, end, reach)
   }
 
   claim start < end and grammar.begins_amount(chars[..reach])
 
   if grammar.frames.first_where(
     frame => frame.before == without_blanks(chars[..start])
-      and without_blanks(chars[end..reach]).is_prefix_of(frame.after)
-  ) is some(frame) {
-    tail = chars[end..reach] + rest_of(frame.after, chars[end..reach])
+      and grammar.is_in_closing(chars, notation, frame, start, end, reach)
+  ) is some(frame)
+      and grammar.dashes_for(chars[..start], notation, chars[start..end])
+          .first_where(dash => begins_closing(chars[end..reach], dash, frame.after))
+        is some(dash) {
+    tail = chars[end..reach] + rest_of_closing(chars[end..reach], dash, frame.after)
     scan_opens(grammar, chars, notation, frame, start)
     prefix_is_unbroken(chars, start)
     number_ends_with_digit(notation, chars[start..end])
     no_break_follows(chars, end, reach)
-    parts_make_amount(grammar, notation, frame, chars[..start], chars[start..end], tail)
+    closing_is_finished(notation, chars[end..reach], dash, frame)
+    parts_make_amount(grammar, notation, frame, chars[..start], chars[start..end], dash, tail)
     prefix_begins_amount(grammar, chars[..reach], chars[..start] + chars[start..end] + tail)
   }
 }
 
-pub proof fn affix_has_no_digit(notation: Notation, affix: [Char], chars: [Char], at: Int) {
+proof fn closed_number_is_meant(
+  grammar: Grammar,
+  chars: [Char],
+  notation: Notation,
+  frame: Frame,
+  start: Int,
+  end: Int,
+  amount: Amount,
+) {
+  require grammar.can_scan(chars, notation, start),
+    grammar.is_closed(chars, notation, frame, start, end)
+  require grammar.frames.has(frame), frame.before == without_blanks(chars[..start])
+  require notation.has_digits_of(amount.number, chars[start..end])
+  require amount.number.is_negative == frame.is_negative, amount.unit == frame.unit
+  claim grammar.can_mean(chars, amount)
+
+  scan_opens(grammar, chars, notation, frame, start)
+  if grammar.dashes_for(chars[..start], notation, chars[start..end])
+        .first_where(dash => is_closing(chars[end..], dash, frame.after))
+      is some(dash) {
+    layout = Layout { notation, frame, start, end, dash }
+    prove grammar.fits(chars, layout) and layout.gives(chars, amount)
+  }
+}
+
+proof fn affix_has_no_digit(notation: Notation, affix: [Char], chars: [Char], at: Int) {
   require 0 <= at < chars.size, notation.digits.has(chars[at])
   require every digit in notation.digits { not affix.has(digit) }
   claim not without_blanks(chars).is_prefix_of(affix)
@@ -218,9 +282,14 @@ proof fn closing_is_stopped(
   require every k in reach + 1..=chars.size { not notation.begins_number(chars[start..k]) }
   require every frame in grammar.frames {
     if frame.before == without_blanks(chars[..start]) {
-      without_blanks(chars[end..]) != frame.after and every k in reach + 1..=chars.size {
-        not without_blanks(chars[end..k]).is_prefix_of(frame.after)
-      }
+      not is_any_closing(
+        chars[end..],
+        grammar.dashes_for(chars[..start], notation, chars[start..end]),
+        frame.after,
+      )
+        and every k in reach + 1..=chars.size {
+          not grammar.is_in_closing(chars, notation, frame, start, end, k)
+        }
     }
   }
 
@@ -230,11 +299,37 @@ proof fn closing_is_stopped(
   prove every frame in grammar.frames {
     every shorter in start..end {
       every k in end..=chars.size {
-        not without_blanks(chars[shorter..k]).is_prefix_of(frame.after)
+        not grammar.is_in_closing(chars, notation, frame, start, shorter, k)
       }
     }
   } by {
-    affix_has_no_digit(notation, frame.after, chars[shorter..k], end - 1 - shorter)
+    dashes = grammar.dashes_for(chars[..start], notation, chars[start..shorter])
+    closing_has_no_digit(grammar, notation, frame, dashes, chars[shorter..k], end - 1 - shorter)
+  }
+
+  prove every frame in grammar.frames {
+    every shorter in start..end {
+      not grammar.is_closed(chars, notation, frame, start, shorter)
+    }
+  } by {
+    prove not grammar.is_in_closing(chars, notation, frame, start, shorter, chars.size)
+  }
+}
+
+proof fn no_number_is_stopped(
+  grammar: Grammar,
+  chars: [Char],
+  notation: Notation,
+  start: Int,
+  reach: Int,
+) {
+  require 0 <= start <= reach <= chars.size
+  require every k in 0..=chars.size - start { not notation.is_number(chars[start..][..k]) }
+  require every k in reach + 1..=chars.size { not notation.begins_number(chars[start..k]) }
+  claim grammar.is_stopped(chars, notation, start, reach)
+
+  prove every end in start + 1..=chars.size { not has_number(chars, notation, start, end) } by {
+    prove chars[start..][..end - start] == chars[start..end]
   }
 }
 
@@ -248,11 +343,15 @@ proof fn digits_are_stopped(
   reach: Int,
 ) {
   require 0 <= start <= end <= reach <= chars.size
-  require grammar.ends_with_spare_mark(chars[..start], notation.mark),
-    notation.all_digits(chars[start..end])
+  require grammar.dashes_for(chars[..start], notation, chars[start..end]).size == 0
   require every k in end + 1..=chars.size { not notation.is_number(chars[start..k]) }
   require every k in reach + 1..=chars.size { not notation.begins_number(chars[start..k]) }
   claim grammar.is_stopped(chars, notation, start, reach)
+
+  prove grammar.dashes.size == 0 and notation.all_digits(chars[start..end])
+  prove every shorter in start..=end {
+    grammar.dashes_for(chars[..start], notation, chars[start..shorter]).size == 0
+  }
 }
 
 pub proof fn start_is_forced(
@@ -311,9 +410,11 @@ proof fn amount_is_followed(
       number_prefix_begins(notation, number, size - start)
     } else {
       tail = amount[layout.end..]
-      visible_prefix(tail, size - layout.end, tail.size)
+      closing_prefix_begins(tail, layout.dash, layout.frame.after, size - layout.end)
       prove chars[start..layout.end] == number
         and chars[layout.end..size] == tail[..size - layout.end]
+      prove chars[..start] == amount[..start]
+      prove grammar.is_in_closing(chars, notation, layout.frame, start, layout.end, size)
     }
   }
 }
@@ -365,18 +466,29 @@ proof fn nothing_goes_further(grammar: Grammar, chars: [Char], start: Int, reach
 
 pub spec fn Grammar.includes(self, other: Grammar) -> Bool {
   (every notation in other.notations { @notations.has(notation) })
-    and every frame in other.frames { @frames.has(frame) }
+    and (every frame in other.frames { @frames.has(frame) })
+    and every dash in other.dashes { @dashes.has(dash) }
 }
 
 // Whether the layout fits, apart from the rules about a mark between its opening and its number.
-// Unlike `fits`, this stays true in a grammar that has more frames.
+// Unlike `fits`, this stays true in a grammar that has more frames or dashes.
 spec fn Grammar.spells(self, chars: [Char], layout: Layout) -> Bool {
   @notations.has(layout.notation)
     and @frames.has(layout.frame)
     and 0 <= layout.start < layout.end <= chars.size
     and without_blanks(chars[..layout.start]) == layout.frame.before
     and layout.notation.is_number(chars[layout.start..layout.end])
-    and without_blanks(chars[layout.end..]) == layout.frame.after
+    and (layout.dash.size == 0 or @dashes.has(layout.dash))
+    and without_blanks(chars[layout.end..]) == layout.dash + layout.frame.after
+}
+
+pub proof fn layout_is_spelled(grammar: Grammar, chars: [Char], layout: Layout) {
+  require grammar.fits(chars, layout)
+  claim layout.dash.size == 0 or grammar.dashes.has(layout.dash)
+  claim is_dash_like(layout.dash, layout.notation)
+  claim without_blanks(chars[layout.end..]) == layout.dash + layout.frame.after
+
+  closing_is_visible(layout.notation, chars[layout.end..], layout.dash, layout.frame.after)
 }
 
 // The first layout's number can only start inside the second's opening at a mark that ends it.
@@ -401,7 +513,8 @@ proof fn ends_no_later(grammar: Grammar, chars: [Char], a: Layout, b: Layout) {
   claim a.end <= b.end and a.notation.digits.has(chars[a.end - 1])
 
   number_ends_with_digit(a.notation, chars[a.start..a.end])
-  prove has_no_digits(b.frame, a.notation)
+  prove has_no_digits(b.frame, a.notation) and is_dash_like(b.dash, a.notation)
+  prove every c in chars[b.end..] { not a.notation.digits.has(c) }
 }
 
 // The wider grammar has both frames, so it would refuse a mark that they shared.
@@ -411,26 +524,56 @@ proof fn starts_agree(grammar: Grammar, wider: Grammar, chars: [Char], a: Layout
 
   prove are_compatible(a.notation, b.notation)
 
+  layout_is_spelled(grammar, chars, a)
+  layout_is_spelled(wider, chars, b)
+
   if b.start < a.start { only_a_mark_is_shared(wider, chars, b, a) }
   if a.start < b.start {
     only_a_mark_is_shared(wider, chars, a, b)
     ends_no_later(wider, chars, b, a)
 
-    // The second number is then just digits after a spare mark, which `has_number` rules out.
+    ends_no_later(wider, chars, a, b)
+
+    // The second number is then just digits after a spare mark, so it needs a dash. But no dash
+    // looks like part of the first one's closing.
     prove wider.ends_with_spare_mark(chars[..b.start], b.notation.mark)
+    prove chars[a.start..a.end].has(a.notation.mark) and a.dash.size == 0
+    prove wider.dashes.has(b.dash) and b.dash.first_items(1) == [a.notation.mark]
+    prove confuse_mark(wider.dashes, b.frame, a.frame)
   }
 }
 
-// A text can only be taken apart in one way, though several notations may have its number.
+// A dash may be the start of another layout's closing, but only if their frames mean the same.
+proof fn frames_agree(grammar: Grammar, chars: [Char], a: Layout, b: Layout) {
+  require grammar.spells(chars, a), grammar.spells(chars, b), a.start == b.start
+  claim a.end == b.end
+    and a.frame.is_negative == b.frame.is_negative
+    and a.frame.unit == b.frame.unit
+
+  ends_no_later(grammar, chars, a, b)
+  ends_no_later(grammar, chars, b, a)
+  prove not confuse_meaning(grammar.dashes, a.frame, b.frame)
+  prove not confuse_meaning(grammar.dashes, b.frame, a.frame)
+}
+
+// However a text is taken apart, it has the same number, sign and unit.
 pub proof fn layouts_match(grammar: Grammar, chars: [Char], a: Layout, b: Layout) {
   require grammar.fits(chars, a), grammar.fits(chars, b)
-  claim a.start == b.start and a.end == b.end and a.frame == b.frame
+  claim a.start == b.start and a.end == b.end
+  claim a.frame.is_negative == b.frame.is_negative and a.frame.unit == b.frame.unit
   claim a.notation.digits == b.notation.digits and a.notation.mark == b.notation.mark
 
   starts_agree(grammar, grammar, chars, a, b)
-  ends_no_later(grammar, chars, a, b)
-  ends_no_later(grammar, chars, b, a)
+  layout_is_spelled(grammar, chars, a)
+  layout_is_spelled(grammar, chars, b)
+  frames_agree(grammar, chars, a, b)
   prove are_compatible(a.notation, b.notation)
+}
+
+proof fn numbers_agree(a: Notation, b: Notation, chars: [Char], number: Number, other: Number) {
+  require a.digits == b.digits, a.mark == b.mark
+  require a.has_digits_of(number, chars), b.has_digits_of(other, chars)
+  claim number.whole == other.whole and number.fraction == other.fraction
 }
 
 proof fn layouts_agree(
@@ -450,9 +593,16 @@ proof fn layouts_agree(
   claim amount == other
 
   starts_agree(grammar, wider, chars, a, b)
-  ends_no_later(wider, chars, a, b)
-  ends_no_later(wider, chars, b, a)
+  layout_is_spelled(grammar, chars, a)
+  layout_is_spelled(wider, chars, b)
+  frames_agree(wider, chars, a, b)
   prove are_compatible(a.notation, b.notation)
+
+  number = chars[a.start..a.end]
+  number_ends_with_digit(a.notation, number)
+  number_ends_with_digit(b.notation, number)
+  prove a.notation.digits == b.notation.digits
+  numbers_agree(a.notation, b.notation, number, amount.number, other.number)
 }
 
 pub proof fn meanings_agree(

@@ -44,6 +44,12 @@ proof fn affix_has_no_digits(conventions: Conventions, affix: [Char], chars: [Ch
   prove every c in chars { not conventions.all_digits().has(c) }
 }
 
+proof fn dash_has_no_digits(conventions: Conventions, dash: [Char]) {
+  require conventions.has_clear_numbers(), conventions.has_clear_dashes()
+  require dash.size == 0 or conventions.typed_dashes().has(dash)
+  claim every c in conventions.all_digits() { not dash.has(c) }
+}
+
 proof fn digits_are_joined(conventions: Conventions, chars: [Char], at: Int) {
   require 0 <= at <= chars.size
   claim conventions.digits_in(chars)
@@ -93,7 +99,9 @@ proof fn digits_are_in_number(
   number_has_nothing_else(layout.notation, number)
   frame_has_no_digits(conventions, layout.frame)
   affix_has_no_digits(conventions, layout.frame.before, chars[..layout.start])
-  affix_has_no_digits(conventions, layout.frame.after, chars[layout.end..])
+  layout_is_spelled(grammar, chars, layout)
+  dash_has_no_digits(conventions, layout.dash)
+  affix_has_no_digits(conventions, layout.dash + layout.frame.after, chars[layout.end..])
   number_digits_are_the_same(conventions, layout.notation, chars[layout.start..at])
 
   // The same goes for the rest of the number.

@@ -1,0 +1,76 @@
+// Shows how what follows a number, which is any dash and then a closing, can be typed bit by bit.
+
+part of grammar
+
+pub spec fn begins_closing(tail: [Char], dash: [Char], after: [Char]) -> Bool {
+  tail.is_prefix_of(dash)
+    or (dash.is_prefix_of(tail) and without_blanks(tail[dash.size..]).is_prefix_of(after))
+}
+
+pub spec fn begins_any_closing(tail: [Char], dashes: [List<Char>], after: [Char]) -> Bool {
+  any dash in dashes { begins_closing(tail, dash, after) }
+}
+
+spec fn is_any_closing(tail: [Char], dashes: [List<Char>], after: [Char]) -> Bool {
+  any dash in dashes { is_closing(tail, dash, after) }
+}
+
+// Returns what has to be typed after `tail` to finish the dash and the closing.
+pub spec fn rest_of_closing(tail: [Char], dash: [Char], after: [Char]) -> [Char] {
+  if tail.size < dash.size { dash[tail.size..] + after } else { rest_of(after, tail[dash.size..]) }
+}
+
+pub proof fn closing_is_finished(notation: Notation, tail: [Char], dash: [Char], frame: Frame) {
+  require begins_closing(tail, dash, frame.after), is_dash_like(dash, notation), has_no_breaks(tail)
+
+  spec finished = tail + rest_of_closing(tail, dash, frame.after)
+  claim is_closing(finished, dash, frame.after) and has_no_breaks(finished)
+
+  if tail.size < dash.size {
+    prove finished == dash + frame.after
+    prove finished[dash.size..] == frame.after
+  } else {
+    prove finished[dash.size..] == tail[dash.size..] + rest_of(frame.after, tail[dash.size..])
+  }
+}
+
+pub proof fn closing_prefix_begins(tail: [Char], dash: [Char], after: [Char], size: Int) {
+  require is_closing(tail, dash, after), 0 <= size <= tail.size
+  claim begins_closing(tail[..size], dash, after)
+
+  if size > dash.size {
+    rest = tail[dash.size..]
+    visible_prefix(rest, size - dash.size, rest.size)
+    prove tail[..size][dash.size..] == rest[..size - dash.size]
+  }
+}
+
+pub proof fn closing_has_no_digit(
+  grammar: Grammar,
+  notation: Notation,
+  frame: Frame,
+  dashes: [List<Char>],
+  tail: [Char],
+  at: Int,
+) {
+  require grammar.notations.has(notation), grammar.frames.has(frame)
+  require every dash in dashes { dash.size == 0 or grammar.dashes.has(dash) }
+  require 0 <= at < tail.size, notation.digits.has(tail[at])
+  claim not begins_any_closing(tail, dashes, frame.after)
+
+  prove has_no_digits(frame, notation)
+  prove every dash in dashes { not begins_closing(tail, dash, frame.after) } by {
+    prove is_dash_like(dash, notation)
+    if at >= dash.size {
+      affix_has_no_digit(notation, frame.after, tail[dash.size..], at - dash.size)
+    }
+  }
+}
+
+pub proof fn closing_is_visible(notation: Notation, tail: [Char], dash: [Char], after: [Char]) {
+  require is_closing(tail, dash, after), is_dash_like(dash, notation)
+  claim without_blanks(tail) == dash + after
+
+  prove tail == dash + tail[dash.size..]
+  prove without_blanks(dash) == dash
+}
