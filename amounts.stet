@@ -293,7 +293,8 @@ pub proof fn no_separator_leads(
 }
 
 // A minus or a unit is never made up, and is never dropped. Each was typed in one of the caller's
-// ways, and nothing else was typed but blanks and the characters of a number.
+// ways, and nothing else was typed but blanks, the characters of a number and any dash for no
+// cents.
 pub proof fn sign_and_unit_were_typed(
   region: Conventions,
   parser: Parser,
@@ -302,7 +303,7 @@ pub proof fn sign_and_unit_were_typed(
 ) {
   require Parser(region) == parser, parser.classify(text) == :complete(amount)
   claim region.shows_sign_and_unit(text.char_list(), amount)
-  claim every c in text.char_list() { region.accounts_for(c, amount) }
+  claim region.accounts_for_all(text.char_list(), amount)
 
   conventions.meaning_was_typed(region, parser.grammar, text.char_list(), amount)
 }

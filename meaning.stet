@@ -319,8 +319,30 @@ spec fn is_part_of(part: [Char], chars: [Char]) -> Bool {
   any at in 0..=chars.size { part.is_prefix_of(chars[at..]) }
 }
 
+// Whether each character is accounted for, apart from one dash in place of the fraction. A dash's
+// characters aren't excused anywhere else, since they may be those of a minus.
+internal spec fn Conventions.accounts_for_all(self, chars: [Char], amount: Amount) -> Bool {
+  (every c in chars { @accounts_for(c, amount) }) or any at in 1..chars.size {
+    any dash in @typed_dashes() { @accounts_for_rest(chars, at, dash, amount) }
+  }
+}
+
+spec fn Conventions.accounts_for_rest(
+  self,
+  chars: [Char],
+  at: Int,
+  dash: [Char],
+  amount: Amount,
+) -> Bool {
+  amount.number.fraction.size == 0
+    and 0 < at <= chars.size - dash.size
+    and @all_digits().has(chars[at - 1])
+    and dash.is_prefix_of(chars[at..])
+    and every c in chars[..at] + chars[at + dash.size..] { @accounts_for(c, amount) }
+}
+
 // Whether `c` is a blank, or belongs to a number, or to this amount's own sign or unit.
-internal spec fn Conventions.accounts_for(self, c: Char, amount: Amount) -> Bool {
+spec fn Conventions.accounts_for(self, c: Char, amount: Amount) -> Bool {
   is_blank(c)
     or @all_digits().has(c)
     or c == @decimal_mark

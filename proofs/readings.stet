@@ -454,15 +454,27 @@ proof fn layout_was_typed(
 ) {
   require conventions.reads(grammar, chars, layout, amount)
   claim conventions.shows_sign_and_unit(chars, amount)
-  claim every c in chars { conventions.accounts_for(c, amount) }
+  claim conventions.accounts_for_all(chars, amount)
 
   number = chars[layout.start..layout.end]
-  frame_was_typed(conventions, layout.frame, without_blanks(number), chars, amount)
+  layout_is_spelled(grammar, chars, layout)
+  prove chars == chars[..layout.start] + number + chars[layout.end..]
+  frame_was_typed(conventions, layout.frame, without_blanks(number) + layout.dash, chars, amount)
   number_ends_with_digit(layout.notation, number)
   number_has_nothing_else(layout.notation, number)
   digits_are_listed(conventions, layout.notation)
   prove every c in number { conventions.accounts_for(c, amount) }
-  prove every c in without_blanks(chars) { conventions.accounts_for(c, amount) }
+
+  tail = chars[layout.end + layout.dash.size..]
+  prove without_blanks(tail) == layout.frame.after
+  prove every c in tail { conventions.accounts_for(c, amount) }
+  prove every c in chars[..layout.start] { conventions.accounts_for(c, amount) }
+  prove every c in chars[..layout.end] + tail { conventions.accounts_for(c, amount) }
+  if layout.dash.size > 0 {
+    prove conventions.accounts_for_rest(chars, layout.end, layout.dash, amount)
+  } else {
+    prove chars == chars[..layout.end] + tail
+  }
 }
 
 internal proof fn meaning_was_typed(
@@ -475,8 +487,8 @@ internal proof fn meaning_was_typed(
     conventions.is_followed_by(grammar),
     grammar.can_mean(chars, amount)
 
-  spec is_typed = conventions.shows_sign_and_unit(chars, amount)
-    and every c in chars { conventions.accounts_for(c, amount) }
+  spec is_typed =
+    conventions.shows_sign_and_unit(chars, amount) and conventions.accounts_for_all(chars, amount)
   claim is_typed
 
   prove every layout: Layout {
