@@ -220,6 +220,31 @@ pub proof fn no_digit_is_lost(region: Conventions, parser: Parser, text: Str, am
   conventions.meaning_has_all_digits(region, parser.grammar, text.char_list(), amount)
 }
 
+// A dash adds no digit and takes none away, and is never taken for a sign or a symbol. Any amount
+// that has no fraction is the same amount with the mark and a listed dash after its last digit.
+pub proof fn dash_changes_no_amount(
+  region: Conventions,
+  parser: Parser,
+  text: Str,
+  dashed: Str,
+  amount: Amount,
+  at: Int,
+  dash: Text,
+) {
+  require Parser(region) == parser, parser.classify(text) == :complete(amount)
+
+  spec typed = text.char_list()
+
+  require region.can_take_dash(typed, at, amount), region.dashes.has(dash)
+  require dashed.char_list()
+    == typed[..at] + ([region.decimal_mark] + dash.char_list()) + typed[at..]
+
+  claim parser.classify(dashed) == :complete(amount)
+
+  conventions.meaning_takes_dash(region, parser.grammar, typed, amount, at, dash)
+  if parser.classify(dashed) is :complete(other) { no_other_meaning(parser, dashed, other, amount) }
+}
+
 // A digit that has a value of its own is never read as another, however the caller listed it.
 pub proof fn no_digit_is_misread(
   region: Conventions,

@@ -5,7 +5,7 @@ import ./blanks { is_blank, is_space, spaces, visible, without_blanks, without_d
 import ./grammar {
   Amount, Frame, Grammar, Layout, Unit, are_compatible, are_marked_dashes, can_precede_mark,
   confuse_mark, confuse_meaning, leave_mark_clear, leave_meaning_clear, has_no_digits,
-  has_no_lookalikes, layout_is_shown, layout_is_spelled,
+  has_no_lookalikes, layout_is_shown, layout_is_spelled, layout_takes_dash,
 }
 import ./notation {
   GroupSize, Notation, number_begins_visibly, number_ends_with_digit, number_has_nothing_else,
@@ -13,7 +13,7 @@ import ./notation {
 }
 import ./number { Number }
 
-part meaning, proofs/conventions, proofs/readings
+part meaning, proofs/conventions, proofs/dashes, proofs/readings
 
 pub data Conventions {
   // There's no default, since a wrong one would be off by a thousand.

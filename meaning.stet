@@ -289,6 +289,16 @@ internal spec fn Conventions.can_separate(self, c: Char, digits_after: Int) -> B
     and (digits_after - last_size) % grouping.size == 0
 }
 
+// Whether the amount has no fraction, and `at` is right after its last digit, with no mark there
+// yet.
+internal spec fn Conventions.can_take_dash(self, chars: [Char], at: Int, amount: Amount) -> Bool {
+  amount.number.fraction.size == 0
+    and 0 < at <= chars.size
+    and @all_digits().has(chars[at - 1])
+    and (every c in chars[at..] { not @all_digits().has(c) })
+    and chars.get(at) != @decimal_mark
+}
+
 // Returns each way to write the unit.
 spec fn Conventions.symbols_of(self, unit: Unit) -> [Text] {
   match unit {

@@ -29,6 +29,26 @@ pub proof fn cell_goes_on(chars: [Char], more: [Char]) {
   claim is_unbroken(chars + more)
 }
 
+proof fn cell_takes_more(chars: [Char], at: Int, more: [Char]) {
+  require is_one_cell(chars), 0 < at <= chars.size, not is_blank(chars[at - 1]), has_no_breaks(more)
+
+  spec longer = chars[..at] + more + chars[at..]
+  claim is_one_cell(longer)
+
+  prove every i in 0..longer.size {
+    if is_break_after_text(longer, i) { is_all_blank(longer[i..]) }
+  } by {
+    if i < at {
+      prove longer[..i] == chars[..i] and is_break_after_text(chars, i)
+      prove is_all_blank(chars[i..])
+    } else {
+      prove i >= at + more.size
+      prove is_break_after_text(chars, i - more.size)
+      prove longer[i..] == chars[i - more.size..]
+    }
+  }
+}
+
 proof fn closing_ignores_end(
   notation: Notation,
   tail: [Char],

@@ -74,3 +74,28 @@ pub proof fn closing_is_visible(notation: Notation, tail: [Char], dash: [Char], 
   prove tail == dash + tail[dash.size..]
   prove without_blanks(dash) == dash
 }
+
+pub proof fn layout_takes_dash(
+  grammar: Grammar,
+  chars: [Char],
+  layout: Layout,
+  amount: Amount,
+  dash: [Char],
+) {
+  require grammar.fits(chars, layout), layout.gives(chars, amount), layout.dash.size == 0
+  require not chars[layout.start..layout.end].has(layout.notation.mark), grammar.dashes.has(dash)
+
+  spec dashed = chars[..layout.end] + dash + chars[layout.end..]
+  claim grammar.can_mean(dashed, amount)
+
+  number = chars[layout.start..layout.end]
+  number_ends_with_digit(layout.notation, number)
+  prove is_dash_like(dash, layout.notation)
+  cell_takes_more(chars, layout.end, dash)
+  prove dashed[..layout.start] == chars[..layout.start]
+    and dashed[layout.start..layout.end] == number
+  prove dashed[layout.end..] == dash + chars[layout.end..]
+  prove is_closing(dashed[layout.end..], dash, layout.frame.after)
+  moved = Layout { ..layout, dash }
+  prove grammar.fits(dashed, moved) and moved.gives(dashed, amount)
+}
