@@ -4,8 +4,8 @@ import unicode
 import ./blanks { is_blank, is_space, spaces, visible, without_blanks, without_direction_marks }
 import ./grammar {
   Amount, Frame, Grammar, Layout, Unit, are_compatible, are_marked_dashes, can_precede_mark,
-  confuse_mark, confuse_meaning, leave_mark_clear, leave_meaning_clear, has_no_digits,
-  has_no_lookalikes, layout_is_shown, layout_is_spelled, layout_takes_dash,
+  confuse_mark, confuse_meaning, has_no_digits, has_no_lookalikes, layout_is_shown,
+  layout_is_spelled, layout_takes_dash, leave_mark_clear, leave_meaning_clear,
 }
 import ./notation {
   GroupSize, Notation, number_begins_visibly, number_ends_with_digit, number_has_nothing_else,

@@ -4,10 +4,10 @@ import ./blanks {
   first_cell_end, is_all_blank, is_break_after_text, is_unbroken, visible, without_blanks,
 }
 import ./grammar {
-  Amount, Ending, Frame, Grammar, Layout, Reading, affix_reach, begins_any_closing, begins_closing,
-  closing_has_no_digit, closing_is_finished, closing_prefix_begins, is_closing, rest_of_closing,
-  amount_begins_itself, beginning_opens, cell_goes_on, closing_reach, has_no_breaks,
-  layout_ignores_end, layouts_match, parts_make_amount, rest_of, start_is_forced, visible_prefix,
+  Amount, Ending, Frame, Grammar, Layout, Reading, affix_reach, amount_begins_itself,
+  beginning_opens, begins_closing, cell_goes_on, closing_has_no_digit, closing_is_finished,
+  closing_prefix_begins, closing_reach, has_no_breaks, is_closing, layout_ignores_end,
+  layouts_match, parts_make_amount, rest_of, rest_of_closing, start_is_forced, visible_prefix,
 }
 import ./limits { Limits, LimitsError, breach, has_no_unit_twice, is_within }
 import ./magnitude { Magnitude }

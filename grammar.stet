@@ -424,24 +424,10 @@ pub fn closing_reach(dashes: [List<Char>], closings: [[Char]], tail: [Char]) -> 
 
   claim every after in closings {
     if is_any_closing(tail, dashes, after) { result == tail.size }
-  } by {
-    if is_any_closing(tail, dashes, after) {
-      prove tail[..tail.size] == tail and begins_any_closing(tail, dashes, after)
-    }
   }
 
   var reach = 0
-  for done, dash in dashes {
-    invariant 0 <= reach <= tail.size
-    invariant any after in closings { begins_any_closing(tail[..reach], dashes, after) }
-    invariant every after in closings {
-      every i in 0..done {
-        every k in reach + 1..=tail.size { not begins_closing(tail[..k], dashes[i], after) }
-      }
-    }
-
-    reach = max(reach, dash_reach(dash, closings, tail))
-  }
+  for dash in dashes { reach = max(reach, dash_reach(dash, closings, tail)) }
 
   reach
 }

@@ -19,11 +19,6 @@ proof fn prefix_is_unbroken(chars: [Char], size: Int) {
   claim is_unbroken(chars[..size])
 }
 
-proof fn no_break_follows(chars: [Char], from: Int, to: Int) {
-  require is_unbroken(chars), 0 < from <= to <= chars.size, not is_blank(chars[from - 1])
-  claim has_no_breaks(chars[from..to])
-}
-
 pub proof fn cell_goes_on(chars: [Char], more: [Char]) {
   require is_unbroken(chars), has_no_breaks(more)
   claim is_unbroken(chars + more)
@@ -34,19 +29,6 @@ proof fn cell_takes_more(chars: [Char], at: Int, more: [Char]) {
 
   spec longer = chars[..at] + more + chars[at..]
   claim is_one_cell(longer)
-
-  prove every i in 0..longer.size {
-    if is_break_after_text(longer, i) { is_all_blank(longer[i..]) }
-  } by {
-    if i < at {
-      prove longer[..i] == chars[..i] and is_break_after_text(chars, i)
-      prove is_all_blank(chars[i..])
-    } else {
-      prove i >= at + more.size
-      prove is_break_after_text(chars, i - more.size)
-      prove longer[i..] == chars[i - more.size..]
-    }
-  }
 }
 
 proof fn closing_ignores_end(
@@ -58,11 +40,6 @@ proof fn closing_ignores_end(
 ) {
   require 0 <= end <= tail.size, is_all_blank(tail[end..]), is_dash_like(dash, notation)
   claim is_closing(tail, dash, after) == is_closing(tail[..end], dash, after)
-
-  if dash.is_prefix_of(tail) {
-    prove dash.size <= end
-    prove tail[dash.size..] == tail[..end][dash.size..] + tail[end..]
-  }
 }
 
 // Blanks at the end of a text make no difference to how it's taken apart.
@@ -80,7 +57,6 @@ pub proof fn layout_ignores_end(grammar: Grammar, chars: [Char], end: Int, layou
   }
 
   if grammar.fits(chars, layout) or grammar.fits(chars[..end], layout) {
-    prove layout.end <= end and is_dash_like(layout.dash, layout.notation)
     closing_ignores_end(
       layout.notation,
       chars[layout.end..],
@@ -88,9 +64,6 @@ pub proof fn layout_ignores_end(grammar: Grammar, chars: [Char], end: Int, layou
       layout.dash,
       layout.frame.after,
     )
-    prove chars[..end][layout.end..] == chars[layout.end..][..end - layout.end]
-    prove chars[..end][..layout.start] == chars[..layout.start]
-    prove chars[..end][layout.start..layout.end] == chars[layout.start..layout.end]
   }
 }
 

@@ -26,10 +26,7 @@ pub proof fn closing_is_finished(notation: Notation, tail: [Char], dash: [Char],
   spec finished = tail + rest_of_closing(tail, dash, frame.after)
   claim is_closing(finished, dash, frame.after) and has_no_breaks(finished)
 
-  if tail.size < dash.size {
-    prove finished == dash + frame.after
-    prove finished[dash.size..] == frame.after
-  } else {
+  if tail.size >= dash.size {
     prove finished[dash.size..] == tail[dash.size..] + rest_of(frame.after, tail[dash.size..])
   }
 }
@@ -37,12 +34,6 @@ pub proof fn closing_is_finished(notation: Notation, tail: [Char], dash: [Char],
 pub proof fn closing_prefix_begins(tail: [Char], dash: [Char], after: [Char], size: Int) {
   require is_closing(tail, dash, after), 0 <= size <= tail.size
   claim begins_closing(tail[..size], dash, after)
-
-  if size > dash.size {
-    rest = tail[dash.size..]
-    visible_prefix(rest, size - dash.size, rest.size)
-    prove tail[..size][dash.size..] == rest[..size - dash.size]
-  }
 }
 
 pub proof fn closing_has_no_digit(
@@ -59,20 +50,7 @@ pub proof fn closing_has_no_digit(
   claim not begins_any_closing(tail, dashes, frame.after)
 
   prove has_no_digits(frame, notation)
-  prove every dash in dashes { not begins_closing(tail, dash, frame.after) } by {
-    prove is_dash_like(dash, notation)
-    if at >= dash.size {
-      affix_has_no_digit(notation, frame.after, tail[dash.size..], at - dash.size)
-    }
-  }
-}
-
-pub proof fn closing_is_visible(notation: Notation, tail: [Char], dash: [Char], after: [Char]) {
-  require is_closing(tail, dash, after), is_dash_like(dash, notation)
-  claim without_blanks(tail) == dash + after
-
-  prove tail == dash + tail[dash.size..]
-  prove without_blanks(dash) == dash
+  prove every dash in dashes { not begins_closing(tail, dash, frame.after) }
 }
 
 pub proof fn layout_takes_dash(

@@ -19,14 +19,10 @@ proof fn whole_number_ends_at(
   number = chars[layout.start..layout.end]
   number_ends_with_digit(layout.notation, number)
   digits_are_listed(conventions, layout.notation)
-  prove conventions.all_digits().has(chars[layout.end - 1])
-  prove layout.end <= at
 
-  layout_is_spelled(grammar, chars, layout)
   frame_has_no_digits(conventions, layout.frame)
   dash_has_no_digits(conventions, layout.dash)
   prove every c in chars[layout.end..] { not conventions.all_digits().has(c) }
-  prove layout.end == at
   if number.find(layout.notation.mark) is some(mark_at) {
     prove layout.notation.digits_in(number[mark_at..]).size > 0
   }
@@ -49,7 +45,6 @@ internal proof fn meaning_takes_dash(
   spec is_meant = grammar.can_mean(chars[..at] + marked + chars[at..], amount)
   claim is_meant
 
-  prove grammar.dashes.has(marked)
   prove every layout: Layout {
     if conventions.reads(grammar, chars, layout, amount) { is_meant }
   } by {

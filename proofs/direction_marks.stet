@@ -45,8 +45,6 @@ proof fn closing_is_shown(notation: Notation, tail: [Char], dash: [Char], after:
   claim is_closing(without_direction_marks(tail), dash, after)
 
   rest = tail[dash.size..]
-  prove tail == dash + rest and without_direction_marks(dash) == dash
-  prove without_direction_marks(tail)[dash.size..] == without_direction_marks(rest)
   blanks_include_direction_marks(rest)
 }
 

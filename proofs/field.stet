@@ -122,7 +122,6 @@ proof fn only_longest_can_close(
       )
       if longest is some(size) and start + size > end {
         dashes = rules.grammar.dashes_for(chars[..start], notation, number)
-        number_ends_with_digit(notation, chars[start..stop][..size])
         closing_has_no_digit(
           rules.grammar,
           notation,
@@ -159,7 +158,6 @@ proof fn number_begins_choice(
     }
   } by {
     number = chars[start..size] + ending.chars
-    prove (head + number)[..start] == head
     dash = rules.grammar.dashes_for(head, notation, number)[0]
     closing_is_finished(notation, [], dash, choice.frame)
     parts_begin_choice(
@@ -261,8 +259,6 @@ proof fn choice_is_followed(
       closing_prefix_begins(tail, layout.dash, layout.frame.after, size - layout.end)
       prove chars[start..layout.end] == number
         and chars[layout.end..size] == tail[..size - layout.end]
-      prove chars[..start] == amount[..start]
-      prove rules.is_in_closing(chars, notation, choice, start, layout.end, size)
     }
   }
 }
@@ -409,7 +405,6 @@ proof fn blanks_can_follow(rules: Rules, chars: [Char], end: Int, reading: Readi
   size = if reading is :stopped(reach) { reach } else { chars.size }
   field_ignores_end(rules, chars[..size], end)
   prefix_begins_field(rules, chars[..size], chars[..size])
-  prove every k in size + 1..=chars.size { not rules.begins(chars[..k]) }
 }
 
 proof fn break_ends_field(rules: Rules, chars: [Char], end: Int, size: Int) {

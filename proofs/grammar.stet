@@ -124,9 +124,6 @@ pub proof fn parts_make_amount(
   claim grammar.is_amount(head + number + tail)
 
   number_has_no_breaks(notation, number)
-  chars = head + number + tail
-  end = head.size + number.size
-  prove chars[..head.size] == head and chars[head.size..end] == number and chars[end..] == tail
 }
 
 pub proof fn prefix_begins_amount(grammar: Grammar, chars: [Char], amount: [Char]) {
@@ -226,9 +223,7 @@ proof fn closing_can_finish(
         is some(dash) {
     tail = chars[end..reach] + rest_of_closing(chars[end..reach], dash, frame.after)
     scan_opens(grammar, chars, notation, frame, start)
-    prefix_is_unbroken(chars, start)
     number_ends_with_digit(notation, chars[start..end])
-    no_break_follows(chars, end, reach)
     closing_is_finished(notation, chars[end..reach], dash, frame)
     parts_make_amount(grammar, notation, frame, chars[..start], chars[start..end], dash, tail)
     prefix_begins_amount(grammar, chars[..reach], chars[..start] + chars[start..end] + tail)
@@ -260,12 +255,6 @@ proof fn closed_number_is_meant(
   }
 }
 
-proof fn affix_has_no_digit(notation: Notation, affix: [Char], chars: [Char], at: Int) {
-  require 0 <= at < chars.size, notation.digits.has(chars[at])
-  require every digit in notation.digits { not affix.has(digit) }
-  claim not without_blanks(chars).is_prefix_of(affix)
-}
-
 // Only the longest number needs trying, since a shorter one would leave a digit in the closing.
 proof fn closing_is_stopped(
   grammar: Grammar,
@@ -295,7 +284,6 @@ proof fn closing_is_stopped(
 
   claim grammar.is_stopped(chars, notation, start, reach)
 
-  number_ends_with_digit(notation, chars[start..end])
   prove every frame in grammar.frames {
     every shorter in start..end {
       every k in end..=chars.size {
@@ -328,9 +316,7 @@ proof fn no_number_is_stopped(
   require every k in reach + 1..=chars.size { not notation.begins_number(chars[start..k]) }
   claim grammar.is_stopped(chars, notation, start, reach)
 
-  prove every end in start + 1..=chars.size { not has_number(chars, notation, start, end) } by {
-    prove chars[start..][..end - start] == chars[start..end]
-  }
+  prove every end in start + 1..=chars.size { not has_number(chars, notation, start, end) }
 }
 
 // If the longest number is just digits, so is any shorter one, and a spare mark rules them all out.
@@ -347,11 +333,6 @@ proof fn digits_are_stopped(
   require every k in end + 1..=chars.size { not notation.is_number(chars[start..k]) }
   require every k in reach + 1..=chars.size { not notation.begins_number(chars[start..k]) }
   claim grammar.is_stopped(chars, notation, start, reach)
-
-  prove grammar.dashes.size == 0 and notation.all_digits(chars[start..end])
-  prove every shorter in start..=end {
-    grammar.dashes_for(chars[..start], notation, chars[start..shorter]).size == 0
-  }
 }
 
 pub proof fn start_is_forced(
@@ -413,8 +394,6 @@ proof fn amount_is_followed(
       closing_prefix_begins(tail, layout.dash, layout.frame.after, size - layout.end)
       prove chars[start..layout.end] == number
         and chars[layout.end..size] == tail[..size - layout.end]
-      prove chars[..start] == amount[..start]
-      prove grammar.is_in_closing(chars, notation, layout.frame, start, layout.end, size)
     }
   }
 }
@@ -487,8 +466,6 @@ pub proof fn layout_is_spelled(grammar: Grammar, chars: [Char], layout: Layout) 
   claim layout.dash.size == 0 or grammar.dashes.has(layout.dash)
   claim is_dash_like(layout.dash, layout.notation)
   claim without_blanks(chars[layout.end..]) == layout.dash + layout.frame.after
-
-  closing_is_visible(layout.notation, chars[layout.end..], layout.dash, layout.frame.after)
 }
 
 // The first layout's number can only start inside the second's opening at a mark that ends it.
@@ -514,7 +491,6 @@ proof fn ends_no_later(grammar: Grammar, chars: [Char], a: Layout, b: Layout) {
 
   number_ends_with_digit(a.notation, chars[a.start..a.end])
   prove has_no_digits(b.frame, a.notation) and is_dash_like(b.dash, a.notation)
-  prove every c in chars[b.end..] { not a.notation.digits.has(c) }
 }
 
 // The wider grammar has both frames, so it would refuse a mark that they shared.
@@ -531,7 +507,6 @@ proof fn starts_agree(grammar: Grammar, wider: Grammar, chars: [Char], a: Layout
   if a.start < b.start {
     only_a_mark_is_shared(wider, chars, a, b)
     ends_no_later(wider, chars, b, a)
-
     ends_no_later(wider, chars, a, b)
 
     // The second number is then just digits after a spare mark, so it needs a dash. But no dash
@@ -570,12 +545,6 @@ pub proof fn layouts_match(grammar: Grammar, chars: [Char], a: Layout, b: Layout
   prove are_compatible(a.notation, b.notation)
 }
 
-proof fn numbers_agree(a: Notation, b: Notation, chars: [Char], number: Number, other: Number) {
-  require a.digits == b.digits, a.mark == b.mark
-  require a.has_digits_of(number, chars), b.has_digits_of(other, chars)
-  claim number.whole == other.whole and number.fraction == other.fraction
-}
-
 proof fn layouts_agree(
   grammar: Grammar,
   wider: Grammar,
@@ -601,8 +570,6 @@ proof fn layouts_agree(
   number = chars[a.start..a.end]
   number_ends_with_digit(a.notation, number)
   number_ends_with_digit(b.notation, number)
-  prove a.notation.digits == b.notation.digits
-  numbers_agree(a.notation, b.notation, number, amount.number, other.number)
 }
 
 pub proof fn meanings_agree(
