@@ -48,13 +48,17 @@ demo/main.stet shows the verdict at each keystroke, in an American form, a Germa
 | `plus_signs` | `["+"]`, in front | `[]` |
 | `currencies` | None | `[Currency { symbol: "$", code: "USD", side: :before }]`. The default side is `:either` |
 | `percent_signs` | None | `[PercentSign {}]` for 5%, or `[PercentSign { symbol: "٪", side: :either }]` |
+| `dashes` | None | `["-", "–", "--"]` for a round amount such as 5,- or 12.– |
 
 Each set of digits runs from zero to nine. It's refused if one of Unicode's decimal digits, or one of the Chinese numerals 一二三四五六七八九, isn't at its own value, or if 〇 or 零 isn't the zero. Any other characters, such as 壹贰叁, are taken in the order that you list them, so a slip in that order isn't caught.
+
+A dash is refused as `:bad_symbol` if it's empty, as `:blank` if it holds a blank, and as `:used_twice` if it holds one of your digits, the decimal mark or a separator. Dashes that would give a text two meanings are `:ambiguous`. So if "-" can be a minus after the number, you can't list both "-" and "--", since `5,--` would be both 5 and -5.
 
 ## What's an amount
 - It's a number, with at most one sign and at most one symbol. The sign can be inside or outside the symbol, as in `-$5`, `$-5`, `($5)` and `$(5)`.
 - A number has either no group separators or all of them, and none in its fraction. It keeps to one separator and one set of digits.
 - A grouped number can't start with a zero, since whoever types `0,123` doesn't mean 123.
+- A listed dash can stand in place of the fraction, right after a whole part and the mark, as in `5,- €`. That's 5, with no fraction, and not 5.00. A dash is matched exactly, and `,-`, `5, -` and `5,0-` are wrong. If "-" is also a minus after the number, `5,-` is 5 and `5,--` is -5.
 - `.5` and `$.50` are amounts, and `5.` isn't one yet. `Rs.500` is never half a rupee: it's 500 if you list "Rs.", and otherwise wrong. `Rs .500` could be either, so it's always wrong, even where the point separates groups.
 - A number can't start with its mark where a listed symbol could have one. So if ".د.ب" can go in front, `.5` is wrong. Listing that symbol only after the number, with `side: :after`, avoids this.
 - If you list both "$" and "$.", then `$.500` has two readings, so it's only possible. `$.500.00`, `$.1,500`, `$. 500` and `$0.500` are amounts.
@@ -99,27 +103,27 @@ fn main() {
 | In `Limits` | Default | Meaning |
 |-|-|-|
 | `unit` | You have to give one | `:plain`, `:percent` or `:currency(code)`. If plain isn't listed, a symbol is required |
-| `most_places` | Any | They're counted as typed, so 12.500 has three. With 0, there's no decimal mark |
+| `most_places` | Any | They're counted as typed, so 12.500 has three. With 0, a decimal mark can only come with a dash, as 5,- has none |
 | `least`, `greatest` | None | Both are included, and they're compared by value. For percent, 12.5% is 12.5 |
 
 - `Number("-1234.50")` makes a bound of any length. It's written with a point and no separators in every region, and anything else fails with `NotADecimal`.
 - Negative zero counts as zero. But where the least is zero or more, any amount with a negative sign is below it.
 - `Field(parser, limits)` fails with a `LimitsError` if no unit is listed, if one is listed twice, or if one has no symbol in the conventions or no amount that can be typed within its limits. Make a field once, and keep it.
 - A text is complete if the conventions read it as an amount that's within its unit's limits. Nothing is rounded or moved to a bound, and limits never choose between two readings.
-- It's possible if more digits, a sign or a symbol could still make it complete. Otherwise it's wrong, at the first character that rules that out.
+- It's possible if more digits, a dash, a sign or a symbol could still make it complete. Otherwise it's wrong, at the first character that rules that out.
 
 `parse` fails with a `FieldError`. If the conventions read the text as an amount, that's `:outside(breach)`, with the first of these that applies: `:unit_not_taken(unit)`, `:too_many_places(most)`, `:below_least(least)` or `:above_greatest(greatest)`. Otherwise it's `:incomplete` or `:wrong(mistake)`, as the field's verdict says. The words are English and print a bound with a point, so for another region, write your own from what the breach holds.
 
 ## What's proved
 For any conventions:
-- `Parser(conventions)` succeeds exactly when they're well formed and no two ways of writing a sign and a symbol look alike but differ in meaning. It never panics.
-- The parser has your decimal mark, digits, separators, group sizes, signs, symbols and currency codes, and no others. meaning.stet defines both of these.
+- `Parser(conventions)` succeeds exactly when they're well formed and no two ways of writing a sign, a symbol and a dash look alike but differ in meaning. It never panics.
+- The parser has your decimal mark, digits, separators, group sizes, signs, symbols, currency codes and dashes, and no others. meaning.stet defines both of these.
 
 For any text:
 - It's complete exactly when it's an amount under your conventions. `Notation.is_number` and `Grammar.is_amount` are the definitions, and the claims have their own lists of the blanks and of what can come before a leading decimal mark.
 - No prefix of an amount is ever called wrong, and a text that's called possible really can be finished.
 - A mistake is the first wrong character. What's before it can be finished, and nothing typed after it can help.
-- No text has two meanings, in its digits, its sign or its unit. Listing more signs or symbols never turns one amount into another, though it can leave a text incomplete or wrong.
+- No text has two meanings, in its digits, its sign or its unit. Listing more signs, symbols or dashes never turns one amount into another, though it can leave a text incomplete or wrong.
 - `parse` agrees with `classify`, and neither panics.
 
 For any complete text, in claims that don't mention those definitions:
@@ -127,7 +131,8 @@ For any complete text, in claims that don't mention those definitions:
 - None of Unicode's decimal digits, and none of 〇零一二三四五六七八九, is read as another digit.
 - It only has a fraction where your decimal mark was typed. The mark always starts the fraction if it's between two digits, or if a digit follows it and it comes first or after a blank.
 - Anything else between two digits is one of your separators, and is a whole number of groups from the end of the whole part. No separator but a space comes right before a digit with only a blank or nothing in front of it.
-- The result's minus and its symbol were typed. Every other character is a blank, one of a number's, or from a listed way to write that same sign or unit.
+- The result's minus and its symbol were typed. Every other character is a blank, one of a number's, or from a listed way to write that same sign or unit. The exception is one listed dash, right after a digit and the mark, in an amount that has no fraction.
+- If it has no fraction, and no mark right after its last digit, then putting the mark and any listed dash there gives the same amount: the same digits, sign and unit.
 - It's all in one cell and on one line: any tab, CR or LF has only blanks before it, or only blanks after it.
 - It's still the same amount without its direction marks, which can't be seen.
 
@@ -149,4 +154,4 @@ Where the proofs stop:
 - A mark that's joined to the end of a listed symbol is part of that symbol, unless the text has another reading. If you list "$." but not "$", then `$.500` is 500.
 - They assume Stet's own libraries, and that memory doesn't run out.
 
-These are only tested: the defaults in the tables above, which `ConventionsError` or `LimitsError` a refusal gives, which texts `Number(text)` accepts, the words of each error, and that no blank is a character that can be seen. The tests also read generated amounts back, compare conversions with the `decimal` library, and compare the parser with a plain model under one small set of conventions, on every text of up to seven keys as far as its first mistake. Fields are compared with a plain model too, on short texts and near generated bounds, and a script runs them on texts and bounds of several megabytes.
+These are only tested: the defaults in the tables above, which `ConventionsError` or `LimitsError` a refusal gives, which texts `Number(text)` accepts, the words of each error, and that no blank is a character that can be seen. The tests also read generated amounts back, compare conversions with the `decimal` library, and compare the parser with a plain model under one small set of conventions, on every text of up to seven keys as far as its first mistake, or six with dashes listed. Fields are compared with a plain model too, on short texts and near generated bounds, with and without dashes, and a script runs them on texts and bounds of several megabytes.
