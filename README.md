@@ -103,7 +103,7 @@ fn main() {
 | In `Limits` | Default | Meaning |
 |-|-|-|
 | `unit` | You have to give one | `:plain`, `:percent` or `:currency(code)`. If plain isn't listed, a symbol is required |
-| `most_places` | Any | They're counted as typed, so 12.500 has three. With 0, a decimal mark can only come with a dash, as 5,- has none |
+| `most_places` | Any | They're counted as typed, so 12.500 has three and 5,- has none. With 0, only a dash can follow the decimal mark |
 | `least`, `greatest` | None | Both are included, and they're compared by value. For percent, 12.5% is 12.5 |
 
 - `Number("-1234.50")` makes a bound of any length. It's written with a point and no separators in every region, and anything else fails with `NotADecimal`.
