@@ -59,7 +59,7 @@ A dash is refused as `:bad_symbol` if it's empty, as `:blank` if it holds a blan
 - A number has either no group separators or all of them, and none in its fraction. It keeps to one separator and one set of digits.
 - A grouped number can't start with a zero, since whoever types `0,123` doesn't mean 123.
 - A listed dash can stand in place of the fraction, right after a whole part and the mark, as in `5,- €`. That's 5, with no fraction, and not 5.00. A dash is matched exactly, and `,-`, `5, -` and `5,0-` are wrong. If "-" is also a minus after the number, `5,-` is 5 and `5,--` is -5.
-- `.5` and `$.50` are amounts, and `5.` isn't one yet. `Rs.500` is never half a rupee: it's 500 if you list "Rs.", and otherwise wrong. `Rs .500` could be either, so it's always wrong, even where the point separates groups.
+- `.5` and `$.50` are amounts, and `5.` isn't one yet. `Rs.500` is never half a rupee: it's 500 if you list "Rs.", and otherwise wrong. `Rs .500` could be either, so it's wrong wherever the point is the decimal mark or separates groups.
 - A number can't start with its mark where a listed symbol could have one. So if ".د.ب" can go in front, `.5` is wrong. Listing that symbol only after the number, with `side: :after`, avoids this.
 - If you list both "$" and "$.", then `$.500` has two readings, so it's only possible. `$.500.00`, `$.1,500`, `$. 500` and `$0.500` are amounts.
 - Spaces and text-direction marks are skipped outside the number. If a space separates groups, so does a no-break or thin one.
@@ -115,30 +115,33 @@ fn main() {
 `parse` fails with a `FieldError`. If the conventions read the text as an amount, that's `:outside(breach)`, with the first of these that applies: `:unit_not_taken(unit)`, `:too_many_places(most)`, `:below_least(least)` or `:above_greatest(greatest)`. Otherwise it's `:incomplete` or `:wrong(mistake)`, as the field's verdict says. The words are English and print a bound with a point, so for another region, write your own from what the breach holds.
 
 ## What's proved
+Here a blank is one of the spaces, tabs, line breaks and direction marks that NOTES.md lists.
+
 For any conventions:
-- `Parser(conventions)` succeeds exactly when they're well formed and no two ways of writing a sign, a symbol and a dash look alike but differ in meaning. It never panics.
-- The parser has your decimal mark, digits, separators, group sizes, signs, symbols, currency codes and dashes, and no others. meaning.stet defines both of these.
+- `Parser(conventions)` succeeds exactly when they're well formed, and no mix of their signs, symbols and dashes is spelled the same as one that means something else, as when "$" is both USD and CAD. It never panics. meaning.stet has the definitions.
+- The parser has your decimal mark, digits, separators, group sizes, signs, symbols, currency codes and dashes, and no others.
 
 For any text:
-- It's complete exactly when it's an amount under your conventions. `Notation.is_number` and `Grammar.is_amount` are the definitions, and the claims have their own lists of the blanks and of what can come before a leading decimal mark.
+- It's complete exactly when it's an amount under your conventions. `Notation.is_number` and `Grammar.is_amount` are the definitions.
 - No prefix of an amount is ever called wrong, and a text that's called possible really can be finished.
 - A mistake is the first wrong character. What's before it can be finished, and nothing typed after it can help.
-- No text has two meanings, in its digits, its sign or its unit. Listing more signs, symbols or dashes never turns one amount into another, though it can leave a text incomplete or wrong.
+- No complete text has two meanings, in its digits, its sign or its unit. Listing more signs, symbols or dashes never turns one amount into another, though it can leave a text incomplete or wrong.
 - `parse` agrees with `classify`, and neither panics.
 
-For any complete text, in claims that don't mention those definitions:
+For any complete text, stated apart from those definitions as a check on them:
 - The result has every digit of the text, in order, whichever of your sets it's from.
 - None of Unicode's decimal digits, and none of 〇零一二三四五六七八九, is read as another digit.
-- It only has a fraction where your decimal mark was typed. The mark always starts the fraction if it's between two digits, or if a digit follows it and it comes first or after a blank.
-- Anything else between two digits is one of your separators, and is a whole number of groups from the end of the whole part. No separator but a space comes right before a digit with only a blank or nothing in front of it.
-- The result's minus and its symbol were typed. Every other character is a blank, one of a number's, or from a listed way to write that same sign or unit. The exception is one listed dash, right after a digit and the mark, in an amount that has no fraction.
-- If it has no fraction, and no mark right after its last digit, then putting the mark and any listed dash there gives the same amount: the same digits, sign and unit.
-- It's all in one cell and on one line: any tab, CR or LF has only blanks before it, or only blanks after it.
-- It's still the same amount without its direction marks, which can't be seen.
+- The result only has a fraction where your decimal mark was typed. The mark always starts the fraction if it's between two digits, or if it leads a number at the start of the text or after a blank, as in `.5`.
+- Anything else between two digits is one of your separators, in the whole part and with only whole groups after it. Unless it's a space, a separator never leads a number at the start of the text or after a blank, as in `,500`.
+- A minus or a unit is never made up: it was typed in one of your ways.
+- No stray character is dropped. Each is a blank, a digit, the mark, a separator, or part of a listed way to write the result's own sign or unit. The only other thing can be one listed dash, in place of the fraction.
+- Adding the mark and a listed dash to a whole number changes nothing, so `5,- €` has the same digits, sign and unit as `5 €`. This leaves out a text that already has the mark right after its last digit.
+- The text is all in one cell and on one line: any tab, CR or LF has only blanks before it, or only blanks after it.
+- The text is still the same amount without its direction marks, which can't be seen.
 
 For any field and any text:
 - It's complete exactly when the conventions alone read an amount that's within its unit's limits, and it gives that same amount. `Limits.allows` is the definition, in exact arithmetic.
-- Counted by `to_units`, that amount is never less than the least or more than the greatest, counted the same way.
+- That amount is still within its least and its greatest once `to_units` has turned them into cents, or any other unit.
 - No prefix of an amount that the field takes is called wrong, and a text that's called possible really can be finished within the limits.
 - A mistake is the first wrong character. What's before it can be finished within the limits, and nothing typed after it can help.
 - `parse` names the first limit that an amount breaks, and otherwise agrees with `classify`. Neither panics.
@@ -151,7 +154,9 @@ For any `Number`:
 
 Where the proofs stop:
 - They can't say that your conventions are your region's. Nor can they say that digits such as 壹贰叁, which the package has no values for, are in the right order.
-- A mark that's joined to the end of a listed symbol is part of that symbol, unless the text has another reading. If you list "$." but not "$", then `$.500` is 500.
+- A text means what this page says, which may not be what its writer meant. A dash is never the whole part, so the price tag `-,50 €` is minus fifty cents. If you list "$." but not "$", then `$.50` is fifty dollars. If you list "₹.", then `₹.50` is fifty rupees, even with "₹" listed too.
 - They assume Stet's own libraries, and that memory doesn't run out.
 
-These are only tested: the defaults in the tables above, which `ConventionsError` or `LimitsError` a refusal gives, which texts `Number(text)` accepts, the words of each error, and that no blank is a character that can be seen. The tests also read generated amounts back, compare conversions with the `decimal` library, and compare the parser with a plain model under one small set of conventions, on every text of up to seven keys as far as its first mistake, or six with dashes listed. Fields are compared with a plain model too, on short texts and near generated bounds, with and without dashes, and a script runs them on texts and bounds of several megabytes.
+These are only tested: the defaults in the tables above, which `ConventionsError` or `LimitsError` a refusal gives, which texts `Number(text)` accepts, the words of each error, and that no blank is a character that can be seen.
+
+The tests also read generated amounts back, and compare conversions with the `decimal` library. Under one small set of conventions, they compare the parser with a plain model on every text of up to seven keys as far as its first mistake, or six with dashes listed. Fields are compared with a plain model too, on short texts and near generated bounds, with and without dashes, and a script runs them on texts and bounds of several megabytes.
