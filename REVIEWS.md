@@ -21,3 +21,20 @@ These gaps are still as the owner settled them in the ticket at d1c7a01:
 - With "$." listed and not "$", `$.50` is 50 dollars. After a symbol such as "₹", listing both doesn't help: with "₹" and "₹.", `₹.50` is 50 rupees.
 - The digits "壹贰叁肆伍陆柒捌玖拾", which run from one to ten, are accepted. Then `伍拾`, which is 50, is read as 49.
 - `$1.234` is 1.234 dollars unless a field limits its places.
+
+## 2027-01-07, a second review, at 98c5344
+I found no bug. I looked where the review above didn't, and its three questions are still open.
+
+### What I tried
+- **Callers from before dashes and limits.** With no dashes listed, today's package gave the same answers and refusals as 3293841 and 42dc0f4 on 800,000 texts, and the same as 3293841 on 550,000 texts in fields. A keystroke takes about as long as it did, some 0.2 µs.
+- **Refusals.** Of 50,000 generated conventions, none that was accepted had lookalikes, and each example in an `:ambiguous` error had two readings. On 5,000 generated fields, `Field` and `Field.parse` gave the reason that a model in exact fractions did, on 700,000 texts.
+- **Every currency at once.** For 48 locales, one parser and one field held all of ICU's symbols, or all of its names, along with parentheses, "CR" and "DR". None was refused, and none of 92,000 sums was misread. About 1,000 were rightly wrong, as ICU had printed them with other group sizes or with two symbols.
+- **Conversions.** `to` is exact for every Decimal from 0 to 18 places, and not just the four that are proved. `Number(text)` accepts just the plain decimals among all 66,000 short texts of digits, signs and punctuation.
+- **Pasted text that only looks like an amount,** such as dates, ranges, `1e3`, `5½`, `12€50`, a byte-order mark, and the line breaks and direction marks that NOTES.md doesn't list. Each was wrong. I also tried a dash before a symbol that starts with the mark, which the proof about dashes leaves out. `5.-.د.ب` is 5 BHD, as it should be.
+- **Size and sharing.** With 4,800 currencies, a parser takes 0.2 s to make, a field 1.5 s, and a keystroke under 2 ms. A field reads 8 million characters in under 0.4 s. Bounds of 100,000 digits on each of 300 currencies take 580 MB, which no real form has. 64 tasks that share a field get the answers that one does. `stet release` passes.
+
+### For the owner to decide
+Neither breaks a rule in SPEC.md or NOTES.md, and each needs the caller to have listed the symbol.
+
+1. **A symbol for a smaller unit is read at face value.** If "¢" is listed for USD beside "$", then `50¢` is 50 USD, even in a field that takes $10 to $5,000. If "‰" is listed as a percent sign, `5‰` is 5 percent. README.md doesn't warn of that. Should it say that a symbol never scales the number, so that cents need a code of their own?
+2. **A space inside a symbol can turn a multiplier into a currency.** Canadian French writes five million dollars as `5 M $`. With just "$" listed, that's wrong. With "M$" listed too, for the ringgit, it's complete as 5 MYR, since NOTES.md has spaces skipped inside a typed symbol. Should a space be skipped only where the listed symbol has one?
