@@ -245,6 +245,22 @@ pub proof fn dash_changes_no_amount(
   if parser.classify(dashed) is :complete(other) { no_other_meaning(parser, dashed, other, amount) }
 }
 
+// Whoever writes 5,- for five euros writes -,50 for fifty cents. So where dashes are listed, no
+// amount has anything that looks like one in place of its whole part.
+pub proof fn no_stroke_is_a_whole_part(
+  region: Conventions,
+  parser: Parser,
+  text: Str,
+  amount: Amount,
+  at: Int,
+) {
+  require Parser(region) == parser, parser.classify(text) == :complete(amount)
+  require region.dashes.size > 0, amount.number.whole.size == 0
+  claim not region.has_stroke_before_fraction(text.char_list(), at)
+
+  conventions.meaning_has_no_leading_stroke(region, parser.grammar, text.char_list(), amount, at)
+}
+
 // A digit that has a value of its own is never read as another, however the caller listed it.
 pub proof fn no_digit_is_misread(
   region: Conventions,

@@ -299,6 +299,21 @@ internal spec fn Conventions.can_take_dash(self, chars: [Char], at: Int, amount:
     and chars.get(at) != @decimal_mark
 }
 
+// Whether the mark is at `at`, with a digit right after it, and a stroke before it apart from
+// blanks.
+internal spec fn Conventions.has_stroke_before_fraction(self, chars: [Char], at: Int) -> Bool {
+  0 <= at < chars.size - 1
+    and chars[at] == @decimal_mark
+    and @all_digits().has(chars[at + 1])
+    and without_blanks(chars[..at]).last() is some(c)
+    and looks_like_dash(c)
+}
+
+// These are the hyphens, the dashes and the minus, and their small and full-width forms.
+spec fn looks_like_dash(c: Char) -> Bool {
+  Int(c) is 0x2d | 0x2010..=0x2015 | 0x2212 | 0xfe58 | 0xfe63 | 0xff0d
+}
+
 // Returns each way to write the unit.
 spec fn Conventions.symbols_of(self, unit: Unit) -> [Text] {
   match unit {

@@ -1,4 +1,4 @@
-// Shows that a dash can be typed after any whole number, and leaves its amount as it was.
+// Shows that a dash leaves a whole number's amount as it was, and is never taken for a minus.
 
 part of conventions
 
@@ -50,5 +50,57 @@ internal proof fn meaning_takes_dash(
   } by {
     whole_number_ends_at(conventions, grammar, chars, layout, amount, at)
     layout_takes_dash(grammar, chars, layout, amount, marked)
+  }
+}
+
+// A number with no whole part starts at its mark, and no other mark has a digit right after it.
+proof fn fraction_starts_at(
+  conventions: Conventions,
+  grammar: Grammar,
+  chars: [Char],
+  layout: Layout,
+  amount: Amount,
+  at: Int,
+) {
+  require conventions.reads(grammar, chars, layout, amount), amount.number.whole.size == 0
+  require 0 <= at < chars.size - 1, chars[at] == conventions.decimal_mark
+  require conventions.all_digits().has(chars[at + 1])
+  claim layout.start == at
+
+  number = chars[layout.start..layout.end]
+  number_ends_with_digit(layout.notation, number)
+  number_begins_visibly(layout.notation, number)
+  prove number[0] == layout.notation.mark
+
+  frame_has_no_digits(conventions, layout.frame)
+  layout_is_spelled(grammar, chars, layout)
+  dash_has_no_digits(conventions, layout.dash)
+  prove every c in chars[..layout.start] { not conventions.all_digits().has(c) }
+  prove every c in chars[layout.end..] { not conventions.all_digits().has(c) }
+  prove layout.start <= at and at + 1 < layout.end
+  number_has_one_mark(layout.notation, number, at - layout.start)
+}
+
+internal proof fn meaning_has_no_leading_stroke(
+  conventions: Conventions,
+  grammar: Grammar,
+  chars: [Char],
+  amount: Amount,
+  at: Int,
+) {
+  require conventions.is_clear(),
+    conventions.is_followed_by(grammar),
+    grammar.can_mean(chars, amount)
+  require conventions.dashes.size > 0, amount.number.whole.size == 0
+
+  spec leads = conventions.has_stroke_before_fraction(chars, at)
+  claim not leads
+
+  prove every layout: Layout {
+    if conventions.reads(grammar, chars, layout, amount) { not leads }
+  } by {
+    if leads {
+      fraction_starts_at(conventions, grammar, chars, layout, amount, at)
+    }
   }
 }
