@@ -17,13 +17,14 @@ None.
 11. A caller who gives no limits gets the answers of the conventions alone, and pays nothing for limits.
 12. A dash for no cents adds no digit and takes none away. My amount has just the digits that I typed.
 13. A caller who lists no dashes needs no change, and gets the answers that there were before dashes. So `ConventionsError` has no case just for dashes, which would break a caller's `match`.
+14. Where dashes are listed, a stroke that stands in place of the whole part is never taken as my minus.
 
 ## Other rules
 - The blanks are six spaces (U+0020, U+00A0, U+2007, U+2009, U+202F and U+3000), the tab, CR and LF, and three direction marks (U+061C, U+200E and U+200F). Nothing else is skipped, so a dash that isn't listed, as a sign or for no cents, is wrong.
 - Symbols, signs and dashes are matched exactly, so "usd" isn't "USD" unless both are listed.
 - Any blank in a symbol that the caller lists is left out of it, so "F CFA" and "FCFA" are the same symbol. Spaces and direction marks are skipped inside a typed one too. But if a symbol ends with the decimal mark or a separator, and that's typed after a blank, the number can't follow it directly: "Rs . 5" is an amount, and "Rs .5" isn't. A direction mark after the point doesn't count as a gap.
 - A space before or after a number is a blank and not a misplaced separator, even where spaces separate groups. So "12 " is complete.
-- A number can start with its decimal mark only at the start of the text or after one of `( + - − $ £ €`, and only if no listed symbol or sign could begin with that mark there.
+- A number can start with its decimal mark only at the start of the text or after one of `( + - − $ £ €`, and only if no listed symbol or sign could begin with that mark there. Where any dash is listed, it can't after `-` or `−`.
 - A currency doesn't limit the decimal places, so "$1.234" is 1.234 dollars unless a field's limits refuse it.
 - An ungrouped number keeps its leading zeros, and -0 keeps its sign.
 - An empty or blank text is possible, and `parse` fails on it as incomplete.

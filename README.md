@@ -59,6 +59,7 @@ A dash is refused as `:bad_symbol` if it's empty, as `:blank` if it holds a blan
 - A number has either no group separators or all of them, and none in its fraction. It keeps to one separator and one set of digits.
 - A grouped number can't start with a zero, since whoever types `0,123` doesn't mean 123.
 - A listed dash can stand in place of the fraction, right after a whole part and the mark, as in `5,- €`. That's 5, with no fraction, and not 5.00. A dash is matched exactly, and `,-`, `5, -` and `5,0-` are wrong. If "-" is also a minus after the number, `5,-` is 5 and `5,--` is -5.
+- If you list any dash, a number can't start with its mark after "-" or "−", even with blanks between. The price tag `-,50 €` could be fifty cents or minus fifty cents, so it's wrong at the comma. `0,50` and `-0,50` are amounts. With no dashes listed, `-,50` is -0.50.
 - `.5` and `$.50` are amounts, and `5.` isn't one yet. `Rs.500` is never half a rupee: it's 500 if you list "Rs.", and otherwise wrong. `Rs .500` could be either, so it's wrong wherever the point is the decimal mark or separates groups.
 - A number can't start with its mark where a listed symbol could have one. So if ".د.ب" can go in front, `.5` is wrong. Listing that symbol only after the number, with `side: :after`, avoids this.
 - If you list both "$" and "$.", then `$.500` has two readings, so it's only possible. `$.500.00`, `$.1,500`, `$. 500` and `$0.500` are amounts.
@@ -136,6 +137,7 @@ For any complete text, stated apart from those definitions as a check on them:
 - A minus or a unit is never made up: it was typed in one of your ways.
 - No stray character is dropped. Each is a blank, a digit, the mark, a separator, or part of a listed way to write the result's own sign or unit. The only other thing can be one listed dash, in place of the fraction.
 - Adding the mark and a listed dash to a whole number changes nothing, so `5,- €` has the same digits, sign and unit as `5 €`. This leaves out a text that already has the mark right after its last digit.
+- If you list any dash, a result with no whole part never has a hyphen, a dash or a minus before its mark, even with blanks between.
 - The text is all in one cell and on one line: any tab, CR or LF has only blanks before it, or only blanks after it.
 - The text is still the same amount without its direction marks, which can't be seen.
 
@@ -154,7 +156,7 @@ For any `Number`:
 
 Where the proofs stop:
 - They can't say that your conventions are your region's. Nor can they say that digits such as 壹贰叁, which the package has no values for, are in the right order.
-- A text means what this page says, which may not be what its writer meant. A dash is never the whole part, so the price tag `-,50 €` is minus fifty cents. If you list "$." but not "$", then `$.50` is fifty dollars. If you list "₹.", then `₹.50` is fifty rupees, even with "₹" listed too.
+- A text means what this page says, which may not be what its writer meant. If you list no dashes, the price tag `-,50 €` is minus fifty cents. If you list "$." but not "$", then `$.50` is fifty dollars. If you list "₹.", then `₹.50` is fifty rupees, even with "₹" listed too.
 - They assume Stet's own libraries, and that memory doesn't run out.
 
 These are only tested: the defaults in the tables above, which `ConventionsError` or `LimitsError` a refusal gives, which texts `Number(text)` accepts, the words of each error, and that no blank is a character that can be seen.

@@ -160,9 +160,11 @@ spec fn Grammar.ends_with_loose_point(self, opening: [Char]) -> Bool {
   }
 }
 
-// A number can only start with its decimal mark if that couldn't be part of a symbol.
+// A number can only start with its decimal mark if that couldn't be part of a symbol, and what's
+// before it couldn't be a dash for no whole part.
 spec fn Grammar.is_clear_mark(self, before: [Char], mark: Char) -> Bool {
   (before.size == 0 or is_never_abbreviated(before[before.size - 1]))
+    and not (@dashes.size > 0 and before.last() is some(last) and is_hyphen_or_minus(last))
     and every frame in @frames { not (before + [mark]).is_prefix_of(frame.before) }
 }
 
@@ -198,6 +200,8 @@ pub spec fn Grammar.ends_with_spare_mark(self, opening: [Char], mark: Char) -> B
 spec fn is_never_abbreviated(c: Char) -> Bool {
   Int(c) is 0x28 | 0x2b | 0x2d | 0x2212 | 0x24 | 0xa3 | 0x20ac
 }
+
+pub spec fn is_hyphen_or_minus(c: Char) -> Bool { Int(c) is 0x2d | 0x2212 }
 
 // Whether the amount has the digits, the sign and the unit that this layout finds in the text.
 pub spec fn Layout.gives(self, chars: [Char], amount: Amount) -> Bool {
@@ -291,10 +295,11 @@ fn Grammar.read_from(self, notation: Notation, chars: [Char], start: Size) -> Re
   before = visible(chars[..start])
   closings = @closings(before)
   if closings.is_empty() { return :stopped(start) }
-  if chars.get(start) == notation.mark
-      and before.last() is some(last)
-      and not can_precede_mark(last) {
-    return :stopped(start)
+  if chars.get(start) == notation.mark and before.last() is some(last) {
+    if not can_precede_mark(last) { return :stopped(start) }
+
+    // The price tags that write 5,- for five euros write -,50 for fifty cents.
+    if not @dashes.is_empty() and is_stroke(last) { return :stopped(start) }
   }
 
   // "Rs .500" could be half a rupee, or "Rs." with a stray space and then five hundred. Where
@@ -376,6 +381,13 @@ pub fn can_precede_mark(c: Char) -> Bool {
   claim result == is_never_abbreviated(c)
 
   c is '(' | '+' | '-' | '−' | '$' | '£' | '€'
+}
+
+// Whether `c` could be meant as either a minus or a dash, whichever of those are listed.
+fn is_stroke(c: Char) -> Bool {
+  claim result == is_hyphen_or_minus(c)
+
+  c is '-' | '−'
 }
 
 // Returns what can come after a number that has `before` in front of it.

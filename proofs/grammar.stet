@@ -164,7 +164,8 @@ spec fn Grammar.can_scan(self, chars: [Char], notation: Notation, start: Int) ->
     (any frame in @frames { frame.before == before })
       and (chars.get(start) != notation.mark
         or before.size == 0
-        or can_precede_mark(before[before.size - 1]))
+        or (can_precede_mark(before[before.size - 1])
+          and not (@dashes.size > 0 and is_hyphen_or_minus(before[before.size - 1]))))
       and not @ends_with_loose_point(chars[..start])
   }
 }

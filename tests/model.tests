@@ -43,7 +43,9 @@ fn meanings(text: Str, dashes: [Text]) -> Set<Amount> {
       for (outer, inner) in [(sign, symbol), (symbol, sign)] {
         inside = unwrapped(text, outer) else continue
         core = unwrapped(inside, inner) else continue
-        if core.starts_with(".") and (outer.0 + inner.0).ends_with("r.") { continue }
+        opening = outer.0 + inner.0
+        if core.starts_with(".") and opening.ends_with("r.") { continue }
+        if core.starts_with(".") and opening.ends_with("-") and not dashes.is_empty() { continue }
         number = plain_number(core, sign != ("", ""), dashes) else continue
         found.add(Amount { number, unit })
       }

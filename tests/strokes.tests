@@ -43,3 +43,8 @@ test "there are other ways to write less than one" {
 test "with no dashes listed, a stroke before the mark is a minus" {
   expect verdict(Parser(Conventions { ..price_tags(), dashes: [] }), "-,50 €") == "-0.50 EUR"
 }
+
+test "refusing half of one doesn't make the same text five hundred" {
+  parser = Parser(Conventions { decimal_mark: '.', plus_signs: ["-."], dashes: ["–"] })
+  expect verdict(parser, "-.500") == "possible"
+}
