@@ -1,6 +1,7 @@
 // Where dashes are listed, a stroke that could be one is never taken for a minus.
 
-import amounts { Conventions, Currency, Grouping, Parser }
+import amounts { Conventions, Currency, Field, Grouping, Parser }
+import ./fields { between }
 import ./regions { verdict }
 
 fn price_tags() -> Conventions {
@@ -47,4 +48,67 @@ test "with no dashes listed, a stroke before the mark is a minus" {
 test "refusing half of one doesn't make the same text five hundred" {
   parser = Parser(Conventions { decimal_mark: '.', plus_signs: ["-."], dashes: ["–"] })
   expect verdict(parser, "-.500") == "possible"
+}
+
+test "a stroke can't come next after a dash" {
+  expect verdict(german(), "5,-- €") == "5,-[-]"
+  expect verdict(german(), "5,- -") == "5,- [-]"
+  expect verdict(german(), "5,-\u{200e}-") == "5,-\u{200e}[-]"
+}
+
+test "that's so for either minus and for a listed dash, in a sign or in a symbol" {
+  stroke = each("-", "−", "–")
+  dashes: List<Text> = ["=", "–"]
+  signed = Parser(Conventions { decimal_mark: ',', negatives: [:after(stroke)], dashes })
+  expect verdict(signed, "5,={stroke}") == "5,=[{stroke}]"
+  expect verdict(signed, "5{stroke}") == "-5"
+
+  currencies = [Currency { symbol: "{stroke}x", code: "XXX", side: :after }]
+  priced = Parser(Conventions { decimal_mark: ',', currencies, dashes })
+  expect verdict(priced, "5,={stroke}x") == "5,=[{stroke}]"
+}
+
+test "any other way to write a negative goes with a dash" {
+  expect verdict(german(), "5,- €") == "5 EUR"
+  expect verdict(german(), each("-5,- €", "5,- €-")) == "-5 EUR"
+  expect verdict(german(), each("5-", "(5,-)")) == "-5"
+  expect verdict(german(), "5,00-") == "-5.00"
+}
+
+test "a doubled dash can be listed beside a minus after the number" {
+  parser = Parser(Conventions { ..price_tags(), dashes: ["-", "--"] })
+  expect verdict(parser, each("5,- €", "5,-- €")) == "5 EUR"
+  expect verdict(parser, "5,-- €-") == "-5 EUR"
+  expect verdict(parser, "5,---") == "5,--[-]"
+}
+
+test "a dash is only begun if what has to close the amount can follow it" {
+  parser = Parser(Conventions { ..price_tags(), dashes: [")x", "))"] })
+  expect verdict(parser, "(5,)x)") == "-5"
+  expect verdict(Parser(Conventions { ..price_tags(), dashes: [")"] }), "(5,)") == "(5,[)]"
+}
+
+fn ledger() -> Conventions { Conventions { ..price_tags(), negatives: [:after("-")] } }
+
+test "a field that needs the minus right after the number has no use for a dash" {
+  field = Field(Parser(ledger()), [between(:plain, 0, "-100", "-1")])
+  expect fields.verdict(field, "5-") == "-5"
+  expect fields.verdict(field, "5") == "possible"
+  expect fields.verdict(field, "5,") == "5[,]"
+}
+
+test "a field takes a dash if a symbol can come between it and the minus" {
+  field = Field(Parser(ledger()), [between(:currency("EUR"), 0, "-100", "-1")])
+  expect fields.verdict(field, "5,-") == "possible"
+  expect fields.verdict(field, "5,- €-") == "-5 EUR"
+  expect fields.verdict(field, "€ 5,") == "€ 5[,]"
+}
+
+test "a dash only settles a mark that could be the symbol's if the closing can follow it" {
+  currencies = ["€", "€,"].map(symbol => Currency { symbol, code: "EUR", side: :before })
+  parser = Parser(Conventions { ..ledger(), currencies })
+  field = Field(parser, [between(:currency("EUR"), 0, "-500", "99")])
+  expect fields.verdict(field, "€,50,-") == "50 EUR"
+  expect fields.verdict(field, "€,500-") == "€,50[0]"
+  expect fields.verdict(field, "€, 500-") == "-500 EUR"
 }
