@@ -261,6 +261,27 @@ pub proof fn no_stroke_is_a_whole_part(
   conventions.meaning_has_no_leading_stroke(region, parser.grammar, text.char_list(), amount, at)
 }
 
+// However many strokes stand in place of the fraction, as in 5,--, none of them is the amount's
+// minus or its symbol. Those were typed somewhere else.
+pub proof fn no_stroke_after_mark_is_a_minus(
+  region: Conventions,
+  parser: Parser,
+  text: Str,
+  amount: Amount,
+  at: Int,
+  end: Int,
+) {
+  require Parser(region) == parser, parser.classify(text) == :complete(amount)
+
+  spec typed = text.char_list()
+
+  require region.has_strokes_for_fraction(typed, at, end)
+
+  claim region.shows_sign_and_unit(typed[..at] + typed[end..], amount)
+
+  conventions.meaning_is_not_in_strokes(region, parser.grammar, typed, amount, at, end)
+}
+
 // A digit that has a value of its own is never read as another, however the caller listed it.
 pub proof fn no_digit_is_misread(
   region: Conventions,

@@ -314,6 +314,28 @@ spec fn looks_like_dash(c: Char) -> Bool {
   Int(c) is 0x2d | 0x2010..=0x2015 | 0x2212 | 0xfe58 | 0xfe63 | 0xff0d
 }
 
+// Whether the mark is at `at`, right after the last digit, and only strokes and blanks follow it up
+// to `end`. That leaves out a mark that starts a listed sign or symbol, such as ",-" for kroner.
+internal spec fn Conventions.has_strokes_for_fraction(
+  self,
+  chars: [Char],
+  at: Int,
+  end: Int,
+) -> Bool {
+  0 < at < end <= chars.size
+    and @all_digits().has(chars[at - 1])
+    and chars[at] == @decimal_mark
+    and (every c in chars[at..] { not @all_digits().has(c) })
+    and (every c in chars[at + 1..end] { is_blank(c) or @is_stroke(c) })
+    and every frame: Frame {
+      if @allows_frame(frame) { frame.after != without_blanks(chars[at..]) }
+    }
+}
+
+spec fn Conventions.is_stroke(self, c: Char) -> Bool {
+  c is '-' | '−' or any dash in @dashes { dash.char_list() == [c] }
+}
+
 // Returns each way to write the unit.
 spec fn Conventions.symbols_of(self, unit: Unit) -> [Text] {
   match unit {

@@ -104,3 +104,70 @@ internal proof fn meaning_has_no_leading_stroke(
     }
   }
 }
+
+// The strokes begin with a dash, and stop before the closing does.
+proof fn closing_is_after_strokes(
+  conventions: Conventions,
+  grammar: Grammar,
+  chars: [Char],
+  layout: Layout,
+  amount: Amount,
+  at: Int,
+  end: Int,
+) {
+  require conventions.reads(grammar, chars, layout, amount)
+  require conventions.has_strokes_for_fraction(chars, at, end)
+  claim layout.end == at
+  claim without_blanks(chars[end..])
+    == layout.dash[min(end - at, layout.dash.size)..] + layout.frame.after
+
+  number_ends_with_digit(layout.notation, chars[layout.start..layout.end])
+  digits_are_listed(conventions, layout.notation)
+  frame_has_no_digits(conventions, layout.frame)
+  layout_is_spelled(grammar, chars, layout)
+  dash_has_no_digits(conventions, layout.dash)
+  prove every c in chars[layout.end..] { not conventions.all_digits().has(c) }
+  prove layout.end == at and layout.dash.size > 0
+
+  dash_end = at + layout.dash.size
+  prove without_blanks(chars[dash_end..]) == layout.frame.after
+  if end <= dash_end {
+    prove chars[end..] == layout.dash[end - at..] + chars[dash_end..]
+    prove without_blanks(layout.dash[end - at..]) == layout.dash[end - at..]
+  } else {
+    strokes = without_blanks(chars[dash_end..end])
+    prove chars[dash_end..] == chars[dash_end..end] + chars[end..]
+    prove layout.frame.after == strokes + without_blanks(chars[end..])
+    prove every c in strokes { conventions.is_stroke(c) }
+    prove if layout.frame.after.first() is some(c) { not conventions.is_stroke(c) }
+    prove strokes.size == 0
+  }
+}
+
+internal proof fn meaning_is_not_in_strokes(
+  conventions: Conventions,
+  grammar: Grammar,
+  chars: [Char],
+  amount: Amount,
+  at: Int,
+  end: Int,
+) {
+  require conventions.is_clear(),
+    conventions.is_followed_by(grammar),
+    grammar.can_mean(chars, amount)
+  require conventions.has_strokes_for_fraction(chars, at, end)
+
+  spec rest = chars[..at] + chars[end..]
+  spec is_shown = conventions.shows_sign_and_unit(rest, amount)
+  claim is_shown
+
+  prove every layout: Layout {
+    if conventions.reads(grammar, chars, layout, amount) { is_shown }
+  } by {
+    closing_is_after_strokes(conventions, grammar, chars, layout, amount, at, end)
+    number = chars[layout.start..at]
+    inside = without_blanks(number) + layout.dash[min(end - at, layout.dash.size)..]
+    prove chars[..at] == chars[..layout.start] + number
+    frame_was_typed(conventions, layout.frame, inside, rest, amount)
+  }
+}
