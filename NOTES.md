@@ -17,7 +17,7 @@ None.
 11. A caller who gives no limits gets the answers of the conventions alone, and pays nothing for limits.
 12. A dash for no cents adds no digit and takes none away. My amount has just the digits that I typed.
 13. A caller who lists no dashes needs no change, and gets the answers that there were before dashes. So `ConventionsError` has no case just for dashes, which would break a caller's `match`.
-14. Where dashes are listed, a stroke that stands in place of the whole part is never taken as my minus.
+14. Where dashes are listed, a stroke that stands in place of the whole part, or next after a dash, is never taken as my minus.
 
 ## Other rules
 - The blanks are six spaces (U+0020, U+00A0, U+2007, U+2009, U+202F and U+3000), the tab, CR and LF, and three direction marks (U+061C, U+200E and U+200F). Nothing else is skipped, so a dash that isn't listed, as a sign or for no cents, is wrong.
@@ -34,6 +34,7 @@ None.
 - A bound can have more decimal places than its unit takes. With 2 places and a least of 0.001, the smallest amount is 0.01, and a failure still names 0.001.
 - Limits with a negative number of places are refused, since no amount can be typed within them.
 - A dash for no cents touches the decimal mark, which touches the whole part. Not even a direction mark can come between them, or inside the dash.
-- The dash right after the mark is never a minus. Where "-" is both the dash and a minus after the number, "5,-" is 5 and "5,--" is -5.
-- By rule 6, conventions are refused as ambiguous if a dash would give some text two meanings. That's so for the dashes "-" and "--" with a minus "-" after the number, and for the dash "-" with a currency symbol ",-". Two readings that give the same amount are no reason to refuse.
-- A dash settles a mark that could be the symbol's, as a fraction does. With "$" and "$." both listed, "$.500.-" is 500.
+- The dash right after the mark is never a minus. Where "-" is both the dash and a minus after the number, "5,-" is 5.
+- What comes next after a dash can't begin with "-", "−" or a listed dash, whether it's a sign or a symbol. Blanks before it or inside it make no difference.
+- By rule 6, conventions are refused as ambiguous if a dash would give some text two meanings. That's so for the dash "-" with a currency symbol ",-". Two readings that give the same amount are no reason to refuse, and nor is a reading with a stroke next after its dash.
+- A dash settles a mark that could be the symbol's, as a fraction does. With "$" and "$." both listed, "$.500.-" is 500. A text that's in such doubt stays so where dashes are listed, even if its opening ends with "-." and so can't be read as a fraction.

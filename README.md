@@ -52,13 +52,14 @@ demo/main.stet shows the verdict at each keystroke, in an American form, a Germa
 
 Each set of digits runs from zero to nine. It's refused if one of Unicode's decimal digits, or one of the Chinese numerals 一二三四五六七八九, isn't at its own value, or if 〇 or 零 isn't the zero. Any other characters, such as 壹贰叁, are taken in the order that you list them, so a slip in that order isn't caught.
 
-A dash is refused as `:bad_symbol` if it's empty, as `:blank` if it holds a blank, and as `:used_twice` if it holds one of your digits, the decimal mark or a separator. Dashes that would give a text two meanings are `:ambiguous`. So if "-" can be a minus after the number, you can't list both "-" and "--", since `5,--` would be both 5 and -5.
+A dash is refused as `:bad_symbol` if it's empty, as `:blank` if it holds a blank, and as `:used_twice` if it holds one of your digits, the decimal mark or a separator. Dashes that would give a text two meanings are `:ambiguous`. So you can't list both the dash "-" and the currency symbol ",-", since `5,-` could have either. You can list both "-" and "--", even if "-" can be a minus after the number.
 
 ## What's an amount
 - It's a number, with at most one sign and at most one symbol. The sign can be inside or outside the symbol, as in `-$5`, `$-5`, `($5)` and `$(5)`.
 - A number has either no group separators or all of them, and none in its fraction. It keeps to one separator and one set of digits.
 - A grouped number can't start with a zero, since whoever types `0,123` doesn't mean 123.
-- A listed dash can stand in place of the fraction, right after a whole part and the mark, as in `5,- €`. That's 5, with no fraction, and not 5.00. A dash is matched exactly, and `,-`, `5, -` and `5,0-` are wrong. If "-" is also a minus after the number, `5,-` is 5 and `5,--` is -5.
+- A listed dash can stand in place of the fraction, right after a whole part and the mark, as in `5,- €`. That's 5, with no fraction, and not 5.00. A dash is matched exactly, and `,-`, `5, -` and `5,0-` are wrong.
+- What comes next after a dash can't begin with "-", "−" or a listed dash, even with blanks between. So `5,-- €` is 5 if you list "--", and otherwise wrong. It isn't -5, even where "-" is a minus after the number. Any other way to write a negative goes with a dash, as in `-5,- €`, `(5,-)` and `5,- €-`.
 - If you list any dash, a number can't start with its mark after "-" or "−", even with blanks between. The price tag `-,50 €` could be fifty cents or minus fifty cents, so it's wrong at the comma. `0,50` and `-0,50` are amounts. With no dashes listed, `-,50` is -0.50.
 - `.5` and `$.50` are amounts, and `5.` isn't one yet. `Rs.500` is never half a rupee: it's 500 if you list "Rs.", and otherwise wrong. `Rs .500` could be either, so it's wrong wherever the point is the decimal mark or separates groups.
 - A number can't start with its mark where a listed symbol could have one. So if ".د.ب" can go in front, `.5` is wrong. Listing that symbol only after the number, with `side: :after`, avoids this.
@@ -119,14 +120,14 @@ fn main() {
 Here a blank is one of the spaces, tabs, line breaks and direction marks that NOTES.md lists.
 
 For any conventions:
-- `Parser(conventions)` succeeds exactly when they're well formed, and no mix of their signs, symbols and dashes is spelled the same as one that means something else, as when "$" is both USD and CAD. It never panics. meaning.stet has the definitions.
+- `Parser(conventions)` succeeds exactly when they're well formed, and no mix of their signs, symbols and dashes is spelled the same as one that means something else, as when "$" is both USD and CAD. A mix doesn't count if its dash is followed by "-", "−" or a listed dash. It never panics. meaning.stet has the definitions.
 - The parser has your decimal mark, digits, separators, group sizes, signs, symbols, currency codes and dashes, and no others.
 
 For any text:
 - It's complete exactly when it's an amount under your conventions. `Notation.is_number` and `Grammar.is_amount` are the definitions.
 - No prefix of an amount is ever called wrong, and a text that's called possible really can be finished.
 - A mistake is the first wrong character. What's before it can be finished, and nothing typed after it can help.
-- No complete text has two meanings, in its digits, its sign or its unit. Listing more signs, symbols or dashes never turns one amount into another, though it can leave a text incomplete or wrong.
+- No complete text has two meanings, in its digits, its sign or its unit. Listing more signs, symbols or dashes never turns one amount into another, though it can leave a text incomplete or wrong. This leaves out a text in which a dash is followed by a newly listed one. With a minus "–" after the number, `5,-–` is -5 if the only dash is "-", and 5 if "–" and "-–" are listed too.
 - `parse` agrees with `classify`, and neither panics.
 
 For any complete text, stated apart from those definitions as a check on them:
@@ -136,7 +137,8 @@ For any complete text, stated apart from those definitions as a check on them:
 - Anything else between two digits is one of your separators, in the whole part and with only whole groups after it. Unless it's a space, a separator never leads a number at the start of the text or after a blank, as in `,500`.
 - A minus or a unit is never made up: it was typed in one of your ways.
 - No stray character is dropped. Each is a blank, a digit, the mark, a separator, or part of a listed way to write the result's own sign or unit. The only other thing can be one listed dash, in place of the fraction.
-- Adding the mark and a listed dash to a whole number changes nothing, so `5,- €` has the same digits, sign and unit as `5 €`. This leaves out a text that already has the mark right after its last digit.
+- Adding the mark and a listed dash to a whole number changes nothing, so `5,- €` has the same digits, sign and unit as `5 €`. This leaves out a text that already has the mark right after its last digit, or has "-", "−" or a listed dash next.
+- However many strokes follow the mark in place of the fraction, as in `5,--`, the result's minus and its symbol were typed somewhere else. Here a stroke is "-", "−" or a listed dash of one character. This leaves out a text whose mark starts a sign or a symbol that you list, such as ",-".
 - If you list any dash, a result with no whole part never has a hyphen, a dash or a minus before its mark, even with blanks between.
 - The text is all in one cell and on one line: any tab, CR or LF has only blanks before it, or only blanks after it.
 - The text is still the same amount without its direction marks, which can't be seen.

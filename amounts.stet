@@ -221,7 +221,8 @@ pub proof fn no_digit_is_lost(region: Conventions, parser: Parser, text: Str, am
 }
 
 // A dash adds no digit and takes none away, and is never taken for a sign or a symbol. Any amount
-// that has no fraction is the same amount with the mark and a listed dash after its last digit.
+// that has no fraction is the same amount with the mark and a listed dash after its last digit,
+// unless what comes next would look like more of the dash.
 pub proof fn dash_changes_no_amount(
   region: Conventions,
   parser: Parser,
@@ -392,7 +393,8 @@ pub proof fn no_other_meaning(parser: Parser, text: Str, amount: Amount, other: 
 }
 
 // Listing more signs, symbols or dashes never turns one amount into another. So where the longer
-// list gives a text a second reading, the parser can't just prefer that one.
+// list gives a text a second reading, the parser can't just prefer that one. The exception is a
+// reading that the longer list refuses, since a dash in it is followed by one that's newly listed.
 pub proof fn more_symbols_change_no_amount(
   region: Conventions,
   wider: Conventions,
@@ -405,6 +407,7 @@ pub proof fn more_symbols_change_no_amount(
   require wider.extends(region), Parser(region) == parser, Parser(wider) == wider_parser
   require parser.classify(text) == :complete(amount),
     wider_parser.classify(text) == :complete(other)
+  require not wider_parser.grammar.has_new_dash_after_dash(parser.grammar, text.char_list())
   claim other == amount
 
   conventions.wider_includes(region, wider, parser.grammar, wider_parser.grammar)

@@ -3,9 +3,10 @@
 import unicode
 import ./blanks { is_blank, is_space, spaces, visible, without_blanks, without_direction_marks }
 import ./grammar {
-  Amount, Frame, Grammar, Layout, Unit, are_compatible, are_marked_dashes, can_precede_mark,
-  confuse_mark, confuse_meaning, has_no_digits, has_no_lookalikes, layout_is_shown,
-  layout_is_spelled, layout_takes_dash, leave_mark_clear, leave_meaning_clear,
+  Amount, Frame, Grammar, Layout, Unit, are_compatible, are_marked_dashes, can_follow_dash,
+  can_precede_mark, confuse_mark, confuse_meaning, has_no_digits, has_no_lookalikes,
+  is_clear_of_dashes, layout_is_shown, layout_is_spelled, layout_takes_dash, leave_mark_clear,
+  leave_meaning_clear,
 }
 import ./notation {
   GroupSize, Notation, number_begins_visibly, number_ends_with_digit, number_has_nothing_else,
@@ -339,8 +340,8 @@ fn distinct_frames(frames: [Frame], digit: Char) -> List<Frame> {
   by_look.values()
 }
 
-// Fails if a dash leaves the sign or the unit in doubt. With a minus after the number, 5,-- could
-// have one long dash, or a short one and then the minus.
+// Fails if a dash leaves the sign or the unit in doubt. If ",-" is a symbol for kroner, 5,- could
+// have that or a dash.
 fn check_dashed_frames(frames: [Frame], dashes: [List<Char>], digit: Char) {
   proved require has_no_lookalikes(frames)
   proved require every dash in dashes {
@@ -351,8 +352,10 @@ fn check_dashed_frames(frames: [Frame], dashes: [List<Char>], digit: Char) {
 
   if dashes.is_empty() { return }
 
+  followers = frames.filter(frame => can_follow_dash(dashes, frame.after))
   dashed =
-    dashes.flat_map(dash => frames.map(frame => Frame { ..frame, after: dash + frame.after }))
+    dashes.flat_map(dash => followers.map(frame => Frame { ..frame, after: dash + frame.after }))
+  proof lookalikes_are_confused(frames, dashes, dashed)
   _ = distinct_frames(frames + dashed, digit)
 }
 
@@ -365,17 +368,26 @@ fn check_shared_marks(frames: [Frame], dashes: [List<Char>], digit: Char) {
 
   claim succeeds == leave_mark_clear(dashes, frames)
 
-  for dash in dashes {
-    for frame in frames {
+  for done, dash in dashes {
+    invariant every i in 0..done {
+      every b in frames { not shares_mark(frames, dashes, dashes[i], b) }
+    }
+
+    for at, frame in frames {
+      invariant every i in 0..at { not shares_mark(frames, dashes, dash, frames[i]) }
+
       after = frame.after.strip_prefix(dash) else continue
       if frame.before.last() is some(last) and not can_precede_mark(last) { continue }
 
       before = frame.before + dash.first_items(1)
-      if frames.any(other => other.before == before and other.after == after) {
+      if frames.any(other => other.before == before and other.after == after)
+          and can_follow_dash(dashes, after) {
         fail ConventionsError.ambiguous(example(Frame { ..frame, before }, digit))
       }
     }
   }
+
+  proof no_mark_is_shared(frames, dashes)
 }
 
 fn example(frame: Frame, digit: Char) -> Text {

@@ -5,15 +5,16 @@ import ./blanks {
 }
 import ./grammar {
   Amount, Ending, Frame, Grammar, Layout, Reading, affix_reach, amount_begins_itself,
-  beginning_opens, begins_closing, cell_goes_on, closing_has_no_digit, closing_is_finished,
-  closing_prefix_begins, closing_reach, has_no_breaks, is_closing, layout_ignores_end,
-  layouts_match, parts_make_amount, rest_of, rest_of_closing, start_is_forced, visible_prefix,
+  beginning_opens, begins_closing, can_follow_dash, cell_goes_on, closing_has_no_digit,
+  closing_is_finished, closing_prefix_begins, has_no_breaks, is_clear_of_dashes, is_closing,
+  layout_ignores_end, layouts_match, parts_make_amount, rest_of, rest_of_closing, start_is_forced,
+  visible_prefix,
 }
 import ./limits { Limits, LimitsError, breach, has_no_unit_twice, is_within }
 import ./magnitude { Magnitude }
 import ./notation { Notation, number_begins_visibly, number_ends_with_digit }
 import ./number { Number, Value, value_of }
-import ./range { Range, number_reach, prefix_of_taken, zero_begins }
+import ./range { Goal, Range, number_reach, prefix_of_taken, zero_begins }
 
 part proofs/choices, proofs/field
 
@@ -166,11 +167,8 @@ fn Rules.reach_from(self, notation: Notation, chars: [Char], start: Size) -> Siz
     or any choice in @choices { @goes_on(chars, notation, choice, start, result) }
 
   before = visible(chars[..start])
-
-  // A dash can follow any whole number, and then that has a mark without any decimal places.
-  needs_punctuation =
-    @grammar.dashes.is_empty() and @grammar.can_spare_mark(chars[..start], notation.mark)
-  stop = start + number_reach(@ranges(before), notation, chars[start..], needs_punctuation)
+  has_spare_mark = @grammar.can_spare_mark(chars[..start], notation.mark)
+  stop = start + number_reach(@goals(before, has_spare_mark), notation, chars[start..])
 
   // This needn't be the text's longest number. If 1 000 is too large, "1 " is still an amount.
   size = notation.scan(chars[start..stop]).end
@@ -184,7 +182,7 @@ fn Rules.reach_from(self, notation: Notation, chars: [Char], start: Size) -> Siz
   closings = @closings(before, number)
   if closings.is_empty() { return stop }
 
-  reach = end + closing_reach(dashes, closings, chars[end..])
+  reach = end + @grammar.closing_reach(dashes, closings, chars[end..])
   prove every choice in @choices {
     every k in end..=chars.size {
       if @is_in_closing(chars, notation, choice, start, end, k) { k <= reach }
@@ -198,17 +196,29 @@ fn Rules.reach_from(self, notation: Notation, chars: [Char], start: Size) -> Siz
   max(stop, reach)
 }
 
-// Returns the ranges of the numbers that can have `before` in front.
-fn Rules.ranges(self, before: [Char]) -> List<read Range> {
+// Returns what a number can become, if it has `before` in front.
+fn Rules.goals(self, before: [Char], has_spare_mark: Bool) -> List<Goal> {
   claim every choice in @choices {
-    if choice.frame.before == before { result.has(choice.range) }
+    if choice.frame.before == before {
+      any goal in result { @is_goal_of(goal, choice, has_spare_mark) }
+    }
   }
 
-  claim every range in result {
-    any choice in @choices { choice.frame.before == before and choice.range == range }
+  claim every goal in result {
+    any choice in @choices {
+      choice.frame.before == before and @is_goal_of(goal, choice, has_spare_mark)
+    }
   }
 
-  @choices.filter_map(choice => if choice.frame.before == before { choice.range } else { none })
+  dashes = @grammar.dashes
+  @choices.filter_map(choice => {
+    if choice.frame.before != before { return none }
+
+    // A dash settles a spare mark too, but only in a frame that can have one.
+    needs_punctuation =
+      has_spare_mark and (dashes.is_empty() or not can_follow_dash(dashes, choice.frame.after))
+    Goal { range: choice.range, needs_punctuation }
+  })
 }
 
 // Returns what can come after this number, if it has `before` in front.

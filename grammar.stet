@@ -26,7 +26,7 @@ pub data Frame { before: List<Char>, after: List<Char>, is_negative: Bool, unit:
   where before.all(c => not is_blank(c)) and after.all(c => not is_blank(c))
 
 // An amount is a number in any of the notations, inside any of the frames. If the number is just a
-// whole part, any of the dashes can come right after it.
+// whole part, any of the dashes can come right after it, unless the frame goes on with a stroke.
 pub type Grammar {
   pub readonly notations: List<Notation>,
   pub readonly frames: List<Frame>,
@@ -84,20 +84,35 @@ pub spec fn leave_mark_clear(dashes: [List<Char>], frames: [Frame]) -> Bool {
   }
 }
 
+// Whether a closing can come after a dash. It can't if it starts like more of one, as in 5,--.
+pub spec fn is_clear_of_dashes(dashes: [List<Char>], after: [Char]) -> Bool {
+  not (after.first() is some(first) and is_hyphen_or_minus(first))
+    and every dash in dashes { not starts_like_dash(after, dash) }
+}
+
+pub spec fn starts_like_dash(chars: [Char], dash: [Char]) -> Bool {
+  dash.size > 0 and dash[1..].is_prefix_of(chars)
+}
+
 // Whether `a` with a dash looks like `b`, with or without one, and they differ in sign or unit.
 pub spec fn confuse_meaning(dashes: [List<Char>], a: Frame, b: Frame) -> Bool {
   a.before == b.before
     and (a.is_negative != b.is_negative or a.unit != b.unit)
+    and is_clear_of_dashes(dashes, a.after)
     and any dash in dashes {
-      dash + a.after == b.after or any other in dashes { dash + a.after == other + b.after }
+      dash + a.after == b.after
+        or (is_clear_of_dashes(dashes, b.after)
+          and any other in dashes { dash + a.after == other + b.after })
     }
 }
 
 // Whether `a`, around digits and a dash, looks like `b` around the mark and those digits.
 pub spec fn confuse_mark(dashes: [List<Char>], a: Frame, b: Frame) -> Bool {
-  (b.before.size == 0 or is_never_abbreviated(b.before[b.before.size - 1])) and any dash in dashes {
-    a.before == b.before + dash.first_items(1) and dash + a.after == b.after
-  }
+  (b.before.size == 0 or is_never_abbreviated(b.before[b.before.size - 1]))
+    and is_clear_of_dashes(dashes, a.after)
+    and any dash in dashes {
+      a.before == b.before + dash.first_items(1) and dash + a.after == b.after
+    }
 }
 
 pub inline fn Grammar.new(
@@ -126,7 +141,12 @@ pub spec fn Grammar.fits(self, chars: [Char], layout: Layout) -> Bool {
     and has_number(chars, layout.notation, layout.start, layout.end)
     and @dashes_for(chars[..layout.start], layout.notation, chars[layout.start..layout.end])
       .has(layout.dash)
+    and @can_follow(layout.dash, layout.frame.after)
     and is_closing(chars[layout.end..], layout.dash, layout.frame.after)
+}
+
+pub spec fn Grammar.can_follow(self, dash: [Char], after: [Char]) -> Bool {
+  dash.size == 0 or is_clear_of_dashes(@dashes, after)
 }
 
 // Whether `tail` is the dash, with nothing before it or inside it, and then the closing.
@@ -319,12 +339,7 @@ fn Grammar.read_from(self, notation: Notation, chars: [Char], start: Size) -> Re
   end = start + (scan.end else return :stopped(start + scan.reach))
 
   dashes = @dashes_after(chars[..start], notation, chars[start..end])
-  if dashes.is_empty() {
-    proof digits_are_stopped(self, chars, notation, start, end, start + scan.reach)
-    return :stopped(start + scan.reach)
-  }
-
-  reach = end + closing_reach(dashes, closings, chars[end..])
+  reach = end + @closing_reach(dashes, closings, chars[end..])
   proof closing_can_finish(self, chars, notation, start, end, reach)
   if reach == chars.size and @frame(before, dashes, chars[end..]) is some(frame) {
     number = notation.value(chars[start..end], frame.is_negative)
@@ -390,6 +405,15 @@ fn is_stroke(c: Char) -> Bool {
   c is '-' | '−'
 }
 
+// Whether a closing can come after a dash. If it starts with a stroke, that could be more of the
+// dash, as in 5,-- for five euros.
+pub fn can_follow_dash(dashes: [List<Char>], after: [Char]) -> Bool {
+  claim result == is_clear_of_dashes(dashes, after)
+
+  if after.first() is some(first) and is_stroke(first) { return false }
+  not dashes.any(dash => not dash.is_empty() and after.starts_with(dash[1..]))
+}
+
 // Returns what can come after a number that has `before` in front of it.
 fn Grammar.closings(self, before: [Char]) -> List<[Char]> {
   claim every frame in @frames {
@@ -406,15 +430,16 @@ fn Grammar.closings(self, before: [Char]) -> List<[Char]> {
 // Finds a frame that opens with `before`, if `tail` is one of the dashes and then its closing.
 fn Grammar.frame(self, before: [Char], dashes: [List<Char>], tail: [Char]) -> read Frame? {
   claim if result is some(frame) {
-    @frames.has(frame) and frame.before == before and is_any_closing(tail, dashes, frame.after)
+    @frames.has(frame) and frame.before == before and @is_any_closing(tail, dashes, frame.after)
   } else {
     every frame in @frames {
-      frame.before != before or not is_any_closing(tail, dashes, frame.after)
+      frame.before != before or not @is_any_closing(tail, dashes, frame.after)
     }
   }
 
   for dash in dashes {
     after = visible(tail.strip_prefix(dash) else continue)
+    if not dash.is_empty() and not can_follow_dash(@dashes, after) { continue }
     if @frames.first_where(frame => frame.before == before and frame.after == after)
         is some(frame) {
       return frame
@@ -426,34 +451,46 @@ fn Grammar.frame(self, before: [Char], dashes: [List<Char>], tail: [Char]) -> re
 
 // Returns how many characters are the beginning of some dash and then some closing. Each dash is
 // tried, since the rest of a longer one could be the start of a closing instead.
-pub fn closing_reach(dashes: [List<Char>], closings: [[Char]], tail: [Char]) -> Size {
-  proved require dashes.size > 0, closings.size > 0
+pub fn Grammar.closing_reach(self, dashes: [List<Char>], closings: [[Char]], tail: [Char]) -> Size {
+  proved require closings.size > 0
   claim result <= tail.size
-  claim any after in closings { begins_any_closing(tail[..result], dashes, after) }
+  claim result == 0 or any after in closings { @begins_any_closing(tail[..result], dashes, after) }
   claim every after in closings {
-    every k in result + 1..=tail.size { not begins_any_closing(tail[..k], dashes, after) }
+    every k in result + 1..=tail.size { not @begins_any_closing(tail[..k], dashes, after) }
   }
 
   claim every after in closings {
-    if is_any_closing(tail, dashes, after) { result == tail.size }
+    if @is_any_closing(tail, dashes, after) { result == tail.size }
   }
 
   var reach = 0
-  for dash in dashes { reach = max(reach, dash_reach(dash, closings, tail)) }
+  for dash in dashes { reach = max(reach, @dash_reach(dash, closings, tail)) }
 
   reach
 }
 
-fn dash_reach(dash: [Char], closings: [[Char]], tail: [Char]) -> Size {
+fn Grammar.dash_reach(self, dash: [Char], closings: [[Char]], tail: [Char]) -> Size {
   proved require closings.size > 0
   claim result <= tail.size
-  claim any after in closings { begins_closing(tail[..result], dash, after) }
-  claim every after in closings {
-    every k in result + 1..=tail.size { not begins_closing(tail[..k], dash, after) }
+  claim result == 0 or any after in closings {
+    @can_follow(dash, after) and begins_closing(tail[..result], dash, after)
   }
 
+  claim every after in closings {
+    every k in result + 1..=tail.size {
+      not (@can_follow(dash, after) and begins_closing(tail[..k], dash, after))
+    }
+  }
+
+  if dash.is_empty() { return affix_reach(closings, tail) }
+
   matched = tail.common_prefix(dash).size
-  if matched < dash.size { matched } else { matched + affix_reach(closings, tail[matched..]) }
+  if matched == 0 { return 0 }
+
+  // Even the dash's mark leads nowhere if no closing can follow the dash.
+  followers = closings.filter(after => can_follow_dash(@dashes, after))
+  if followers.is_empty() { return 0 }
+  if matched < dash.size { matched } else { matched + affix_reach(followers, tail[matched..]) }
 }
 
 // Returns how many characters are the beginning of some affix, once their blanks are left out.

@@ -290,13 +290,14 @@ internal spec fn Conventions.can_separate(self, c: Char, digits_after: Int) -> B
 }
 
 // Whether the amount has no fraction, and `at` is right after its last digit, with no mark there
-// yet.
+// yet and no stroke next.
 internal spec fn Conventions.can_take_dash(self, chars: [Char], at: Int, amount: Amount) -> Bool {
   amount.number.fraction.size == 0
     and 0 < at <= chars.size
     and @all_digits().has(chars[at - 1])
     and (every c in chars[at..] { not @all_digits().has(c) })
     and chars.get(at) != @decimal_mark
+    and is_clear_of_dashes(@typed_dashes(), without_blanks(chars[at..]))
 }
 
 // Whether the mark is at `at`, with a digit right after it, and a stroke before it apart from

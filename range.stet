@@ -115,18 +115,19 @@ fn Range.can_finish(
   not @ends_below(units, places - more)
 }
 
-// Returns how many characters are the beginning of a number in one of the ranges.
-pub fn number_reach(
-  ranges: [read Range],
-  notation: Notation,
-  chars: [Char],
-  needs_punctuation: Bool,
-) -> Size {
+// A range that a number could end up in, and whether it then has to be more than just digits.
+pub data Goal { range: read Range, needs_punctuation: Bool }
+
+pub spec fn Goal.begins(self, notation: Notation, chars: [Char]) -> Bool {
+  @range.begins(notation, chars, @needs_punctuation)
+}
+
+// Returns how many characters are the beginning of a number that meets one of the goals.
+pub fn number_reach(goals: [Goal], notation: Notation, chars: [Char]) -> Size {
   claim result <= chars.size
-  claim result == 0
-    or any range in ranges { range.begins(notation, chars[..result], needs_punctuation) }
-  claim every range in ranges {
-    every k in result + 1..=chars.size { not range.begins(notation, chars[..k], needs_punctuation) }
+  claim result == 0 or any goal in goals { goal.begins(notation, chars[..result]) }
+  claim every goal in goals {
+    every k in result + 1..=chars.size { not goal.begins(notation, chars[..k]) }
   }
 
   // A test can read a whole bound, so this searches by halves instead of testing at each character.
@@ -135,17 +136,16 @@ pub fn number_reach(
     invariant 0 <= reach < too_far <= chars.size + 1
       and notation.has_reached(progress, chars[..reach])
 
-    // Some range can be reached from `reach`, and none from `too_far`.
-    invariant reach == 0
-      or any range in ranges { range.begins(notation, chars[..reach], needs_punctuation) }
-    invariant every range in ranges {
-      every k in too_far..=chars.size { not range.begins(notation, chars[..k], needs_punctuation) }
+    // Some goal can be reached from `reach`, and none from `too_far`.
+    invariant reach == 0 or any goal in goals { goal.begins(notation, chars[..reach]) }
+    invariant every goal in goals {
+      every k in too_far..=chars.size { not goal.begins(notation, chars[..k]) }
     }
 
     middle = (reach + too_far) / 2
-    proof progress_decides(ranges, notation, chars, middle, needs_punctuation)
+    proof progress_decides(goals, notation, chars, middle)
     if notation.advanced(progress, chars, reach, middle) is some(next)
-        and any_can_finish(ranges, notation, next, needs_punctuation) {
+        and any_can_finish(goals, notation, next) {
       reach = middle
       progress = next
     } else {
@@ -156,25 +156,20 @@ pub fn number_reach(
   reach
 }
 
-fn any_can_finish(
-  ranges: [read Range],
-  notation: Notation,
-  progress: Progress,
-  needs_punctuation: Bool,
-) -> Bool {
+fn any_can_finish(goals: [Goal], notation: Notation, progress: Progress) -> Bool {
   proved require are_digits(progress.digits), notation.is_real(progress.place)
-  claim result == any range in ranges {
-    range.is_ahead(
+  claim result == any goal in goals {
+    goal.range.is_ahead(
       notation,
       progress.place,
       value_of_digits(progress.digits, 10),
       progress.places,
-      needs_punctuation,
+      goal.needs_punctuation,
     )
   }
 
   units = Magnitude.of_digits(progress.digits)
-  ranges.any(
-    range => range.can_finish(notation, progress.place, units, progress.places, needs_punctuation)
-  )
+  goals.any(goal => {
+    goal.range.can_finish(notation, progress.place, units, progress.places, goal.needs_punctuation)
+  })
 }

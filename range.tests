@@ -25,7 +25,7 @@ fn reached(
   notation: Notation = with_groups(3, 3),
   needs_punctuation: Bool = false,
 ) -> Str {
-  text[..number_reach([range], notation, text.char_list(), needs_punctuation)]
+  text[..number_reach([Goal { range, needs_punctuation }], notation, text.char_list())]
 }
 
 test "a small number can still grow into the range" {

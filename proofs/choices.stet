@@ -60,6 +60,7 @@ proof fn parts_begin_choice(
   require grammar.opens(head + number, notation, choice.frame, head.size), is_unbroken(head)
   require choice.range.takes(notation, number, false),
     grammar.dashes_for(head, notation, number).has(dash)
+  require grammar.can_follow(dash, choice.frame.after)
   require is_closing(tail, dash, choice.frame.after), has_no_breaks(tail)
   require chars.is_prefix_of(head + number + tail)
   claim choice.begins(grammar, chars)

@@ -7,12 +7,19 @@ pub spec fn begins_closing(tail: [Char], dash: [Char], after: [Char]) -> Bool {
     or (dash.is_prefix_of(tail) and without_blanks(tail[dash.size..]).is_prefix_of(after))
 }
 
-pub spec fn begins_any_closing(tail: [Char], dashes: [List<Char>], after: [Char]) -> Bool {
-  any dash in dashes { begins_closing(tail, dash, after) }
+pub spec fn Grammar.begins_any_closing(
+  self,
+  tail: [Char],
+  dashes: [List<Char>],
+  after: [Char],
+) -> Bool {
+  any dash in dashes {
+    @can_follow(dash, after) and begins_closing(tail, dash, after)
+  }
 }
 
-spec fn is_any_closing(tail: [Char], dashes: [List<Char>], after: [Char]) -> Bool {
-  any dash in dashes { is_closing(tail, dash, after) }
+spec fn Grammar.is_any_closing(self, tail: [Char], dashes: [List<Char>], after: [Char]) -> Bool {
+  any dash in dashes { @can_follow(dash, after) and is_closing(tail, dash, after) }
 }
 
 // Returns what has to be typed after `tail` to finish the dash and the closing.
@@ -47,7 +54,7 @@ pub proof fn closing_has_no_digit(
   require grammar.notations.has(notation), grammar.frames.has(frame)
   require every dash in dashes { dash.size == 0 or grammar.dashes.has(dash) }
   require 0 <= at < tail.size, notation.digits.has(tail[at])
-  claim not begins_any_closing(tail, dashes, frame.after)
+  claim not grammar.begins_any_closing(tail, dashes, frame.after)
 
   prove has_no_digits(frame, notation)
   prove every dash in dashes { not begins_closing(tail, dash, frame.after) }
@@ -62,6 +69,7 @@ pub proof fn layout_takes_dash(
 ) {
   require grammar.fits(chars, layout), layout.gives(chars, amount), layout.dash.size == 0
   require not chars[layout.start..layout.end].has(layout.notation.mark), grammar.dashes.has(dash)
+  require is_clear_of_dashes(grammar.dashes, layout.frame.after)
 
   spec dashed = chars[..layout.end] + dash + chars[layout.end..]
   claim grammar.can_mean(dashed, amount)

@@ -179,3 +179,87 @@ internal proof fn wider_includes(
     wider.is_followed_by(wider_grammar)
   claim wider_grammar.includes(grammar)
 }
+
+// Whether `dashed` is the frame, with the dash at the start of its closing.
+spec fn has_dash(dashed: Frame, frame: Frame, dash: [Char]) -> Bool {
+  dashed.before == frame.before
+    and dashed.after == dash + frame.after
+    and dashed.is_negative == frame.is_negative
+    and dashed.unit == frame.unit
+}
+
+proof fn lookalikes_are_confused(frames: [Frame], dashes: [List<Char>], dashed: [Frame]) {
+  require has_no_lookalikes(frames)
+  require every each in dashed {
+    any frame in frames {
+      is_clear_of_dashes(dashes, frame.after) and any dash in dashes { has_dash(each, frame, dash) }
+    }
+  }
+
+  require every dash in dashes {
+    every frame in frames {
+      if is_clear_of_dashes(dashes, frame.after) {
+        any each in dashed { has_dash(each, frame, dash) }
+      }
+    }
+  }
+
+  claim leave_meaning_clear(dashes, frames) == has_no_lookalikes(frames + dashed)
+
+  if has_no_lookalikes(frames + dashed) {
+    prove every a in dashed {
+      every b in frames {
+        if a.before == b.before and a.after == b.after { a == b }
+      }
+    }
+
+    prove every a in dashed {
+      every b in dashed {
+        if a.before == b.before and a.after == b.after { a == b }
+      }
+    }
+
+    prove every a in frames {
+      every b in frames { not confuse_meaning(dashes, a, b) }
+    }
+  }
+
+  if leave_meaning_clear(dashes, frames) {
+    prove every a in dashed {
+      every b in frames {
+        if a.before == b.before and a.after == b.after { a == b }
+      }
+    }
+
+    prove every a in dashed {
+      every b in dashed {
+        if a.before == b.before and a.after == b.after { a == b }
+      }
+    }
+  }
+}
+
+spec fn shares_mark(frames: [Frame], dashes: [List<Char>], dash: [Char], b: Frame) -> Bool {
+  dash.is_prefix_of(b.after)
+    and (b.before.size == 0 or can_precede_mark(b.before[b.before.size - 1]))
+    and is_clear_of_dashes(dashes, b.after[dash.size..])
+    and any a in frames {
+      a.before == b.before + dash.first_items(1) and a.after == b.after[dash.size..]
+    }
+}
+
+proof fn no_mark_is_shared(frames: [Frame], dashes: [List<Char>]) {
+  require every dash in dashes {
+    every b in frames { not shares_mark(frames, dashes, dash, b) }
+  }
+
+  claim leave_mark_clear(dashes, frames)
+
+  prove every a in frames {
+    every b in frames {
+      every dash in dashes {
+        if dash + a.after == b.after { b.after[dash.size..] == a.after }
+      }
+    }
+  }
+}

@@ -31,13 +31,22 @@ spec fn Rules.is_in_number(
     and choice.range.begins(
       notation,
       chars[start..size],
-      @needs_punctuation(chars[..start], notation),
+      @needs_punctuation(chars[..start], notation, choice.frame),
     )
 }
 
-// Whether a number that's just digits can't follow the opening, even with a dash.
-spec fn Rules.needs_punctuation(self, opening: [Char], notation: Notation) -> Bool {
-  @grammar.dashes.size == 0 and @grammar.ends_with_spare_mark(opening, notation.mark)
+// Whether a number that's just digits can't follow the opening in this frame, even with a dash.
+spec fn Rules.needs_punctuation(self, opening: [Char], notation: Notation, frame: Frame) -> Bool {
+  @grammar.ends_with_spare_mark(opening, notation.mark) and not @takes_dash(frame)
+}
+
+spec fn Rules.takes_dash(self, frame: Frame) -> Bool {
+  @grammar.dashes.size > 0 and is_clear_of_dashes(@grammar.dashes, frame.after)
+}
+
+spec fn Rules.is_goal_of(self, goal: Goal, choice: Choice, has_spare_mark: Bool) -> Bool {
+  goal.range == choice.range
+    and goal.needs_punctuation == (has_spare_mark and not @takes_dash(choice.frame))
 }
 
 spec fn Rules.is_in_closing(
@@ -54,7 +63,7 @@ spec fn Rules.is_in_closing(
     and choice.range.takes(
       notation,
       chars[start..end],
-      @needs_punctuation(chars[..start], notation),
+      @needs_punctuation(chars[..start], notation, choice.frame),
     )
     and @grammar.is_in_closing(chars, notation, choice.frame, start, end, size)
 }
@@ -118,7 +127,7 @@ proof fn only_longest_can_close(
         notation,
         number,
         number,
-        rules.needs_punctuation(chars[..start], notation),
+        rules.needs_punctuation(chars[..start], notation, choice.frame),
       )
       if longest is some(size) and start + size > end {
         dashes = rules.grammar.dashes_for(chars[..start], notation, number)
@@ -152,13 +161,14 @@ proof fn number_begins_choice(
     if choice.range.takes(
       notation,
       chars[start..size] + ending.chars,
-      rules.needs_punctuation(head, notation),
+      rules.needs_punctuation(head, notation, choice.frame),
     ) {
       choice.begins(rules.grammar, chars[..size])
     }
   } by {
     number = chars[start..size] + ending.chars
-    dash = rules.grammar.dashes_for(head, notation, number)[0]
+    dashes = rules.grammar.dashes_for(head, notation, number)
+    dash = dashes[dashes.size - 1]
     closing_is_finished(notation, [], dash, choice.frame)
     parts_begin_choice(
       rules.grammar,
@@ -189,9 +199,10 @@ proof fn closing_begins_choice(
   head = chars[..start]
   number = chars[start..end]
   typed = chars[end..size]
-  if rules.grammar.dashes_for(head, notation, number)
-        .first_where(dash => begins_closing(typed, dash, choice.frame.after))
-      is some(dash) {
+  if rules.grammar.dashes_for(head, notation, number).first_where(
+    dash => rules.grammar.can_follow(dash, choice.frame.after)
+      and begins_closing(typed, dash, choice.frame.after)
+  ) is some(dash) {
     tail = typed + rest_of_closing(typed, dash, choice.frame.after)
     number_ends_with_digit(notation, number)
     closing_is_finished(notation, typed, dash, choice.frame)
@@ -251,7 +262,7 @@ proof fn choice_is_followed(
     number_ends_with_digit(notation, number)
     number_begins_visibly(notation, number)
     start_is_forced(rules.grammar, chars, notation, layout.frame, layout.start, start)
-    needs_punctuation = rules.needs_punctuation(chars[..start], notation)
+    needs_punctuation = rules.needs_punctuation(chars[..start], notation, choice.frame)
     if size <= layout.end {
       prefix_of_taken(choice.range, notation, chars[start..size], number, needs_punctuation)
     } else {

@@ -39,7 +39,7 @@ pub spec fn Grammar.is_in_closing(
 ) -> Bool {
   has_number(chars, notation, start, end)
     and end <= size <= chars.size
-    and begins_any_closing(
+    and @begins_any_closing(
       chars[end..size],
       @dashes_for(chars[..start], notation, chars[start..end]),
       frame.after,
@@ -55,7 +55,7 @@ spec fn Grammar.is_closed(
   end: Int,
 ) -> Bool {
   has_number(chars, notation, start, end)
-    and is_any_closing(
+    and @is_any_closing(
       chars[end..],
       @dashes_for(chars[..start], notation, chars[start..end]),
       frame.after,
@@ -112,7 +112,8 @@ pub proof fn parts_make_amount(
     and (number[0] != notation.mark or grammar.is_clear_mark(frame.before, notation.mark))
   require is_unbroken(head), has_no_breaks(tail)
   require not grammar.ends_with_loose_point(head)
-  require grammar.dashes_for(head, notation, number).has(dash)
+  require grammar.dashes_for(head, notation, number).has(dash),
+    grammar.can_follow(dash, frame.after)
   claim grammar.fits(head + number + tail, Layout {
     notation,
     frame,
@@ -208,20 +209,21 @@ proof fn closing_can_finish(
   reach: Int,
 ) {
   require grammar.can_scan(chars, notation, start)
-  require any frame in grammar.frames {
+  require reach == end or any frame in grammar.frames {
     frame.before == without_blanks(chars[..start])
       and grammar.is_in_closing(chars, notation, frame, start, end, reach)
   }
 
-  claim start < end and grammar.begins_amount(chars[..reach])
+  claim reach == end or grammar.begins_amount(chars[..reach])
 
   if grammar.frames.first_where(
     frame => frame.before == without_blanks(chars[..start])
       and grammar.is_in_closing(chars, notation, frame, start, end, reach)
   ) is some(frame)
-      and grammar.dashes_for(chars[..start], notation, chars[start..end])
-          .first_where(dash => begins_closing(chars[end..reach], dash, frame.after))
-        is some(dash) {
+      and grammar.dashes_for(chars[..start], notation, chars[start..end]).first_where(
+        dash => grammar.can_follow(dash, frame.after)
+          and begins_closing(chars[end..reach], dash, frame.after)
+      ) is some(dash) {
     tail = chars[end..reach] + rest_of_closing(chars[end..reach], dash, frame.after)
     scan_opens(grammar, chars, notation, frame, start)
     number_ends_with_digit(notation, chars[start..end])
@@ -248,9 +250,9 @@ proof fn closed_number_is_meant(
   claim grammar.can_mean(chars, amount)
 
   scan_opens(grammar, chars, notation, frame, start)
-  if grammar.dashes_for(chars[..start], notation, chars[start..end])
-        .first_where(dash => is_closing(chars[end..], dash, frame.after))
-      is some(dash) {
+  if grammar.dashes_for(chars[..start], notation, chars[start..end]).first_where(
+    dash => grammar.can_follow(dash, frame.after) and is_closing(chars[end..], dash, frame.after)
+  ) is some(dash) {
     layout = Layout { notation, frame, start, end, dash }
     prove grammar.fits(chars, layout) and layout.gives(chars, amount)
   }
@@ -272,7 +274,7 @@ proof fn closing_is_stopped(
   require every k in reach + 1..=chars.size { not notation.begins_number(chars[start..k]) }
   require every frame in grammar.frames {
     if frame.before == without_blanks(chars[..start]) {
-      not is_any_closing(
+      not grammar.is_any_closing(
         chars[end..],
         grammar.dashes_for(chars[..start], notation, chars[start..end]),
         frame.after,
@@ -318,22 +320,6 @@ proof fn no_number_is_stopped(
   claim grammar.is_stopped(chars, notation, start, reach)
 
   prove every end in start + 1..=chars.size { not has_number(chars, notation, start, end) }
-}
-
-// If the longest number is just digits, so is any shorter one, and a spare mark rules them all out.
-proof fn digits_are_stopped(
-  grammar: Grammar,
-  chars: [Char],
-  notation: Notation,
-  start: Int,
-  end: Int,
-  reach: Int,
-) {
-  require 0 <= start <= end <= reach <= chars.size
-  require grammar.dashes_for(chars[..start], notation, chars[start..end]).size == 0
-  require every k in end + 1..=chars.size { not notation.is_number(chars[start..k]) }
-  require every k in reach + 1..=chars.size { not notation.begins_number(chars[start..k]) }
-  claim grammar.is_stopped(chars, notation, start, reach)
 }
 
 pub proof fn start_is_forced(
@@ -450,7 +436,22 @@ pub spec fn Grammar.includes(self, other: Grammar) -> Bool {
     and every dash in other.dashes { @dashes.has(dash) }
 }
 
-// Whether the layout fits, apart from the rules about a mark between its opening and its number.
+// Whether one of the other grammar's dashes is followed by one that only this grammar has.
+pub spec fn Grammar.has_new_dash_after_dash(self, other: Grammar, chars: [Char]) -> Bool {
+  any at in 0..=chars.size {
+    any dash in other.dashes {
+      any added in @dashes {
+        not other.dashes.has(added) and has_dash_after_dash(chars[at..], dash, added)
+      }
+    }
+  }
+}
+
+pub spec fn has_dash_after_dash(tail: [Char], dash: [Char], next: [Char]) -> Bool {
+  dash.is_prefix_of(tail) and starts_like_dash(without_blanks(tail[dash.size..]), next)
+}
+
+// Whether the layout fits, apart from the rules about a leading mark and what can follow a dash.
 // Unlike `fits`, this stays true in a grammar that has more frames or dashes.
 spec fn Grammar.spells(self, chars: [Char], layout: Layout) -> Bool {
   @notations.has(layout.notation)
@@ -522,6 +523,7 @@ proof fn starts_agree(grammar: Grammar, wider: Grammar, chars: [Char], a: Layout
 // A dash may be the start of another layout's closing, but only if their frames mean the same.
 proof fn frames_agree(grammar: Grammar, chars: [Char], a: Layout, b: Layout) {
   require grammar.spells(chars, a), grammar.spells(chars, b), a.start == b.start
+  require grammar.can_follow(a.dash, a.frame.after), grammar.can_follow(b.dash, b.frame.after)
   claim a.end == b.end
     and a.frame.is_negative == b.frame.is_negative
     and a.frame.unit == b.frame.unit
@@ -555,7 +557,7 @@ proof fn layouts_agree(
   amount: Amount,
   other: Amount,
 ) {
-  require wider.includes(grammar)
+  require wider.includes(grammar), not wider.has_new_dash_after_dash(grammar, chars)
   require grammar.fits(chars, a),
     a.gives(chars, amount),
     wider.fits(chars, b),
@@ -581,6 +583,7 @@ pub proof fn meanings_agree(
   other: Amount,
 ) {
   require wider.includes(grammar), grammar.can_mean(chars, amount), wider.can_mean(chars, other)
+  require not wider.has_new_dash_after_dash(grammar, chars)
   claim amount == other
 
   prove every a: Layout {

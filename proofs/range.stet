@@ -390,26 +390,18 @@ proof fn following_is_beginning(
   }
 }
 
-proof fn progress_decides(
-  ranges: [read Range],
-  notation: Notation,
-  chars: [Char],
-  size: Int,
-  needs_punctuation: Bool,
-) {
+proof fn progress_decides(goals: [Goal], notation: Notation, chars: [Char], size: Int) {
   require 0 < size <= chars.size
-  claim every range in ranges {
-    range.follows(notation, chars[..size], needs_punctuation)
-      == range.begins(notation, chars[..size], needs_punctuation)
+  claim every goal in goals {
+    goal.range.follows(notation, chars[..size], goal.needs_punctuation)
+      == goal.begins(notation, chars[..size])
   } by {
-    following_is_beginning(range, notation, chars[..size], needs_punctuation)
+    following_is_beginning(goal.range, notation, chars[..size], goal.needs_punctuation)
   }
 
-  claim every range in ranges {
+  claim every goal in goals {
     every k in size..=chars.size {
-      if range.begins(notation, chars[..k], needs_punctuation) {
-        range.begins(notation, chars[..size], needs_punctuation)
-      }
+      if goal.begins(notation, chars[..k]) { goal.begins(notation, chars[..size]) }
     }
   }
 }

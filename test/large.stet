@@ -84,6 +84,23 @@ fn check_dashes() {
   }
 }
 
+fn check_strokes() {
+  parser = Parser(Conventions {
+    decimal_mark: ',',
+    negatives: [:before("-"), :after("-")],
+    currencies: many_currencies(),
+    dashes: ["-", "--"],
+  })
+
+  field = Field(parser, [Limits { unit: :currency("XLZ") }])
+  gap = " ".repeat(3 * groups)
+  check_mistake(field, "-{gap},50", gap.size + 1)
+  check_mistake(field, "5,-{gap}-", gap.size + 3)
+  if field.parse("5,--{gap}XLZ{gap}-").number != Number("-5") {
+    panic("a minus after a dash and a symbol was lost")
+  }
+}
+
 fn main() {
   parser = Parser(Conventions {
     decimal_mark: ',',
@@ -114,4 +131,5 @@ fn main() {
 
   check_fields(parser)
   check_dashes()
+  check_strokes()
 }

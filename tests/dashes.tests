@@ -79,7 +79,9 @@ test "with no dashes listed, a dash is wrong" {
 test "the dash right after the mark is never a minus" {
   ledger = Parser(Conventions { ..german_conventions(), negatives: [:after("-")], dashes: ["-"] })
   expect verdict(ledger, "5,-") == "5"
-  expect verdict(ledger, each("5-", "5,--", "5,- -")) == "-5"
+  expect verdict(ledger, "5-") == "-5"
+  expect verdict(ledger, "5,--") == "5,-[-]"
+  expect verdict(ledger, "5,- -") == "5,- [-]"
   expect verdict(ledger, "5,- €-") == "-5 EUR"
 }
 

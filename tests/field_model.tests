@@ -91,6 +91,7 @@ fn sample_limits() -> List<List<Limits>> {
       Limits { unit: :plain, least: Number("110") },
     ],
     [Limits { unit: :currency("USD"), most_places: 0, least: Number("0") }],
+    [between(:currency("USD"), 0, "-99", "9")],
   ]
 }
 
@@ -104,7 +105,8 @@ test "a field agrees with the model on every short text" {
 
 test "a field agrees with the model where a dash is listed" {
   set_time_limit(120s)
-  world = World(small_world(1, 2, [each("-", "--")]), each(sample_limits()))
+  dashes = each<List<Text>>(["-"], ["--"], ["-", "--"])
+  world = World(small_world(1, 2, dashes), each(sample_limits()))
   world.explore_from("", 5)
   world.explore_from("$.", 5)
   for text in ["10.", "$999.", "$.999", "$.9 99"] { world.explore_from(text, 4) }

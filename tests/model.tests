@@ -46,6 +46,12 @@ fn meanings(text: Str, dashes: [Text]) -> Set<Amount> {
         opening = outer.0 + inner.0
         if core.starts_with(".") and opening.ends_with("r.") { continue }
         if core.starts_with(".") and opening.ends_with("-") and not dashes.is_empty() { continue }
+
+        // What comes next after a dash can't begin with "-" or a listed dash.
+        closing = inner.1 + outer.1
+        is_stroke_next = closing.starts_with("-") or dashes.any(dash => closing.starts_with(dash))
+        if is_stroke_next and dashes.any(dash => core.ends_with(".{dash}")) { continue }
+
         number = plain_number(core, sign != ("", ""), dashes) else continue
         found.add(Amount { number, unit })
       }
@@ -113,7 +119,7 @@ test "the parser agrees with the model where a longer text goes on" {
 }
 
 // "-" is also a minus after the number, and "r" is also the start of a symbol.
-const dash_lists: List<List<Text>> = [["-"], ["--", "r"]]
+const dash_lists: List<List<Text>> = [["-"], ["--", "r"], ["-", "--"]]
 
 test "the parser agrees with the model where dashes are listed" {
   set_time_limit(120s)

@@ -65,7 +65,14 @@ test "an odd dash is refused, or else it changes no amount" (draft: Draft, dash:
   digits = conventions.digits[0].char_list()
   number = "{digits[1]}{digits[2]}{draft.mark.character}{dash.written()}"
   expect parser.parse(number).number.text() == "12"
-  expect parser.parse("{number}{draft.minus.written()}").number.text() == "-12"
+
+  minus = draft.minus.written()
+  expect parser.parse("{minus}{number}").number.text() == "-12"
+  if minus.trim().starts_with("-") or minus.trim().starts_with(dash.written()) {
+    expect parser.classify("{number}{minus}") is not :complete(_)
+  } else {
+    expect parser.parse("{number}{minus}").number.text() == "-12"
+  }
 }
 
 test "generated conventions are accepted or refused, and never panic" (conventions: Conventions) {

@@ -50,9 +50,12 @@ test "a dash can't be empty, or hold a blank, a digit, the mark or a separator" 
 }
 
 test "a dash can't leave the sign or the unit in doubt" {
+  credit = Conventions { decimal_mark: ',', negatives: [:after("CR")] }
+  expect refusal(Conventions { ..credit, dashes: ["-", "-CR"] })
+    == `"1,-CR" would have two meanings`
+
   trailing = Conventions { decimal_mark: ',', negatives: [:after("-")] }
-  expect refusal(Conventions { ..trailing, dashes: ["-", "--"] })
-    == `"1,--" would have two meanings`
+  expect refusal(Conventions { ..trailing, dashes: ["-", "--"] }) == "accepted"
   expect refusal(Conventions { ..trailing, dashes: [each("-", "--"), "–"] }) == "accepted"
 
   kroner = Conventions { decimal_mark: ',', currencies: [Currency { symbol: ",-", code: "NOK" }] }
@@ -74,6 +77,10 @@ test "a dash can't leave it in doubt which mark is the number's" {
 
   expect refusal(dollars) == "accepted"
   expect refusal(Conventions { ..dollars, dashes: ["-"] }) == `"$.1.-x" would have two meanings`
+
+  // A dash can't have "-" next, so $.1.-- has no reading with one.
+  expect refusal(Conventions { ..dollars, negatives: [:after("-"), :after(".--")], dashes: ["-"] })
+    == "accepted"
 
   // A number never starts with its mark after "Rs", so there's no doubt.
   currencies = ["Rs", "Rs."].map(symbol => Currency { symbol, code: "INR", side: :before })

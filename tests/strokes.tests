@@ -82,10 +82,18 @@ test "a doubled dash can be listed beside a minus after the number" {
   expect verdict(parser, "5,---") == "5,--[-]"
 }
 
+test "listing a dash can take away one reading of a text, and a longer one can give it another" {
+  short = Conventions { decimal_mark: ',', negatives: [:after("–")], dashes: ["-"] }
+  expect verdict(Parser(short), "5,-–") == "-5"
+  expect verdict(Parser(Conventions { ..short, dashes: ["-", "–"] }), "5,-–") == "5,-[–]"
+  expect verdict(Parser(Conventions { ..short, dashes: ["-", "–", "-–"] }), "5,-–") == "5"
+}
+
 test "a dash is only begun if what has to close the amount can follow it" {
-  parser = Parser(Conventions { ..price_tags(), dashes: [")x", "))"] })
-  expect verdict(parser, "(5,)x)") == "-5"
-  expect verdict(Parser(Conventions { ..price_tags(), dashes: [")"] }), "(5,)") == "(5,[)]"
+  bracket = Conventions { ..price_tags(), dashes: [")"] }
+  expect verdict(Parser(bracket), "(5,)") == "possible"
+  expect verdict(Parser(bracket), "(5,) €)") == "-5 EUR"
+  expect verdict(Parser(Conventions { ..bracket, currencies: [] }), "(5,)") == "(5,[)]"
 }
 
 fn ledger() -> Conventions { Conventions { ..price_tags(), negatives: [:after("-")] } }
