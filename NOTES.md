@@ -20,7 +20,7 @@ None.
 14. Where dashes are listed, a stroke that stands in place of the whole part, or next after a dash, is never taken as my minus.
 
 ## Other rules
-- The blanks are six spaces (U+0020, U+00A0, U+2007, U+2009, U+202F and U+3000), the tab, CR and LF, and three direction marks (U+061C, U+200E and U+200F). Nothing else is skipped, so a dash that isn't listed, as a sign or for no cents, is wrong.
+- The blanks are six spaces (U+0020, U+00A0, U+2007, U+2009, U+202F and U+3000), the tab, CR and LF, and eleven direction marks (U+061C, U+200E, U+200F, U+202A to U+202D and U+2066 to U+2069). Nothing else is skipped, so a dash that isn't listed, as a sign or for no cents, is wrong.
 - Symbols, signs and dashes are matched exactly, so "usd" isn't "USD" unless both are listed.
 - Any blank in a symbol that the caller lists is left out of it, so "F CFA" and "FCFA" are the same symbol. Spaces and direction marks are skipped inside a typed one too. But if a symbol ends with the decimal mark or a separator, and that's typed after a blank, the number can't follow it directly: "Rs . 5" is an amount, and "Rs .5" isn't. A direction mark after the point doesn't count as a gap.
 - A space before or after a number is a blank and not a misplaced separator, even where spaces separate groups. So "12 " is complete.

@@ -65,6 +65,7 @@ A dash is refused as `:bad_symbol` if it's empty, as `:blank` if it holds a blan
 - A number can't start with its mark where a listed symbol could have one. So if ".د.ب" can go in front, `.5` is wrong. Listing that symbol only after the number, with `side: :after`, avoids this.
 - If you list both "$" and "$.", then `$.500` has two readings, so it's only possible. `$.500.00`, `$.1,500`, `$. 500` and `$0.500` are amounts.
 - Spaces and text-direction marks are skipped outside the number. If a space separates groups, so does a no-break or thin one.
+- The direction marks are U+061C, U+200E, U+200F, U+202A to U+202D and U+2066 to U+2069, and they needn't come in pairs. U+202E isn't skipped, since it shows the digits backwards.
 - A tab, CR or LF is skipped before or after the whole amount, but can't stand anywhere inside it, even within a symbol. So two pasted cells are never joined. After an unfinished amount the break is the mistake, as in `-` TAB `5`. After a complete one the text stays complete, and the next character that isn't a blank is the mistake, as in `5` TAB `%`.
 
 ## Results
@@ -161,6 +162,6 @@ Where the proofs stop:
 - A text means what this page says, which may not be what its writer meant. If you list no dashes, the price tag `-,50 €` is minus fifty cents. If you list "$." but not "$", then `$.50` is fifty dollars. If you list "₹.", then `₹.50` is fifty rupees, even with "₹" listed too.
 - They assume Stet's own libraries, and that memory doesn't run out.
 
-These are only tested: the defaults in the tables above, which `ConventionsError` or `LimitsError` a refusal gives, which texts `Number(text)` accepts, the words of each error, and that no blank is a character that can be seen.
+These are only tested: the defaults in the tables above, which `ConventionsError` or `LimitsError` a refusal gives, which texts `Number(text)` accepts, the words of each error, that no blank is a character that can be seen, and that no direction mark but U+202E is missing from the blanks.
 
 The tests also read generated amounts back, and compare conversions with the `decimal` library. Under one small set of conventions, they compare the parser with a plain model on every text of up to seven keys as far as its first mistake, or six with dashes listed. Fields are compared with a plain model too, on short texts and near generated bounds, with and without dashes, and a script runs them on texts and bounds of several megabytes.

@@ -6,8 +6,8 @@ pub const spaces: List<Char> = [' ', '\u{a0}', '\u{2007}', '\u{2009}', '\u{202f}
 
 claim every c: Char { spaces.has(c) == is_space(c) }
 
-// Pasted text often ends with a tab or a line break, and Arabic and Hebrew amounts come with marks
-// that set the direction of the text.
+// Pasted text often ends with a tab or a line break, and programs wrap amounts in marks that set
+// the direction of the text.
 pub fn is_blank(c: Char) -> Bool {
   claim result == (is_space(c) or is_tab_or_break(c) or is_direction_mark(c))
 
@@ -20,10 +20,12 @@ pub fn ends_cell(c: Char) -> Bool {
   c is '\t' | '\n' | '\r'
 }
 
+// These are Unicode's marks, embeddings, overrides and isolates. U+202E is left out, since it shows
+// the digits backwards.
 fn sets_direction(c: Char) -> Bool {
   claim result == is_direction_mark(c)
 
-  c is '\u{61c}' | '\u{200e}' | '\u{200f}'
+  c is '\u{61c}' | '\u{200e}' | '\u{200f}' | '\u{202a}'..='\u{202d}' | '\u{2066}'..='\u{2069}'
 }
 
 // Direction marks take up no room, so whatever follows `chars` seems to touch the end of this.
@@ -92,4 +94,6 @@ pub spec fn is_space(c: Char) -> Bool { Int(c) is 0x20 | 0xa0 | 0x2007 | 0x2009 
 
 pub spec fn is_tab_or_break(c: Char) -> Bool { Int(c) is 0x09 | 0x0a | 0x0d }
 
-pub spec fn is_direction_mark(c: Char) -> Bool { Int(c) is 0x61c | 0x200e | 0x200f }
+pub spec fn is_direction_mark(c: Char) -> Bool {
+  Int(c) is 0x61c | 0x200e | 0x200f | 0x202a..=0x202d | 0x2066..=0x2069
+}

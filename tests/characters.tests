@@ -4,7 +4,10 @@ import amounts { Conventions, Currency, Grouping, Parser }
 import ./regions { american, german, verdict }
 
 const spaces = " \u{a0}\u{2007}\u{2009}\u{202f}\u{3000}"
-const direction_marks = "\u{61c}\u{200e}\u{200f}"
+
+const direction_marks =
+  "\u{61c}\u{200e}\u{200f}\u{202a}\u{202b}\u{202c}\u{202d}\u{2066}\u{2067}\u{2068}\u{2069}"
+
 const other_blanks = "\t\n\r{direction_marks}"
 
 test "each blank is skipped around an amount" {
