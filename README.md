@@ -68,6 +68,10 @@ A dash is refused as `:bad_symbol` if it's empty, as `:blank` if it holds a blan
 - The direction marks are U+061C, U+200E, U+200F, U+202A to U+202D and U+2066 to U+2069, and they needn't come in pairs. U+202E isn't skipped, since it shows the digits backwards.
 - A tab, CR or LF is skipped before or after the whole amount, but can't stand anywhere inside it, even within a symbol. So two pasted cells are never joined. After an unfinished amount the break is the mistake, as in `-` TAB `5`. After a complete one the text stays complete, and the next character that isn't a blank is the mistake, as in `5` TAB `%`.
 
+There are two limits to keep in mind when you list symbols:
+- A symbol never scales the number. If you list "¢" for USD, `50¢` is 50 USD, so cents need a code of their own. If you list "‰" as a percent sign, `5‰` is 5 percent.
+- Spaces are skipped inside a typed symbol. If you list "M$" for the ringgit, `5 M $` is 5 MYR and not five million dollars.
+
 ## Results
 An `Amount` has a `unit` and a `number`. The unit is `:plain`, `:percent` or `:currency(code)`. For a `Parser`, a symbol is always optional, so check the unit, or use a `Field`. 12.5% has the number 12.5.
 

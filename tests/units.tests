@@ -96,3 +96,19 @@ test "the point of an abbreviation is never read as a decimal mark" {
   expect verdict(parser, ".500 Rs") == "0.500 INR"
   expect verdict(american(), each("-$.50", "$-.50", "$(.50)")) == "-0.50 USD"
 }
+
+test "a symbol never scales the number, even if it looks like a multiplier" {
+  parser = Parser(Conventions {
+    decimal_mark: '.',
+    currencies: [
+      Currency { symbol: "$", code: "USD" },
+      Currency { symbol: "¢", code: "USD" },
+      Currency { symbol: "M$", code: "MYR" },
+    ],
+    percent_signs: [PercentSign { symbol: "‰" }],
+  })
+
+  expect verdict(parser, "50¢") == "50 USD"
+  expect verdict(parser, "5‰") == "5%"
+  expect verdict(parser, "5 M $") == "5 MYR"
+}
