@@ -16,7 +16,7 @@ None.
 10. While I'm typing an amount that the field takes, I'm never told that it's wrong. If I'm told to keep typing, or that a character is wrong, what I have up to there can still be finished within the limits.
 11. A caller who gives no limits gets the answers of the conventions alone, and pays nothing for limits.
 12. A dash for no cents adds no digit and takes none away. My amount has just the digits that I typed.
-13. A caller who lists no dashes needs no change, and gets the answers that there were before dashes. So `ConventionsError` has no case just for dashes, which would break a caller's `match`.
+13. A caller who lists no dashes needs no change, and no rule about dashes changes their answers. So `ConventionsError` has no case just for dashes, which would break a caller's `match`.
 14. Where dashes are listed, a stroke that stands in place of the whole part, or next after a dash, is never taken as my minus.
 
 ## Other rules
@@ -37,4 +37,5 @@ None.
 - The dash right after the mark is never a minus. Where "-" is both the dash and a minus after the number, "5,-" is 5.
 - What comes next after a dash can't begin with "-", "−" or a listed dash, whether it's a sign or a symbol. Blanks before it or inside it make no difference.
 - By rule 6, conventions are refused as ambiguous if a dash would give some text two meanings. That's so for the dash "-" with a currency symbol ",-". Two readings that give the same amount are no reason to refuse, and nor is a reading with a stroke next after its dash.
-- A dash settles a mark that could be the symbol's, as a fraction does. With "$" and "$." both listed, "$.500.-" is 500. A text that's in such doubt stays so where dashes are listed, even if its opening ends with "-." and so can't be read as a fraction.
+- A dash settles a mark that could be the symbol's, as a fraction does. With "$" and "$." both listed, "$.500.-" is 500.
+- Refusing a leading mark after a stroke settles no such doubt. With the signs "-" and "-." and any dash, "-.500" is only possible, and conventions in which a text with a dash could have its first mark in either role are still ambiguous.

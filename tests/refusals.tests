@@ -82,6 +82,12 @@ test "a dash can't leave it in doubt which mark is the number's" {
   expect refusal(Conventions { ..dollars, negatives: [:after("-"), :after(".--")], dashes: ["-"] })
     == "accepted"
 
+  // "-.1" is refused where dashes are listed, but only because its meaning is in doubt.
+  signs = Conventions { decimal_mark: '.', negatives: [:before("-"), :before("-.")], dashes: ["-"] }
+  suffixes = ["x", ".-x"].map(symbol => Currency { symbol, code: "XXX", side: :after })
+  expect refusal(Conventions { ..signs, currencies: suffixes })
+    == `"-.1.-x" would have two meanings`
+
   // A number never starts with its mark after "Rs", so there's no doubt.
   currencies = ["Rs", "Rs."].map(symbol => Currency { symbol, code: "INR", side: :before })
   expect refusal(Conventions { ..dollars, currencies, dashes: ["-"] }) == "accepted"
