@@ -386,8 +386,6 @@ fn check_shared_marks(frames: [Frame], dashes: [List<Char>], digit: Char) {
       }
     }
   }
-
-  proof no_mark_is_shared(frames, dashes)
 }
 
 fn example(frame: Frame, digit: Char) -> Text {

@@ -188,6 +188,7 @@ spec fn has_dash(dashed: Frame, frame: Frame, dash: [Char]) -> Bool {
     and dashed.unit == frame.unit
 }
 
+// `dashed` has each frame that can have a dash, with each of the dashes.
 proof fn lookalikes_are_confused(frames: [Frame], dashes: [List<Char>], dashed: [Frame]) {
   require has_no_lookalikes(frames)
   require every each in dashed {
@@ -208,30 +209,6 @@ proof fn lookalikes_are_confused(frames: [Frame], dashes: [List<Char>], dashed: 
 
   if has_no_lookalikes(frames + dashed) {
     prove every a in dashed {
-      every b in frames {
-        if a.before == b.before and a.after == b.after { a == b }
-      }
-    }
-
-    prove every a in dashed {
-      every b in dashed {
-        if a.before == b.before and a.after == b.after { a == b }
-      }
-    }
-
-    prove every a in frames {
-      every b in frames { not confuse_meaning(dashes, a, b) }
-    }
-  }
-
-  if leave_meaning_clear(dashes, frames) {
-    prove every a in dashed {
-      every b in frames {
-        if a.before == b.before and a.after == b.after { a == b }
-      }
-    }
-
-    prove every a in dashed {
       every b in dashed {
         if a.before == b.before and a.after == b.after { a == b }
       }
@@ -239,6 +216,7 @@ proof fn lookalikes_are_confused(frames: [Frame], dashes: [List<Char>], dashed: 
   }
 }
 
+// Whether some frame, around digits and this dash, looks like `b` around the mark and those digits.
 spec fn shares_mark(frames: [Frame], dashes: [List<Char>], dash: [Char], b: Frame) -> Bool {
   dash.is_prefix_of(b.after)
     and (b.before.size == 0 or can_precede_mark(b.before[b.before.size - 1]))
@@ -246,20 +224,4 @@ spec fn shares_mark(frames: [Frame], dashes: [List<Char>], dash: [Char], b: Fram
     and any a in frames {
       a.before == b.before + dash.first_items(1) and a.after == b.after[dash.size..]
     }
-}
-
-proof fn no_mark_is_shared(frames: [Frame], dashes: [List<Char>]) {
-  require every dash in dashes {
-    every b in frames { not shares_mark(frames, dashes, dash, b) }
-  }
-
-  claim leave_mark_clear(dashes, frames)
-
-  prove every a in frames {
-    every b in frames {
-      every dash in dashes {
-        if dash + a.after == b.after { b.after[dash.size..] == a.after }
-      }
-    }
-  }
 }

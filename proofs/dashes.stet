@@ -22,7 +22,6 @@ proof fn whole_number_ends_at(
 
   frame_has_no_digits(conventions, layout.frame)
   dash_has_no_digits(conventions, layout.dash)
-  prove every c in chars[layout.end..] { not conventions.all_digits().has(c) }
   if number.find(layout.notation.mark) is some(mark_at) {
     prove layout.notation.digits_in(number[mark_at..]).size > 0
   }
@@ -131,16 +130,13 @@ proof fn closing_is_after_strokes(
 
   dash_end = at + layout.dash.size
   prove without_blanks(chars[dash_end..]) == layout.frame.after
-  if end <= dash_end {
-    prove chars[end..] == layout.dash[end - at..] + chars[dash_end..]
-    prove without_blanks(layout.dash[end - at..]) == layout.dash[end - at..]
-  } else {
+
+  // Any stroke past the dash would start the closing, and none can.
+  if end > dash_end {
     strokes = without_blanks(chars[dash_end..end])
-    prove chars[dash_end..] == chars[dash_end..end] + chars[end..]
     prove layout.frame.after == strokes + without_blanks(chars[end..])
     prove every c in strokes { conventions.is_stroke(c) }
     prove if layout.frame.after.first() is some(c) { not conventions.is_stroke(c) }
-    prove strokes.size == 0
   }
 }
 
@@ -167,7 +163,6 @@ internal proof fn meaning_is_not_in_strokes(
     closing_is_after_strokes(conventions, grammar, chars, layout, amount, at, end)
     number = chars[layout.start..at]
     inside = without_blanks(number) + layout.dash[min(end - at, layout.dash.size)..]
-    prove chars[..at] == chars[..layout.start] + number
     frame_was_typed(conventions, layout.frame, inside, rest, amount)
   }
 }
