@@ -1,7 +1,8 @@
 # Notes
 
 ## Open questions
-None.
+- Should conventions be refused if listing more dashes changes an amount's sign? With a minus "–" after the number, "5,-–" is -5 if the only dash is "-", and 5 with the dashes "-", "–" and "-–". They're accepted, since the text has one meaning under each.
+- Should rule 14 cover a minus that's listed with the decimal mark in it, such as "-," before or ",--" after? For now that's read as it's listed, so with just the minus "-,", the text "-,50" is -50.
 
 ## Rules that must always hold
 1. My amount is never off by a thousand. Only my region's decimal mark divides the whole part from the fraction.
