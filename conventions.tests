@@ -1,8 +1,4 @@
-fn with_digits(take digits: List<Text>) -> Conventions { Conventions { decimal_mark: '.', digits } }
-
-fn with_grouping(take grouping: Grouping) -> Conventions {
-  Conventions { decimal_mark: '.', grouping }
-}
+import ./tests/helpers { with_digits, with_grouping }
 
 test "each set of digits is paired with each separator" {
   conventions = Conventions {

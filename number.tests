@@ -1,4 +1,5 @@
 import decimal
+import ./tests/helpers { Digit, number_of }
 
 type Cents = Decimal(2)
 
@@ -50,16 +51,9 @@ test "a conversion never overflows" {
   expect positive("1", "").to_units(1000) is none
 }
 
-type Digit = Int where 0 <= it <= 9
 type Sample { is_negative: Bool, whole: List<Digit>, fraction: List<Digit> }
 
-fn Sample.number(self) -> Number {
-  Number {
-    is_negative: @is_negative,
-    whole: @whole.map(digit => "{digit}").join(""),
-    fraction: @fraction.map(digit => "{digit}").join(""),
-  }
-}
+fn Sample.number(self) -> Number { number_of(@is_negative, @whole, @fraction) }
 
 test "another program reads the same sign and digits from the print" (sample: Sample) {
   number = sample.number()

@@ -1,7 +1,8 @@
 // A tab or a line break ends a pasted cell, and an amount is never put together from two of those.
 
 import amounts { Conventions, Currency, Grouping, Mistake, Parser, PercentSign }
-import ./regions { german, verdict }
+import ./helpers { verdict }
+import ./regions { german }
 
 fn ledger() -> Parser {
   Parser(Conventions {

@@ -1,7 +1,8 @@
 // Pins down which characters have a role that no conventions give them.
 
 import amounts { Conventions, Currency, Grouping, Parser }
-import ./regions { american, german, verdict }
+import ./helpers { verdict }
+import ./regions { american, german }
 
 const spaces = " \u{a0}\u{2007}\u{2009}\u{202f}\u{3000}"
 

@@ -3,8 +3,7 @@
 import amounts {
   Amount, Conventions, Currency, Field, Grouping, Limits, Number, Parser, PercentSign,
 }
-import ./fields { between }
-import ./regions { verdict }
+import ./helpers { between, field_verdict, verdict }
 
 fn german_conventions() -> Conventions {
   Conventions {
@@ -112,29 +111,29 @@ test "a dash settles a mark that could be the symbol's" {
 
 test "in a field, a number with a dash is compared by its value" {
   field = Field(german(), [between(:currency("EUR"), 2, "10", "5000")])
-  expect fields.verdict(field, "5.000,- €") == "5000 EUR"
-  expect fields.verdict(field, "10,--€") == "10 EUR"
-  expect fields.verdict(field, each("10,-", "10,-- ")) == "possible"
-  expect fields.verdict(field, "5,- €") == "5[,]"
+  expect field_verdict(field, "5.000,- €") == "5000 EUR"
+  expect field_verdict(field, "10,--€") == "10 EUR"
+  expect field_verdict(field, each("10,-", "10,-- ")) == "possible"
+  expect field_verdict(field, "5,- €") == "5[,]"
   expect field.parse("5,- €") fails :outside(:below_least(least)) and least == Number("10")
   expect field.parse("5001,- €") fails :outside(:above_greatest(_))
 
   // Here the mark is fine, as 5,50 would be taken.
-  expect fields.verdict(Field(german(), [between(:plain, 2, "5.5", "6")]), "5,-") == "5,[-]"
+  expect field_verdict(Field(german(), [between(:plain, 2, "5.5", "6")]), "5,-") == "5,[-]"
 }
 
 test "a field for whole euros takes a dash" {
   field = Field(german(), [Limits { unit: :currency("EUR"), most_places: 0 }])
-  expect fields.verdict(field, "25,- €") == "25 EUR"
-  expect fields.verdict(field, each("25,", "25,-", "€ 25,")) == "possible"
-  expect fields.verdict(field, "25,0") == "25,[0]"
-  expect fields.verdict(field, "25, €") == "25,[ ]"
-  expect fields.verdict(field, ",-") == "[,]"
+  expect field_verdict(field, "25,- €") == "25 EUR"
+  expect field_verdict(field, each("25,", "25,-", "€ 25,")) == "possible"
+  expect field_verdict(field, "25,0") == "25,[0]"
+  expect field_verdict(field, "25, €") == "25,[ ]"
+  expect field_verdict(field, ",-") == "[,]"
 }
 
 test "a dash lets a field take a whole number after a mark that could be the symbol's" {
   field = Field(dollars_with_a_point(), [between(:currency("USD"), 0, "1", "999")])
-  expect fields.verdict(field, each("$.5", "$.500", "$.500.")) == "possible"
-  expect fields.verdict(field, "$.500.-") == "500 USD"
-  expect fields.verdict(field, "$.500 ") == "$.500[ ]"
+  expect field_verdict(field, each("$.5", "$.500", "$.500.")) == "possible"
+  expect field_verdict(field, "$.500.-") == "500 USD"
+  expect field_verdict(field, "$.500 ") == "$.500[ ]"
 }

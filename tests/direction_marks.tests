@@ -2,7 +2,8 @@
 
 import amounts { Conventions, Currency, Grouping, Parser }
 import unicode
-import ./regions { american, verdict }
+import ./helpers { verdict }
+import ./regions { american }
 
 test "a pasted amount is read through the marks around it" {
   expect verdict(american(), "\u{202d}$1,234.00\u{202c}") == "1234.00 USD"

@@ -4,10 +4,10 @@
 import amounts {
   Amount, Conventions, Currency, Field, Grouping, Limits, Number, Parser, PercentSign,
 }
-import ./fields { between }
+import ./helpers { Digit, between, number_of }
 
 // The space is both a separator and a blank, and "$.5" has two readings.
-fn small_world(size: Int, last_size: Int, dashes: [Text] = []) -> Parser {
+fn small_parser(size: Int, last_size: Int, dashes: [Text] = []) -> Parser {
   Parser(Conventions {
     decimal_mark: '.',
     grouping: Grouping { separators: [' '], size, last_size },
@@ -98,7 +98,7 @@ fn sample_limits() -> List<List<Limits>> {
 test "a field agrees with the model on every short text" {
   set_time_limit(120s)
   (size, last_size) = each((1, 2), (2, 1))
-  world = World(small_world(size, last_size), each(sample_limits()))
+  world = World(small_parser(size, last_size), each(sample_limits()))
   world.explore_from("", 6)
   world.explore_from("$.", 5)
 }
@@ -106,24 +106,15 @@ test "a field agrees with the model on every short text" {
 test "a field agrees with the model where a dash is listed" {
   set_time_limit(120s)
   dashes = each<List<Text>>(["-"], ["--"], ["-", "--"])
-  world = World(small_world(1, 2, dashes), each(sample_limits()))
+  world = World(small_parser(1, 2, dashes), each(sample_limits()))
   world.explore_from("", 5)
   world.explore_from("$.", 5)
   for text in ["10.", "$999.", "$.999", "$.9 99"] { world.explore_from(text, 4) }
 }
 
 type GroupSize = Int where 1 <= it <= 3
-type Digit = Int where 0 <= it <= 9
 type Few = List<Digit> where it.size <= 3
 type Drawn { is_negative: Bool, first: Digit, whole: Few, fraction: Few }
-
-fn Drawn.number(self) -> Number {
-  Number {
-    is_negative: @is_negative,
-    whole: ([@first] + @whole).map(digit => "{digit}").join(""),
-    fraction: @fraction.map(digit => "{digit}").join(""),
-  }
-}
 
 test "a field agrees with the model near generated bounds" (
   a: Drawn,
@@ -133,7 +124,9 @@ test "a field agrees with the model near generated bounds" (
   last_size: GroupSize,
 ) {
   set_time_limit(120s)
-  bounds = [a.number(), b.number()].sorted_by(billionths)
+  bounds = [a, b]
+    .map(drawn => number_of(drawn.is_negative, [drawn.first] + drawn.whole, drawn.fraction))
+    .sorted_by(billionths)
   limits = Limits {
     unit: :plain,
     most_places: most_places.map(most => most - 1),
@@ -142,7 +135,7 @@ test "a field agrees with the model near generated bounds" (
   }
 
   dashes = each(List<Text>(), ["-"])
-  world = World(small_world(size, last_size, dashes), [limits]) catch _ {
+  world = World(small_parser(size, last_size, dashes), [limits]) catch _ {
     // Then the first number at or above the least, with so few places, is past the greatest.
     step = Int(10).pow(9 - (limits.most_places else 9))
     expect billionths(bounds[0]).ceil_div(step) * step > billionths(bounds[1])

@@ -1,5 +1,6 @@
 import amounts { Conventions, Grouping, Mistake, Parser }
-import ./regions { american, egyptian, german, indian, verdict }
+import ./helpers { verdict }
+import ./regions { american, egyptian, german, indian }
 
 test "1.234 means what the region says" {
   expect verdict(american(), "1.234") == "1.234"

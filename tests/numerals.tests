@@ -1,23 +1,19 @@
 // Unicode doesn't count Chinese numerals as decimal digits, but they have their values all the
 // same.
 
-import amounts { Conventions, Parser }
-import ./regions { verdict }
-
-fn with_digits(digits: Str) -> Parser {
-  Parser(Conventions { decimal_mark: '.', digits: [digits] })
-}
+import amounts { Parser }
+import ./helpers { verdict, with_digits }
 
 test "Chinese numerals out of order are refused, as Latin ones are" {
   digits =
     each("一二三四五六七八九〇", "〇二一三四五六七八九", "壹贰叁肆伍陆柒捌玖零", "1234567890")
-  expect with_digits(digits) fails :not_zero_to_nine(reported) and reported == digits
+  expect Parser(with_digits([digits])) fails :not_zero_to_nine(reported) and reported == digits
 }
 
 test "Chinese numerals in order are read, with either zero" {
-  expect verdict(with_digits("〇一二三四五六七八九"), "一〇〇") == "100"
-  expect verdict(with_digits("零一二三四五六七八九"), "一零零") == "100"
-  expect verdict(with_digits("零壹贰叁肆伍陆柒捌玖"), "壹零零") == "100"
+  expect verdict(Parser(with_digits(["〇一二三四五六七八九"])), "一〇〇") == "100"
+  expect verdict(Parser(with_digits(["零一二三四五六七八九"])), "一零零") == "100"
+  expect verdict(Parser(with_digits(["零壹贰叁肆伍陆柒捌玖"])), "壹零零") == "100"
 }
 
 test "each Chinese numeral can be listed at its own value, and at no other" {
@@ -26,12 +22,12 @@ test "each Chinese numeral can be listed at its own value, and at no other" {
   place = each(0..10)
   digits = "{"abcdefghi"[..place]}{numerals[value]}{"abcdefghi"[place..]}"
   if place == value {
-    expect verdict(with_digits(digits), "{numerals[value]}") == "{value}"
+    expect verdict(Parser(with_digits([digits])), "{numerals[value]}") == "{value}"
   } else {
-    expect with_digits(digits) fails :not_zero_to_nine(_)
+    expect Parser(with_digits([digits])) fails :not_zero_to_nine(_)
   }
 }
 
 test "other numerals are taken in the order that they're listed" {
-  expect verdict(with_digits("零贰壹叁肆伍陆柒捌玖"), "壹贰") == "21"
+  expect verdict(Parser(with_digits(["零贰壹叁肆伍陆柒捌玖"])), "壹贰") == "21"
 }

@@ -1,13 +1,12 @@
 // A claim says when conventions are refused. These check that the reason given is the right one.
 
 import amounts { Conventions, Currency, Grouping, Parser }
+import ./helpers { with_grouping }
 
 fn refusal(conventions: Conventions) -> Text {
   _ = Parser(conventions) catch e { return "{e}" }
   "accepted"
 }
-
-fn grouped(take grouping: Grouping) -> Conventions { Conventions { decimal_mark: '.', grouping } }
 
 test "a refusal names the part of a number that's at fault" {
   expect refusal(Conventions { decimal_mark: '.', digits: [] }) == "the conventions have no digits"
@@ -15,9 +14,11 @@ test "a refusal names the part of a number that's at fault" {
     == `"1234567890" isn't the ten digits from zero to nine`
   expect refusal(Conventions { decimal_mark: '\u{a0}' })
     == "the blank character U+00A0 can't be used in a number"
-  expect refusal(grouped(Grouping { separators: [] })) == "the grouping has no separators"
-  expect refusal(grouped(Grouping { separators: [','], size: 0 })) == "a group can't have 0 digits"
-  expect refusal(grouped(Grouping { separators: ['.'] })) == `"." has two meanings in a number`
+  expect refusal(with_grouping(Grouping { separators: [] })) == "the grouping has no separators"
+  expect refusal(with_grouping(Grouping { separators: [','], size: 0 }))
+    == "a group can't have 0 digits"
+  expect refusal(with_grouping(Grouping { separators: ['.'] }))
+    == `"." has two meanings in a number`
 }
 
 test "a refusal names the symbol that's at fault, or shows a text with two meanings" {

@@ -1,25 +1,28 @@
 import amounts { Conventions, Field, Limits, Number, Parser }
-import ./fields { american, american_conventions, between }
+import ./helpers { between }
+import ./regions { american, american_conventions }
 
-fn refusal(units: [Limits], parser: Parser) -> Text {
+fn field_refusal(units: [Limits], parser: Parser) -> Text {
   _ = Field(parser, units) catch e { return "{e}" }
   "accepted"
 }
 
 test "each unit is listed once, and there has to be one" {
-  expect refusal([], american()) == "the limits list no unit"
-  expect refusal(
+  expect field_refusal([], american()) == "the limits list no unit"
+  expect field_refusal(
     [Limits { unit: :plain }, Limits { unit: :percent }, Limits { unit: :plain, most_places: 2 }],
     american(),
   ) == "the limits list plain numbers twice"
-  expect refusal([Limits { unit: :currency("USD") }, Limits { unit: :currency("JPY") }], american())
-    == "accepted"
+  expect field_refusal(
+    [Limits { unit: :currency("USD") }, Limits { unit: :currency("JPY") }],
+    american(),
+  ) == "accepted"
 }
 
 test "a unit needs a symbol in the conventions" {
-  expect refusal([Limits { unit: :plain }, Limits { unit: :currency("EUR") }], american())
+  expect field_refusal([Limits { unit: :plain }, Limits { unit: :currency("EUR") }], american())
     == "the conventions have no symbol for EUR"
-  expect refusal([Limits { unit: :percent }], Parser(Conventions { decimal_mark: '.' }))
+  expect field_refusal([Limits { unit: :percent }], Parser(Conventions { decimal_mark: '.' }))
     == "the conventions have no symbol for percentages"
 }
 
@@ -33,7 +36,7 @@ test "a unit needs an amount that can be typed" {
     Limits { unit: :plain, most_places: -1 },
   )
 
-  expect refusal([Limits { unit: :percent }, limits], american())
+  expect field_refusal([Limits { unit: :percent }, limits], american())
     == "no amount can be typed within the limits for plain numbers"
 }
 
@@ -46,12 +49,12 @@ test "one amount is enough" {
     between(:plain, none, "0", "-0"),
   )
 
-  expect refusal([limits], american()) == "accepted"
+  expect field_refusal([limits], american()) == "accepted"
 }
 
 test "a greatest below zero needs a way to write a negative" {
   units = [Limits { unit: :plain, greatest: Number("-1") }]
-  expect refusal(units, american()) == "accepted"
+  expect field_refusal(units, american()) == "accepted"
   expect Field(
     Parser(Conventions { ..american_conventions(), negatives: [] }),
     units,

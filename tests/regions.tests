@@ -1,9 +1,10 @@
-// Some real conventions, for the other tests to share.
+// Some real conventions, and a field, for the other tests to share.
 
-import amounts { Conventions, Currency, Grouping, Parser, PercentSign, Verdict }
+import amounts { Conventions, Currency, Field, Grouping, Parser, PercentSign }
+import ./helpers { between }
 
-pub fn american() -> Parser {
-  Parser(Conventions {
+pub fn american_conventions() -> Conventions {
+  Conventions {
     decimal_mark: '.',
     grouping: Grouping { separators: [','] },
     negatives: [:before("-"), :parentheses],
@@ -12,10 +13,13 @@ pub fn american() -> Parser {
       Currency { symbol: "US$", code: "USD", side: :before },
       Currency { symbol: "USD", code: "USD" },
       Currency { symbol: "CA$", code: "CAD", side: :before },
+      Currency { symbol: "¥", code: "JPY", side: :before },
     ],
     percent_signs: [PercentSign {}],
-  })
+  }
 }
+
+pub fn american() -> Parser { Parser(american_conventions()) }
 
 pub fn german() -> Parser {
   Parser(Conventions {
@@ -45,17 +49,6 @@ pub fn egyptian() -> Parser {
   })
 }
 
-// Returns the amount, or "possible", or the text up to its mistake with that in brackets.
-pub fn verdict(parser: Parser, text: Str) -> Text { described(parser.classify(text), text) }
-
-pub fn described(judged: Verdict, text: Str) -> Text {
-  match judged {
-    :complete(amount) => match amount.unit {
-      :plain => "{amount.number}"
-      :percent => "{amount.number}%"
-      :currency(code) => "{amount.number} {code}"
-    }
-    :possible => "possible"
-    :wrong(mistake) => "{text[..mistake.offset]}[{mistake.character}]"
-  }
+pub fn payment() -> Field {
+  Field(american(), [between(:plain, 2, "10", "5000"), between(:currency("USD"), 2, "10", "5000")])
 }

@@ -1,5 +1,6 @@
 import amounts { Conventions, Parser }
-import ./regions { american, egyptian, german, indian, verdict }
+import ./helpers { verdict }
+import ./regions { american, egyptian, german, indian }
 
 test "a negative is written in any of the region's ways" {
   expect verdict(american(), each("-1,234.50", "(1,234.50)")) == "-1234.50"

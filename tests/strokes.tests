@@ -1,8 +1,7 @@
 // Where dashes are listed, a stroke that could be one is never taken for a minus.
 
 import amounts { Conventions, Currency, Field, Grouping, Parser }
-import ./fields { between }
-import ./regions { verdict }
+import ./helpers { between, field_verdict, verdict }
 
 fn price_tags() -> Conventions {
   Conventions {
@@ -100,23 +99,23 @@ fn ledger() -> Conventions { Conventions { ..price_tags(), negatives: [:after("-
 
 test "a field that needs the minus right after the number has no use for a dash" {
   field = Field(Parser(ledger()), [between(:plain, 0, "-100", "-1")])
-  expect fields.verdict(field, "5-") == "-5"
-  expect fields.verdict(field, "5") == "possible"
-  expect fields.verdict(field, "5,") == "5[,]"
+  expect field_verdict(field, "5-") == "-5"
+  expect field_verdict(field, "5") == "possible"
+  expect field_verdict(field, "5,") == "5[,]"
 }
 
 test "a field takes a dash if a symbol can come between it and the minus" {
   field = Field(Parser(ledger()), [between(:currency("EUR"), 0, "-100", "-1")])
-  expect fields.verdict(field, "5,-") == "possible"
-  expect fields.verdict(field, "5,- €-") == "-5 EUR"
-  expect fields.verdict(field, "€ 5,") == "€ 5[,]"
+  expect field_verdict(field, "5,-") == "possible"
+  expect field_verdict(field, "5,- €-") == "-5 EUR"
+  expect field_verdict(field, "€ 5,") == "€ 5[,]"
 }
 
 test "a dash only settles a mark that could be the symbol's if the closing can follow it" {
   currencies = ["€", "€,"].map(symbol => Currency { symbol, code: "EUR", side: :before })
   parser = Parser(Conventions { ..ledger(), currencies })
   field = Field(parser, [between(:currency("EUR"), 0, "-500", "99")])
-  expect fields.verdict(field, "€,50,-") == "50 EUR"
-  expect fields.verdict(field, "€,500-") == "€,50[0]"
-  expect fields.verdict(field, "€, 500-") == "-500 EUR"
+  expect field_verdict(field, "€,50,-") == "50 EUR"
+  expect field_verdict(field, "€,500-") == "€,50[0]"
+  expect field_verdict(field, "€, 500-") == "-500 EUR"
 }

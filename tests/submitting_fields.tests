@@ -1,5 +1,5 @@
 import amounts { Mistake, Number }
-import ./fields { american, payment }
+import ./regions { american, payment }
 
 fn complaint(text: Str) -> Text {
   _ = payment().parse(text) catch e { return "{e}" }

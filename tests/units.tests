@@ -1,5 +1,6 @@
 import amounts { Amount, Conventions, Currency, Number, Parser, PercentSign }
-import ./regions { american, egyptian, german, indian, verdict }
+import ./helpers { verdict }
+import ./regions { american, egyptian, german, indian }
 
 test "money comes with its currency" {
   number = Number { is_negative: true, whole: "1234", fraction: "50" }

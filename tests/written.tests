@@ -1,6 +1,7 @@
 // Writes amounts out under generated conventions, and checks how they're read back.
 
-import amounts { Amount, Conventions, Currency, Grouping, Number, Parser, PercentSign, Unit }
+import amounts { Amount, Conventions, Currency, Grouping, Parser, PercentSign, Unit }
+import ./helpers { Digit, number_of }
 
 table Script | digits: Str {
   latin      | "0123456789"
@@ -30,7 +31,6 @@ table Dash    | written: Str {
 }
 
 type Symbol = absent | francs_before | francs_after | percent
-type Digit = Int where 0 <= it <= 9
 type SmallSize = Int where 1 <= it <= 4
 
 type Sample {
@@ -113,9 +113,7 @@ fn Sample.amount(self) -> Amount {
     :percent => :percent
   }
 
-  whole = @whole().map(digit => "{digit}").join("")
-  fraction = @fraction.map(digit => "{digit}").join("")
-  Amount { number: Number { is_negative: @sign.is_negative, whole, fraction }, unit }
+  Amount { number: number_of(@sign.is_negative, @whole(), @fraction), unit }
 }
 
 test "an amount is read back with its digits, its sign and its unit" (sample: Sample) {
