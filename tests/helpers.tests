@@ -1,6 +1,6 @@
 // Short ways for the tests to write what they pass in, and what they expect.
 
-import amounts { Conventions, Field, Grouping, Limits, Number, Parser, Unit, Verdict }
+import amounts { Conventions, Currency, Field, Grouping, Limits, Number, Parser, Unit, Verdict }
 
 pub fn verdict(parser: Parser, text: Str) -> Text { described(parser.classify(text), text) }
 
@@ -25,6 +25,11 @@ pub fn with_grouping(take grouping: Grouping) -> Conventions {
 
 pub fn with_digits(take digits: List<Text>) -> Conventions {
   Conventions { decimal_mark: '.', digits }
+}
+
+pub fn with_symbol(symbol: Str) -> Parser {
+  currencies = [Currency { symbol, code: "XXX", side: :before }]
+  Parser(Conventions { decimal_mark: '.', negatives: [:parentheses], plus_signs: [], currencies })
 }
 
 pub fn between(unit: Unit, most_places: Int?, least: Str, greatest: Str) -> Limits {
