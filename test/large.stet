@@ -1,11 +1,11 @@
 // Reads texts of several megabytes, under conventions with hundreds of currencies, and in fields
-// that take them all.
+// that take them all. Each check is for one part of the input that can be long.
 
-import amounts { Conventions, Currency, Field, Grouping, Limits, Number, Parser }
+import amounts { Conventions, Currency, Field, Grouping, Limits, Number, Parser, Verdict }
 
 const groups = 1_000_000
 
-fn many_currencies() -> List<Currency> {
+fn many_currencies() -> Conventions {
   var currencies = List<Currency>()
   for first in "ABCDEFGHIJKL".chars {
     for second in "ABCDEFGHIJKLMNOPQRSTUVWXYZ".chars {
@@ -14,33 +14,69 @@ fn many_currencies() -> List<Currency> {
     }
   }
 
-  currencies
-}
-
-// Panics unless the text's first mistake is at `index`.
-fn check_mistake(field: Field, text: Str, index: Int) {
-  if field.classify(text) is not :wrong(mistake) or mistake.index != index {
-    panic("a field didn't find the mistake at {index}")
+  Conventions {
+    decimal_mark: ',',
+    grouping: Grouping { separators: ['.', ' '] },
+    negatives: [:before("-"), :after("-"), :parentheses],
+    currencies,
   }
 }
 
-fn check_fields(parser: Parser) {
-  zeros = "0".repeat(groups)
-  payments = Field(parser, many_currencies().map(currency => Limits {
+// Takes every currency, from 10 to 5,000.
+fn payments(parser: Parser) -> Field {
+  Field(parser, many_currencies().currencies.map(currency => Limits {
     unit: :currency(currency.code),
     least: Number("10"),
     greatest: Number("5000"),
   }))
+}
 
-  if payments.parse("{zeros}5000,{zeros} XLZ").number.text() != "{zeros}5000.{zeros}" {
+// Panics unless the verdict is a mistake at `index`.
+fn check_mistake(verdict: Verdict, index: Int) {
+  if verdict is not :wrong(mistake) or mistake.index != index {
+    panic("the mistake at {index} wasn't found")
+  }
+}
+
+fn check_long_numbers(parser: Parser) {
+  number = "1{" 234".repeat(groups)},{"500".repeat(groups)}"
+  amount = parser.parse("({number} XLZ)")
+  if amount.number.text() != "-1{"234".repeat(groups)}.{"500".repeat(groups)}" {
+    panic("a long number lost a digit")
+  }
+
+  check_mistake(parser.classify("{number}."), number.size)
+
+  field = payments(parser)
+  zeros = "0".repeat(groups)
+  if field.parse("{zeros}5000,{zeros} XLZ").number.text() != "{zeros}5000.{zeros}" {
     panic("a field lost some zeros")
   }
 
-  check_mistake(payments, "{zeros}5001{zeros}", groups + 3)
-  check_mistake(payments, "5000,{zeros}1{zeros}", groups + 5)
-  check_mistake(payments, "50{" ".repeat(groups)}-", groups + 2)
+  check_mistake(field.classify("{zeros}5001{zeros}"), groups + 3)
+  check_mistake(field.classify("5000,{zeros}1{zeros}"), groups + 5)
+}
 
-  // Bounds can be as long as the text.
+fn check_long_blanks(parser: Parser) {
+  gap = " ".repeat(3 * groups)
+  if parser.parse("{gap}5{gap}XLZ{gap}").unit != :currency("XLZ") {
+    panic("long runs of blanks hid the currency")
+  }
+
+  breaks = "\t\r\n".repeat(groups)
+  check_mistake(parser.classify("{breaks}5{breaks}-"), 2 * breaks.size + 1)
+  check_mistake(payments(parser).classify("50{gap}-"), gap.size + 2)
+
+  with_dashes = Parser(Conventions { ..many_currencies(), dashes: ["-", "--"] })
+  dashed = Field(with_dashes, [Limits { unit: :currency("XLZ") }])
+  check_mistake(dashed.classify("-{gap},50"), gap.size + 1)
+  check_mistake(dashed.classify("5,-{gap}-"), gap.size + 3)
+  if dashed.parse("5,--{gap}XLZ{gap}-").number != Number("-5") {
+    panic("a minus after a dash and a symbol was lost")
+  }
+}
+
+fn check_long_bounds(parser: Parser) {
   digits = "234".repeat(groups)
   narrow = Field(parser, [
     Limits {
@@ -55,15 +91,13 @@ fn check_fields(parser: Parser) {
     panic("a field misjudged a number between long bounds")
   }
 
-  check_mistake(narrow, "{whole},0", whole.size + 1)
+  check_mistake(narrow.classify("{whole},0"), whole.size + 1)
 }
 
-fn check_dashes() {
-  long_dash = "–".repeat(groups)
+fn check_long_texts_with_dashes() {
   parser = Parser(Conventions {
-    decimal_mark: ',',
-    grouping: Grouping { separators: ['.', ' '] },
-    currencies: many_currencies(),
+    ..many_currencies(),
+    negatives: [:before("-"), :before("−")],
     dashes: ["-", "--", "–"],
   })
 
@@ -74,62 +108,22 @@ fn check_dashes() {
     panic("a dash changed a long number")
   }
 
-  check_mistake(whole_units, "{text}-", text.size)
-  check_mistake(whole_units, "5,{long_dash}", 3)
+  check_mistake(whole_units.classify("{text}-"), text.size)
 
-  // A dash can be as long as the text.
+  long_dash = "–".repeat(groups)
+  check_mistake(whole_units.classify("5,{long_dash}"), 3)
+
+  // A listed dash can be as long as the text.
   if Parser(Conventions { decimal_mark: ',', dashes: [long_dash] }).parse("5,{long_dash}").number
       != Number("5") {
     panic("a long dash changed a number")
   }
 }
 
-fn check_strokes() {
-  parser = Parser(Conventions {
-    decimal_mark: ',',
-    negatives: [:before("-"), :after("-")],
-    currencies: many_currencies(),
-    dashes: ["-", "--"],
-  })
-
-  field = Field(parser, [Limits { unit: :currency("XLZ") }])
-  gap = " ".repeat(3 * groups)
-  check_mistake(field, "-{gap},50", gap.size + 1)
-  check_mistake(field, "5,-{gap}-", gap.size + 3)
-  if field.parse("5,--{gap}XLZ{gap}-").number != Number("-5") {
-    panic("a minus after a dash and a symbol was lost")
-  }
-}
-
 fn main() {
-  parser = Parser(Conventions {
-    decimal_mark: ',',
-    grouping: Grouping { separators: ['.', ' '] },
-    negatives: [:before("-"), :after("-"), :parentheses],
-    currencies: many_currencies(),
-  })
-
-  number = "1{" 234".repeat(groups)},{"500".repeat(groups)}"
-  amount = parser.parse("({number} XLZ)")
-  if amount.number.text() != "-1{"234".repeat(groups)}.{"500".repeat(groups)}" {
-    panic("a long number lost a digit")
-  }
-
-  if parser.classify("{number}.") is not :wrong(amounts.Mistake { character: '.', .. }) {
-    panic("a separator at the end of a long number wasn't the mistake")
-  }
-
-  padding = " ".repeat(3 * groups)
-  if parser.parse("{padding}5{padding}XLZ{padding}").unit != :currency("XLZ") {
-    panic("long runs of blanks hid the currency")
-  }
-
-  breaks = "\t\r\n".repeat(groups)
-  if parser.classify("{breaks}5{breaks}-") is not :wrong(amounts.Mistake { character: '-', .. }) {
-    panic("a dash after many empty cells wasn't the mistake")
-  }
-
-  check_fields(parser)
-  check_dashes()
-  check_strokes()
+  parser = Parser(many_currencies())
+  check_long_numbers(parser)
+  check_long_blanks(parser)
+  check_long_bounds(parser)
+  check_long_texts_with_dashes()
 }
