@@ -114,6 +114,14 @@ test "what looks like a dash can be the start of a symbol" {
   expect verdict(parser, "5,-€") == "5 EUR"
 }
 
+test "a symbol that starts with the mark can follow a dash" {
+  currencies = [Currency { symbol: ".د.ب", code: "BHD", side: :after }]
+  parser = Parser(Conventions { decimal_mark: '.', currencies, dashes: ["-"] })
+  expect verdict(parser, "5{each("", ".-")}.د.ب") == "5 BHD"
+  expect verdict(parser, "5.-.") == "possible"
+  expect verdict(parser, "5..-") == "5.[.]"
+}
+
 test "a dash settles a mark that could be the symbol's" {
   expect verdict(dollars_with_a_point(), each("$.500", "$.500.")) == "possible"
   expect verdict(dollars_with_a_point(), "$.500.-") == "500 USD"
@@ -213,6 +221,20 @@ test "refusing half of one doesn't make the same text five hundred" {
   expect verdict(parser, "-.500") == "possible"
 }
 
+test "a minus that's listed with the mark in it is read as listed" {
+  parser = Parser(Conventions { decimal_mark: ',', negatives: [:before("-,")], dashes: ["-"] })
+  expect verdict(parser, each("-,50", "-,50,-")) == "-50"
+  expect verdict(parser, "-50") == "-[5]"
+}
+
+test "a number never starts with its mark after an en dash, whether or not dashes are listed" {
+  dashes = each(List<Text>(), ["-"])
+  parser = Parser(Conventions { decimal_mark: ',', negatives: [:before("–")], dashes })
+  expect verdict(parser, "+,50") == "0.50"
+  expect verdict(parser, "–0,50") == "-0.50"
+  expect verdict(parser, "–,50") == "–[,]"
+}
+
 // In a field
 
 test "in a field, a number with a dash is compared by its value" {
@@ -265,4 +287,13 @@ test "a dash only settles a mark that could be the symbol's if the closing can f
   expect field_verdict(field, "€,50,-") == "50 EUR"
   expect field_verdict(field, "€,500-") == "€,50[0]"
   expect field_verdict(field, "€, 500-") == "-500 EUR"
+}
+
+test "a field for less than one takes neither a stroke for the whole part nor a dash" {
+  parser = Parser(Conventions { ..price_tag_conventions(), grouping: none, dashes: ["-"] })
+  field = Field(parser, [between(:currency("EUR"), 2, "-0.99", "-0.01")])
+  expect field_verdict(field, each("-0,50 €", "(,50 €)")) == "-0.50 EUR"
+  expect field_verdict(field, "-") == "possible"
+  expect field_verdict(field, "-,50 €") == "-[,]"
+  expect field_verdict(field, "-0,- €") == "-0,[-]"
 }

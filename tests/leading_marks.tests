@@ -55,3 +55,22 @@ test "nor is a point that could end a sign" {
 test "a point ends the symbol if the symbol isn't listed without it" {
   expect verdict(with_symbol("$."), "$.500") == "500 XXX"
 }
+
+fn in_rupees(symbols: [Str]) -> List<Currency> {
+  symbols.map(symbol => Currency { symbol, code: "INR", side: :before })
+}
+
+test "a point that's neither the mark nor a separator can only be the symbol's" {
+  grouping = Grouping { separators: [' '] }
+  parser = Parser(Conventions { decimal_mark: ',', grouping, currencies: in_rupees(["Rs."]) })
+  expect verdict(parser, "Rs .500") == "500 INR"
+  expect verdict(parser, "Rs. 0,5") == "0.5 INR"
+  expect verdict(parser, "Rs.,5") == "Rs.[,]"
+}
+
+test "a point ends the symbol if no number could start with one there" {
+  parser = Parser(Conventions { decimal_mark: '.', currencies: in_rupees(["₹", "₹."]) })
+  expect verdict(parser, "₹.50") == "50 INR"
+  expect verdict(parser, "₹0.50") == "0.50 INR"
+  expect verdict(parser, "₹ .50") == "₹ .[5]"
+}

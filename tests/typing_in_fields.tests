@@ -103,3 +103,33 @@ test "a space that can't separate groups within the limits is still a blank" {
   expect field_verdict(field, "1 ") == "1"
   expect field_verdict(field, each("1 0", "1 000")) == "1 [0]"
 }
+
+fn dollars_between(least: Str, greatest: Str) -> Field {
+  parser = Parser(Conventions {
+    decimal_mark: '.',
+    negatives: [:before("-"), :parentheses],
+    currencies: [Currency { symbol: "$", code: "USD", side: :before }],
+  })
+
+  Field(parser, [between(:currency("USD"), 2, least, greatest)])
+}
+
+test "a field for negative amounts takes parentheses, inside or outside the symbol" {
+  field = dollars_between("-100", "-1")
+  expect field_verdict(field, "($50.00)") == "-50.00 USD"
+  expect field_verdict(field, "$(100)") == "-100 USD"
+  expect field_verdict(field, each("$", "($50")) == "possible"
+  expect field_verdict(field, "($101") == "($10[1]"
+  expect field_verdict(field, "$5") == "$[5]"
+  expect field_verdict(field, "($0.50)") == "($0[.]"
+  expect field.parse(each("$5", "($0.50)")) fails :outside(:above_greatest(_))
+}
+
+test "a direction mark ends a number, so it can't follow one that's too small" {
+  field = dollars_between("10", "5000")
+  expect field_verdict(field, "\u{2068}$12.50\u{2069}") == "12.50 USD"
+  expect field_verdict(field, "\u{2068}$5") == "possible"
+  expect field.classify("\u{2068}$5\u{2069}")
+    == :wrong(Mistake { character: '\u{2069}', index: 3, offset: 5 })
+  expect field.parse("\u{2068}$5\u{2069}") fails :outside(:below_least(_))
+}
