@@ -9,7 +9,7 @@ pub type Digits = Text where it.bytes.all(byte => byte.is_digit())
 pub data Number {
   is_negative: Bool,
   whole: Digits,     // empty for .5
-  fraction: Digits,  // empty if there was no decimal mark
+  fraction: Digits,  // empty for 5, and for 5,- with its dash
 }
 
 pub data NotADecimal { written: Text }
