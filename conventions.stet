@@ -4,9 +4,9 @@ import unicode
 import ./blanks { is_blank, is_space, spaces, visible, without_blanks, without_direction_marks }
 import ./grammar {
   Amount, Frame, Grammar, Layout, Unit, are_compatible, are_marked_dashes, can_follow_dash,
-  can_precede_mark, confuse_mark, confuse_meaning, has_no_digits, has_no_lookalikes,
-  is_clear_of_dashes, layout_is_shown, layout_is_spelled, layout_takes_dash, leave_mark_clear,
-  leave_meaning_clear,
+  can_precede_mark, cannot_be_abbreviation, confuse_mark, confuse_meaning, has_no_digits,
+  has_no_lookalikes, is_clear_of_dashes, layout_is_shown, layout_is_spelled, layout_takes_dash,
+  leave_mark_clear, leave_meaning_clear,
 }
 import ./notation {
   GroupSize, Notation, number_begins_visibly, number_ends_with_digit, number_has_nothing_else,
@@ -360,7 +360,8 @@ fn check_dashed_frames(frames: [Frame], dashes: [List<Char>], digit: Char) {
 }
 
 // Fails if a text such as $.5.-x could be 5 with a dash, between "$." and "x", but could also be
-// .5, between "$" and ".-x".
+// .5, between "$" and ".-x". The second reading counts even if it would be refused for a stroke
+// before its mark, for the reason that `Grammar.could_end_with_dash` gives.
 fn check_shared_marks(frames: [Frame], dashes: [List<Char>], digit: Char) {
   proved require every dash in dashes {
     every c in dash { not is_blank(c) }
@@ -377,7 +378,7 @@ fn check_shared_marks(frames: [Frame], dashes: [List<Char>], digit: Char) {
       invariant every i in 0..at { not shares_mark(frames, dashes, dash, frames[i]) }
 
       after = frame.after.strip_prefix(dash) else continue
-      if frame.before.last() is some(last) and not can_precede_mark(last) { continue }
+      if not can_precede_mark(frame.before) { continue }
 
       before = frame.before + dash.first_items(1)
       if frames.any(other => other.before == before and other.after == after)

@@ -125,19 +125,7 @@ fn Grammar.read_from(self, notation: Notation, chars: [Char], start: Size) -> Re
 
   before = visible(chars[..start])
   closings = @closings(before)
-  if closings.is_empty() { return :stopped(start) }
-  if chars.get(start) == notation.mark and before.last() is some(last) {
-    if not can_precede_mark(last) { return :stopped(start) }
-
-    // The price tags that write 5,- for five euros write -,50 for fifty cents.
-    if not @dashes.is_empty() and is_stroke(last) { return :stopped(start) }
-  }
-
-  // "Rs .500" could be half a rupee, or "Rs." with a stray space and then five hundred. Where
-  // the point separates groups, it could be a misplaced separator.
-  if trim_direction_marks(chars[..start]) is [.., gap, point]
-      and is_blank(gap)
-      and @is_punctuation(point) {
+  if closings.is_empty() or not @can_start_number(chars, start, before, notation.mark) {
     return :stopped(start)
   }
 
@@ -165,6 +153,80 @@ fn Grammar.read_from(self, notation: Notation, chars: [Char], start: Size) -> Re
   :stopped(max(start + scan.reach, reach))
 }
 
+// Whether a number can start at `start`, given that `before` is what can be seen in front of it.
+fn Grammar.can_start_number(self, chars: [Char], start: Size, before: [Char], mark: Char) -> Bool {
+  proved require start <= chars.size
+
+  if chars.get(start) == mark and (not can_precede_mark(before) or @could_end_with_dash(before)) {
+    return false
+  }
+
+  not @has_loose_point(chars[..start])
+}
+
+// Whether a mark after `before` could be meant as the start of a number, as in $.50. After other
+// symbols a point may end an abbreviation, and Rs.500 is five hundred rupees, not half of one.
+pub fn can_precede_mark(before: [Char]) -> Bool {
+  claim result == cannot_be_abbreviation(before)
+
+  last = before.last() else return true
+  last is '(' | '+' | '-' | '−' | '$' | '£' | '€'
+}
+
+// Whether `before` could end with a dash for no whole part, and not with a minus. The price tags
+// that write 5,- for five euros write -,50 for fifty cents.
+//
+// This refuses a reading that the writer may well have meant, so it settles no doubt about a mark.
+// That's why `can_spare_mark` and the check of conventions for shared marks don't ask it. If they
+// did, then with the signs "-" and "-.", listing a dash would make -.500 five hundred.
+fn Grammar.could_end_with_dash(self, before: [Char]) -> Bool {
+  not @dashes.is_empty() and before.last() is some(last) and could_be_minus_or_dash(last)
+}
+
+// Whether `c` could be meant as either, whichever of them the conventions list.
+fn could_be_minus_or_dash(c: Char) -> Bool {
+  claim result == is_hyphen_or_minus(c)
+
+  c is '-' | '−'
+}
+
+// Whether the opening ends with a blank and then a mark or a separator. "Rs .500" could be half a
+// rupee, or "Rs." with a stray space and then five hundred. Where the point separates groups, it
+// could be a misplaced separator.
+fn Grammar.has_loose_point(self, opening: [Char]) -> Bool {
+  claim result == @ends_with_loose_point(opening)
+
+  trim_direction_marks(opening) is [.., gap, point]
+    and is_blank(gap)
+    and not is_blank(point)
+    and @notations.any(notation => point == notation.mark or notation.separators.has(point))
+}
+
+// Whether a mark at the end of the opening could be meant as the number's instead. That's so even
+// if such a number would be refused, for the reason that `could_end_with_dash` gives.
+pub fn Grammar.can_spare_mark(self, opening: [Char], mark: Char) -> Bool {
+  claim result == @ends_with_spare_mark(opening, mark)
+
+  chars = trim_direction_marks(opening)
+  if chars.last() != mark { return false }
+
+  before = visible(chars[..chars.size - 1])
+  can_precede_mark(before) and not @closings(before).is_empty()
+}
+
+// Returns what can come after a number that has `before` in front of it.
+fn Grammar.closings(self, before: [Char]) -> List<[Char]> {
+  claim every frame in @frames {
+    if frame.before == before { result.has(frame.after) }
+  }
+
+  claim every after in result {
+    any frame in @frames { frame.before == before and frame.after == after }
+  }
+
+  @frames.filter_map(frame => if frame.before == before { frame.after[..] } else { none })
+}
+
 // Returns the dashes that can come right after the number. An empty one means that it needs none.
 pub fn Grammar.dashes_after(
   self,
@@ -184,58 +246,13 @@ pub fn Grammar.dashes_after(
   dashes
 }
 
-// Whether `c` is the decimal mark, or a separator that can be seen.
-fn Grammar.is_punctuation(self, c: Char) -> Bool {
-  not is_blank(c) and @notations.any(notation => c == notation.mark or notation.separators.has(c))
-}
-
-// Whether a mark at the end of the opening could be the number's instead.
-pub fn Grammar.can_spare_mark(self, opening: [Char], mark: Char) -> Bool {
-  claim result == @ends_with_spare_mark(opening, mark)
-
-  chars = trim_direction_marks(opening)
-  if chars.last() != mark { return false }
-
-  before = visible(chars[..chars.size - 1])
-  if before.last() is some(last) and not can_precede_mark(last) { return false }
-  not @closings(before).is_empty()
-}
-
-// Whether a number that follows `c` can start with its decimal mark, as in $.50. After other
-// symbols a point may end an abbreviation, and Rs.500 is five hundred rupees, not half of one.
-pub fn can_precede_mark(c: Char) -> Bool {
-  claim result == is_never_abbreviated(c)
-
-  c is '(' | '+' | '-' | '−' | '$' | '£' | '€'
-}
-
-// Whether `c` could be meant as either a minus or a dash, whichever of those are listed.
-fn is_stroke(c: Char) -> Bool {
-  claim result == is_hyphen_or_minus(c)
-
-  c is '-' | '−'
-}
-
 // Whether a closing can come after a dash. If it starts with a stroke, that could be more of the
 // dash, as in 5,-- for five euros.
 pub fn can_follow_dash(dashes: [List<Char>], after: [Char]) -> Bool {
   claim result == is_clear_of_dashes(dashes, after)
 
-  if after.first() is some(first) and is_stroke(first) { return false }
+  if after.first() is some(first) and could_be_minus_or_dash(first) { return false }
   not dashes.any(dash => not dash.is_empty() and after.starts_with(dash[1..]))
-}
-
-// Returns what can come after a number that has `before` in front of it.
-fn Grammar.closings(self, before: [Char]) -> List<[Char]> {
-  claim every frame in @frames {
-    if frame.before == before { result.has(frame.after) }
-  }
-
-  claim every after in result {
-    any frame in @frames { frame.before == before and frame.after == after }
-  }
-
-  @frames.filter_map(frame => if frame.before == before { frame.after[..] } else { none })
 }
 
 // Finds a frame that opens with `before`, if `tail` is one of the dashes and then its closing.

@@ -87,7 +87,7 @@ spec fn Grammar.ends_with_loose_point(self, opening: [Char]) -> Bool {
 // A number can only start with its decimal mark if that couldn't be part of a symbol, and what's
 // before it couldn't be a dash for no whole part.
 spec fn Grammar.is_clear_mark(self, before: [Char], mark: Char) -> Bool {
-  (before.size == 0 or is_never_abbreviated(before[before.size - 1]))
+  cannot_be_abbreviation(before)
     and not (@dashes.size > 0 and before.last() is some(last) and is_hyphen_or_minus(last))
     and every frame in @frames { not (before + [mark]).is_prefix_of(frame.before) }
 }
@@ -99,8 +99,11 @@ pub spec fn Grammar.ends_with_spare_mark(self, opening: [Char], mark: Char) -> B
   if chars.last() != mark { return false }
 
   before = without_blanks(chars[..chars.size - 1])
-  (before.size == 0 or is_never_abbreviated(before[before.size - 1]))
-    and any frame in @frames { frame.before == before }
+  cannot_be_abbreviation(before) and any frame in @frames { frame.before == before }
+}
+
+pub spec fn cannot_be_abbreviation(before: [Char]) -> Bool {
+  before.size == 0 or is_never_abbreviated(before[before.size - 1])
 }
 
 // These are ( + - − $ £ €. The claims have their own list, so that a slip in the code's can't
@@ -157,13 +160,13 @@ pub spec fn has_no_lookalikes(frames: [Frame]) -> Bool {
 pub spec fn are_marked_dashes(dashes: [List<Char>], notations: [Notation]) -> Bool {
   every notation in notations {
     every dash in dashes {
-      dash.first() == notation.mark and is_dash_like(dash, notation)
+      dash.first() == notation.mark and has_no_blank_or_digit(dash, notation)
     }
   }
 }
 
-pub spec fn is_dash_like(dash: [Char], notation: Notation) -> Bool {
-  every c in dash { not is_blank(c) and not notation.digits.has(c) }
+pub spec fn has_no_blank_or_digit(chars: [Char], notation: Notation) -> Bool {
+  every c in chars { not is_blank(c) and not notation.digits.has(c) }
 }
 
 pub spec fn leave_meaning_clear(dashes: [List<Char>], frames: [Frame]) -> Bool {
@@ -192,9 +195,7 @@ pub spec fn confuse_meaning(dashes: [List<Char>], a: Frame, b: Frame) -> Bool {
 
 // Whether `a`, around digits and a dash, looks like `b` around the mark and those digits.
 pub spec fn confuse_mark(dashes: [List<Char>], a: Frame, b: Frame) -> Bool {
-  (b.before.size == 0 or is_never_abbreviated(b.before[b.before.size - 1]))
-    and is_clear_of_dashes(dashes, a.after)
-    and any dash in dashes {
-      a.before == b.before + dash.first_items(1) and dash + a.after == b.after
-    }
+  cannot_be_abbreviation(b.before) and is_clear_of_dashes(dashes, a.after) and any dash in dashes {
+    a.before == b.before + dash.first_items(1) and dash + a.after == b.after
+  }
 }

@@ -300,9 +300,13 @@ internal spec fn Conventions.can_take_dash(self, chars: [Char], at: Int, amount:
     and is_clear_of_dashes(@typed_dashes(), without_blanks(chars[at..]))
 }
 
-// Whether the mark is at `at`, with a digit right after it, and a stroke before it apart from
-// blanks.
-internal spec fn Conventions.has_stroke_before_fraction(self, chars: [Char], at: Int) -> Bool {
+// Whether the mark is at `at`, with a digit right after it, and anything that looks like a dash
+// before it, apart from blanks.
+internal spec fn Conventions.has_dash_lookalike_before_fraction(
+  self,
+  chars: [Char],
+  at: Int,
+) -> Bool {
   0 <= at < chars.size - 1
     and chars[at] == @decimal_mark
     and @all_digits().has(chars[at + 1])
@@ -333,6 +337,7 @@ internal spec fn Conventions.has_strokes_for_fraction(
     }
 }
 
+// A stroke is "-", "−" or a listed dash. Only a dash of one character is counted here.
 spec fn Conventions.is_stroke(self, c: Char) -> Bool {
   c is '-' | '−' or any dash in @dashes { dash.char_list() == [c] }
 }

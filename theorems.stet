@@ -188,9 +188,9 @@ pub proof fn no_stroke_is_a_whole_part(
 ) {
   require Parser(region) == parser, parser.classify(text) == :complete(amount)
   require region.dashes.size > 0, amount.number.whole.size == 0
-  claim not region.has_stroke_before_fraction(text.char_list(), at)
+  claim not region.has_dash_lookalike_before_fraction(text.char_list(), at)
 
-  conventions.meaning_has_no_leading_stroke(region, parser.grammar, text.char_list(), amount, at)
+  conventions.meaning_has_no_leading_dash(region, parser.grammar, text.char_list(), amount, at)
 }
 
 // However many strokes stand in place of the fraction, as in 5,--, none of them is the amount's

@@ -38,7 +38,7 @@ proof fn closing_ignores_end(
   dash: [Char],
   after: [Char],
 ) {
-  require 0 <= end <= tail.size, is_all_blank(tail[end..]), is_dash_like(dash, notation)
+  require 0 <= end <= tail.size, is_all_blank(tail[end..]), has_no_blank_or_digit(dash, notation)
   claim is_closing(tail, dash, after) == is_closing(tail[..end], dash, after)
 }
 

@@ -28,7 +28,9 @@ pub spec fn rest_of_closing(tail: [Char], dash: [Char], after: [Char]) -> [Char]
 }
 
 pub proof fn closing_is_finished(notation: Notation, tail: [Char], dash: [Char], frame: Frame) {
-  require begins_closing(tail, dash, frame.after), is_dash_like(dash, notation), has_no_breaks(tail)
+  require begins_closing(tail, dash, frame.after),
+    has_no_blank_or_digit(dash, notation),
+    has_no_breaks(tail)
 
   spec finished = tail + rest_of_closing(tail, dash, frame.after)
   claim is_closing(finished, dash, frame.after) and has_no_breaks(finished)
@@ -76,7 +78,7 @@ pub proof fn layout_takes_dash(
 
   number = chars[layout.start..layout.end]
   number_ends_with_digit(layout.notation, number)
-  prove is_dash_like(dash, layout.notation)
+  prove has_no_blank_or_digit(dash, layout.notation)
   cell_takes_more(chars, layout.end, dash)
   prove dashed[..layout.start] == chars[..layout.start]
     and dashed[layout.start..layout.end] == number

@@ -219,7 +219,7 @@ proof fn lookalikes_are_confused(frames: [Frame], dashes: [List<Char>], dashed: 
 // Whether some frame, around digits and this dash, looks like `b` around the mark and those digits.
 spec fn shares_mark(frames: [Frame], dashes: [List<Char>], dash: [Char], b: Frame) -> Bool {
   dash.is_prefix_of(b.after)
-    and (b.before.size == 0 or can_precede_mark(b.before[b.before.size - 1]))
+    and cannot_be_abbreviation(b.before)
     and is_clear_of_dashes(dashes, b.after[dash.size..])
     and any a in frames {
       a.before == b.before + dash.first_items(1) and a.after == b.after[dash.size..]

@@ -80,7 +80,7 @@ proof fn fraction_starts_at(
   number_has_one_mark(layout.notation, number, at - layout.start)
 }
 
-internal proof fn meaning_has_no_leading_stroke(
+internal proof fn meaning_has_no_leading_dash(
   conventions: Conventions,
   grammar: Grammar,
   chars: [Char],
@@ -92,7 +92,7 @@ internal proof fn meaning_has_no_leading_stroke(
     grammar.can_mean(chars, amount)
   require conventions.dashes.size > 0, amount.number.whole.size == 0
 
-  spec leads = conventions.has_stroke_before_fraction(chars, at)
+  spec leads = conventions.has_dash_lookalike_before_fraction(chars, at)
   claim not leads
 
   prove every layout: Layout {

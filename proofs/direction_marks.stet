@@ -41,7 +41,7 @@ proof fn shown_is_one_cell(chars: [Char]) {
 }
 
 proof fn closing_is_shown(notation: Notation, tail: [Char], dash: [Char], after: [Char]) {
-  require is_closing(tail, dash, after), is_dash_like(dash, notation)
+  require is_closing(tail, dash, after), has_no_blank_or_digit(dash, notation)
   claim is_closing(without_direction_marks(tail), dash, after)
 
   rest = tail[dash.size..]

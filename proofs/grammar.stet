@@ -164,9 +164,8 @@ spec fn Grammar.can_scan(self, chars: [Char], notation: Notation, start: Int) ->
     before = without_blanks(chars[..start])
     (any frame in @frames { frame.before == before })
       and (chars.get(start) != notation.mark
-        or before.size == 0
-        or (can_precede_mark(before[before.size - 1])
-          and not (@dashes.size > 0 and is_hyphen_or_minus(before[before.size - 1]))))
+        or (cannot_be_abbreviation(before)
+          and not (@dashes.size > 0 and before.last() is some(last) and is_hyphen_or_minus(last))))
       and not @ends_with_loose_point(chars[..start])
   }
 }
@@ -466,7 +465,7 @@ spec fn Grammar.spells(self, chars: [Char], layout: Layout) -> Bool {
 pub proof fn layout_is_spelled(grammar: Grammar, chars: [Char], layout: Layout) {
   require grammar.fits(chars, layout)
   claim layout.dash.size == 0 or grammar.dashes.has(layout.dash)
-  claim is_dash_like(layout.dash, layout.notation)
+  claim has_no_blank_or_digit(layout.dash, layout.notation)
   claim without_blanks(chars[layout.end..]) == layout.dash + layout.frame.after
 }
 
@@ -492,7 +491,7 @@ proof fn ends_no_later(grammar: Grammar, chars: [Char], a: Layout, b: Layout) {
   claim a.end <= b.end and a.notation.digits.has(chars[a.end - 1])
 
   number_ends_with_digit(a.notation, chars[a.start..a.end])
-  prove has_no_digits(b.frame, a.notation) and is_dash_like(b.dash, a.notation)
+  prove has_no_digits(b.frame, a.notation) and has_no_blank_or_digit(b.dash, a.notation)
 }
 
 // The wider grammar has both frames, so it would refuse a mark that they shared.
