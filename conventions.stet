@@ -3,7 +3,7 @@
 import unicode
 import ./blanks { is_blank, is_space, spaces, visible, without_blanks, without_direction_marks }
 import ./grammar {
-  Amount, Frame, Grammar, Layout, Unit, are_compatible, are_marked_dashes, can_follow_dash,
+  Amount, Frame, Grammar, Layout, Unit, are_compatible, are_plain_dashes, can_follow_dash,
   can_precede_mark, cannot_be_abbreviation, confuse_mark, confuse_meaning, has_no_digits,
   has_no_lookalikes, is_clear_of_dashes, layout_is_shown, layout_is_spelled, layout_takes_dash,
   leave_mark_clear, leave_meaning_clear,
@@ -77,12 +77,12 @@ internal fn Conventions.grammar(self) -> Grammar {
 
   notations = @notations()
   frames = distinct_frames(@frames(), notations[0].digits[1])
-  dashes = @marked_dashes()
+  dashes = @checked_dashes()
   proof dashes_fit_notations(self, notations, dashes)
-  check_dashed_frames(frames, dashes, notations[0].digits[1])
-  check_shared_marks(frames, dashes, notations[0].digits[1])
+  check_dashed_frames(frames, @decimal_mark, dashes, notations[0].digits[1])
+  check_shared_marks(frames, @decimal_mark, dashes, notations[0].digits[1])
   proof parts_fit_together(self, notations, frames)
-  Grammar(notations, frames, dashes)
+  Grammar(@decimal_mark, notations, frames, dashes)
 }
 
 // Returns each combination of a set of digits and a separator.
@@ -293,23 +293,22 @@ fn Conventions.affix(self, symbol: Str) -> List<Char> {
   chars
 }
 
-// Returns each dash with the decimal mark in front, as it's typed after a whole part.
-fn Conventions.marked_dashes(self) -> List<List<Char>> {
+fn Conventions.checked_dashes(self) -> List<List<Char>> {
   claim succeeds == @has_clear_dashes()
-  claim if succeeds { result == @typed_dashes() }
+  claim if succeeds { result == @listed_dashes() }
 
-  @dashes.map(dash => @marked_dash(dash))
+  @dashes.map(dash => @checked_dash(dash))
 }
 
-fn Conventions.marked_dash(self, dash: Str) -> List<Char> {
+fn Conventions.checked_dash(self, dash: Str) -> List<Char> {
   claim succeeds == @is_clear_dash(dash)
-  claim if succeeds { result == [@decimal_mark] + dash.char_list() }
+  claim if succeeds { result == dash.char_list() }
 
   chars = dash.char_list()
   if chars.is_empty() { fail ConventionsError.bad_symbol(dash) }
   if chars.first_where(is_blank) is some(c) { fail ConventionsError.blank(c) }
   if chars.first_where(c => @has_role(c)) is some(c) { fail ConventionsError.used_twice(c) }
-  [@decimal_mark] + chars
+  chars
 }
 
 // Whether `c` is a digit, the decimal mark or a separator.
@@ -342,45 +341,50 @@ fn distinct_frames(frames: [Frame], digit: Char) -> List<Frame> {
 
 // Fails if a dash leaves the sign or the unit in doubt. If ",-" is a symbol for kroner, 5,- could
 // have that or a dash.
-fn check_dashed_frames(frames: [Frame], dashes: [List<Char>], digit: Char) {
+fn check_dashed_frames(frames: [Frame], mark: Char, dashes: [List<Char>], digit: Char) {
   proved require has_no_lookalikes(frames)
-  proved require every dash in dashes {
-    every c in dash { not is_blank(c) }
-  }
+  proved require not is_blank(mark),
+    every dash in dashes {
+      every c in dash { not is_blank(c) }
+    }
 
-  claim succeeds == leave_meaning_clear(dashes, frames)
+  claim succeeds == leave_meaning_clear(mark, dashes, frames)
 
   if dashes.is_empty() { return }
 
   followers = frames.filter(frame => can_follow_dash(dashes, frame.after))
-  dashed =
-    dashes.flat_map(dash => followers.map(frame => Frame { ..frame, after: dash + frame.after }))
-  proof lookalikes_are_confused(frames, dashes, dashed)
+  dashed = dashes.flat_map(dash => followers.map(frame => Frame {
+    ..frame,
+    after: [mark] + dash + frame.after,
+  }))
+
+  proof lookalikes_are_confused(frames, mark, dashes, dashed)
   _ = distinct_frames(frames + dashed, digit)
 }
 
 // Fails if a text such as $.5.-x could be 5 with a dash, between "$." and "x", but could also be
 // .5, between "$" and ".-x". The second reading counts even if it would be refused for a stroke
 // before its mark, for the reason that `Grammar.could_end_with_dash` gives.
-fn check_shared_marks(frames: [Frame], dashes: [List<Char>], digit: Char) {
-  proved require every dash in dashes {
-    every c in dash { not is_blank(c) }
-  }
+fn check_shared_marks(frames: [Frame], mark: Char, dashes: [List<Char>], digit: Char) {
+  proved require not is_blank(mark),
+    every dash in dashes {
+      every c in dash { not is_blank(c) }
+    }
 
-  claim succeeds == leave_mark_clear(dashes, frames)
+  claim succeeds == leave_mark_clear(mark, dashes, frames)
 
   for done, dash in dashes {
     invariant every i in 0..done {
-      every b in frames { not shares_mark(frames, dashes, dashes[i], b) }
+      every b in frames { not shares_mark(frames, mark, dashes, dashes[i], b) }
     }
 
     for at, frame in frames {
-      invariant every i in 0..at { not shares_mark(frames, dashes, dash, frames[i]) }
+      invariant every i in 0..at { not shares_mark(frames, mark, dashes, dash, frames[i]) }
 
-      after = frame.after.strip_prefix(dash) else continue
+      after = frame.after.strip_prefix([mark])?.strip_prefix(dash) else continue
       if not can_precede_mark(frame.before) { continue }
 
-      before = frame.before + dash.first_items(1)
+      before = frame.before + [mark]
       if frames.any(other => other.before == before and other.after == after)
           and can_follow_dash(dashes, after) {
         fail ConventionsError.ambiguous(example(Frame { ..frame, before }, digit))

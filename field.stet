@@ -167,22 +167,22 @@ fn Rules.reach_from(self, notation: Notation, chars: [Char], start: Size) -> Siz
     or any choice in @choices { @goes_on(chars, notation, choice, start, result) }
 
   before = visible(chars[..start])
-  has_spare_mark = @grammar.can_spare_mark(chars[..start], notation.mark)
+  has_spare_mark = @grammar.can_spare_mark(chars[..start])
   stop = start + number_reach(@goals(before, has_spare_mark), notation, chars[start..])
 
   // This needn't be the text's longest number. If 1 000 is too large, "1 " is still an amount.
   size = notation.scan(chars[start..stop]).end
   proof only_longest_can_close(self, chars, notation, start, stop, size)
   end = start + (size else return stop)
-  dashes = @grammar.dashes_after(chars[..start], notation, chars[start..end])
-  if dashes.is_empty() { return stop }
+  rule = @grammar.dash_rule(chars[..start], notation, chars[start..end])
+  if rule is :required and @grammar.dashes.is_empty() { return stop }
 
   number = notation.value(chars[start..end], false)
   proof value_is_typed(notation, chars[start..end], number)
   closings = @closings(before, number)
   if closings.is_empty() { return stop }
 
-  reach = end + @grammar.closing_reach(dashes, closings, chars[end..])
+  reach = end + @grammar.closing_reach(rule, closings, chars[end..])
   prove every choice in @choices {
     every k in end..=chars.size {
       if @is_in_closing(chars, notation, choice, start, end, k) { k <= reach }

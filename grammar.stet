@@ -27,13 +27,16 @@ pub data Frame { before: List<Char>, after: List<Char>, is_negative: Bool, unit:
   where before.all(c => not is_blank(c)) and after.all(c => not is_blank(c))
 
 // An amount is a number in any of the notations, inside any of the frames. If the number is just a
-// whole part, any of the dashes can come right after it, unless the frame goes on with a stroke.
+// whole part, the mark and any of the dashes can come right after it, unless the frame goes on with
+// a stroke. A stroke is "-", "−" or one of the dashes.
 pub type Grammar {
+  pub readonly mark: Char,
   pub readonly notations: List<Notation>,
   pub readonly frames: List<Frame>,
-  pub readonly dashes: List<List<Char>>,  // Each has the decimal mark in front, as in ",-".
+  pub readonly dashes: List<List<Char>>,  // as they were listed, without the mark
 }
   where notations.size > 0 and frames.size > 0,
+    every notation in notations { notation.mark == mark },
     every a in notations {
       every b in notations { are_compatible(a, b) }
     },
@@ -41,8 +44,8 @@ pub type Grammar {
       every frame in frames { has_no_digits(frame, notation) }
     }
   claim has_no_lookalikes(@frames)
-  claim are_marked_dashes(@dashes, @notations)
-  claim leave_meaning_clear(@dashes, @frames) and leave_mark_clear(@dashes, @frames)
+  claim are_plain_dashes(@dashes, @notations)
+  claim leave_meaning_clear(@mark, @dashes, @frames) and leave_mark_clear(@mark, @dashes, @frames)
 
 // Whether a character has the same meaning in both, if it's a digit or the decimal mark of either.
 pub fn are_compatible(a: Notation, b: Notation) -> Bool {
@@ -54,14 +57,15 @@ pub fn has_no_digits(frame: Frame, notation: Notation) -> Bool {
 }
 
 pub inline fn Grammar.new(
+  mark: Char,
   take notations: List<Notation>,
   take frames: List<Frame>,
   take dashes: List<List<Char>>,
 ) -> Grammar {
-  proved require has_no_lookalikes(frames), are_marked_dashes(dashes, notations)
-  proved require leave_meaning_clear(dashes, frames), leave_mark_clear(dashes, frames)
+  proved require has_no_lookalikes(frames), are_plain_dashes(dashes, notations)
+  proved require leave_meaning_clear(mark, dashes, frames), leave_mark_clear(mark, dashes, frames)
 
-  Grammar { notations, frames, dashes }
+  Grammar { mark, notations, frames, dashes }
 }
 
 pub type Reading =
@@ -125,9 +129,7 @@ fn Grammar.read_from(self, notation: Notation, chars: [Char], start: Size) -> Re
 
   before = visible(chars[..start])
   closings = @closings(before)
-  if closings.is_empty() or not @can_start_number(chars, start, before, notation.mark) {
-    return :stopped(start)
-  }
+  if closings.is_empty() or not @can_start_number(chars, start, before) { return :stopped(start) }
 
   scan = notation.scan(chars[start..])
   prove if scan.end is none { @is_stopped(chars, notation, start, start + scan.reach) } by {
@@ -137,10 +139,10 @@ fn Grammar.read_from(self, notation: Notation, chars: [Char], start: Size) -> Re
   proof scan_can_finish(self, chars, notation, start, start + scan.reach)
   end = start + (scan.end else return :stopped(start + scan.reach))
 
-  dashes = @dashes_after(chars[..start], notation, chars[start..end])
-  reach = end + @closing_reach(dashes, closings, chars[end..])
+  rule = @dash_rule(chars[..start], notation, chars[start..end])
+  reach = end + @closing_reach(rule, closings, chars[end..])
   proof closing_can_finish(self, chars, notation, start, end, reach)
-  if reach == chars.size and @frame(before, dashes, chars[end..]) is some(frame) {
+  if reach == chars.size and @closed_frame(before, rule, chars[end..]) is some(frame) {
     number = notation.value(chars[start..end], frame.is_negative)
     amount = Amount { number, unit: frame.unit }
     proof closed_number_is_meant(self, chars, notation, frame, start, end, amount)
@@ -154,10 +156,10 @@ fn Grammar.read_from(self, notation: Notation, chars: [Char], start: Size) -> Re
 }
 
 // Whether a number can start at `start`, given that `before` is what can be seen in front of it.
-fn Grammar.can_start_number(self, chars: [Char], start: Size, before: [Char], mark: Char) -> Bool {
+fn Grammar.can_start_number(self, chars: [Char], start: Size, before: [Char]) -> Bool {
   proved require start <= chars.size
 
-  if chars.get(start) == mark and (not can_precede_mark(before) or @could_end_with_dash(before)) {
+  if chars.get(start) == @mark and (not can_precede_mark(before) or @could_end_with_dash(before)) {
     return false
   }
 
@@ -199,16 +201,16 @@ fn Grammar.has_loose_point(self, opening: [Char]) -> Bool {
   trim_direction_marks(opening) is [.., gap, point]
     and is_blank(gap)
     and not is_blank(point)
-    and @notations.any(notation => point == notation.mark or notation.separators.has(point))
+    and (point == @mark or @notations.any(notation => notation.separators.has(point)))
 }
 
 // Whether a mark at the end of the opening could be meant as the number's instead. That's so even
 // if such a number would be refused, for the reason that `could_end_with_dash` gives.
-pub fn Grammar.can_spare_mark(self, opening: [Char], mark: Char) -> Bool {
-  claim result == @ends_with_spare_mark(opening, mark)
+pub fn Grammar.can_spare_mark(self, opening: [Char]) -> Bool {
+  claim result == @ends_with_spare_mark(opening)
 
   chars = trim_direction_marks(opening)
-  if chars.last() != mark { return false }
+  if chars.last() != @mark { return false }
 
   before = visible(chars[..chars.size - 1])
   can_precede_mark(before) and not @closings(before).is_empty()
@@ -227,23 +229,16 @@ fn Grammar.closings(self, before: [Char]) -> List<[Char]> {
   @frames.filter_map(frame => if frame.before == before { frame.after[..] } else { none })
 }
 
-// Returns the dashes that can come right after the number. An empty one means that it needs none.
-pub fn Grammar.dashes_after(
-  self,
-  opening: [Char],
-  notation: Notation,
-  number: [Char],
-) -> List<List<Char>> {
-  claim result == @dashes_for(opening, notation, number)
+// Whether a number has a dash after it. If one is required and none is listed, it can't end there.
+pub type DashRule = forbidden | optional | required
 
-  var dashes = List<List<Char>>()
-  if not @dashes.is_empty() and not number.has(notation.mark) { dashes.extend(@dashes) }
+pub fn Grammar.dash_rule(self, opening: [Char], notation: Notation, number: [Char]) -> DashRule {
+  claim result == @dash_rule_for(opening, notation, number)
 
   // If "$" and "$." are both listed, "$.500" is both 0.500 and 500. A separator or a second mark
-  // would settle it.
-  is_in_doubt = @can_spare_mark(opening, notation.mark) and number.all(c => notation.digits.has(c))
-  if not is_in_doubt { dashes.push([]) }
-  dashes
+  // would settle it, and a dash comes with a mark.
+  if @can_spare_mark(opening) and number.all(c => notation.digits.has(c)) { return :required }
+  if @dashes.is_empty() or number.has(@mark) { :forbidden } else { :optional }
 }
 
 // Whether a closing can come after a dash. If it starts with a stroke, that could be more of the
@@ -252,73 +247,75 @@ pub fn can_follow_dash(dashes: [List<Char>], after: [Char]) -> Bool {
   claim result == is_clear_of_dashes(dashes, after)
 
   if after.first() is some(first) and could_be_minus_or_dash(first) { return false }
-  not dashes.any(dash => not dash.is_empty() and after.starts_with(dash[1..]))
+  not dashes.any(dash => after.starts_with(dash))
 }
 
-// Finds a frame that opens with `before`, if `tail` is one of the dashes and then its closing.
-fn Grammar.frame(self, before: [Char], dashes: [List<Char>], tail: [Char]) -> read Frame? {
+// Finds a frame that opens with `before`, if `tail` is its closing, with or without a dash.
+fn Grammar.closed_frame(self, before: [Char], rule: DashRule, tail: [Char]) -> read Frame? {
   claim if result is some(frame) {
-    @frames.has(frame) and frame.before == before and @is_any_closing(tail, dashes, frame.after)
+    @frames.has(frame) and frame.before == before and @is_any_closing(tail, rule, frame.after)
   } else {
     every frame in @frames {
-      frame.before != before or not @is_any_closing(tail, dashes, frame.after)
+      frame.before != before or not @is_any_closing(tail, rule, frame.after)
     }
   }
 
-  for dash in dashes {
-    after = visible(tail.strip_prefix(dash) else continue)
-    if not dash.is_empty() and not can_follow_dash(@dashes, after) { continue }
-    if @frames.first_where(frame => frame.before == before and frame.after == after)
-        is some(frame) {
-      return frame
+  if rule is not :forbidden and tail.strip_prefix([@mark]) is some(after_mark) {
+    for dash in @dashes {
+      after = visible(after_mark.strip_prefix(dash) else continue)
+      if can_follow_dash(@dashes, after) and @frame(before, after) is some(frame) { return frame }
     }
   }
 
-  none
+  if rule is :required { none } else { @frame(before, visible(tail)) }
 }
 
-// Returns how many characters are the beginning of some dash and then some closing. Each dash is
-// tried, since the rest of a longer one could be the start of a closing instead.
-pub fn Grammar.closing_reach(self, dashes: [List<Char>], closings: [[Char]], tail: [Char]) -> Size {
+fn Grammar.frame(self, before: [Char], after: [Char]) -> read Frame? {
+  from self
+
+  @frames.first_where(frame => frame.before == before and frame.after == after)
+}
+
+// Returns how many characters are the beginning of some closing, with or without a dash.
+pub fn Grammar.closing_reach(self, rule: DashRule, closings: [[Char]], tail: [Char]) -> Size {
   proved require closings.size > 0
   claim result <= tail.size
-  claim result == 0 or any after in closings { @begins_any_closing(tail[..result], dashes, after) }
+  claim result == 0 or any after in closings { @begins_any_closing(tail[..result], rule, after) }
   claim every after in closings {
-    every k in result + 1..=tail.size { not @begins_any_closing(tail[..k], dashes, after) }
+    every k in result + 1..=tail.size { not @begins_any_closing(tail[..k], rule, after) }
   }
 
   claim every after in closings {
-    if @is_any_closing(tail, dashes, after) { result == tail.size }
+    if @is_any_closing(tail, rule, after) { result == tail.size }
   }
 
-  var reach = 0
-  for dash in dashes { reach = max(reach, @dash_reach(dash, closings, tail)) }
+  var reach = if rule is :required { 0 } else { affix_reach(closings, tail) }
+  if rule is :forbidden or tail.first() != @mark { return reach }
+
+  // Even the mark leads nowhere if no closing can follow a dash.
+  followers = closings.filter(after => can_follow_dash(@dashes, after))
+  if followers.is_empty() { return reach }
+
+  // Each dash is tried, since the rest of a longer one could be the start of a closing instead.
+  for dash in @dashes { reach = max(reach, @dash_reach(dash, followers, tail)) }
 
   reach
 }
 
+// Given a text that starts with the mark, returns how many characters are that, and then the
+// beginning of the dash and some closing.
 fn Grammar.dash_reach(self, dash: [Char], closings: [[Char]], tail: [Char]) -> Size {
-  proved require closings.size > 0
+  proved require closings.size > 0, tail.first() == @mark
   claim result <= tail.size
-  claim result == 0 or any after in closings {
-    @can_follow(dash, after) and begins_closing(tail[..result], dash, after)
-  }
-
+  claim any after in closings { begins_closing(tail[..result], [@mark] + dash, after) }
   claim every after in closings {
-    every k in result + 1..=tail.size {
-      not (@can_follow(dash, after) and begins_closing(tail[..k], dash, after))
-    }
+    every k in result + 1..=tail.size { not begins_closing(tail[..k], [@mark] + dash, after) }
   }
 
-  if dash.is_empty() { return affix_reach(closings, tail) }
-
-  matched = tail.common_prefix(dash).size
-  if matched == 0 { return 0 }
-
-  // Even the dash's mark leads nowhere if no closing can follow the dash.
-  followers = closings.filter(after => can_follow_dash(@dashes, after))
-  if followers.is_empty() { return 0 }
-  if matched < dash.size { matched } else { matched + affix_reach(followers, tail[matched..]) }
+  after_mark = tail[1..]
+  matched = after_mark.common_prefix(dash).size
+  if matched < dash.size { return 1 + matched }
+  1 + matched + affix_reach(closings, after_mark[matched..])
 }
 
 // Returns how many characters are the beginning of some affix, once their blanks are left out.

@@ -3,9 +3,9 @@
 
 part of grammar
 
-// One way to take a text apart, in which its number is from `start` to `end`. Right after that
-// is the mark and its dash, unless `dash` is empty.
-pub spec data Layout { notation: Notation, frame: Frame, start: Int, end: Int, dash: List<Char> }
+// One way to take a text apart, in which its number is from `start` to `end`. If it has a dash,
+// the mark and that dash come right after the number.
+pub spec data Layout { notation: Notation, frame: Frame, start: Int, end: Int, dash: List<Char>? }
 
 // This is the definition of an amount that the claims use.
 pub spec fn Grammar.is_amount(self, chars: [Char]) -> Bool {
@@ -16,10 +16,12 @@ pub spec fn Grammar.fits(self, chars: [Char], layout: Layout) -> Bool {
   is_one_cell(chars)
     and @opens(chars, layout.notation, layout.frame, layout.start)
     and has_number(chars, layout.notation, layout.start, layout.end)
-    and @dashes_for(chars[..layout.start], layout.notation, chars[layout.start..layout.end])
-      .has(layout.dash)
-    and @can_follow(layout.dash, layout.frame.after)
-    and is_closing(chars[layout.end..], layout.dash, layout.frame.after)
+    and @allows_dash(
+      @dash_rule_for(chars[..layout.start], layout.notation, chars[layout.start..layout.end]),
+      layout.dash,
+      layout.frame.after,
+    )
+    and is_closing(chars[layout.end..], @as_typed(layout.dash), layout.frame.after)
 }
 
 pub spec fn has_number(chars: [Char], notation: Notation, start: Int, end: Int) -> Bool {
@@ -70,7 +72,7 @@ pub spec fn Grammar.opens(
     and @frames.has(frame)
     and 0 <= start < chars.size
     and without_blanks(chars[..start]) == frame.before
-    and (chars[start] != notation.mark or @is_clear_mark(frame.before, notation.mark))
+    and (chars[start] != @mark or @is_clear_mark(frame.before))
     and not @ends_with_loose_point(chars[..start])
 }
 
@@ -86,17 +88,17 @@ spec fn Grammar.ends_with_loose_point(self, opening: [Char]) -> Bool {
 
 // A number can only start with its decimal mark if that couldn't be part of a symbol, and what's
 // before it couldn't be a dash for no whole part.
-spec fn Grammar.is_clear_mark(self, before: [Char], mark: Char) -> Bool {
+spec fn Grammar.is_clear_mark(self, before: [Char]) -> Bool {
   cannot_be_abbreviation(before)
     and not (@dashes.size > 0 and before.last() is some(last) and is_hyphen_or_minus(last))
-    and every frame in @frames { not (before + [mark]).is_prefix_of(frame.before) }
+    and every frame in @frames { not (before + [@mark]).is_prefix_of(frame.before) }
 }
 
 // Whether the opening ends with a mark that it's whole without, and that could start a number
 // there.
-pub spec fn Grammar.ends_with_spare_mark(self, opening: [Char], mark: Char) -> Bool {
+pub spec fn Grammar.ends_with_spare_mark(self, opening: [Char]) -> Bool {
   chars = up_to_last_shown(opening)
-  if chars.last() != mark { return false }
+  if chars.last() != @mark { return false }
 
   before = without_blanks(chars[..chars.size - 1])
   cannot_be_abbreviation(before) and any frame in @frames { frame.before == before }
@@ -116,35 +118,46 @@ pub spec fn is_hyphen_or_minus(c: Char) -> Bool { Int(c) is 0x2d | 0x2212 }
 
 // After the number
 
-// A number can have any of the dashes if it has no mark of its own. It can go without one unless it
-// could then have started any earlier.
-pub spec fn Grammar.dashes_for(
+// A number can't have a dash if it has a mark of its own. It can go without one unless it could
+// then have started any earlier.
+pub spec fn Grammar.dash_rule_for(
   self,
   opening: [Char],
   notation: Notation,
   number: [Char],
-) -> [List<Char>] {
-  is_in_doubt = @ends_with_spare_mark(opening, notation.mark) and notation.all_digits(number)
-  (if number.has(notation.mark) { [] } else { @dashes }) + if is_in_doubt { [] } else { [[]] }
+) -> DashRule {
+  if @ends_with_spare_mark(opening) and notation.all_digits(number) {
+    :required
+  } else if @dashes.size > 0 and not number.has(@mark) {
+    :optional
+  } else {
+    :forbidden
+  }
 }
 
-pub spec fn Grammar.can_follow(self, dash: [Char], after: [Char]) -> Bool {
-  dash.size == 0 or is_clear_of_dashes(@dashes, after)
+// Whether this dash, or the lack of one, can come between a number and its closing.
+pub spec fn Grammar.allows_dash(self, rule: DashRule, dash: List<Char>?, after: [Char]) -> Bool {
+  match dash {
+    some(listed) =>
+      rule is not :forbidden and @dashes.has(listed) and is_clear_of_dashes(@dashes, after)
+    none => rule is not :required
+  }
+}
+
+// Returns what's typed between a number and its closing.
+pub spec fn Grammar.as_typed(self, dash: List<Char>?) -> [Char] {
+  if dash is some(listed) { [@mark] + listed } else { [] }
 }
 
 // Whether a closing can come after a dash. It can't if it starts like more of one, as in 5,--.
 pub spec fn is_clear_of_dashes(dashes: [List<Char>], after: [Char]) -> Bool {
   not (after.first() is some(first) and is_hyphen_or_minus(first))
-    and every dash in dashes { not starts_like_dash(after, dash) }
+    and every dash in dashes { not dash.is_prefix_of(after) }
 }
 
-pub spec fn starts_like_dash(chars: [Char], dash: [Char]) -> Bool {
-  dash.size > 0 and dash[1..].is_prefix_of(chars)
-}
-
-// Whether `tail` is the dash, with nothing before it or inside it, and then the closing.
-pub spec fn is_closing(tail: [Char], dash: [Char], after: [Char]) -> Bool {
-  dash.is_prefix_of(tail) and without_blanks(tail[dash.size..]) == after
+// Whether `tail` is `exact`, with no blank before it or inside it, and then the closing.
+pub spec fn is_closing(tail: [Char], exact: [Char], after: [Char]) -> Bool {
+  exact.is_prefix_of(tail) and without_blanks(tail[exact.size..]) == after
 }
 
 // What keeps a grammar from giving a text two meanings
@@ -157,11 +170,9 @@ pub spec fn has_no_lookalikes(frames: [Frame]) -> Bool {
   }
 }
 
-pub spec fn are_marked_dashes(dashes: [List<Char>], notations: [Notation]) -> Bool {
+pub spec fn are_plain_dashes(dashes: [List<Char>], notations: [Notation]) -> Bool {
   every notation in notations {
-    every dash in dashes {
-      dash.first() == notation.mark and has_no_blank_or_digit(dash, notation)
-    }
+    every dash in dashes { has_no_blank_or_digit(dash, notation) }
   }
 }
 
@@ -169,33 +180,34 @@ pub spec fn has_no_blank_or_digit(chars: [Char], notation: Notation) -> Bool {
   every c in chars { not is_blank(c) and not notation.digits.has(c) }
 }
 
-pub spec fn leave_meaning_clear(dashes: [List<Char>], frames: [Frame]) -> Bool {
+pub spec fn leave_meaning_clear(mark: Char, dashes: [List<Char>], frames: [Frame]) -> Bool {
   every a in frames {
-    every b in frames { not confuse_meaning(dashes, a, b) }
+    every b in frames { not confuse_meaning(mark, dashes, a, b) }
   }
 }
 
-pub spec fn leave_mark_clear(dashes: [List<Char>], frames: [Frame]) -> Bool {
+pub spec fn leave_mark_clear(mark: Char, dashes: [List<Char>], frames: [Frame]) -> Bool {
   every a in frames {
-    every b in frames { not confuse_mark(dashes, a, b) }
+    every b in frames { not confuse_mark(mark, dashes, a, b) }
   }
 }
 
 // Whether `a` with a dash looks like `b`, with or without one, and they differ in sign or unit.
-pub spec fn confuse_meaning(dashes: [List<Char>], a: Frame, b: Frame) -> Bool {
+pub spec fn confuse_meaning(mark: Char, dashes: [List<Char>], a: Frame, b: Frame) -> Bool {
   a.before == b.before
     and (a.is_negative != b.is_negative or a.unit != b.unit)
     and is_clear_of_dashes(dashes, a.after)
     and any dash in dashes {
-      dash + a.after == b.after
+      [mark] + dash + a.after == b.after
         or (is_clear_of_dashes(dashes, b.after)
           and any other in dashes { dash + a.after == other + b.after })
     }
 }
 
 // Whether `a`, around digits and a dash, looks like `b` around the mark and those digits.
-pub spec fn confuse_mark(dashes: [List<Char>], a: Frame, b: Frame) -> Bool {
-  cannot_be_abbreviation(b.before) and is_clear_of_dashes(dashes, a.after) and any dash in dashes {
-    a.before == b.before + dash.first_items(1) and dash + a.after == b.after
-  }
+pub spec fn confuse_mark(mark: Char, dashes: [List<Char>], a: Frame, b: Frame) -> Bool {
+  cannot_be_abbreviation(b.before)
+    and is_clear_of_dashes(dashes, a.after)
+    and a.before == b.before + [mark]
+    and any dash in dashes { [mark] + dash + a.after == b.after }
 }

@@ -5,15 +5,13 @@ part of conventions
 
 // Whether the grammar has all that the conventions allow, and nothing else.
 internal spec fn Conventions.is_followed_by(self, grammar: Grammar) -> Bool {
-  @has_just_notations(grammar.notations)
+  grammar.mark == @decimal_mark
+    and @has_just_notations(grammar.notations)
     and @has_just_frames(grammar.frames)
-    and grammar.dashes == @typed_dashes()
+    and grammar.dashes == @listed_dashes()
 }
 
-// Returns what can be typed after a whole part, in place of a fraction.
-spec fn Conventions.typed_dashes(self) -> [List<Char>] {
-  @dashes.map(dash => [@decimal_mark] + dash.char_list())
-}
+spec fn Conventions.listed_dashes(self) -> [List<Char>] { @dashes.map(dash => dash.char_list()) }
 
 spec fn Conventions.has_just_notations(self, notations: [Notation]) -> Bool {
   (every notation in notations { @allows_notation(notation) }) and every notation: Notation {
@@ -197,7 +195,8 @@ spec fn Conventions.has_confusing_dashes(self) -> Bool {
     any b: Frame {
       @allows_frame(a)
         and @allows_frame(b)
-        and (confuse_meaning(@typed_dashes(), a, b) or confuse_mark(@typed_dashes(), a, b))
+        and (confuse_meaning(@decimal_mark, @listed_dashes(), a, b)
+          or confuse_mark(@decimal_mark, @listed_dashes(), a, b))
     }
   }
 }
@@ -297,7 +296,7 @@ internal spec fn Conventions.can_take_dash(self, chars: [Char], at: Int, amount:
     and @all_digits().has(chars[at - 1])
     and (every c in chars[at..] { not @all_digits().has(c) })
     and chars.get(at) != @decimal_mark
-    and is_clear_of_dashes(@typed_dashes(), without_blanks(chars[at..]))
+    and is_clear_of_dashes(@listed_dashes(), without_blanks(chars[at..]))
 }
 
 // Whether the mark is at `at`, with a digit right after it, and anything that looks like a dash
@@ -376,22 +375,25 @@ spec fn is_part_of(part: [Char], chars: [Char]) -> Bool {
 // characters aren't excused anywhere else, since they may be those of a minus.
 internal spec fn Conventions.accounts_for_all(self, chars: [Char], amount: Amount) -> Bool {
   (every c in chars { @accounts_for(c, amount) }) or any at in 1..chars.size {
-    any dash in @typed_dashes() { @accounts_for_rest(chars, at, dash, amount) }
+    any dash in @listed_dashes() {
+      @accounts_for_rest(chars, at, [@decimal_mark] + dash, amount)
+    }
   }
 }
 
+// `typed` is the mark and the dash, which are at `at`.
 spec fn Conventions.accounts_for_rest(
   self,
   chars: [Char],
   at: Int,
-  dash: [Char],
+  typed: [Char],
   amount: Amount,
 ) -> Bool {
   amount.number.fraction.size == 0
-    and 0 < at <= chars.size - dash.size
+    and 0 < at <= chars.size - typed.size
     and @all_digits().has(chars[at - 1])
-    and dash.is_prefix_of(chars[at..])
-    and every c in chars[..at] + chars[at + dash.size..] { @accounts_for(c, amount) }
+    and typed.is_prefix_of(chars[at..])
+    and every c in chars[..at] + chars[at + typed.size..] { @accounts_for(c, amount) }
 }
 
 // Whether `c` is a blank, or belongs to a number, or to this amount's own sign or unit.

@@ -35,11 +35,11 @@ proof fn closing_ignores_end(
   notation: Notation,
   tail: [Char],
   end: Int,
-  dash: [Char],
+  exact: [Char],
   after: [Char],
 ) {
-  require 0 <= end <= tail.size, is_all_blank(tail[end..]), has_no_blank_or_digit(dash, notation)
-  claim is_closing(tail, dash, after) == is_closing(tail[..end], dash, after)
+  require 0 <= end <= tail.size, is_all_blank(tail[end..]), has_no_blank_or_digit(exact, notation)
+  claim is_closing(tail, exact, after) == is_closing(tail[..end], exact, after)
 }
 
 // Blanks at the end of a text make no difference to how it's taken apart.
@@ -61,7 +61,7 @@ pub proof fn layout_ignores_end(grammar: Grammar, chars: [Char], end: Int, layou
       layout.notation,
       chars[layout.end..],
       end - layout.end,
-      layout.dash,
+      grammar.as_typed(layout.dash),
       layout.frame.after,
     )
   }

@@ -54,14 +54,17 @@ proof fn parts_begin_choice(
   chars: [Char],
   head: [Char],
   number: [Char],
-  dash: [Char],
+  dash: List<Char>?,
   tail: [Char],
 ) {
   require grammar.opens(head + number, notation, choice.frame, head.size), is_unbroken(head)
-  require choice.range.takes(notation, number, false),
-    grammar.dashes_for(head, notation, number).has(dash)
-  require grammar.can_follow(dash, choice.frame.after)
-  require is_closing(tail, dash, choice.frame.after), has_no_breaks(tail)
+  require choice.range.takes(notation, number, false)
+  require grammar.allows_dash(
+    grammar.dash_rule_for(head, notation, number),
+    dash,
+    choice.frame.after,
+  )
+  require is_closing(tail, grammar.as_typed(dash), choice.frame.after), has_no_breaks(tail)
   require chars.is_prefix_of(head + number + tail)
   claim choice.begins(grammar, chars)
 
@@ -92,7 +95,7 @@ proof fn opening_begins_choice(grammar: Grammar, choice: Choice, chars: [Char]) 
   cell_goes_on(chars + rest, [' '])
   zero_begins(choice.range, notation)
   prove without_blanks(head) == choice.frame.before
-  prove not grammar.ends_with_spare_mark(head, notation.mark)
+  prove not grammar.ends_with_spare_mark(head)
   prove every ending: Ending {
     if choice.range.takes(notation, [notation.digits[0]] + ending.chars, false) {
       choice.begins(grammar, chars)
@@ -100,7 +103,7 @@ proof fn opening_begins_choice(grammar: Grammar, choice: Choice, chars: [Char]) 
   } by {
     number = [notation.digits[0]] + ending.chars
     prove (head + number)[..head.size] == head
-    parts_begin_choice(grammar, choice, notation, chars, head, number, [], choice.frame.after)
+    parts_begin_choice(grammar, choice, notation, chars, head, number, none, choice.frame.after)
   }
 }
 

@@ -164,8 +164,8 @@ proof fn dashes_fit_notations(
   dashes: [List<Char>],
 ) {
   require conventions.has_clear_numbers(), conventions.has_clear_dashes()
-  require conventions.has_just_notations(notations), dashes == conventions.typed_dashes()
-  claim are_marked_dashes(dashes, notations)
+  require conventions.has_just_notations(notations), dashes == conventions.listed_dashes()
+  claim are_plain_dashes(dashes, notations)
 }
 
 internal proof fn wider_includes(
@@ -180,32 +180,38 @@ internal proof fn wider_includes(
   claim wider_grammar.includes(grammar)
 }
 
-// Whether `dashed` is the frame, with the dash at the start of its closing.
-spec fn has_dash(dashed: Frame, frame: Frame, dash: [Char]) -> Bool {
+// Whether `dashed` is the frame, with the mark and the dash at the start of its closing.
+spec fn has_dash(dashed: Frame, frame: Frame, mark: Char, dash: [Char]) -> Bool {
   dashed.before == frame.before
-    and dashed.after == dash + frame.after
+    and dashed.after == [mark] + dash + frame.after
     and dashed.is_negative == frame.is_negative
     and dashed.unit == frame.unit
 }
 
 // `dashed` has each frame that can have a dash, with each of the dashes.
-proof fn lookalikes_are_confused(frames: [Frame], dashes: [List<Char>], dashed: [Frame]) {
+proof fn lookalikes_are_confused(
+  frames: [Frame],
+  mark: Char,
+  dashes: [List<Char>],
+  dashed: [Frame],
+) {
   require has_no_lookalikes(frames)
   require every each in dashed {
     any frame in frames {
-      is_clear_of_dashes(dashes, frame.after) and any dash in dashes { has_dash(each, frame, dash) }
+      is_clear_of_dashes(dashes, frame.after)
+        and any dash in dashes { has_dash(each, frame, mark, dash) }
     }
   }
 
   require every dash in dashes {
     every frame in frames {
       if is_clear_of_dashes(dashes, frame.after) {
-        any each in dashed { has_dash(each, frame, dash) }
+        any each in dashed { has_dash(each, frame, mark, dash) }
       }
     }
   }
 
-  claim leave_meaning_clear(dashes, frames) == has_no_lookalikes(frames + dashed)
+  claim leave_meaning_clear(mark, dashes, frames) == has_no_lookalikes(frames + dashed)
 
   if has_no_lookalikes(frames + dashed) {
     prove every a in dashed {
@@ -217,11 +223,17 @@ proof fn lookalikes_are_confused(frames: [Frame], dashes: [List<Char>], dashed: 
 }
 
 // Whether some frame, around digits and this dash, looks like `b` around the mark and those digits.
-spec fn shares_mark(frames: [Frame], dashes: [List<Char>], dash: [Char], b: Frame) -> Bool {
-  dash.is_prefix_of(b.after)
+spec fn shares_mark(
+  frames: [Frame],
+  mark: Char,
+  dashes: [List<Char>],
+  dash: [Char],
+  b: Frame,
+) -> Bool {
+  ([mark] + dash).is_prefix_of(b.after)
     and cannot_be_abbreviation(b.before)
-    and is_clear_of_dashes(dashes, b.after[dash.size..])
+    and is_clear_of_dashes(dashes, b.after[1 + dash.size..])
     and any a in frames {
-      a.before == b.before + dash.first_items(1) and a.after == b.after[dash.size..]
+      a.before == b.before + [mark] and a.after == b.after[1 + dash.size..]
     }
 }

@@ -13,7 +13,7 @@ proof fn whole_number_ends_at(
 ) {
   require conventions.reads(grammar, chars, layout, amount)
   require conventions.can_take_dash(chars, at, amount)
-  claim layout.end == at and layout.dash.size == 0
+  claim layout.end == at and layout.dash is none
   claim not chars[layout.start..layout.end].has(layout.notation.mark)
 
   number = chars[layout.start..layout.end]
@@ -21,7 +21,7 @@ proof fn whole_number_ends_at(
   digits_are_listed(conventions, layout.notation)
 
   frame_has_no_digits(conventions, layout.frame)
-  dash_has_no_digits(conventions, layout.dash)
+  dash_has_no_digits(conventions, grammar, layout.dash)
   if number.find(layout.notation.mark) is some(mark_at) {
     prove layout.notation.digits_in(number[mark_at..]).size > 0
   }
@@ -48,7 +48,7 @@ internal proof fn meaning_takes_dash(
     if conventions.reads(grammar, chars, layout, amount) { is_meant }
   } by {
     whole_number_ends_at(conventions, grammar, chars, layout, amount, at)
-    layout_takes_dash(grammar, chars, layout, amount, marked)
+    layout_takes_dash(grammar, chars, layout, amount, dash.char_list())
   }
 }
 
@@ -73,7 +73,7 @@ proof fn fraction_starts_at(
 
   frame_has_no_digits(conventions, layout.frame)
   layout_is_spelled(grammar, chars, layout)
-  dash_has_no_digits(conventions, layout.dash)
+  dash_has_no_digits(conventions, grammar, layout.dash)
   prove every c in chars[..layout.start] { not conventions.all_digits().has(c) }
   prove every c in chars[layout.end..] { not conventions.all_digits().has(c) }
   prove layout.start <= at and at + 1 < layout.end
@@ -116,19 +116,20 @@ proof fn closing_is_after_strokes(
 ) {
   require conventions.reads(grammar, chars, layout, amount)
   require conventions.has_strokes_for_fraction(chars, at, end)
+
+  spec typed = grammar.as_typed(layout.dash)
   claim layout.end == at
-  claim without_blanks(chars[end..])
-    == layout.dash[min(end - at, layout.dash.size)..] + layout.frame.after
+  claim without_blanks(chars[end..]) == typed[min(end - at, typed.size)..] + layout.frame.after
 
   number_ends_with_digit(layout.notation, chars[layout.start..layout.end])
   digits_are_listed(conventions, layout.notation)
   frame_has_no_digits(conventions, layout.frame)
   layout_is_spelled(grammar, chars, layout)
-  dash_has_no_digits(conventions, layout.dash)
+  dash_has_no_digits(conventions, grammar, layout.dash)
   prove every c in chars[layout.end..] { not conventions.all_digits().has(c) }
-  prove layout.end == at and layout.dash.size > 0
+  prove layout.end == at and layout.dash is not none
 
-  dash_end = at + layout.dash.size
+  dash_end = at + typed.size
   prove without_blanks(chars[dash_end..]) == layout.frame.after
 
   // Any stroke past the dash would start the closing, and none can.
@@ -162,7 +163,8 @@ internal proof fn meaning_is_not_in_strokes(
   } by {
     closing_is_after_strokes(conventions, grammar, chars, layout, amount, at, end)
     number = chars[layout.start..at]
-    inside = without_blanks(number) + layout.dash[min(end - at, layout.dash.size)..]
+    typed = grammar.as_typed(layout.dash)
+    inside = without_blanks(number) + typed[min(end - at, typed.size)..]
     frame_was_typed(conventions, layout.frame, inside, rest, amount)
   }
 }

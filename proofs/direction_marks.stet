@@ -21,10 +21,10 @@ proof fn last_shown_is_kept(chars: [Char]) {
   if chars.size > 0 { last_shown_is_kept(chars[..chars.size - 1]) }
 }
 
-proof fn doubt_is_not_hidden(grammar: Grammar, opening: [Char], mark: Char) {
+proof fn doubt_is_not_hidden(grammar: Grammar, opening: [Char]) {
   spec shown = without_direction_marks(opening)
   claim if grammar.ends_with_loose_point(shown) { grammar.ends_with_loose_point(opening) }
-  claim if grammar.ends_with_spare_mark(shown, mark) { grammar.ends_with_spare_mark(opening, mark) }
+  claim if grammar.ends_with_spare_mark(shown) { grammar.ends_with_spare_mark(opening) }
 
   last_shown_is_kept(opening)
   trimmed = up_to_last_shown(opening)
@@ -40,11 +40,11 @@ proof fn shown_is_one_cell(chars: [Char]) {
   if chars.size > 0 { shown_is_one_cell(chars[..chars.size - 1]) }
 }
 
-proof fn closing_is_shown(notation: Notation, tail: [Char], dash: [Char], after: [Char]) {
-  require is_closing(tail, dash, after), has_no_blank_or_digit(dash, notation)
-  claim is_closing(without_direction_marks(tail), dash, after)
+proof fn closing_is_shown(notation: Notation, tail: [Char], exact: [Char], after: [Char]) {
+  require is_closing(tail, exact, after), has_no_blank_or_digit(exact, notation)
+  claim is_closing(without_direction_marks(tail), exact, after)
 
-  rest = tail[dash.size..]
+  rest = tail[exact.size..]
   blanks_include_direction_marks(rest)
 }
 
@@ -65,8 +65,13 @@ pub proof fn layout_is_shown(grammar: Grammar, chars: [Char], layout: Layout, am
   prove without_direction_marks(chars) == shown
   shown_is_one_cell(chars)
   blanks_include_direction_marks(chars[..layout.start])
-  closing_is_shown(layout.notation, chars[layout.end..], layout.dash, layout.frame.after)
-  doubt_is_not_hidden(grammar, chars[..layout.start], layout.notation.mark)
+  closing_is_shown(
+    layout.notation,
+    chars[layout.end..],
+    grammar.as_typed(layout.dash),
+    layout.frame.after,
+  )
+  doubt_is_not_hidden(grammar, chars[..layout.start])
 
   moved = Layout { ..layout, start: head.size, end: head.size + number.size }
   prove shown[..moved.start] == head

@@ -31,13 +31,13 @@ spec fn Rules.is_in_number(
     and choice.range.begins(
       notation,
       chars[start..size],
-      @needs_punctuation(chars[..start], notation, choice.frame),
+      @needs_punctuation(chars[..start], choice.frame),
     )
 }
 
 // Whether a number that's just digits can't follow the opening in this frame, even with a dash.
-spec fn Rules.needs_punctuation(self, opening: [Char], notation: Notation, frame: Frame) -> Bool {
-  @grammar.ends_with_spare_mark(opening, notation.mark) and not @takes_dash(frame)
+spec fn Rules.needs_punctuation(self, opening: [Char], frame: Frame) -> Bool {
+  @grammar.ends_with_spare_mark(opening) and not @takes_dash(frame)
 }
 
 spec fn Rules.takes_dash(self, frame: Frame) -> Bool {
@@ -63,7 +63,7 @@ spec fn Rules.is_in_closing(
     and choice.range.takes(
       notation,
       chars[start..end],
-      @needs_punctuation(chars[..start], notation, choice.frame),
+      @needs_punctuation(chars[..start], choice.frame),
     )
     and @grammar.is_in_closing(chars, notation, choice.frame, start, end, size)
 }
@@ -127,15 +127,15 @@ proof fn only_longest_can_close(
         notation,
         number,
         number,
-        rules.needs_punctuation(chars[..start], notation, choice.frame),
+        rules.needs_punctuation(chars[..start], choice.frame),
       )
       if longest is some(size) and start + size > end {
-        dashes = rules.grammar.dashes_for(chars[..start], notation, number)
+        rule = rules.grammar.dash_rule_for(chars[..start], notation, number)
         closing_has_no_digit(
           rules.grammar,
           notation,
           choice.frame,
-          dashes,
+          rule,
           chars[end..k],
           start + size - 1 - end,
         )
@@ -161,15 +161,16 @@ proof fn number_begins_choice(
     if choice.range.takes(
       notation,
       chars[start..size] + ending.chars,
-      rules.needs_punctuation(head, notation, choice.frame),
+      rules.needs_punctuation(head, choice.frame),
     ) {
       choice.begins(rules.grammar, chars[..size])
     }
   } by {
     number = chars[start..size] + ending.chars
-    dashes = rules.grammar.dashes_for(head, notation, number)
-    dash = dashes[dashes.size - 1]
-    closing_is_finished(notation, [], dash, choice.frame)
+    rule = rules.grammar.dash_rule_for(head, notation, number)
+    dash = rules.grammar.dash_begun([], rule, choice.frame.after)
+    exact = rules.grammar.as_typed(dash)
+    closing_is_finished(notation, [], exact, choice.frame)
     parts_begin_choice(
       rules.grammar,
       choice,
@@ -178,7 +179,7 @@ proof fn number_begins_choice(
       head,
       number,
       dash,
-      rest_of_closing([], dash, choice.frame.after),
+      rest_of_closing([], exact, choice.frame.after),
     )
   }
 }
@@ -199,15 +200,13 @@ proof fn closing_begins_choice(
   head = chars[..start]
   number = chars[start..end]
   typed = chars[end..size]
-  if rules.grammar.dashes_for(head, notation, number).first_where(
-    dash => rules.grammar.can_follow(dash, choice.frame.after)
-      and begins_closing(typed, dash, choice.frame.after)
-  ) is some(dash) {
-    tail = typed + rest_of_closing(typed, dash, choice.frame.after)
-    number_ends_with_digit(notation, number)
-    closing_is_finished(notation, typed, dash, choice.frame)
-    parts_begin_choice(rules.grammar, choice, notation, chars[..size], head, number, dash, tail)
-  }
+  rule = rules.grammar.dash_rule_for(head, notation, number)
+  dash = rules.grammar.dash_begun(typed, rule, choice.frame.after)
+  exact = rules.grammar.as_typed(dash)
+  tail = typed + rest_of_closing(typed, exact, choice.frame.after)
+  number_ends_with_digit(notation, number)
+  closing_is_finished(notation, typed, exact, choice.frame)
+  parts_begin_choice(rules.grammar, choice, notation, chars[..size], head, number, dash, tail)
 }
 
 proof fn going_on_begins(rules: Rules, chars: [Char], notation: Notation, start: Int, size: Int) {
@@ -262,12 +261,17 @@ proof fn choice_is_followed(
     number_ends_with_digit(notation, number)
     number_begins_visibly(notation, number)
     start_is_forced(rules.grammar, chars, notation, layout.frame, layout.start, start)
-    needs_punctuation = rules.needs_punctuation(chars[..start], notation, choice.frame)
+    needs_punctuation = rules.needs_punctuation(chars[..start], choice.frame)
     if size <= layout.end {
       prefix_of_taken(choice.range, notation, chars[start..size], number, needs_punctuation)
     } else {
       tail = amount[layout.end..]
-      closing_prefix_begins(tail, layout.dash, layout.frame.after, size - layout.end)
+      closing_prefix_begins(
+        tail,
+        rules.grammar.as_typed(layout.dash),
+        layout.frame.after,
+        size - layout.end,
+      )
       prove chars[start..layout.end] == number
         and chars[layout.end..size] == tail[..size - layout.end]
     }

@@ -41,7 +41,7 @@ pub spec fn Grammar.is_in_closing(
     and end <= size <= chars.size
     and @begins_any_closing(
       chars[end..size],
-      @dashes_for(chars[..start], notation, chars[start..end]),
+      @dash_rule_for(chars[..start], notation, chars[start..end]),
       frame.after,
     )
 }
@@ -57,7 +57,7 @@ spec fn Grammar.is_closed(
   has_number(chars, notation, start, end)
     and @is_any_closing(
       chars[end..],
-      @dashes_for(chars[..start], notation, chars[start..end]),
+      @dash_rule_for(chars[..start], notation, chars[start..end]),
       frame.after,
     )
 }
@@ -103,17 +103,16 @@ pub proof fn parts_make_amount(
   frame: Frame,
   head: [Char],
   number: [Char],
-  dash: [Char],
+  dash: List<Char>?,
   tail: [Char],
 ) {
   require grammar.notations.has(notation), grammar.frames.has(frame), notation.is_number(number)
-  require without_blanks(head) == frame.before, is_closing(tail, dash, frame.after)
-  require number.size > 0
-    and (number[0] != notation.mark or grammar.is_clear_mark(frame.before, notation.mark))
+  require without_blanks(head) == frame.before,
+    is_closing(tail, grammar.as_typed(dash), frame.after)
+  require number.size > 0 and (number[0] != notation.mark or grammar.is_clear_mark(frame.before))
   require is_unbroken(head), has_no_breaks(tail)
   require not grammar.ends_with_loose_point(head)
-  require grammar.dashes_for(head, notation, number).has(dash),
-    grammar.can_follow(dash, frame.after)
+  require grammar.allows_dash(grammar.dash_rule_for(head, notation, number), dash, frame.after)
   claim grammar.fits(head + number + tail, Layout {
     notation,
     frame,
@@ -153,7 +152,7 @@ proof fn opening_can_finish(grammar: Grammar, chars: [Char]) {
     number = [notation.digits[0]]
     cell_goes_on(chars, rest_of(frame.before, chars))
     cell_goes_on(chars + rest_of(frame.before, chars), [' '])
-    parts_make_amount(grammar, notation, frame, head, number, [], frame.after)
+    parts_make_amount(grammar, notation, frame, head, number, none, frame.after)
     prefix_begins_amount(grammar, chars, head + number + frame.after)
   }
 }
@@ -194,7 +193,7 @@ proof fn scan_can_finish(
     scan_opens(grammar, chars, notation, frame, start)
     beginning_can_finish(notation, chars[start..reach])
     prefix_is_unbroken(chars, start)
-    parts_make_amount(grammar, notation, frame, chars[..start], number, [], frame.after)
+    parts_make_amount(grammar, notation, frame, chars[..start], number, none, frame.after)
     prefix_begins_amount(grammar, chars[..reach], chars[..start] + number + frame.after)
   }
 }
@@ -218,15 +217,14 @@ proof fn closing_can_finish(
   if grammar.frames.first_where(
     frame => frame.before == without_blanks(chars[..start])
       and grammar.is_in_closing(chars, notation, frame, start, end, reach)
-  ) is some(frame)
-      and grammar.dashes_for(chars[..start], notation, chars[start..end]).first_where(
-        dash => grammar.can_follow(dash, frame.after)
-          and begins_closing(chars[end..reach], dash, frame.after)
-      ) is some(dash) {
-    tail = chars[end..reach] + rest_of_closing(chars[end..reach], dash, frame.after)
+  ) is some(frame) {
+    rule = grammar.dash_rule_for(chars[..start], notation, chars[start..end])
+    dash = grammar.dash_begun(chars[end..reach], rule, frame.after)
+    exact = grammar.as_typed(dash)
+    tail = chars[end..reach] + rest_of_closing(chars[end..reach], exact, frame.after)
     scan_opens(grammar, chars, notation, frame, start)
     number_ends_with_digit(notation, chars[start..end])
-    closing_is_finished(notation, chars[end..reach], dash, frame)
+    closing_is_finished(notation, chars[end..reach], exact, frame)
     parts_make_amount(grammar, notation, frame, chars[..start], chars[start..end], dash, tail)
     prefix_begins_amount(grammar, chars[..reach], chars[..start] + chars[start..end] + tail)
   }
@@ -249,12 +247,12 @@ proof fn closed_number_is_meant(
   claim grammar.can_mean(chars, amount)
 
   scan_opens(grammar, chars, notation, frame, start)
-  if grammar.dashes_for(chars[..start], notation, chars[start..end]).first_where(
-    dash => grammar.can_follow(dash, frame.after) and is_closing(chars[end..], dash, frame.after)
-  ) is some(dash) {
-    layout = Layout { notation, frame, start, end, dash }
-    prove grammar.fits(chars, layout) and layout.gives(chars, amount)
-  }
+  rule = grammar.dash_rule_for(chars[..start], notation, chars[start..end])
+  dash = grammar.dashes.first_where(
+    each => grammar.is_closing_with(chars[end..], rule, each, frame.after)
+  )
+  layout = Layout { notation, frame, start, end, dash }
+  prove grammar.fits(chars, layout) and layout.gives(chars, amount)
 }
 
 // Only the longest number needs trying, since a shorter one would leave a digit in the closing.
@@ -275,7 +273,7 @@ proof fn closing_is_stopped(
     if frame.before == without_blanks(chars[..start]) {
       not grammar.is_any_closing(
         chars[end..],
-        grammar.dashes_for(chars[..start], notation, chars[start..end]),
+        grammar.dash_rule_for(chars[..start], notation, chars[start..end]),
         frame.after,
       )
         and every k in reach + 1..=chars.size {
@@ -293,8 +291,8 @@ proof fn closing_is_stopped(
       }
     }
   } by {
-    dashes = grammar.dashes_for(chars[..start], notation, chars[start..shorter])
-    closing_has_no_digit(grammar, notation, frame, dashes, chars[shorter..k], end - 1 - shorter)
+    rule = grammar.dash_rule_for(chars[..start], notation, chars[start..shorter])
+    closing_has_no_digit(grammar, notation, frame, rule, chars[shorter..k], end - 1 - shorter)
   }
 
   prove every frame in grammar.frames {
@@ -377,7 +375,12 @@ proof fn amount_is_followed(
       number_prefix_begins(notation, number, size - start)
     } else {
       tail = amount[layout.end..]
-      closing_prefix_begins(tail, layout.dash, layout.frame.after, size - layout.end)
+      closing_prefix_begins(
+        tail,
+        grammar.as_typed(layout.dash),
+        layout.frame.after,
+        size - layout.end,
+      )
       prove chars[start..layout.end] == number
         and chars[layout.end..size] == tail[..size - layout.end]
     }
@@ -440,14 +443,15 @@ pub spec fn Grammar.has_new_dash_after_dash(self, other: Grammar, chars: [Char])
   any at in 0..=chars.size {
     any dash in other.dashes {
       any added in @dashes {
-        not other.dashes.has(added) and has_dash_after_dash(chars[at..], dash, added)
+        not other.dashes.has(added)
+          and has_dash_after_dash(chars[at..], other.as_typed(dash), added)
       }
     }
   }
 }
 
-pub spec fn has_dash_after_dash(tail: [Char], dash: [Char], next: [Char]) -> Bool {
-  dash.is_prefix_of(tail) and starts_like_dash(without_blanks(tail[dash.size..]), next)
+pub spec fn has_dash_after_dash(tail: [Char], typed: [Char], next: [Char]) -> Bool {
+  typed.is_prefix_of(tail) and next.is_prefix_of(without_blanks(tail[typed.size..]))
 }
 
 // Whether the layout fits, apart from the rules about a leading mark and what can follow a dash.
@@ -458,15 +462,19 @@ spec fn Grammar.spells(self, chars: [Char], layout: Layout) -> Bool {
     and 0 <= layout.start < layout.end <= chars.size
     and without_blanks(chars[..layout.start]) == layout.frame.before
     and layout.notation.is_number(chars[layout.start..layout.end])
-    and (layout.dash.size == 0 or @dashes.has(layout.dash))
-    and without_blanks(chars[layout.end..]) == layout.dash + layout.frame.after
+    and @is_listed(layout.dash)
+    and without_blanks(chars[layout.end..]) == @as_typed(layout.dash) + layout.frame.after
+}
+
+pub spec fn Grammar.is_listed(self, dash: List<Char>?) -> Bool {
+  if dash is some(chars) { @dashes.has(chars) } else { true }
 }
 
 pub proof fn layout_is_spelled(grammar: Grammar, chars: [Char], layout: Layout) {
   require grammar.fits(chars, layout)
-  claim layout.dash.size == 0 or grammar.dashes.has(layout.dash)
-  claim has_no_blank_or_digit(layout.dash, layout.notation)
-  claim without_blanks(chars[layout.end..]) == layout.dash + layout.frame.after
+  claim grammar.is_listed(layout.dash)
+  claim has_no_blank_or_digit(grammar.as_typed(layout.dash), layout.notation)
+  claim without_blanks(chars[layout.end..]) == grammar.as_typed(layout.dash) + layout.frame.after
 }
 
 // The first layout's number can only start inside the second's opening at a mark that ends it.
@@ -491,7 +499,8 @@ proof fn ends_no_later(grammar: Grammar, chars: [Char], a: Layout, b: Layout) {
   claim a.end <= b.end and a.notation.digits.has(chars[a.end - 1])
 
   number_ends_with_digit(a.notation, chars[a.start..a.end])
-  prove has_no_digits(b.frame, a.notation) and has_no_blank_or_digit(b.dash, a.notation)
+  prove has_no_digits(b.frame, a.notation)
+    and has_no_blank_or_digit(grammar.as_typed(b.dash), a.notation)
 }
 
 // The wider grammar has both frames, so it would refuse a mark that they shared.
@@ -512,25 +521,26 @@ proof fn starts_agree(grammar: Grammar, wider: Grammar, chars: [Char], a: Layout
 
     // The second number is then just digits after a spare mark, so it needs a dash. But no dash
     // looks like part of the first one's closing.
-    prove wider.ends_with_spare_mark(chars[..b.start], b.notation.mark)
-    prove chars[a.start..a.end].has(a.notation.mark) and a.dash.size == 0
-    prove wider.dashes.has(b.dash) and b.dash.first_items(1) == [a.notation.mark]
-    prove confuse_mark(wider.dashes, b.frame, a.frame)
+    prove wider.ends_with_spare_mark(chars[..b.start])
+    prove chars[a.start..a.end].has(a.notation.mark) and a.dash is none
+    prove b.dash is some(dash) and wider.dashes.has(dash)
+    prove confuse_mark(wider.mark, wider.dashes, b.frame, a.frame)
   }
 }
 
 // A dash may be the start of another layout's closing, but only if their frames mean the same.
 proof fn frames_agree(grammar: Grammar, chars: [Char], a: Layout, b: Layout) {
   require grammar.spells(chars, a), grammar.spells(chars, b), a.start == b.start
-  require grammar.can_follow(a.dash, a.frame.after), grammar.can_follow(b.dash, b.frame.after)
+  require grammar.allows_dash(:optional, a.dash, a.frame.after),
+    grammar.allows_dash(:optional, b.dash, b.frame.after)
   claim a.end == b.end
     and a.frame.is_negative == b.frame.is_negative
     and a.frame.unit == b.frame.unit
 
   ends_no_later(grammar, chars, a, b)
   ends_no_later(grammar, chars, b, a)
-  prove not confuse_meaning(grammar.dashes, a.frame, b.frame)
-  prove not confuse_meaning(grammar.dashes, b.frame, a.frame)
+  prove not confuse_meaning(grammar.mark, grammar.dashes, a.frame, b.frame)
+  prove not confuse_meaning(grammar.mark, grammar.dashes, b.frame, a.frame)
 }
 
 // However a text is taken apart, it has the same number, sign and unit.

@@ -44,10 +44,10 @@ proof fn affix_has_no_digits(conventions: Conventions, affix: [Char], chars: [Ch
   prove every c in chars { not conventions.all_digits().has(c) }
 }
 
-proof fn dash_has_no_digits(conventions: Conventions, dash: [Char]) {
+proof fn dash_has_no_digits(conventions: Conventions, grammar: Grammar, dash: List<Char>?) {
   require conventions.has_clear_numbers(), conventions.has_clear_dashes()
-  require dash.size == 0 or conventions.typed_dashes().has(dash)
-  claim every c in conventions.all_digits() { not dash.has(c) }
+  require conventions.is_followed_by(grammar), grammar.is_listed(dash)
+  claim every c in conventions.all_digits() { not grammar.as_typed(dash).has(c) }
 }
 
 proof fn digits_are_joined(conventions: Conventions, chars: [Char], at: Int) {
@@ -100,8 +100,12 @@ proof fn digits_are_in_number(
   frame_has_no_digits(conventions, layout.frame)
   affix_has_no_digits(conventions, layout.frame.before, chars[..layout.start])
   layout_is_spelled(grammar, chars, layout)
-  dash_has_no_digits(conventions, layout.dash)
-  affix_has_no_digits(conventions, layout.dash + layout.frame.after, chars[layout.end..])
+  dash_has_no_digits(conventions, grammar, layout.dash)
+  affix_has_no_digits(
+    conventions,
+    grammar.as_typed(layout.dash) + layout.frame.after,
+    chars[layout.end..],
+  )
   number_digits_are_the_same(conventions, layout.notation, chars[layout.start..at])
 
   // The same goes for the rest of the number.
@@ -457,21 +461,22 @@ proof fn layout_was_typed(
   claim conventions.accounts_for_all(chars, amount)
 
   number = chars[layout.start..layout.end]
+  typed = grammar.as_typed(layout.dash)
   layout_is_spelled(grammar, chars, layout)
   prove chars == chars[..layout.start] + number + chars[layout.end..]
-  frame_was_typed(conventions, layout.frame, without_blanks(number) + layout.dash, chars, amount)
+  frame_was_typed(conventions, layout.frame, without_blanks(number) + typed, chars, amount)
   number_ends_with_digit(layout.notation, number)
   number_has_nothing_else(layout.notation, number)
   digits_are_listed(conventions, layout.notation)
   prove every c in number { conventions.accounts_for(c, amount) }
 
-  tail = chars[layout.end + layout.dash.size..]
+  tail = chars[layout.end + typed.size..]
   prove without_blanks(tail) == layout.frame.after
   prove every c in tail { conventions.accounts_for(c, amount) }
   prove every c in chars[..layout.start] { conventions.accounts_for(c, amount) }
   prove every c in chars[..layout.end] + tail { conventions.accounts_for(c, amount) }
-  if layout.dash.size > 0 {
-    prove conventions.accounts_for_rest(chars, layout.end, layout.dash, amount)
+  if layout.dash is not none {
+    prove conventions.accounts_for_rest(chars, layout.end, typed, amount)
   } else {
     prove chars == chars[..layout.end] + tail
   }
