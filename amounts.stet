@@ -135,7 +135,7 @@ pub fn Field.new(parser: Parser, units: [Limits]) -> Field fails LimitsError {
       and limits.has_no_unit_twice(units)
       and every each in units { field.can_be_typed(parser.grammar, each) })
   claim if succeeds {
-    result.rules.grammar == parser.grammar and result.rules.units == units
+    result.rules.grammar == parser.grammar and result.rules.unit_limits == units
   }
 
   Field { rules: Rules(parser.grammar, units) }
@@ -170,7 +170,7 @@ pub fn Field.classify(self, text: Str) -> Verdict {
 pub fn Field.parse(self, text: Str) -> Amount fails FieldError {
   claim never panics
   claim if @parser().classify(text) is :complete(amount) and not @allows(amount) {
-    fails :outside(breach) and breach.is_first(@rules.units, amount)
+    fails :outside(breach) and breach.is_first(@rules.unit_limits, amount)
   } else {
     match @classify(text) {
       :complete(amount) => succeeds and result == amount
@@ -180,7 +180,7 @@ pub fn Field.parse(self, text: Str) -> Amount fails FieldError {
   }
 
   if @rules.grammar.read(text.char_list()) is :complete(amount)
-      and limits.breach(@rules.units, amount) is some(breach) {
+      and limits.breach(@rules.unit_limits, amount) is some(breach) {
     fail :outside(breach)
   }
 
@@ -203,5 +203,5 @@ fn verdict_of(text: Str, chars: [Char], take reading: Reading) -> Verdict {
 spec fn Field.parser(self) -> Parser { Parser { grammar: @rules.grammar } }
 
 spec fn Field.allows(self, amount: Amount) -> Bool {
-  limits.is_within(@rules.units, amount.unit, number.value_of(amount.number))
+  limits.is_within(@rules.unit_limits, amount.unit, number.value_of(amount.number))
 }

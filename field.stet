@@ -23,11 +23,11 @@ data Choice { frame: Frame, range: Range }
 
 pub type Rules {
   pub readonly grammar: Grammar,
-  pub readonly units: List<Limits>,
+  pub readonly unit_limits: List<Limits>,  // one for each unit that it takes
   choices: List<Choice>,
 }
-  claim @choices.size > 0 and has_no_unit_twice(@units)
-  claim are_choices_for(@choices, @grammar.frames, @units)
+  claim @choices.size > 0 and has_no_unit_twice(@unit_limits)
+  claim are_choices_for(@choices, @grammar.frames, @unit_limits)
 
 // This is the definition of what a field takes that the claims use: an amount under its
 // conventions, that's within the limits of its unit.
@@ -36,7 +36,8 @@ pub spec fn Rules.takes(self, chars: [Char]) -> Bool {
 }
 
 spec fn Rules.fits(self, chars: [Char], layout: Layout) -> Bool {
-  @grammar.fits(chars, layout) and is_within(@units, layout.frame.unit, value_in(chars, layout))
+  @grammar.fits(chars, layout)
+    and is_within(@unit_limits, layout.frame.unit, value_in(chars, layout))
 }
 
 spec fn value_in(chars: [Char], layout: Layout) -> Value {
@@ -64,22 +65,24 @@ pub spec fn can_be_typed(grammar: Grammar, limits: Limits) -> Bool {
   }
 }
 
-pub fn Rules.new(grammar: Grammar, units: [Limits]) -> Rules {
+pub fn Rules.new(grammar: Grammar, unit_limits: [Limits]) -> Rules {
   claim succeeds
-    == (units.size > 0
-      and has_no_unit_twice(units)
-      and every limits in units { can_be_typed(grammar, limits) })
-  claim if succeeds { result.grammar == grammar and result.units == units }
+    == (unit_limits.size > 0
+      and has_no_unit_twice(unit_limits)
+      and every limits in unit_limits { can_be_typed(grammar, limits) })
+  claim if succeeds {
+    result.grammar == grammar and result.unit_limits == unit_limits
+  }
 
-  if units.is_empty() { fail LimitsError.no_units }
+  if unit_limits.is_empty() { fail LimitsError.no_units }
 
   var choices = List<Choice>()
-  for at, limits in units {
-    invariant has_no_unit_twice(units[..at]) and (at == 0 or choices.size > 0)
-    invariant are_choices_for(choices, grammar.frames, units[..at])
+  for at, limits in unit_limits {
+    invariant has_no_unit_twice(unit_limits[..at]) and (at == 0 or choices.size > 0)
+    invariant are_choices_for(choices, grammar.frames, unit_limits[..at])
 
     unit = limits.unit
-    if units[..at].any(other => other.unit == unit) { fail LimitsError.listed_twice(unit) }
+    if unit_limits[..at].any(other => other.unit == unit) { fail LimitsError.listed_twice(unit) }
     if not grammar.frames.any(frame => frame.unit == unit) { fail LimitsError.no_symbol(unit) }
 
     added = choices_for(grammar, limits)
@@ -88,7 +91,7 @@ pub fn Rules.new(grammar: Grammar, units: [Limits]) -> Rules {
     choices.extend(added)
   }
 
-  Rules { grammar, units, choices }
+  Rules { grammar, unit_limits, choices }
 }
 
 fn choices_for(grammar: Grammar, limits: Limits) -> List<Choice> {
@@ -108,13 +111,12 @@ pub fn Rules.read(self, chars: [Char]) -> Reading {
     :stopped(reach) => not @takes(chars) and @stops_at(chars, reach)
   }
 
+  // Limits can stop a text within its first cell, even if the grammar would stop it in a later one.
   end = first_cell_end(chars)
-  reading = @grammar.read(chars[..end])
+  reading = @grammar.read_cell(chars[..end])
   proof reading_decides(self, chars[..end], reading)
-  if reading is :complete(amount) and breach(@units, amount) is none {
-    if end == chars.size { return reading }
-
-    whole = @grammar.read(chars)
+  if reading is :complete(amount) and breach(@unit_limits, amount) is none {
+    whole = @grammar.read_past_cell(chars, end, reading)
     proof blanks_can_follow(self, chars, end, whole)
     return whole
   }
@@ -177,7 +179,9 @@ fn Rules.reach_from(self, notation: Notation, chars: [Char], start: Size) -> Siz
   rule = @grammar.dash_rule(chars[..start], notation, chars[start..end])
   if rule is :required and @grammar.dashes.is_empty() { return stop }
 
-  number = notation.value(chars[start..end], false)
+  // The sign may be still to come. Each choice's range is for its own sign, so only the digits
+  // count.
+  number = notation.value(chars[start..end], is_negative: false)
   proof value_is_typed(notation, chars[start..end], number)
   closings = @closings(before, number)
   if closings.is_empty() { return stop }
@@ -221,7 +225,7 @@ fn Rules.goals(self, before: [Char], has_spare_mark: Bool) -> List<Goal> {
   })
 }
 
-// Returns what can come after this number, if it has `before` in front.
+// Returns what can come after a number with these digits, if it has `before` in front.
 fn Rules.closings(self, before: [Char], number: Number) -> List<[Char]> {
   claim every choice in @choices {
     if choice.takes(before, value_of(number)) { result.has(choice.frame.after) }
@@ -233,9 +237,9 @@ fn Rules.closings(self, before: [Char], number: Number) -> List<[Char]> {
     }
   }
 
-  units = Magnitude.of_digits(number.whole.bytes + number.fraction.bytes)
+  digits = Magnitude.of_digits(number.whole.bytes + number.fraction.bytes)
   @choices.filter_map(choice => {
-    is_taken = choice.frame.before == before and choice.range.has(units, number.fraction.size)
+    is_taken = choice.frame.before == before and choice.range.has(digits, number.fraction.size)
     if is_taken { choice.frame.after[..] } else { none }
   })
 }

@@ -78,7 +78,15 @@ pub fn Grammar.read(self, chars: [Char]) -> Reading {
   claim @reads_as(chars, result)
 
   end = first_cell_end(chars)
-  reading = @read_cell(chars[..end])
+  @read_past_cell(chars, end, @read_cell(chars[..end]))
+}
+
+// Given the reading of the first cell, which stops at `end`, returns that of the whole text.
+pub fn Grammar.read_past_cell(self, chars: [Char], end: Size, take reading: Reading) -> Reading {
+  proved require end == chars.size or is_break_after_text(chars, end)
+  proved require @reads_as(chars[..end], reading)
+  claim @reads_as(chars, result)
+
   if reading is :complete(_) and chars[end..].find_where(c => not is_blank(c)) is some(gap) {
     proof next_cell_is_wrong(self, chars, end, end + gap)
     return :stopped(end + gap)
@@ -88,7 +96,7 @@ pub fn Grammar.read(self, chars: [Char]) -> Reading {
   reading
 }
 
-fn Grammar.read_cell(self, chars: [Char]) -> Reading {
+pub fn Grammar.read_cell(self, chars: [Char]) -> Reading {
   proved require is_unbroken(chars)
   claim @reads_as(chars, result)
 

@@ -2,14 +2,14 @@
 
 part of field
 
-spec fn are_choices_for(choices: [Choice], frames: [Frame], units: [Limits]) -> Bool {
+spec fn are_choices_for(choices: [Choice], frames: [Frame], unit_limits: [Limits]) -> Bool {
   (every choice in choices {
-    frames.has(choice.frame) and any limits in units { limits.unit == choice.frame.unit }
+    frames.has(choice.frame) and any limits in unit_limits { limits.unit == choice.frame.unit }
   })
     and every frame in frames {
       every value: Value {
         if value.is_negative == frame.is_negative {
-          is_within(units, frame.unit, value)
+          is_within(unit_limits, frame.unit, value)
             == any choice in choices { choice.frame == frame and choice.has(value) }
         }
       }

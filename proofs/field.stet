@@ -371,14 +371,15 @@ proof fn value_is_the_amounts(
 // A text has one meaning, so the field takes it just if that's within the limits.
 proof fn meaning_decides(rules: Rules, chars: [Char], amount: Amount) {
   require rules.grammar.can_mean(chars, amount)
-  claim rules.takes(chars) == is_within(rules.units, amount.unit, value_of(amount.number))
+  claim rules.takes(chars) == is_within(rules.unit_limits, amount.unit, value_of(amount.number))
 
   prove every given: Layout {
     every layout: Layout {
       if rules.grammar.fits(chars, given)
           and given.gives(chars, amount)
           and rules.grammar.fits(chars, layout) {
-        rules.fits(chars, layout) == is_within(rules.units, amount.unit, value_of(amount.number))
+        rules.fits(chars, layout)
+          == is_within(rules.unit_limits, amount.unit, value_of(amount.number))
       }
     }
   } by {
@@ -390,7 +391,7 @@ proof fn reading_decides(rules: Rules, chars: [Char], reading: Reading) {
   require rules.grammar.reads_as(chars, reading)
   claim rules.takes(chars)
     == (reading is :complete(amount)
-      and is_within(rules.units, amount.unit, value_of(amount.number)))
+      and is_within(rules.unit_limits, amount.unit, value_of(amount.number)))
 
   if reading is :complete(amount) { meaning_decides(rules, chars, amount) }
 }
@@ -408,7 +409,7 @@ proof fn field_ignores_end(rules: Rules, chars: [Char], end: Int) {
 
 // Once the field takes the first cell, it goes on just as the conventions do.
 proof fn blanks_can_follow(rules: Rules, chars: [Char], end: Int, reading: Reading) {
-  require is_break_after_text(chars, end),
+  require end == chars.size or is_break_after_text(chars, end),
     rules.takes(chars[..end]),
     rules.grammar.reads_as(chars, reading)
   claim match reading {
