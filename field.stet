@@ -203,14 +203,12 @@ fn Rules.reach_from(self, notation: Notation, chars: [Char], start: Size) -> Siz
 // Returns what a number can become, if it has `before` in front.
 fn Rules.goals(self, before: [Char], has_spare_mark: Bool) -> List<Goal> {
   claim every choice in @choices {
-    if choice.frame.before == before {
-      any goal in result { @is_goal_of(goal, choice, has_spare_mark) }
-    }
+    if choice.frame.before == before { result.has(@goal_of(choice, has_spare_mark)) }
   }
 
   claim every goal in result {
     any choice in @choices {
-      choice.frame.before == before and @is_goal_of(goal, choice, has_spare_mark)
+      choice.frame.before == before and goal == @goal_of(choice, has_spare_mark)
     }
   }
 

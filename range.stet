@@ -34,17 +34,6 @@ pub spec fn is_between(
     and (top is none or (top is some(bound) and units <= bound.floor(places)))
 }
 
-// Whether `chars` is one of its numbers. If that `needs_punctuation`, it can't be just digits.
-pub spec fn Range.takes(self, notation: Notation, chars: [Char], needs_punctuation: Bool) -> Bool {
-  notation.is_number(chars)
-    and not (needs_punctuation and notation.all_digits(chars))
-    and @contains(notation.units_in(chars), notation.places_in(chars))
-}
-
-pub spec fn Range.begins(self, notation: Notation, chars: [Char], needs_punctuation: Bool) -> Bool {
-  any ending: Ending { @takes(notation, chars + ending.chars, needs_punctuation) }
-}
-
 // Returns none if no number with so few places is between the two.
 pub fn Range.between(least: Magnitude, take top: Magnitude?, most_places: Int?) -> Range? {
   claim every value: Value {
@@ -83,43 +72,34 @@ fn Range.ends_below(self, units: Magnitude, places: i128) -> Bool {
   @top is some(top) and top.is_below(units, places)
 }
 
-// Whether a number that has begun this way can be finished within the range.
-fn Range.can_finish(
-  self,
-  notation: Notation,
-  place: Place,
-  units: Magnitude,
-  places: Size,
-  needs_punctuation: Bool,
-) -> Bool {
-  proved require units.is_exact_at(0), notation.is_real(place)
-  claim result == @is_ahead(notation, place, units.floor(0), places, needs_punctuation)
-
-  if not @takes_places(if place is :after_mark { 1 } else { places }) { return false }
-
-  // The whole part has to be long enough to reach the bottom, and then the shortest is the best.
-  wanted = @bottom.excess_digits(places, units)
-  must_group = needs_punctuation and not @takes_places(1)
-  proof fewer_fall_short(@bottom, units.floor(0), places, wanted)
-  more = notation.more_whole_digits(place, wanted, must_group) else return false
-  proof fewest_decide(
-    self,
-    notation,
-    place,
-    units.floor(0),
-    places,
-    needs_punctuation,
-    wanted,
-    more,
-  )
-  not @ends_below(units, places - more)
-}
-
 // A range that a number could end up in, and whether it then has to be more than just digits.
 pub data Goal { range: read Range, needs_punctuation: Bool }
 
+// Whether `chars` is a number that meets the goal.
+pub spec fn Goal.takes(self, notation: Notation, chars: [Char]) -> Bool {
+  notation.is_number(chars)
+    and not (@needs_punctuation and notation.all_digits(chars))
+    and @range.contains(notation.units_in(chars), notation.places_in(chars))
+}
+
 pub spec fn Goal.begins(self, notation: Notation, chars: [Char]) -> Bool {
-  @range.begins(notation, chars, @needs_punctuation)
+  any ending: Ending { @takes(notation, chars + ending.chars) }
+}
+
+// Whether a number that has begun this way can be finished so that it meets the goal.
+fn Goal.can_finish(self, notation: Notation, place: Place, units: Magnitude, places: Size) -> Bool {
+  proved require units.is_exact_at(0), notation.is_real(place)
+  claim result == @is_ahead(notation, place, units.floor(0), places)
+
+  if not @range.takes_places(if place is :after_mark { 1 } else { places }) { return false }
+
+  // The whole part has to be long enough to reach the bottom, and then the shortest is the best.
+  wanted = @range.bottom.excess_digits(places, units)
+  must_group = @needs_punctuation and not @range.takes_places(1)
+  proof fewer_fall_short(@range.bottom, units.floor(0), places, wanted)
+  more = notation.more_whole_digits(place, wanted, must_group) else return false
+  proof fewest_decide(self, notation, place, units.floor(0), places, wanted, more)
+  not @range.ends_below(units, places - more)
 }
 
 // Returns how many characters are the beginning of a number that meets one of the goals.
@@ -159,17 +139,9 @@ pub fn number_reach(goals: [Goal], notation: Notation, chars: [Char]) -> Size {
 fn any_can_finish(goals: [Goal], notation: Notation, progress: Progress) -> Bool {
   proved require are_digits(progress.digits), notation.is_real(progress.place)
   claim result == any goal in goals {
-    goal.range.is_ahead(
-      notation,
-      progress.place,
-      value_of_digits(progress.digits, 10),
-      progress.places,
-      goal.needs_punctuation,
-    )
+    goal.is_ahead(notation, progress.place, value_of_digits(progress.digits, 10), progress.places)
   }
 
   units = Magnitude.of_digits(progress.digits)
-  goals.any(goal => {
-    goal.range.can_finish(notation, progress.place, units, progress.places, goal.needs_punctuation)
-  })
+  goals.any(goal => goal.can_finish(notation, progress.place, units, progress.places))
 }

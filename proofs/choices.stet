@@ -58,7 +58,8 @@ proof fn parts_begin_choice(
   tail: [Char],
 ) {
   require grammar.opens(head + number, notation, choice.frame, head.size), is_unbroken(head)
-  require choice.range.takes(notation, number, false)
+  require notation.is_number(number),
+    choice.range.contains(notation.units_in(number), notation.places_in(number))
   require grammar.allows_dash(
     grammar.dash_rule_for(head, notation, number),
     dash,
@@ -93,13 +94,12 @@ proof fn opening_begins_choice(grammar: Grammar, choice: Choice, chars: [Char]) 
   head = chars + rest + [' ']
   cell_goes_on(chars, rest)
   cell_goes_on(chars + rest, [' '])
-  zero_begins(choice.range, notation)
+  goal = Goal { range: choice.range, needs_punctuation: false }
+  zero_begins(goal, notation)
   prove without_blanks(head) == choice.frame.before
   prove not grammar.ends_with_spare_mark(head)
   prove every ending: Ending {
-    if choice.range.takes(notation, [notation.digits[0]] + ending.chars, false) {
-      choice.begins(grammar, chars)
-    }
+    if goal.takes(notation, [notation.digits[0]] + ending.chars) { choice.begins(grammar, chars) }
   } by {
     number = [notation.digits[0]] + ending.chars
     prove (head + number)[..head.size] == head

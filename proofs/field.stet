@@ -28,25 +28,20 @@ spec fn Rules.is_in_number(
 ) -> Bool {
   0 <= start < size <= chars.size
     and choice.frame.before == without_blanks(chars[..start])
-    and choice.range.begins(
-      notation,
-      chars[start..size],
-      @needs_punctuation(chars[..start], choice.frame),
-    )
+    and @goal_after(chars[..start], choice).begins(notation, chars[start..size])
 }
 
-// Whether a number that's just digits can't follow the opening in this frame, even with a dash.
-spec fn Rules.needs_punctuation(self, opening: [Char], frame: Frame) -> Bool {
-  @grammar.ends_with_spare_mark(opening) and not @takes_dash(frame)
+spec fn Rules.goal_after(self, opening: [Char], choice: Choice) -> Goal {
+  @goal_of(choice, @grammar.ends_with_spare_mark(opening))
+}
+
+// After a spare mark, a number can only be just digits if it can have a dash.
+spec fn Rules.goal_of(self, choice: Choice, has_spare_mark: Bool) -> Goal {
+  Goal { range: choice.range, needs_punctuation: has_spare_mark and not @takes_dash(choice.frame) }
 }
 
 spec fn Rules.takes_dash(self, frame: Frame) -> Bool {
   @grammar.dashes.size > 0 and is_clear_of_dashes(@grammar.dashes, frame.after)
-}
-
-spec fn Rules.is_goal_of(self, goal: Goal, choice: Choice, has_spare_mark: Bool) -> Bool {
-  goal.range == choice.range
-    and goal.needs_punctuation == (has_spare_mark and not @takes_dash(choice.frame))
 }
 
 spec fn Rules.is_in_closing(
@@ -60,11 +55,7 @@ spec fn Rules.is_in_closing(
 ) -> Bool {
   0 <= start < end <= size <= chars.size
     and choice.frame.before == without_blanks(chars[..start])
-    and choice.range.takes(
-      notation,
-      chars[start..end],
-      @needs_punctuation(chars[..start], choice.frame),
-    )
+    and @goal_after(chars[..start], choice).takes(notation, chars[start..end])
     and @grammar.is_in_closing(chars, notation, choice.frame, start, end, size)
 }
 
@@ -122,13 +113,7 @@ proof fn only_longest_can_close(
   } by {
     if rules.is_in_closing(chars, notation, choice, start, end, k) {
       number = chars[start..end]
-      prefix_of_taken(
-        choice.range,
-        notation,
-        number,
-        number,
-        rules.needs_punctuation(chars[..start], choice.frame),
-      )
+      prefix_of_taken(rules.goal_after(chars[..start], choice), notation, number, number)
       if longest is some(size) and start + size > end {
         rule = rules.grammar.dash_rule_for(chars[..start], notation, number)
         closing_has_no_digit(
@@ -158,11 +143,7 @@ proof fn number_begins_choice(
 
   head = chars[..start]
   prove every ending: Ending {
-    if choice.range.takes(
-      notation,
-      chars[start..size] + ending.chars,
-      rules.needs_punctuation(head, choice.frame),
-    ) {
+    if rules.goal_after(head, choice).takes(notation, chars[start..size] + ending.chars) {
       choice.begins(rules.grammar, chars[..size])
     }
   } by {
@@ -261,9 +242,9 @@ proof fn choice_is_followed(
     number_ends_with_digit(notation, number)
     number_begins_visibly(notation, number)
     start_is_forced(rules.grammar, chars, notation, layout.frame, layout.start, start)
-    needs_punctuation = rules.needs_punctuation(chars[..start], choice.frame)
+    goal = rules.goal_after(chars[..start], choice)
     if size <= layout.end {
-      prefix_of_taken(choice.range, notation, chars[start..size], number, needs_punctuation)
+      prefix_of_taken(goal, notation, chars[start..size], number)
     } else {
       tail = amount[layout.end..]
       closing_prefix_begins(

@@ -11,50 +11,30 @@ spec fn Range.surrounds(self, units: Int, places: Int) -> Bool {
     and (@top is none or (@top is some(top) and units <= top.floor(places)))
 }
 
+// If it can't have a fraction, the only punctuation that a number can have is a separator.
+spec fn Goal.must_group(self) -> Bool { @needs_punctuation and not @range.allows_places(1) }
+
 // Whether a number that has begun this way can end up in the range, with `more` whole digits.
-spec fn Range.is_ahead_by(
+spec fn Goal.is_ahead_by(
   self,
   notation: Notation,
   place: Place,
   units: Int,
   places: Int,
-  needs_punctuation: Bool,
   more: Int,
 ) -> Bool {
-  @allows_places(if place is :after_mark { 1 } else { places })
-    and notation.can_add(place, more, needs_punctuation and not @allows_places(1))
-    and @surrounds(units, places - more)
+  @range.allows_places(if place is :after_mark { 1 } else { places })
+    and notation.can_add(place, more, @must_group())
+    and @range.surrounds(units, places - more)
 }
 
-spec fn Range.is_ahead(
-  self,
-  notation: Notation,
-  place: Place,
-  units: Int,
-  places: Int,
-  needs_punctuation: Bool,
-) -> Bool {
-  any more: Count {
-    @is_ahead_by(notation, place, units, places, needs_punctuation, more.digits)
-  }
+spec fn Goal.is_ahead(self, notation: Notation, place: Place, units: Int, places: Int) -> Bool {
+  any more: Count { @is_ahead_by(notation, place, units, places, more.digits) }
 }
 
-spec fn Range.follows_by(
-  self,
-  notation: Notation,
-  chars: [Char],
-  needs_punctuation: Bool,
-  more: Int,
-) -> Bool {
+spec fn Goal.follows_by(self, notation: Notation, chars: [Char], more: Int) -> Bool {
   notation.place_after(chars) is some(place)
-    and @is_ahead_by(
-      notation,
-      place,
-      notation.units_in(chars),
-      notation.places_in(chars),
-      needs_punctuation,
-      more,
-    )
+    and @is_ahead_by(notation, place, notation.units_in(chars), notation.places_in(chars), more)
 }
 
 proof fn rounding_loses_nothing(
@@ -97,34 +77,32 @@ proof fn fewer_fall_short(bottom: Magnitude, units: Int, places: Int, wanted: In
 }
 
 proof fn fewest_decide(
-  range: Range,
+  goal: Goal,
   notation: Notation,
   place: Place,
   units: Int,
   places: Int,
-  needs_punctuation: Bool,
   wanted: Int,
   fewest: Int,
 ) {
-  spec must_group = needs_punctuation and not range.allows_places(1)
+  spec must_group = goal.must_group()
 
-  require range.allows_places(if place is :after_mark { 1 } else { places })
+  require goal.range.allows_places(if place is :after_mark { 1 } else { places })
   require wanted <= fewest,
-    range.bottom.floor(places - wanted) <= units,
+    goal.range.bottom.floor(places - wanted) <= units,
     notation.can_add(place, fewest, must_group)
   require every more: Count {
-    if range.is_ahead_by(notation, place, units, places, needs_punctuation, more.digits) {
-      more.digits >= fewest
-    }
+    if goal.is_ahead_by(notation, place, units, places, more.digits) { more.digits >= fewest }
   }
 
-  claim range.is_ahead(notation, place, units, places, needs_punctuation)
-    == (range.top is none or (range.top is some(top) and units <= top.floor(places - fewest)))
+  claim goal.is_ahead(notation, place, units, places)
+    == (goal.range.top is none
+      or (goal.range.top is some(top) and units <= top.floor(places - fewest)))
 
-  floor_grows(range.bottom, places - fewest, places - wanted)
-  if not range.surrounds(units, places - fewest) and range.top is some(top) {
+  floor_grows(goal.range.bottom, places - fewest, places - wanted)
+  if not goal.range.surrounds(units, places - fewest) and goal.range.top is some(top) {
     prove every more: Count {
-      not range.is_ahead_by(notation, place, units, places, needs_punctuation, more.digits)
+      not goal.is_ahead_by(notation, place, units, places, more.digits)
     } by {
       if more.digits >= fewest { floor_grows(top, places - more.digits, places - fewest) }
     }
@@ -152,33 +130,21 @@ proof fn digit_can_come(range: Range, units: Int, places: Int) {
   }
 }
 
-proof fn step_back(
-  range: Range,
-  notation: Notation,
-  chars: [Char],
-  c: Char,
-  needs_punctuation: Bool,
-  more: Int,
-) {
-  require chars.size > 0, range.follows_by(notation, chars + [c], needs_punctuation, more)
+proof fn step_back(goal: Goal, notation: Notation, chars: [Char], c: Char, more: Int) {
+  require chars.size > 0, goal.follows_by(notation, chars + [c], more)
 
   spec is_whole_digit =
     notation.digits.has(c) and notation.place_after(chars + [c]) is not some(:fraction)
-  claim range.follows_by(
-    notation,
-    chars,
-    needs_punctuation,
-    if is_whole_digit { more + 1 } else { more },
-  )
+  claim goal.follows_by(notation, chars, if is_whole_digit { more + 1 } else { more })
 
   digit_is_added(notation, chars, c)
   if notation.place_after(chars) is some(place)
       and notation.place_after(chars + [c]) is some(next) {
     place_is_known(notation, chars, place)
-    room_was_there(notation, place, c, next, more, needs_punctuation and not range.allows_places(1))
+    room_was_there(notation, place, c, next, more, goal.must_group())
     if notation.digits.find(c) is some(digit) {
       digit_can_go(
-        range,
+        goal.range,
         notation.units_in(chars),
         digit,
         notation.places_in(chars + [c]) - more - 1,
@@ -188,93 +154,53 @@ proof fn step_back(
 }
 
 // Whatever begins a number in the range has the range ahead of it.
-proof fn prefix_follows(
-  range: Range,
-  notation: Notation,
-  chars: [Char],
-  size: Int,
-  needs_punctuation: Bool,
-  more: Int,
-) {
-  require 0 < size <= chars.size, range.follows_by(notation, chars, needs_punctuation, more)
-  claim range.follows(notation, chars[..size], needs_punctuation)
+proof fn prefix_follows(goal: Goal, notation: Notation, chars: [Char], size: Int, more: Int) {
+  require 0 < size <= chars.size, goal.follows_by(notation, chars, more)
+  claim goal.follows(notation, chars[..size])
   decreases chars.size
 
   if size < chars.size {
     rest = chars[..chars.size - 1]
     c = chars[chars.size - 1]
-    step_back(range, notation, rest, c, needs_punctuation, more)
+    step_back(goal, notation, rest, c, more)
     is_whole_digit = notation.digits.has(c) and notation.place_after(chars) is not some(:fraction)
-    prefix_follows(
-      range,
-      notation,
-      rest,
-      size,
-      needs_punctuation,
-      if is_whole_digit { more + 1 } else { more },
-    )
+    prefix_follows(goal, notation, rest, size, if is_whole_digit { more + 1 } else { more })
   }
 }
 
-spec fn Range.follows(self, notation: Notation, chars: [Char], needs_punctuation: Bool) -> Bool {
+spec fn Goal.follows(self, notation: Notation, chars: [Char]) -> Bool {
   notation.place_after(chars) is some(place)
-    and @is_ahead(
-      notation,
-      place,
-      notation.units_in(chars),
-      notation.places_in(chars),
-      needs_punctuation,
-    )
+    and @is_ahead(notation, place, notation.units_in(chars), notation.places_in(chars))
 }
 
-pub proof fn prefix_of_taken(
-  range: Range,
-  notation: Notation,
-  chars: [Char],
-  number: [Char],
-  needs_punctuation: Bool,
-) {
-  require chars.is_prefix_of(number), range.takes(notation, number, needs_punctuation)
-  claim range.begins(notation, chars, needs_punctuation)
+pub proof fn prefix_of_taken(goal: Goal, notation: Notation, chars: [Char], number: [Char]) {
+  require chars.is_prefix_of(number), goal.takes(notation, number)
+  claim goal.begins(notation, chars)
 
   ending = Ending { chars: number[chars.size..] }
   prove chars + ending.chars == number
 }
 
-proof fn shorter_begins(
-  range: Range,
-  notation: Notation,
-  chars: [Char],
-  longer: [Char],
-  needs_punctuation: Bool,
-) {
-  require chars.is_prefix_of(longer), range.begins(notation, longer, needs_punctuation)
-  claim range.begins(notation, chars, needs_punctuation)
+proof fn shorter_begins(goal: Goal, notation: Notation, chars: [Char], longer: [Char]) {
+  require chars.is_prefix_of(longer), goal.begins(notation, longer)
+  claim goal.begins(notation, chars)
 
   prove every ending: Ending {
-    if range.takes(notation, longer + ending.chars, needs_punctuation) {
-      range.begins(notation, chars, needs_punctuation)
-    }
+    if goal.takes(notation, longer + ending.chars) { goal.begins(notation, chars) }
   } by {
-    prefix_of_taken(range, notation, chars, longer + ending.chars, needs_punctuation)
+    prefix_of_taken(goal, notation, chars, longer + ending.chars)
   }
 }
 
 // Returns what to type next, on the way to a number with `more` whole digits and then a fraction.
-spec fn Range.next_char(
-  self,
-  notation: Notation,
-  chars: [Char],
-  needs_punctuation: Bool,
-  more: Int,
-) -> Char {
+spec fn Goal.next_char(self, notation: Notation, chars: [Char], more: Int) -> Char {
   place = notation.place_after(chars) else return notation.mark
   if more == 0 and place is not :after_mark | :fraction { return notation.mark }
-  if notation.needs_separator(place, more, needs_punctuation and not @allows_places(1)) {
+  if notation.needs_separator(place, more, @must_group()) {
     return notation.separators.first() else notation.mark
   }
 
-  notation.digits.get(@next_digit(notation.units_in(chars), notation.places_in(chars) - more))
+  notation.digits.get(@range.next_digit(notation.units_in(chars), notation.places_in(chars) - more))
     else notation.mark
 }
 
@@ -284,21 +210,14 @@ spec fn steps_left(notation: Notation, chars: [Char], more: Int, all_places: Int
   2 * (more + all_places - notation.places_in(chars)) + if is_punctuated { 0 } else { 1 }
 }
 
-proof fn step_forward(
-  range: Range,
-  notation: Notation,
-  chars: [Char],
-  needs_punctuation: Bool,
-  more: Int,
-  all_places: Int,
-) {
-  require chars.size > 0, range.follows_by(notation, chars, needs_punctuation, more)
-  require notation.places_in(chars) <= all_places, range.allows_places(all_places)
+proof fn step_forward(goal: Goal, notation: Notation, chars: [Char], more: Int, all_places: Int) {
+  require chars.size > 0, goal.follows_by(notation, chars, more)
+  require notation.places_in(chars) <= all_places, goal.range.allows_places(all_places)
   require more > 0 or notation.places_in(chars) < all_places
 
-  spec c = range.next_char(notation, chars, needs_punctuation, more)
+  spec c = goal.next_char(notation, chars, more)
   spec left = if more > 0 and notation.digits.has(c) { more - 1 } else { more }
-  claim range.follows_by(notation, chars + [c], needs_punctuation, left)
+  claim goal.follows_by(notation, chars + [c], left)
   claim notation.places_in(chars + [c]) <= all_places
   claim 0
     <= steps_left(notation, chars + [c], left, all_places)
@@ -306,10 +225,10 @@ proof fn step_forward(
 
   one_more_step(notation, chars, c)
   digit_is_added(notation, chars, c)
-  digit_can_come(range, notation.units_in(chars), notation.places_in(chars) - more)
-  digit = range.next_digit(notation.units_in(chars), notation.places_in(chars) - more)
+  digit_can_come(goal.range, notation.units_in(chars), notation.places_in(chars) - more)
+  digit = goal.range.next_digit(notation.units_in(chars), notation.places_in(chars) - more)
   prove notation.digits.find(notation.digits[digit]) == digit
-  must_group = needs_punctuation and not range.allows_places(1)
+  must_group = goal.must_group()
   if notation.place_after(chars) is some(place) {
     place_is_known(notation, chars, place)
     if more > 0 {
@@ -322,81 +241,65 @@ proof fn step_forward(
 
 // If the range is ahead, then typing `more` whole digits and then `all_places` places reaches it.
 proof fn range_is_reached(
-  range: Range,
+  goal: Goal,
   notation: Notation,
   chars: [Char],
-  needs_punctuation: Bool,
   more: Int,
   all_places: Int,
 ) {
-  require chars.size > 0, range.follows_by(notation, chars, needs_punctuation, more)
-  require notation.places_in(chars) <= all_places, range.allows_places(all_places)
-  require range.bottom.is_exact_at(all_places), all_places > 0 or not range.allows_places(1)
-  claim range.begins(notation, chars, needs_punctuation)
+  require chars.size > 0, goal.follows_by(notation, chars, more)
+  require notation.places_in(chars) <= all_places, goal.range.allows_places(all_places)
+  require goal.range.bottom.is_exact_at(all_places),
+    all_places > 0 or not goal.range.allows_places(1)
+  claim goal.begins(notation, chars)
   decreases steps_left(notation, chars, more, all_places)
 
   if more > 0 or notation.places_in(chars) < all_places {
-    c = range.next_char(notation, chars, needs_punctuation, more)
-    step_forward(range, notation, chars, needs_punctuation, more, all_places)
+    c = goal.next_char(notation, chars, more)
+    step_forward(goal, notation, chars, more, all_places)
     left = if more > 0 and notation.digits.has(c) { more - 1 } else { more }
-    range_is_reached(range, notation, chars + [c], needs_punctuation, left, all_places)
-    shorter_begins(range, notation, chars, chars + [c], needs_punctuation)
+    range_is_reached(goal, notation, chars + [c], left, all_places)
+    shorter_begins(goal, notation, chars, chars + [c])
   } else if notation.place_after(chars) is some(place) {
     place_is_known(notation, chars, place)
     steps_accept_numbers(notation, chars)
-    prefix_of_taken(range, notation, chars, chars, needs_punctuation)
+    prefix_of_taken(goal, notation, chars, chars)
   }
 }
 
-proof fn followed_by_begins(
-  range: Range,
-  notation: Notation,
-  chars: [Char],
-  needs_punctuation: Bool,
-  more: Int,
-) {
-  require chars.size > 0, range.follows_by(notation, chars, needs_punctuation, more)
-  claim range.begins(notation, chars, needs_punctuation)
+proof fn followed_by_begins(goal: Goal, notation: Notation, chars: [Char], more: Int) {
+  require chars.size > 0, goal.follows_by(notation, chars, more)
+  claim goal.begins(notation, chars)
 
   if notation.place_after(chars) is some(place) { place_is_known(notation, chars, place) }
-  all_places = range.most_places else max(1, max(notation.places_in(chars), range.bottom.places()))
-  range_is_reached(range, notation, chars, needs_punctuation, more, all_places)
+  all_places =
+    goal.range.most_places else max(1, max(notation.places_in(chars), goal.range.bottom.places()))
+  range_is_reached(goal, notation, chars, more, all_places)
 }
 
-proof fn following_is_beginning(
-  range: Range,
-  notation: Notation,
-  chars: [Char],
-  needs_punctuation: Bool,
-) {
+proof fn following_is_beginning(goal: Goal, notation: Notation, chars: [Char]) {
   require chars.size > 0
-  claim range.follows(notation, chars, needs_punctuation)
-    == range.begins(notation, chars, needs_punctuation)
+  claim goal.follows(notation, chars) == goal.begins(notation, chars)
 
   prove every more: Count {
-    if range.follows_by(notation, chars, needs_punctuation, more.digits) {
-      range.begins(notation, chars, needs_punctuation)
-    }
+    if goal.follows_by(notation, chars, more.digits) { goal.begins(notation, chars) }
   } by {
-    followed_by_begins(range, notation, chars, needs_punctuation, more.digits)
+    followed_by_begins(goal, notation, chars, more.digits)
   }
 
   prove every ending: Ending {
-    if range.takes(notation, chars + ending.chars, needs_punctuation) {
-      range.follows(notation, chars, needs_punctuation)
-    }
+    if goal.takes(notation, chars + ending.chars) { goal.follows(notation, chars) }
   } by {
-    prefix_follows(range, notation, chars + ending.chars, chars.size, needs_punctuation, 0)
+    prefix_follows(goal, notation, chars + ending.chars, chars.size, 0)
   }
 }
 
 proof fn progress_decides(goals: [Goal], notation: Notation, chars: [Char], size: Int) {
   require 0 < size <= chars.size
   claim every goal in goals {
-    goal.range.follows(notation, chars[..size], goal.needs_punctuation)
-      == goal.begins(notation, chars[..size])
+    goal.follows(notation, chars[..size]) == goal.begins(notation, chars[..size])
   } by {
-    following_is_beginning(goal.range, notation, chars[..size], goal.needs_punctuation)
+    following_is_beginning(goal, notation, chars[..size])
   }
 
   claim every goal in goals {
@@ -407,10 +310,11 @@ proof fn progress_decides(goals: [Goal], notation: Notation, chars: [Char], size
 }
 
 // Every range has a number that starts with a zero, which can follow any opening.
-pub proof fn zero_begins(range: Range, notation: Notation) {
-  claim range.begins(notation, [notation.digits[0]], false)
+pub proof fn zero_begins(goal: Goal, notation: Notation) {
+  require not goal.needs_punctuation
+  claim goal.begins(notation, [notation.digits[0]])
 
   zero = notation.digits[0]
   digit_is_added(notation, [], zero)
-  followed_by_begins(range, notation, [zero], false, max(0, range.bottom.point))
+  followed_by_begins(goal, notation, [zero], max(0, goal.range.bottom.point))
 }
