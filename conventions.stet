@@ -76,13 +76,27 @@ internal fn Conventions.grammar(self) -> Grammar {
   claim if succeeds { @is_followed_by(result) }
 
   notations = @notations()
-  frames = distinct_frames(@frames(), notations[0].digits[1])
+  frames = without_repeats(@frames())
+  if find_lookalike(frames) is some(frame) { fail @ambiguity(frame) }
+
+  mark = @decimal_mark
   dashes = @checked_dashes()
   proof dashes_fit_notations(self, notations, dashes)
-  check_dashed_frames(frames, @decimal_mark, dashes, notations[0].digits[1])
-  check_shared_marks(frames, @decimal_mark, dashes, notations[0].digits[1])
+  if find_dashed_lookalike(frames, mark, dashes) is some(frame) { fail @ambiguity(frame) }
+  if find_shared_mark(frames, mark, dashes) is some(frame) { fail @ambiguity(frame) }
+
   proof parts_fit_together(self, notations, frames)
-  Grammar(@decimal_mark, notations, frames, dashes)
+  Grammar(mark, notations, frames, dashes)
+}
+
+// Returns the error for a frame that has two meanings. Its example is the frame around a 1.
+fn Conventions.ambiguity(self, frame: Frame) -> ConventionsError {
+  proved require @has_clear_numbers()
+
+  one = @digits[0].char_list()[1]
+  var example = ""
+  for c in frame.before + [one] + frame.after { example.push_char(c) }
+  :ambiguous(example)
 }
 
 // Returns each combination of a set of digits and a separator.
@@ -318,39 +332,38 @@ fn Conventions.has_role(self, c: Char) -> Bool {
     or (@grouping?.separators.has(c) else false)
 }
 
-// Drops repeats, and fails if two frames look alike but differ in meaning. `digit` is for its
-// example.
-fn distinct_frames(frames: [Frame], digit: Char) -> List<Frame> {
-  claim succeeds == has_no_lookalikes(frames)
-  claim if succeeds { has_no_lookalikes(result) }
-  claim if succeeds {
-    (every frame in result { frames.has(frame) }) and every frame in frames { result.has(frame) }
-  }
+fn without_repeats(frames: [Frame]) -> List<Frame> {
+  claim (every frame in result { frames.has(frame) })
+    and every frame in frames { result.has(frame) }
 
-  var by_look = Map<(List<Char>, List<Char>), Frame>()
-  for frame in frames {
-    invariant every look, kept in by_look { look == (kept.before, kept.after) }
-
-    if by_look.get_or_insert((frame.before, frame.after), frame) != frame {
-      fail ConventionsError.ambiguous(example(frame, digit))
-    }
-  }
-
-  by_look.values()
+  Set.of(frames).into_list()
 }
 
-// Fails if a dash leaves the sign or the unit in doubt. If ",-" is a symbol for kroner, 5,- could
-// have that or a dash.
-fn check_dashed_frames(frames: [Frame], mark: Char, dashes: [List<Char>], digit: Char) {
+// Finds the first frame that looks like an earlier one, but differs in meaning.
+fn find_lookalike(frames: [Frame]) -> Frame? {
+  claim (result is none) == has_no_lookalikes(frames)
+
+  var first_with_look = Map<([Char], [Char]), Size>()
+  for at, frame in frames {
+    first = first_with_look.get_or_insert((frame.before[..], frame.after[..]), at)
+    if frames[first] != frame { return frame }
+  }
+
+  none
+}
+
+// Finds a frame in which a dash leaves the sign or the unit in doubt, and returns it with that
+// dash. If ",-" is a symbol for kroner, 5,- could have that or a dash.
+fn find_dashed_lookalike(frames: [Frame], mark: Char, dashes: [List<Char>]) -> Frame? {
   proved require has_no_lookalikes(frames)
   proved require not is_blank(mark),
     every dash in dashes {
       every c in dash { not is_blank(c) }
     }
 
-  claim succeeds == leave_meaning_clear(mark, dashes, frames)
+  claim (result is none) == leave_meaning_clear(mark, dashes, frames)
 
-  if dashes.is_empty() { return }
+  if dashes.is_empty() { return none }
 
   followers = frames.filter(frame => can_follow_dash(dashes, frame.after))
   dashed = dashes.flat_map(dash => followers.map(frame => Frame {
@@ -359,19 +372,19 @@ fn check_dashed_frames(frames: [Frame], mark: Char, dashes: [List<Char>], digit:
   }))
 
   proof lookalikes_are_confused(frames, mark, dashes, dashed)
-  _ = distinct_frames(frames + dashed, digit)
+  find_lookalike(frames + dashed)
 }
 
-// Fails if a text such as $.5.-x could be 5 with a dash, between "$." and "x", but could also be
-// .5, between "$" and ".-x". The second reading counts even if it would be refused for a stroke
-// before its mark, for the reason that `Grammar.could_end_with_dash` gives.
-fn check_shared_marks(frames: [Frame], mark: Char, dashes: [List<Char>], digit: Char) {
+// Finds what surrounds the digits of a text that has two numbers. $.5.-x could be 5 with a dash,
+// between "$." and "x", but could also be .5, between "$" and ".-x". The second reading counts even
+// if it would be refused for a stroke before its mark, as `Grammar.could_end_with_dash` explains.
+fn find_shared_mark(frames: [Frame], mark: Char, dashes: [List<Char>]) -> Frame? {
   proved require not is_blank(mark),
     every dash in dashes {
       every c in dash { not is_blank(c) }
     }
 
-  claim succeeds == leave_mark_clear(mark, dashes, frames)
+  claim (result is none) == leave_mark_clear(mark, dashes, frames)
 
   for done, dash in dashes {
     invariant every i in 0..done {
@@ -387,14 +400,10 @@ fn check_shared_marks(frames: [Frame], mark: Char, dashes: [List<Char>], digit: 
       before = frame.before + [mark]
       if frames.any(other => other.before == before and other.after == after)
           and can_follow_dash(dashes, after) {
-        fail ConventionsError.ambiguous(example(Frame { ..frame, before }, digit))
+        return Frame { ..frame, before }
       }
     }
   }
-}
 
-fn example(frame: Frame, digit: Char) -> Text {
-  var text = ""
-  for c in frame.before + [digit] + frame.after { text.push_char(c) }
-  text
+  none
 }
