@@ -301,9 +301,10 @@ fn Conventions.affix(self, symbol: Str) -> List<Char> {
   claim if succeeds { result == without_blanks(symbol.char_list()) }
 
   chars = visible(symbol.char_list())
-  has_digit = @digits.any(digits => digits.char_list().any(digit => chars.has(digit)))
-  is_punctuation = chars.all(c => c == @decimal_mark or (@grouping?.separators.has(c) else false))
-  if has_digit or is_punctuation { fail ConventionsError.bad_symbol(symbol) }
+  if @digit_chars().any(digit => chars.has(digit)) or chars.all(c => @is_punctuation(c)) {
+    fail ConventionsError.bad_symbol(symbol)
+  }
+
   chars
 }
 
@@ -321,22 +322,37 @@ fn Conventions.checked_dash(self, dash: Str) -> List<Char> {
   chars = dash.char_list()
   if chars.is_empty() { fail ConventionsError.bad_symbol(dash) }
   if chars.first_where(is_blank) is some(c) { fail ConventionsError.blank(c) }
-  if chars.first_where(c => @has_role(c)) is some(c) { fail ConventionsError.used_twice(c) }
+
+  digits = @digit_chars()
+  if chars.first_where(c => digits.has(c) or @is_punctuation(c)) is some(c) {
+    fail ConventionsError.used_twice(c)
+  }
+
   chars
 }
 
-// Whether `c` is a digit, the decimal mark or a separator.
-fn Conventions.has_role(self, c: Char) -> Bool {
-  @digits.any(digits => digits.char_list().has(c))
-    or c == @decimal_mark
-    or (@grouping?.separators.has(c) else false)
+// Returns the digits of every set.
+fn Conventions.digit_chars(self) -> List<Char> {
+  claim result == @all_digits()
+
+  @digits.flat_map(digits => digits.char_list())
 }
 
-fn without_repeats(frames: [Frame]) -> List<Frame> {
-  claim (every frame in result { frames.has(frame) })
-    and every frame in frames { result.has(frame) }
+// Whether `c` is the decimal mark or a separator.
+fn Conventions.is_punctuation(self, c: Char) -> Bool {
+  claim result == (c == @decimal_mark or @is_separator(c))
 
-  Set.of(frames).into_list()
+  c == @decimal_mark or (@grouping?.separators.has(c) else false)
+}
+
+fn without_repeats(take frames: List<Frame>) -> List<Frame> {
+  claim every frame in result { (old frames).has(frame) }
+  claim every frame in old frames { result.has(frame) }
+
+  var distinct = Set<Frame>()
+  for frame in take frames { distinct.put(frame) }
+
+  distinct.into_list()
 }
 
 // Finds the first frame that looks like an earlier one, but differs in meaning.
