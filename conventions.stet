@@ -361,6 +361,17 @@ fn find_lookalike(frames: [Frame]) -> Frame? {
 
   var first_with_look = Map<([Char], [Char]), Size>()
   for at, frame in frames {
+    // Each look so far leads to an earlier frame, and every frame with that look is the same.
+    invariant every _, first in first_with_look { first < at }
+    invariant every look, first in first_with_look {
+      look == (frames[first].before[..], frames[first].after[..])
+    }
+
+    invariant every i in 0..at {
+      first_with_look.get((frames[i].before[..], frames[i].after[..])) is some(first)
+        and frames[first] == frames[i]
+    }
+
     first = first_with_look.get_or_insert((frame.before[..], frame.after[..]), at)
     if frames[first] != frame { return frame }
   }

@@ -305,7 +305,16 @@ pub fn Grammar.closing_reach(self, rule: DashRule, closings: [[Char]], tail: [Ch
   if followers.is_empty() { return reach }
 
   // Each dash is tried, since the rest of a longer one could be the start of a closing instead.
-  for dash in @dashes { reach = max(reach, @dash_reach(dash, followers, tail)) }
+  for done, dash in @dashes {
+    // Some closing is begun at `reach`, and none goes further with no dash or an earlier one.
+    invariant reach <= tail.size
+    invariant reach == 0
+      or any after in closings { @begins_any_closing(tail[..reach], rule, after) }
+    invariant @goes_no_further(tail, rule, none, closings, reach)
+    invariant every i in 0..done { @goes_no_further(tail, rule, @dashes[i], closings, reach) }
+
+    reach = max(reach, @dash_reach(dash, followers, tail))
+  }
 
   reach
 }

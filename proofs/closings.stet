@@ -37,6 +37,20 @@ spec fn Grammar.is_any_closing(self, tail: [Char], rule: DashRule, after: [Char]
     or any dash in @dashes { @is_closing_with(tail, rule, dash, after) }
 }
 
+// Whether no more than `reach` characters are the beginning of this dash and one of the closings.
+spec fn Grammar.goes_no_further(
+  self,
+  tail: [Char],
+  rule: DashRule,
+  dash: List<Char>?,
+  closings: [[Char]],
+  reach: Int,
+) -> Bool {
+  reach >= 0 and every after in closings {
+    every k in reach + 1..=tail.size { not @begins_closing_with(tail[..k], rule, dash, after) }
+  }
+}
+
 // Returns a dash that `tail` could be the beginning of, along with the closing.
 pub spec fn Grammar.dash_begun(self, tail: [Char], rule: DashRule, after: [Char]) -> List<Char>? {
   @dashes.first_where(dash => @begins_closing_with(tail, rule, dash, after))
