@@ -96,10 +96,6 @@ pub proof fn closing_has_no_digit(
   claim not grammar.begins_any_closing(tail, rule, frame.after)
 
   prove has_no_digits(frame, notation)
-  prove not begins_closing(tail, [], frame.after)
-  prove every dash in grammar.dashes {
-    not begins_closing(tail, [grammar.mark] + dash, frame.after)
-  }
 }
 
 pub proof fn layout_takes_dash(
@@ -117,14 +113,8 @@ pub proof fn layout_takes_dash(
   spec dashed = chars[..layout.end] + typed + chars[layout.end..]
   claim grammar.can_mean(dashed, amount)
 
-  number = chars[layout.start..layout.end]
-  number_ends_with_digit(layout.notation, number)
   prove has_no_blank_or_digit(typed, layout.notation)
   cell_takes_more(chars, layout.end, typed)
-  prove dashed[..layout.start] == chars[..layout.start]
-    and dashed[layout.start..layout.end] == number
-  prove dashed[layout.end..] == typed + chars[layout.end..]
-  prove is_closing(dashed[layout.end..], typed, layout.frame.after)
   moved = Layout { ..layout, dash }
   prove grammar.fits(dashed, moved) and moved.gives(dashed, amount)
 }

@@ -516,14 +516,11 @@ proof fn starts_agree(grammar: Grammar, wider: Grammar, chars: [Char], a: Layout
   if b.start < a.start { only_a_mark_is_shared(wider, chars, b, a) }
   if a.start < b.start {
     only_a_mark_is_shared(wider, chars, a, b)
-    ends_no_later(wider, chars, b, a)
     ends_no_later(wider, chars, a, b)
 
     // The second number is then just digits after a spare mark, so it needs a dash. But no dash
     // looks like part of the first one's closing.
     prove wider.ends_with_spare_mark(chars[..b.start])
-    prove chars[a.start..a.end].has(a.notation.mark) and a.dash is none
-    prove b.dash is some(dash) and wider.dashes.has(dash)
     prove confuse_mark(wider.mark, wider.dashes, b.frame, a.frame)
   }
 }

@@ -315,6 +315,5 @@ pub proof fn zero_begins(goal: Goal, notation: Notation) {
   claim goal.begins(notation, [notation.digits[0]])
 
   zero = notation.digits[0]
-  digit_is_added(notation, [], zero)
   followed_by_begins(goal, notation, [zero], max(0, goal.range.bottom.point))
 }

@@ -264,6 +264,7 @@ proof fn layout_is_divided_by_mark(
       digits_surround_number(conventions, grammar, chars, layout, amount, at)
     }
 
+    // Either way the mark is inside the number, so it's the one that divides it.
     mark_divides(conventions, grammar, chars, layout, amount, at)
   }
 }
