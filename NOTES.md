@@ -12,7 +12,7 @@
 9. Where dashes are listed, a stroke that stands in place of the whole part, as in "-,50", or next after a dash, as in "5,--", is never taken as my minus. But a minus that's listed with the decimal mark in it, such as "-," before or ",--" after, is read as it's listed. So with just the minus "-,", the text "-,50" is -50.
 
 ## Other rules
-- The spaces are U+0020, U+00A0, U+2007, U+2009, U+202F and U+3000. Nothing but a blank is skipped, so a dash that isn't listed, as a sign or for no cents, is wrong.
+- Nothing but a blank is skipped, so a dash that isn't listed, as a sign or for no cents, is wrong.
 - Symbols and signs are matched exactly, so "usd" isn't "USD" unless both are listed.
 - Any blank in a symbol that the caller lists is left out of it, so "F CFA" and "FCFA" are the same symbol.
 - If a symbol ends with the decimal mark or a separator, and that's typed after a blank, the number can't follow it directly: "Rs . 5" is an amount, and "Rs .5" isn't. A direction mark after the point doesn't count as a gap.
